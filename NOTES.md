@@ -1,0 +1,35 @@
+# Notes
+
+## Open questions
+- **Are the group's members and its surveyors the same people?** We assume so. One role, surveyor, both describes buildings and measures them.
+- **May anyone read the guide?** We assume so, since the buildings are public. Saving limits, and so finding a way, takes an account.
+- **Are two limits enough?** The brief records ramps, but gives a reader no limit for them, and one 15 cm kerb isn't a flight of 15 cm stairs. So she may also give her steepest ramp, and rule out stairs. Both are optional.
+- **Does a measurement go out of date?** We assume not. A usable way says when its oldest measurement was taken, and the reader judges.
+
+## Rules that must always hold
+Who may see and do what:
+- A **visitor** may read every building, place, passage and measurement.
+- A **reader** is anyone who has joined. She may also save, change and delete her own limits, and find ways that suit them.
+- A **surveyor** may also describe buildings, measure passages, see what's left to measure, and see who measured what.
+- An **admin** may also remove a building, invite people, give roles and disable accounts.
+
+Ways:
+- A way is called usable only if every passage on it is open, has been measured, and meets all of the reader's limits.
+- A missing measurement never counts as a good one.
+- A way starts at an entrance, ends at the destination, and has no gaps.
+- If a usable way exists, the reader is shown one.
+
+Limits:
+- Nobody else can see or change a reader's limits, or tell whether she has any. That includes admins.
+
+Measurements:
+- Only surveyors and admins change the guide.
+- Correcting one measurement never changes another.
+- Nobody replaces a colleague's figure without having been shown it.
+- Every change to a measurement is recorded in its surveyor's name, and that record lasts as long as its passage.
+- A passage joins two different places of one building. Its ends and its kind never change, so its measurements can't come to describe something else.
+
+## Other rules
+- Every passage needs a width and a highest step, which is 0 if it's level. A ramp needs its slope too.
+- A passage is the same in both directions.
+- A measurement that equals a limit meets it.
