@@ -1,0 +1,24 @@
+.hero {
+  display: grid;
+  gap: 0.9rem;
+  padding: clamp(1.25rem, 4vw, 2.75rem);
+  border-radius: calc(var(--radius) * 1.6);
+  background: linear-gradient(120deg, #0d3570, #1553a8);
+  color: white;
+}
+.hero h1 { font-size: clamp(1.8rem, 5vw, 2.6rem); line-height: 1.1 }
+.hero p { max-width: 36rem; font-size: 1.1rem }
+.hero input { width: 100%; max-width: 30rem; height: 3rem; background-color: var(--background); color: var(--foreground) }
+
+.buildings {
+  display: grid;
+  grid-template-columns: repeat(auto-fill, minmax(min(21rem, 100%), 1fr));
+  gap: 1rem;
+  padding: 0;
+  list-style: none;
+}
+.buildings li { position: relative; display: flex; gap: 0.9rem; margin: 0 }
+.buildings li:hover { border-color: var(--primary) }
+.buildings li > div { display: grid; gap: 0.3rem; align-content: start; justify-items: start }
+.buildings a { color: inherit; text-decoration: none }
+.buildings a::after { content: ""; position: absolute; inset: 0 }

@@ -1,0 +1,55 @@
+// The first screen, which lists the buildings in the guide.
+import icons { Icon }
+import ../../src/buildings { ListedBuilding }
+import ./layout { Shell }
+import ./symbols
+
+view BuildingsScreen(edit search: Text = "", edit after: Text? = none) at "/" in Shell {
+  live page = await Server.buildings.list(@search, @after)
+
+  <title>"Can I Get In"</title>
+  <div class="hero">
+    <h1>"Know before you go"</h1>
+    <p>
+      "The doors, steps and ramps inside Kenya's public buildings, measured by people who use them."
+    </p>
+    <input
+      type="search"
+      aria-label="Search buildings"
+      placeholder="Search by building or town"
+      value={edit @search}
+      on.input={@after = none}
+    />
+  </div>
+  <header><h2>"Buildings"</h2></header>
+  if @page.buildings.is_empty() {
+    <p class="empty">
+      if @search.is_blank() {
+        "No buildings have been surveyed yet."
+      } else {
+        "No building matches “{@search}”."
+      }
+    </p>
+  }
+  <ul class="buildings">
+    for building in @page.buildings { <BuildingCard building={building}/> }
+  </ul>
+  <nav class="row" aria-label="Pages">
+    if @after is not none { <a href="/?search={@search}">"Back to the first"</a> }
+    if @page.next is some(next) {
+      <a class="end" href="/?search={@search}&after={next}">"More buildings"</a>
+    }
+  </nav>
+}
+
+view BuildingCard(building: ListedBuilding) {
+  live details = building.details
+
+  <li class="card">
+    <span class="emblem"><Icon name={symbols.of_building(@details.kind)}/></span>
+    <div>
+      <h3><a href="/buildings/{building.id}">{@details.name}</a></h3>
+      <p class="muted">"{@details.town} · {@details.kind.label}"</p>
+    </div>
+  </li>
+}
