@@ -7,6 +7,7 @@
 :root { --font-size: 1rem; --spacing: 4.5px; --radius: 0.7rem }
 
 .slim { max-width: 34rem }
+.note { max-width: 48rem; white-space: pre-line; overflow-wrap: anywhere }
 
 .sign-in { width: 100%; max-width: 24rem; margin-inline: auto }
 .signed-out { visibility: hidden }

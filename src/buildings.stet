@@ -1,7 +1,9 @@
 // The buildings in the guide.
+import calls { Edit }
 import text_search
-import server/backend { User }
+import server/backend { Tx, User }
 import ../share/building { BuildingDetails }
+import ./access
 import ./state { State }
 
 pub data ListedBuilding { key id: Text, details: BuildingDetails }
@@ -24,4 +26,42 @@ export query list(_user: User?, db: State, search: Text, after: Text?) -> Buildi
 fn matches(details: BuildingDetails, search: Str) -> Bool {
   described = "{details.name} {details.town} {details.kind.label}"
   search.words().all(word => text_search.contains(described, word))
+}
+
+pub data ShownBuilding { id: Text, details: BuildingDetails, may_survey: Bool }
+
+export query get(user: User?, db: State, id: Text) -> ShownBuilding by anyone {
+  ShownBuilding {
+    id,
+    details: access.building(db, id).details,
+    may_survey: user is some(known) and access.may_survey(known.role),
+  }
+}
+
+export mutation add(edit db: State, edit tx: Tx, details: BuildingDetails) -> Text {
+  access.check_surveyor(tx.role)
+  id = tx.new_id()
+  check_name_is_free(db, id, details)
+  db.buildings.insert(id, state.Building { details })
+  id
+}
+
+export mutation update(
+  edit db: State,
+  edit tx: Tx,
+  id: Text,
+  change: Edit<BuildingDetails>,
+) -> BuildingDetails {
+  access.check_surveyor(tx.role)
+  details = change.over(access.building(db, id).details)
+  check_name_is_free(db, id, details)
+  db.buildings.put(id, state.Building { details })
+  details
+}
+
+fn check_name_is_free(db: State, id: Str, details: BuildingDetails) {
+  namesake = db.buildings.find(it => it.name, state.building_key(details))
+  if namesake is some((other_id, _)) and other_id != id {
+    fail calls.invalid("The guide already has a building of that name in that town.", field: "name")
+  }
 }

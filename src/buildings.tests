@@ -1,7 +1,9 @@
-import test_tabs { open_tab }
-import server/scenarios
+import test_tabs { css, open_tab }
+import server/scenarios { anonymous, wait }
 import ../share/building { Name }
+import ./account { joined }
 import ./main { play }
+import ./people { surveyor }
 
 fn guide_of(buildings: [BuildingDetails]) -> State {
   var db = State {}
@@ -39,5 +41,61 @@ test "the second page starts where the first one ends" {
 test "a visitor is told that a new guide is empty" with scenarios, test_tabs {
   play(() => {
     expect open_tab("/").is_visible("No buildings have been surveyed yet.")
+  })
+}
+
+test "a surveyor adds a building and corrects its town, and a visitor finds it"
+    with scenarios, test_tabs {
+  play(() => {
+    tab = surveyor("otieno").open_tab("/")
+    tab.click("Add a building")
+    tab.type("Name", "Law Courts")
+    tab.type("Town", "Kisii")
+    tab.type("Kind of building", "Court or police station")
+    tab.click("Add building")
+    tab.click("Edit building")
+    tab.type("Town", "Kisumu")
+    tab.click("Save")
+
+    visitor = open_tab("/", browser: "visitor")
+    visitor.type("Search buildings", "kisii")
+    wait(1s)
+    expect visitor.is_visible("No building matches “kisii”.")
+    visitor.type("Search buildings", "kisumu")
+    wait(1s)
+    expect not visitor.is_visible("Add a building")
+    visitor.click("Law Courts")
+    expect visitor.texts(css("hgroup p")) == ["Kisumu · Court or police station"]
+    expect not visitor.is_visible("Edit building")
+  })
+}
+
+const clinic = BuildingDetails { name: "Clinic", town: "Embu" }
+
+test "a building is listed once, however its name is typed" with scenarios {
+  play(() => {
+    otieno = surveyor("otieno")
+    _ = otieno.send(Server.buildings.add(clinic))
+    expect otieno.send(Server.buildings.add(BuildingDetails {
+      name: " CLINIC",
+      town: "embu ",
+    })) fails e and e.message.contains("already has a building")
+
+    elsewhere = BuildingDetails { ..clinic, town: "Meru" }
+    id = otieno.send(Server.buildings.add(elsewhere))
+    expect otieno.send(Server.buildings.update(id, Edit.of(elsewhere, clinic))) fails e
+      and e.message.contains("already has a building")
+  })
+}
+
+test "a reader or a visitor can't add or edit a building" with scenarios {
+  play(() => {
+    id = surveyor("otieno").send(Server.buildings.add(clinic))
+    moved = BuildingDetails { ..clinic, town: "Meru" }
+    amina = joined("amina")
+    expect amina.send(Server.buildings.add(moved)) fails e and e.kind is :forbidden
+    expect amina.send(Server.buildings.update(id, Edit.of(clinic, moved))) fails e
+      and e.kind is :forbidden
+    expect anonymous().send(Server.buildings.add(moved)) fails e and e.kind is :signed_out
   })
 }

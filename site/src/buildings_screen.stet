@@ -1,11 +1,15 @@
 // The first screen, which lists the buildings in the guide.
 import icons { Icon }
+import ../../src/account
 import ../../src/buildings { ListedBuilding }
+import ./building_forms { NewBuildingDialog }
 import ./layout { Shell }
 import ./symbols
 
 view BuildingsScreen(edit search: Text = "", edit after: Text? = none) at "/" in Shell {
   live page = await Server.buildings.list(@search, @after)
+  live me = await Server.account.me()
+  var is_adding = false
 
   <title>"Can I Get In"</title>
   <div class="hero">
@@ -21,7 +25,13 @@ view BuildingsScreen(edit search: Text = "", edit after: Text? = none) at "/" in
       on.input={@after = none}
     />
   </div>
-  <header><h2>"Buildings"</h2></header>
+  <header>
+    <h2>"Buildings"</h2>
+    if @me?.may_survey == true {
+      <button on.click={@is_adding = true}><Icon name={icons.plus}/>"Add a building"</button>
+    }
+  </header>
+  if @is_adding { <NewBuildingDialog on.close={@is_adding = false}/> }
   if @page.buildings.is_empty() {
     <p class="empty">
       if @search.is_blank() {
