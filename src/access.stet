@@ -1,7 +1,9 @@
 // Who may do what. Every test of who the user is goes here, and exports get their rows from it.
 import calls
+import ../share/place { Place }
 import ./roles { Role }
-import ./state { Building, State }
+import ./rows { SavedBuilding, SavedPlace }
+import ./state { State }
 
 pub fn may_survey(rank: Int) -> Bool { rank >= Role.surveyor.rank() }
 pub fn is_admin(rank: Int) -> Bool { rank >= Role.admin.rank() }
@@ -14,6 +16,14 @@ pub fn check_surveyor(rank: Int) {
 
 // ## The guide, which anyone may read
 
-pub fn building(db: State, id: Str) -> Building {
+pub fn building(db: State, id: Str) -> SavedBuilding {
   db.buildings.get(id) else fail calls.not_found("That building isn't in the guide.")
+}
+
+pub fn place(db: State, id: Str) -> SavedPlace {
+  db.places.get(id) else fail calls.not_found("That place has been removed from the guide.")
+}
+
+pub fn places(db: State, building_id: Str) -> List<Place> {
+  db.places.all_with_key(it => it.building, building_id).map(row => row.value().shown(row.key()))
 }

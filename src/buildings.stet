@@ -3,7 +3,9 @@ import calls { Edit }
 import text_search
 import server/backend { Tx, User }
 import ../share/building { BuildingDetails }
+import ../share/place { Place }
 import ./access
+import ./rows { SavedBuilding }
 import ./state { State }
 
 pub data ListedBuilding { key id: Text, details: BuildingDetails }
@@ -28,21 +30,22 @@ fn matches(details: BuildingDetails, search: Str) -> Bool {
   search.words().all(word => text_search.contains(described, word))
 }
 
-pub data ShownBuilding { id: Text, details: BuildingDetails, may_survey: Bool }
+pub data ShownBuilding { id: Text, details: BuildingDetails, places: List<Place>, may_survey: Bool }
 
 export query get(user: User?, db: State, id: Text) -> ShownBuilding by anyone {
   ShownBuilding {
     id,
     details: access.building(db, id).details,
+    places: access.places(db, id),
     may_survey: user is some(known) and access.may_survey(known.role),
   }
 }
 
 export mutation add(edit db: State, edit tx: Tx, details: BuildingDetails) -> Text {
   access.check_surveyor(tx.role)
-  id = tx.new_id()
-  check_name_is_free(db, id, details)
-  db.buildings.insert(id, state.Building { details })
+  (id, building) = (tx.new_id(), SavedBuilding { details })
+  check_name_is_free(db, id, building)
+  db.buildings.insert(id, building)
   id
 }
 
@@ -53,14 +56,15 @@ export mutation update(
   change: Edit<BuildingDetails>,
 ) -> BuildingDetails {
   access.check_surveyor(tx.role)
-  details = change.over(access.building(db, id).details)
-  check_name_is_free(db, id, details)
-  db.buildings.put(id, state.Building { details })
-  details
+  var building = access.building(db, id)
+  building.details = change.over(building.details)
+  check_name_is_free(db, id, building)
+  db.buildings.put(id, building)
+  building.details
 }
 
-fn check_name_is_free(db: State, id: Str, details: BuildingDetails) {
-  namesake = db.buildings.find(it => it.name, state.building_key(details))
+fn check_name_is_free(db: State, id: Str, building: SavedBuilding) {
+  namesake = db.buildings.find(it => it.name, building.name_key())
   if namesake is some((other_id, _)) and other_id != id {
     fail calls.invalid("The guide already has a building of that name in that town.", field: "name")
   }

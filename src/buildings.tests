@@ -7,7 +7,7 @@ import ./people { surveyor }
 
 fn guide_of(buildings: [BuildingDetails]) -> State {
   var db = State {}
-  for i, details in buildings { db.buildings.insert("{i}", state.Building { details }) }
+  for i, details in buildings { db.buildings.insert("{i}", SavedBuilding { details }) }
   db
 }
 

@@ -1,36 +1,21 @@
 // What the server saves, and the rules that it follows. Rows are held in memory, and each change is
 // synced to a log on disk before the reply is sent.
-import unicode
 import server/members
 import server/saved_state
 import server/store
-import ../share/building { BuildingDetails }
 import ./roles { Role }
+import ./rows { BuildingIndexes, PlaceIndexes, SavedBuilding, SavedPlace }
 
 // A form shows the message that follows each `where`.
 pub type UserName = Text
   where not it.is_blank() and it.char_count() <= 100, "Enter a name of up to 100 characters."
 
-pub data Building { details: BuildingDetails }
-
-// `name` also gives the guide its order, which is by name and then by town.
-pub data BuildingIndexes { name: store.Index<(Text, Text)> }
-
-pub BuildingIndexes is store.Indexes<Text, Building> {
-  fn add_keys(edit self, _id: Text, building: Building) {
-    @name.add_unique(building_key(building.details))
-  }
-}
-
-pub fn building_key(details: BuildingDetails) -> (Text, Text) {
-  (unicode.name_key(details.name), unicode.name_key(details.town))
-}
-
 pub type State {
   // By user id. Show these to others, and not email addresses.
   pub names: store.Table<Text, UserName> = store.Table(),
-  // by id
-  pub buildings: store.Table<Text, Building, store.InMemory, BuildingIndexes> = store.Table(),
+
+  pub places: store.Table<Text, SavedPlace, store.InMemory, PlaceIndexes> = store.Table(),
+  pub buildings: store.Table<Text, SavedBuilding, store.InMemory, BuildingIndexes> = store.Table(),
 }
 
 pub State is store.Tables
@@ -55,7 +40,7 @@ pub State is saved_state.Stored {
   // This runs after every change, whichever mutation, job or sign-up made it. If a rule is broken,
   // nothing is saved.
   fn rules(before: State, after: State, edit tx: saved_state.Tx) {
-    State { names, buildings } = after
+    State { names, buildings, places } = after
 
     only_own_name = names.all_changes(before.names, (member_id, _, _) => member_id == tx.user_id)
     tx.guard_rule(
@@ -64,10 +49,27 @@ pub State is saved_state.Stored {
     )
 
     guide_is_unchanged = buildings.all_changes(before.buildings, (_, _, _) => false)
+      and places.all_changes(before.places, (_, _, _) => false)
     kept_surveyors = tx.keeps_rule(
       "only surveyors change the guide",
       guide_is_unchanged or tx.role >= Role.surveyor.rank(),
     )
     proved require kept_surveyors
+  }
+
+  // These are also tested on all of the saved rows when a new release starts.
+  fn invariants(before: State, after: State, edit checks: saved_state.Checks) {
+    State { buildings, places, .. } = after
+
+    has_building = places.all_new_values(
+      before.places,
+      place => place.building_id,
+      id => buildings.has(id),
+    )
+      and buildings.all_changes(before.buildings, (id, _, _) => {
+        buildings.has(id) or places.count_by(it => it.building, id) == 0
+      })
+
+    checks.guard_rule("every place is in a building", has_building)
   }
 }

@@ -1,11 +1,16 @@
 // These tests break each rule on purpose. The mutations never do, so nothing else would notice if a
 // rule were weakened or removed.
+import ../share/building { BuildingDetails }
+import ../share/place { PlaceDetails }
 
-const clinic = Building { details: BuildingDetails { name: "Clinic", town: "Embu" } }
+const clinic = SavedBuilding { details: BuildingDetails { name: "Clinic", town: "Embu" } }
+const gate = SavedPlace { building_id: "clinic", details: PlaceDetails { name: "Gate" } }
+const yard = SavedPlace { building_id: "clinic", details: PlaceDetails { name: "Yard" } }
 
 fn sample_state() -> State {
   var sample = State {}
   sample.buildings.insert("clinic", clinic)
+  sample.places.insert("gate", gate)
   sample
 }
 
@@ -27,6 +32,16 @@ test "only an admin can set someone else's name" {
 test "only surveyors change the guide" {
   role = each(Role.reader, Role.surveyor, Role.admin)
   may_survey = role != :reader
-  court = Building { details: BuildingDetails { name: "Court", town: "Embu" } }
+  court = SavedBuilding { details: BuildingDetails { name: "Court", town: "Embu" } }
   expect is_allowed(role, db => db.buildings.put(each("clinic", "court"), court)) == may_survey
+  expect is_allowed(role, db => db.places.put("yard", yard)) == may_survey
+}
+
+test "every place is in a building" {
+  expect not is_allowed(:admin, db => db.places.put("yard", SavedPlace {
+    ..yard,
+    building_id: "gone",
+  }))
+
+  expect not is_allowed(:admin, db => db.buildings.remove("clinic"))
 }

@@ -3,6 +3,7 @@ import icons { Icon }
 import ../../src/buildings
 import ./building_forms { EditBuildingDialog }
 import ./layout { Shell }
+import ./places_table { PlacesTable }
 
 view BuildingScreen(id: Text) at "/buildings/{id}" in Shell {
   live building = await Server.buildings.get(id)
@@ -22,6 +23,7 @@ view BuildingScreen(id: Text) at "/buildings/{id}" in Shell {
     }
   </header>
   if not @details.note.is_blank() { <p class="note">{@details.note}</p> }
+  <PlacesTable building={@building}/>
   if @is_editing {
     <EditBuildingDialog building={@building} on.close={@is_editing = false}/>
   }

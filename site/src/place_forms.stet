@@ -1,0 +1,56 @@
+// The dialogs in which a surveyor describes a place.
+import editing { Draft }
+import ../../share/place { Place, PlaceDetails, PlaceKind }
+import ../../src/buildings { ShownBuilding }
+import ../../src/places
+import ./layout { Field, FormButtons, FormDialog }
+
+pub view NewPlaceDialog(building: ShownBuilding, on.close) {
+  // A survey starts from the street.
+  var draft = Draft<PlaceDetails>.blank().preset((edit new) => {
+    if building.places.is_empty() { new.kind.set(:entrance) }
+  })
+
+  <FormDialog title="New place" on.close={on.close()}>
+    <form
+      edits={edit @draft}
+      key={building.id}
+      on.submit={
+        _ = await Server.places.add(building.id, form)
+        on.close()
+      }
+    >
+      <PlaceFields details={edit @draft}/>
+      <FormButtons submit="Add place" on.cancel={on.close()}/>
+    </form>
+  </FormDialog>
+}
+
+pub view EditPlaceDialog(place: Place, on.close) {
+  var draft = Draft.of(place.details)
+
+  <FormDialog title="About this place" on.close={on.close()}>
+    <form
+      edits={edit @draft}
+      key={place.id}
+      on.submit={
+        await Server.places.update(place.id, form)
+        on.close()
+      }
+    >
+      <PlaceFields details={edit @draft}/>
+      <FormButtons submit="Save" on.cancel={on.close()}/>
+    </form>
+  </FormDialog>
+}
+
+view PlaceFields(edit details: Draft<PlaceDetails>) {
+  <Field label="Name" value={edit @details.name} required autofocus/>
+  <label>
+    "Kind of place"
+    <select value={edit @details.kind}>
+      for kind in PlaceKind.all { <option value={kind.name}>{kind.label}</option> }
+    </select>
+  </label>
+  <Field label="Floor (0 is the ground floor)" type="number" value={edit @details.floor} required/>
+}

@@ -1,0 +1,44 @@
+// Adding, editing and removing a building's places.
+import calls { Edit, Seen }
+import server/backend { Tx }
+import ../share/place { Place, PlaceDetails }
+import ./access
+import ./rows { SavedPlace }
+import ./state { State }
+
+export mutation add(edit db: State, edit tx: Tx, building_id: Text, details: PlaceDetails) -> Text {
+  access.check_surveyor(tx.role)
+  _ = access.building(db, building_id)
+  (id, place) = (tx.new_id(), SavedPlace { building_id, details })
+  check_name_is_free(db, id, place)
+  db.places.insert(id, place)
+  id
+}
+
+export mutation update(
+  edit db: State,
+  edit tx: Tx,
+  id: Text,
+  change: Edit<PlaceDetails>,
+) -> PlaceDetails {
+  access.check_surveyor(tx.role)
+  var place = access.place(db, id)
+  place.details = change.over(place.details)
+  check_name_is_free(db, id, place)
+  db.places.put(id, place)
+  place.details
+}
+
+export mutation remove(edit db: State, edit tx: Tx, seen: Seen<Place>) {
+  access.check_surveyor(tx.role)
+  id = seen.value.id
+  seen.check_unchanged(access.place(db, id).shown(id))
+  db.places.remove(id)
+}
+
+// Directions name the places on the way, so two with one name would mislead.
+fn check_name_is_free(db: State, id: Str, place: SavedPlace) {
+  if db.places.find(it => it.name, place.name_key()) is some((other_id, _)) and other_id != id {
+    fail calls.invalid("This building already has a place of that name.", field: "name")
+  }
+}

@@ -1,0 +1,69 @@
+import test_tabs { css, open_tab }
+import server/scenarios { TestClient }
+import ../share/building { BuildingDetails, Name }
+import ./account { joined }
+import ./buildings
+import ./main { play }
+import ./people { surveyor }
+
+with scenarios
+
+pub fn new_building(by: TestClient, name: Name = "Clinic") -> Text {
+  by.send(Server.buildings.add(BuildingDetails { name, town: "Embu" }))
+}
+
+test "a surveyor adds, edits and removes places, which a visitor can only read" with test_tabs {
+  play(() => {
+    otieno = surveyor("otieno")
+    address = "/buildings/{new_building(otieno)}?tab=places"
+    tab = otieno.open_tab(address)
+    expect tab.is_visible("No places have been described yet.")
+    for name in ["Gate", "Lab", "Store"] {
+      tab.click("Add a place")
+      tab.type("Name", name)
+      tab.click("Add place")
+    }
+
+    tab.click("Edit Lab")
+    tab.type("Floor (0 is the ground floor)", "-1")
+    tab.click("Save")
+    tab.click("Remove Store")
+    tab.click("Remove")
+
+    visitor = open_tab(address, browser: "visitor")
+    expect visitor.texts(css("td"))
+      == ["Gate", "Entrance from the street", "Ground floor", "Lab", "Office or room", "Basement 1"]
+    expect not visitor.is_visible("Add a place") and not visitor.is_visible("Edit Lab")
+  })
+}
+
+const lobby = PlaceDetails { name: "Lobby" }
+
+test "two places can share a name only if they're in different buildings" {
+  play(() => {
+    otieno = surveyor("otieno")
+    (clinic, court) = (new_building(otieno), new_building(otieno, name: "Court"))
+    _ = otieno.send(Server.places.add(clinic, lobby))
+    _ = otieno.send(Server.places.add(court, lobby))
+    expect otieno.send(Server.places.add(clinic, PlaceDetails { name: "lobby " })) fails e
+      and e.message == "This building already has a place of that name."
+    expect otieno.send(Server.places.add("nowhere", lobby)) fails e and e.kind is :not_found
+  })
+}
+
+test "a place can't be changed by a reader, or from a screen that's out of date" {
+  play(() => {
+    (otieno, amina) = (surveyor("otieno"), joined("amina"))
+    clinic = new_building(otieno)
+    id = otieno.send(Server.places.add(clinic, lobby))
+    renaming = Server.places.update(id, Edit.of(lobby, PlaceDetails { name: "Hall" }))
+    removing = Server.places.remove(Seen.of(Place { id, details: lobby }))
+    expect amina.send(Server.places.add(clinic, lobby)) fails e and e.kind is :forbidden
+    expect amina.send(renaming) fails e and e.kind is :forbidden
+    expect amina.send(removing) fails e and e.kind is :forbidden
+
+    _ = otieno.send(Server.places.update(id, Edit.of(lobby, PlaceDetails { ..lobby, floor: 1 })))
+    expect otieno.send(renaming) fails e and e.code == "changed_elsewhere"
+    expect otieno.send(removing) fails e and e.code == "changed_elsewhere"
+  })
+}

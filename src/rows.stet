@@ -1,0 +1,35 @@
+// The rows that the server saves, and their indexes.
+import unicode
+import server/store
+import ../share/building { BuildingDetails }
+import ../share/place { Place, PlaceDetails }
+
+pub data SavedBuilding { details: BuildingDetails }
+
+pub fn SavedBuilding.name_key(self) -> (Text, Text) {
+  (unicode.name_key(@details.name), unicode.name_key(@details.town))
+}
+
+// `name` also gives the guide its order, which is by name and then by town.
+pub data BuildingIndexes { name: store.Index<(Text, Text)> }
+
+pub BuildingIndexes is store.Indexes<Text, SavedBuilding> {
+  fn add_keys(edit self, _id: Text, building: SavedBuilding) {
+    @name.add_unique(building.name_key())
+  }
+}
+
+pub data SavedPlace { building_id: Text, details: PlaceDetails }
+
+pub fn SavedPlace.shown(self, id: Str) -> Place { Place { id, details: @details } }
+
+pub fn SavedPlace.name_key(self) -> (Text, Text) { (@building_id, unicode.name_key(@details.name)) }
+
+pub data PlaceIndexes { building: store.Index<Text>, name: store.Index<(Text, Text)> }
+
+pub PlaceIndexes is store.Indexes<Text, SavedPlace> {
+  fn add_keys(edit self, _id: Text, place: SavedPlace) {
+    @building.add(place.building_id)
+    @name.add_unique(place.name_key())
+  }
+}
