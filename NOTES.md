@@ -33,3 +33,5 @@ Measurements:
 - Every passage needs a width and a highest step, which is 0 if it's level. A ramp needs its slope too.
 - A passage is the same in both directions.
 - A measurement that equals a limit meets it.
+- No two buildings in a town share a name, and no two places in a building do.
+- A place can't be removed while a passage leads to it.

@@ -29,3 +29,10 @@ fieldset[name=code] { display: contents }
   color: var(--tone, var(--primary-text));
 }
 .emblem svg { width: 1.4rem; height: 1.4rem }
+
+.back { display: inline-flex; align-items: center; gap: 0.4rem; width: fit-content }
+
+/* A table's cell with a name, and a detail under it. */
+.titled { display: grid; padding-block: 0.35rem; justify-items: start }
+.titled a { font-weight: 600 }
+.titled small { color: var(--muted-foreground) }

@@ -1,8 +1,8 @@
 // Who may do what. Every test of who the user is goes here, and exports get their rows from it.
 import calls
-import ../share/place { Place }
+import ../share/plan { Plan }
 import ./roles { Role }
-import ./rows { SavedBuilding, SavedPlace }
+import ./rows { SavedBuilding, SavedPassage, SavedPlace }
 import ./state { State }
 
 pub fn may_survey(rank: Int) -> Bool { rank >= Role.surveyor.rank() }
@@ -24,6 +24,15 @@ pub fn place(db: State, id: Str) -> SavedPlace {
   db.places.get(id) else fail calls.not_found("That place has been removed from the guide.")
 }
 
-pub fn places(db: State, building_id: Str) -> List<Place> {
-  db.places.all_with_key(it => it.building, building_id).map(row => row.value().shown(row.key()))
+pub fn passage(db: State, id: Str) -> SavedPassage {
+  db.passages.get(id) else fail calls.not_found("That passage has been removed from the guide.")
+}
+
+pub fn plan(db: State, building_id: Str) -> Plan {
+  places = db.places.all_with_key(it => it.building, building_id)
+  passages = db.passages.all_with_key(it => it.building, building_id)
+  Plan {
+    places: places.map(row => row.value().shown(row.key())),
+    passages: passages.map(row => row.value().shown(row.key())),
+  }
 }

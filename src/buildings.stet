@@ -3,7 +3,7 @@ import calls { Edit }
 import text_search
 import server/backend { Tx, User }
 import ../share/building { BuildingDetails }
-import ../share/place { Place }
+import ../share/plan { Plan }
 import ./access
 import ./rows { SavedBuilding }
 import ./state { State }
@@ -30,13 +30,13 @@ fn matches(details: BuildingDetails, search: Str) -> Bool {
   search.words().all(word => text_search.contains(described, word))
 }
 
-pub data ShownBuilding { id: Text, details: BuildingDetails, places: List<Place>, may_survey: Bool }
+pub data ShownBuilding { id: Text, details: BuildingDetails, plan: Plan, may_survey: Bool }
 
 export query get(user: User?, db: State, id: Text) -> ShownBuilding by anyone {
   ShownBuilding {
     id,
     details: access.building(db, id).details,
-    places: access.places(db, id),
+    plan: access.plan(db, id),
     may_survey: user is some(known) and access.may_survey(known.role),
   }
 }

@@ -33,6 +33,10 @@ export mutation remove(edit db: State, edit tx: Tx, seen: Seen<Place>) {
   access.check_surveyor(tx.role)
   id = seen.value.id
   seen.check_unchanged(access.place(db, id).shown(id))
+  if db.passages.count_by(it => it.place, id) > 0 {
+    fail calls.invalid("Passages still lead to that place. Remove them first.")
+  }
+
   db.places.remove(id)
 }
 

@@ -2,6 +2,7 @@
 import unicode
 import server/store
 import ../share/building { BuildingDetails }
+import ../share/passage { Passage, PassageDetails, PassageKind }
 import ../share/place { Place, PlaceDetails }
 
 pub data SavedBuilding { details: BuildingDetails }
@@ -31,5 +32,27 @@ pub PlaceIndexes is store.Indexes<Text, SavedPlace> {
   fn add_keys(edit self, _id: Text, place: SavedPlace) {
     @building.add(place.building_id)
     @name.add_unique(place.name_key())
+  }
+}
+
+pub data SavedPassage {
+  building_id: Text,
+  from: Text,
+  to: Text,
+  kind: PassageKind,
+  details: PassageDetails,
+} where from != to
+
+pub fn SavedPassage.shown(self, id: Str) -> Passage {
+  Passage { id, from: @from, to: @to, kind: @kind, details: @details }
+}
+
+pub data PassageIndexes { building: store.Index<Text>, place: store.Index<Text> }
+
+pub PassageIndexes is store.Indexes<Text, SavedPassage> {
+  fn add_keys(edit self, _id: Text, passage: SavedPassage) {
+    @building.add(passage.building_id)
+    @place.add(passage.from)
+    @place.add(passage.to)
   }
 }

@@ -4,7 +4,9 @@ import server/members
 import server/saved_state
 import server/store
 import ./roles { Role }
-import ./rows { BuildingIndexes, PlaceIndexes, SavedBuilding, SavedPlace }
+import ./rows {
+  BuildingIndexes, PassageIndexes, PlaceIndexes, SavedBuilding, SavedPassage, SavedPlace,
+}
 
 // A form shows the message that follows each `where`.
 pub type UserName = Text
@@ -15,6 +17,7 @@ pub type State {
   pub names: store.Table<Text, UserName> = store.Table(),
 
   pub places: store.Table<Text, SavedPlace, store.InMemory, PlaceIndexes> = store.Table(),
+  pub passages: store.Table<Text, SavedPassage, store.InMemory, PassageIndexes> = store.Table(),
   pub buildings: store.Table<Text, SavedBuilding, store.InMemory, BuildingIndexes> = store.Table(),
 }
 
@@ -40,7 +43,7 @@ pub State is saved_state.Stored {
   // This runs after every change, whichever mutation, job or sign-up made it. If a rule is broken,
   // nothing is saved.
   fn rules(before: State, after: State, edit tx: saved_state.Tx) {
-    State { names, buildings, places } = after
+    State { names, buildings, places, passages } = after
 
     only_own_name = names.all_changes(before.names, (member_id, _, _) => member_id == tx.user_id)
     tx.guard_rule(
@@ -50,16 +53,25 @@ pub State is saved_state.Stored {
 
     guide_is_unchanged = buildings.all_changes(before.buildings, (_, _, _) => false)
       and places.all_changes(before.places, (_, _, _) => false)
+      and passages.all_changes(before.passages, (_, _, _) => false)
     kept_surveyors = tx.keeps_rule(
       "only surveyors change the guide",
       guide_is_unchanged or tx.role >= Role.surveyor.rank(),
     )
     proved require kept_surveyors
+
+    stays_itself = passages.all_changes(before.passages, (_, old_row, new_row) => {
+      (some(was), some(now)) = (old_row, new_row) else return true
+      now.from == was.from and now.to == was.to and now.kind == was.kind
+    })
+
+    kept_ends = tx.keeps_rule("a passage's ends and its kind never change", stays_itself)
+    proved require kept_ends
   }
 
   // These are also tested on all of the saved rows when a new release starts.
   fn invariants(before: State, after: State, edit checks: saved_state.Checks) {
-    State { buildings, places, .. } = after
+    State { buildings, places, passages, .. } = after
 
     has_building = places.all_new_values(
       before.places,
@@ -71,5 +83,20 @@ pub State is saved_state.Stored {
       })
 
     checks.guard_rule("every place is in a building", has_building)
+
+    has_ends = passages.all_new_values(
+      before.passages,
+      passage => (passage.building_id, passage.from, passage.to),
+      ((building_id, from, to)) => {
+        places.get(from)?.building_id == building_id and places.get(to)?.building_id == building_id
+      },
+    )
+    keeps_ends = places.all_changes(before.places, (id, was, now) => {
+      was?.building_id == now?.building_id
+        or was is none
+        or passages.count_by(it => it.place, id) == 0
+    })
+
+    checks.guard_rule("a passage joins two places of its building", has_ends and keeps_ends)
   }
 }

@@ -1,16 +1,28 @@
 // These tests break each rule on purpose. The mutations never do, so nothing else would notice if a
 // rule were weakened or removed.
 import ../share/building { BuildingDetails }
+import ../share/passage { PassageDetails }
 import ../share/place { PlaceDetails }
 
 const clinic = SavedBuilding { details: BuildingDetails { name: "Clinic", town: "Embu" } }
 const gate = SavedPlace { building_id: "clinic", details: PlaceDetails { name: "Gate" } }
 const yard = SavedPlace { building_id: "clinic", details: PlaceDetails { name: "Yard" } }
+const desk = SavedPlace { building_id: "clinic", details: PlaceDetails { name: "Desk" } }
+
+const ramp = SavedPassage {
+  building_id: "clinic",
+  from: "gate",
+  to: "desk",
+  kind: :ramp,
+  details: PassageDetails { name: "Ramp" },
+}
 
 fn sample_state() -> State {
   var sample = State {}
   sample.buildings.insert("clinic", clinic)
   sample.places.insert("gate", gate)
+  sample.places.insert("desk", desk)
+  sample.passages.insert("ramp", ramp)
   sample
 }
 
@@ -35,6 +47,7 @@ test "only surveyors change the guide" {
   court = SavedBuilding { details: BuildingDetails { name: "Court", town: "Embu" } }
   expect is_allowed(role, db => db.buildings.put(each("clinic", "court"), court)) == may_survey
   expect is_allowed(role, db => db.places.put("yard", yard)) == may_survey
+  expect is_allowed(role, db => db.passages.put("another", ramp)) == may_survey
 }
 
 test "every place is in a building" {
@@ -44,4 +57,20 @@ test "every place is in a building" {
   }))
 
   expect not is_allowed(:admin, db => db.buildings.remove("clinic"))
+}
+
+test "a passage joins two places of its building" {
+  expect not is_allowed(:admin, db => db.places.remove(each("gate", "desk")))
+  astray = each(
+    SavedPassage { ..ramp, from: "gone" },
+    SavedPassage { ..ramp, to: "gone" },
+    SavedPassage { ..ramp, building_id: "court" },
+  )
+  expect not is_allowed(:admin, db => db.passages.put("another", astray))
+}
+
+test "a passage's ends and its kind never change" {
+  changed =
+    each(SavedPassage { ..ramp, kind: :path }, SavedPassage { ..ramp, from: "desk", to: "gate" })
+  expect not is_allowed(:admin, db => db.passages.put("ramp", changed))
 }

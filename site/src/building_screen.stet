@@ -1,11 +1,18 @@
 // One building.
 import icons { Icon }
+import widgets/tabs
 import ../../src/buildings
 import ./building_forms { EditBuildingDialog }
 import ./layout { Shell }
+import ./passages_table { PassagesTable }
 import ./places_table { PlacesTable }
 
-view BuildingScreen(id: Text) at "/buildings/{id}" in Shell {
+table Tab  | label: Str {
+  places   | "Places"
+  passages | "Passages"
+}
+
+view BuildingScreen(id: Text, edit tab: Tab = :places) at "/buildings/{id}" in Shell {
   live building = await Server.buildings.get(id)
   live details = @building.details
   var is_editing = false
@@ -23,7 +30,21 @@ view BuildingScreen(id: Text) at "/buildings/{id}" in Shell {
     }
   </header>
   if not @details.note.is_blank() { <p class="note">{@details.note}</p> }
-  <PlacesTable building={@building}/>
+  <tabs.Tabs
+    id="parts"
+    aria-label="About this building"
+    items={Tab.all}
+    selected={@tab}
+    on.select={@tab = value}
+  >
+    view label(item) { {item.label} }
+  </tabs.Tabs>
+  <tabs.Panel id="parts" class="stack">
+    match @tab {
+      :places => <PlacesTable building={@building}/>
+      :passages => <PassagesTable building={@building}/>
+    }
+  </tabs.Panel>
   if @is_editing {
     <EditBuildingDialog building={@building} on.close={@is_editing = false}/>
   }

@@ -8,7 +8,7 @@ import ./layout { Field, FormButtons, FormDialog }
 pub view NewPlaceDialog(building: ShownBuilding, on.close) {
   // A survey starts from the street.
   var draft = Draft<PlaceDetails>.blank().preset((edit new) => {
-    if building.places.is_empty() { new.kind.set(:entrance) }
+    if building.plan.places.is_empty() { new.kind.set(:entrance) }
   })
 
   <FormDialog title="New place" on.close={on.close()}>

@@ -16,7 +16,7 @@ pub view PlacesTable(building: ShownBuilding) {
     column("details.floor", "Floor"),
   ] + if building.may_survey { [data_table.actions_column("Change", width: 120)] } else { [] }
 
-  live table = data_table.table(building.places, place => place.id, @columns)
+  live table = data_table.table(building.plan.places, place => place.id, @columns)
 
   <div class="row">
     <p class="muted">
@@ -42,7 +42,7 @@ pub view PlacesTable(building: ShownBuilding) {
   if @is_adding {
     <NewPlaceDialog building={building} on.close={@is_adding = false}/>
   }
-  if building.places.first_where(it => it.id == @edited_id) is some(edited) {
+  if building.plan.places.first_where(it => it.id == @edited_id) is some(edited) {
     <EditPlaceDialog place={edited} on.close={@edited_id = none}/>
   }
 }

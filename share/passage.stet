@@ -1,0 +1,15 @@
+// A passage joins two places, and is the same in both directions.
+import ./building { Name, Note }
+
+pub table PassageKind | label: Str {
+  door                | "Door or gate"
+  path                | "Level path or corridor"
+  ramp                | "Ramp or slope"
+  stairs              | "Stairs"
+  lift                | "Lift"
+}
+
+pub data PassageDetails { name: Name, note: Note = "" }
+
+// `from` and `to` are the ids of places.
+pub data Passage { key id: Text, from: Text, to: Text, kind: PassageKind, details: PassageDetails }

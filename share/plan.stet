@@ -1,0 +1,15 @@
+// All of one building's places and passages.
+import ./passage { Passage }
+import ./place { Place }
+
+pub data Plan { places: List<Place>, passages: List<Passage> }
+
+pub fn Plan.place(self, id: Str) -> Place? { @places.first_where(place => place.id == id) }
+
+pub fn Plan.name_of(self, place_id: Str) -> Text {
+  @place(place_id)?.details.name else panic("a plan has both ends of each of its passages")
+}
+
+pub fn Plan.ends_of(self, passage: Passage) -> Text {
+  "{@name_of(passage.from)} to {@name_of(passage.to)}"
+}

@@ -1,0 +1,65 @@
+// The dialogs in which a surveyor describes a passage.
+import editing { Draft }
+import router
+import ../../share/passage { Passage, PassageKind }
+import ../../share/place { Place }
+import ../../src/passages
+import ./layout { Field, FormButtons, FormDialog }
+
+pub view NewPassageDialog(places: List<Place>, on.close) {
+  <FormDialog title="New passage" on.close={on.close()}>
+    <form
+      on.submit={
+        id = await Server.passages.add(form)
+        router.push("/passages/{id}")
+      }
+    >
+      <Field label="Name" name="name" placeholder="Front door" required autofocus/>
+      <label>
+        "Kind of passage"
+        <select name="kind" required>
+          <option value="">"Choose a kind"</option>
+          for kind in PassageKind.all { <option value={kind.name}>{kind.label}</option> }
+        </select>
+      </label>
+      <PlaceSelect label="From" name="from" places={places}/>
+      <PlaceSelect label="To" name="to" places={places}/>
+      <label>
+        "Good to know" <textarea name="note" placeholder="Heavy, and opens outwards"></textarea>
+      </label>
+      <FormButtons submit="Add passage" on.cancel={on.close()}/>
+    </form>
+  </FormDialog>
+}
+
+view PlaceSelect(label: Str, places: List<Place>, ...select) {
+  <div>
+    <label>
+      {label}
+      <select required ...>
+        <option value="">"Choose a place"</option>
+        for place in places { <option value={place.id}>{place.details.name}</option> }
+      </select>
+    </label>
+  </div>
+}
+
+pub view EditPassageDialog(passage: Passage, on.close) {
+  var draft = Draft.of(passage.details)
+
+  <FormDialog title="About this passage" on.close={on.close()}>
+    <form
+      edits={edit @draft}
+      key={passage.id}
+      on.submit={
+        await Server.passages.update(passage.id, form)
+        on.close()
+      }
+    >
+      <Field label="Name" value={edit @draft.name} required autofocus/>
+      <label>"Good to know" <textarea value={edit @draft.note}></textarea></label>
+      <p class="muted">"To change its kind or its ends, remove it and add the right passage."</p>
+      <FormButtons submit="Save" on.cancel={on.close()}/>
+    </form>
+  </FormDialog>
+}

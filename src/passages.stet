@@ -1,0 +1,66 @@
+// Adding, editing and removing the passages between places.
+import calls { Edit, Seen }
+import server/backend { Tx, User }
+import ../share/passage { Passage, PassageDetails, PassageKind }
+import ./access
+import ./rows { SavedPassage }
+import ./state { State }
+
+pub data ShownPassage {
+  passage: Passage,
+  ends: Text,
+  building_id: Text,
+  building_name: Text,
+  may_survey: Bool,
+}
+
+export query get(user: User?, db: State, id: Text) -> ShownPassage by anyone {
+  saved = access.passage(db, id)
+  passage = saved.shown(id)
+  ShownPassage {
+    passage,
+    ends: access.plan(db, saved.building_id).ends_of(passage),
+    building_id: saved.building_id,
+    building_name: access.building(db, saved.building_id).details.name,
+    may_survey: user is some(known) and access.may_survey(known.role),
+  }
+}
+
+export mutation add(
+  edit db: State,
+  edit tx: Tx,
+  from: Text,
+  to: Text,
+  kind: PassageKind,
+  details: PassageDetails,
+) -> Text {
+  access.check_surveyor(tx.role)
+  building_id = access.place(db, from).building_id
+  if from == to or access.place(db, to).building_id != building_id {
+    fail calls.invalid("Choose two different places in the same building.", field: "to")
+  }
+
+  id = tx.new_id()
+  db.passages.insert(id, SavedPassage { building_id, from, to, kind, details })
+  id
+}
+
+export mutation update(
+  edit db: State,
+  edit tx: Tx,
+  id: Text,
+  change: Edit<PassageDetails>,
+) -> PassageDetails {
+  access.check_surveyor(tx.role)
+  var passage = access.passage(db, id)
+  passage.details = change.over(passage.details)
+  db.passages.put(id, passage)
+  passage.details
+}
+
+export mutation remove(edit db: State, edit tx: Tx, seen: Seen<Passage>) {
+  access.check_surveyor(tx.role)
+  id = seen.value.id
+  seen.check_unchanged(access.passage(db, id).shown(id))
+  db.passages.remove(id)
+}

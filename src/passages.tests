@@ -1,0 +1,82 @@
+import test_tabs { css, open_tab }
+import server/scenarios { TestClient, anonymous }
+import ../share/building { Name }
+import ../share/place { PlaceDetails }
+import ./account { joined }
+import ./buildings
+import ./main { play }
+import ./people { surveyor }
+import ./places { new_building }
+
+with scenarios
+
+// The ids in a building whose gate is joined to its desk by one ramp.
+pub data Clinic { id: Text, gate: Text, desk: Text, ramp: Text }
+
+pub fn new_clinic(by: TestClient, name: Name = "Clinic") -> Clinic {
+  id = new_building(by, name)
+  gate = by.send(Server.places.add(id, PlaceDetails { name: "Gate", kind: :entrance }))
+  desk = by.send(Server.places.add(id, PlaceDetails { name: "Desk", kind: :counter }))
+  ramp = by.send(Server.passages.add(gate, desk, :ramp, PassageDetails { name: "Ramp" }))
+  Clinic { id, gate, desk, ramp }
+}
+
+pub fn current(id: Str) -> Passage { anonymous().send(Server.passages.get(id)).passage }
+
+test "a surveyor adds a passage, renames it and removes it" with test_tabs {
+  play(() => {
+    otieno = surveyor("otieno")
+    tab = otieno.open_tab("/buildings/{new_clinic(otieno).id}?tab=passages")
+    tab.click("Add a passage")
+    tab.type("Name", "Steps")
+    tab.type("Kind of passage", "Stairs")
+    tab.type("From", "Desk")
+    tab.type("To", "Desk")
+    tab.click("Add passage")
+    expect tab.is_visible("Choose two different places in the same building.")
+    tab.type("To", "Gate")
+    tab.click("Add passage")
+    expect tab.texts(css("hgroup > *")) == ["Steps", "Stairs · Desk to Gate"]
+    expect not open_tab(tab.address(), browser: "visitor").is_visible("Change")
+
+    tab.click("Change")
+    tab.click("Edit name and note")
+    tab.type("Name", "Back steps")
+    tab.click("Save")
+    tab.click("Clinic")
+    expect tab.texts(css(".titled > *")) == ["Ramp", "Gate to Desk", "Back steps", "Desk to Gate"]
+
+    tab.click("Back steps")
+    tab.click("Change")
+    tab.click("Remove passage")
+    tab.click("Remove")
+    expect tab.texts(css(".row-link")) == ["Ramp"]
+  })
+}
+
+test "a passage can't leave its building, or lose one of its ends" {
+  play(() => {
+    otieno = surveyor("otieno")
+    (clinic, other) = (new_clinic(otieno), new_clinic(otieno, name: "Annex"))
+    bridging =
+      Server.passages.add(clinic.gate, other.desk, :path, PassageDetails { name: "Bridge" })
+    expect otieno.send(bridging) fails e and e.message.contains("in the same building")
+
+    for place in otieno.send(Server.buildings.get(clinic.id)).plan.places {
+      expect otieno.send(Server.places.remove(Seen.of(place))) fails e
+        and e.message == "Passages still lead to that place. Remove them first."
+    }
+  })
+}
+
+test "a reader can't add, edit or remove a passage" {
+  play(() => {
+    (clinic, amina) = (new_clinic(surveyor("otieno")), joined("amina"))
+    (ramp, door) = (current(clinic.ramp), PassageDetails { name: "Door" })
+    expect amina.send(Server.passages.add(clinic.gate, clinic.desk, :door, door)) fails e
+      and e.kind is :forbidden
+    expect amina.send(Server.passages.update(ramp.id, Edit.of(ramp.details, door))) fails e
+      and e.kind is :forbidden
+    expect amina.send(Server.passages.remove(Seen.of(ramp))) fails e and e.kind is :forbidden
+  })
+}
