@@ -1,5 +1,6 @@
 // A passage joins two places, and is the same in both directions.
 import ./building { Name, Note }
+import ./measure { Measure, Readings }
 
 pub table PassageKind | label: Str {
   door                | "Door or gate"
@@ -9,7 +10,16 @@ pub table PassageKind | label: Str {
   lift                | "Lift"
 }
 
+pub fn PassageKind.needs(self, measure: Measure) -> Bool { measure != :slope or self == :ramp }
+
 pub data PassageDetails { name: Name, note: Note = "" }
 
 // `from` and `to` are the ids of places.
-pub data Passage { key id: Text, from: Text, to: Text, kind: PassageKind, details: PassageDetails }
+pub data Passage {
+  key id: Text,
+  from: Text,
+  to: Text,
+  kind: PassageKind,
+  details: PassageDetails,
+  readings: Readings,
+}

@@ -2,6 +2,7 @@
 import unicode
 import server/store
 import ../share/building { BuildingDetails }
+import ../share/measure { Readings }
 import ../share/passage { Passage, PassageDetails, PassageKind }
 import ../share/place { Place, PlaceDetails }
 
@@ -41,10 +42,11 @@ pub data SavedPassage {
   to: Text,
   kind: PassageKind,
   details: PassageDetails,
+  readings: Readings = Readings {},
 } where from != to
 
 pub fn SavedPassage.shown(self, id: Str) -> Passage {
-  Passage { id, from: @from, to: @to, kind: @kind, details: @details }
+  Passage { id, from: @from, to: @to, kind: @kind, details: @details, readings: @readings }
 }
 
 pub data PassageIndexes { building: store.Index<Text>, place: store.Index<Text> }

@@ -3,6 +3,7 @@
 import server/members
 import server/saved_state
 import server/store
+import ../share/measure { Measure }
 import ./roles { Role }
 import ./rows {
   BuildingIndexes, PassageIndexes, PlaceIndexes, SavedBuilding, SavedPassage, SavedPlace,
@@ -67,6 +68,14 @@ pub State is saved_state.Stored {
 
     kept_ends = tx.keeps_rule("a passage's ends and its kind never change", stays_itself)
     proved require kept_ends
+
+    one_at_a_time = passages.all_changes(before.passages, (_, old_row, new_row) => {
+      (some(was), some(now)) = (old_row, new_row) else return true
+      Measure.all.count(it => now.readings.get(it) != was.readings.get(it)) <= 1
+    })
+
+    kept_others = tx.keeps_rule("correcting one measurement never changes another", one_at_a_time)
+    proved require kept_others
   }
 
   // These are also tested on all of the saved rows when a new release starts.

@@ -1,6 +1,7 @@
 // These tests break each rule on purpose. The mutations never do, so nothing else would notice if a
 // rule were weakened or removed.
 import ../share/building { BuildingDetails }
+import ../share/measure { Reading, Readings }
 import ../share/passage { PassageDetails }
 import ../share/place { PlaceDetails }
 
@@ -73,4 +74,16 @@ test "a passage's ends and its kind never change" {
   changed =
     each(SavedPassage { ..ramp, kind: :path }, SavedPassage { ..ramp, from: "desk", to: "gate" })
   expect not is_allowed(:admin, db => db.passages.put("ramp", changed))
+}
+
+const reading = Reading { amount: 90, taken_at: Moment.epoch() }
+
+fn measure_ramp(edit db: State, readings: Readings) {
+  db.passages.put("ramp", SavedPassage { ..ramp, readings })
+}
+
+test "correcting one measurement never changes another" {
+  expect is_allowed(:surveyor, db => measure_ramp(edit db, Readings { width: reading }))
+  two = each(Readings { width: reading, step: reading }, Readings { step: reading, slope: reading })
+  expect not is_allowed(:surveyor, db => measure_ramp(edit db, two))
 }

@@ -4,8 +4,10 @@ import icons { Icon }
 import router
 import widgets/dialog
 import widgets/menus
+import ../../share/measure { Measure }
 import ../../src/passages { ShownPassage }
 import ./layout { Shell }
+import ./measure_card { MeasureCard }
 import ./passage_forms { EditPassageDialog }
 
 view PassageScreen(id: Text) at "/passages/{id}" in Shell {
@@ -24,6 +26,16 @@ view PassageScreen(id: Text) at "/passages/{id}" in Shell {
     if @shown.may_survey { <PassageMenu shown={@shown}/> }
   </header>
   if not @passage.details.note.is_blank() { <p class="note">{@passage.details.note}</p> }
+  <div class="columns">
+    for measure in Measure.all if @passage.kind.needs(measure) {
+      <MeasureCard passage={@passage} measure={measure} may_survey={@shown.may_survey}/>
+    }
+  </div>
+  if @shown.may_survey {
+    <p class="muted">
+      "Save a figure again to say that it's still right. Save it blank to withdraw it."
+    </p>
+  }
 }
 
 view PassageMenu(shown: ShownPassage) {

@@ -2,12 +2,21 @@
 import fields
 import icons { Icon }
 import extra/data_table { column }
-import ../../share/passage { Passage }
+import ../../share/measure { Amount, Measure }
+import ../../share/passage { Passage, PassageKind }
 import ../../share/plan { Plan }
 import ../../src/buildings { ShownBuilding }
 import ./passage_forms { NewPassageDialog }
 
-data Row { id: Text, name: Text, ends: Text, kind: Text }
+data Row {
+  id: Text,
+  name: Text,
+  ends: Text,
+  kind: PassageKind,
+  width: Amount?,
+  step: Amount?,
+  slope: Amount?,
+}
 
 Row is fields.Fields
 
@@ -16,7 +25,10 @@ fn Row.new(plan: Plan, passage: Passage) -> Row {
     id: passage.id,
     name: passage.details.name,
     ends: plan.ends_of(passage),
-    kind: passage.kind.label,
+    kind: passage.kind,
+    width: passage.readings.width?.amount,
+    step: passage.readings.step?.amount,
+    slope: passage.readings.slope?.amount,
   }
 }
 
@@ -26,6 +38,9 @@ pub view PassagesTable(building: ShownBuilding) {
   live columns = [
     column("name", "Passage"),
     column("kind", "Kind"),
+    column("width", "Width"),
+    column("step", "Step"),
+    column("slope", "Slope"),
   ]
 
   live table = data_table.table(@rows, row => row.id, @columns)
@@ -47,12 +62,25 @@ pub view PassagesTable(building: ShownBuilding) {
           <a class="row-link" href="/passages/{row.id}">{row.name}</a>
           <small>{row.ends}</small>
         </div>
-        else => "{row.kind}"
+        "kind" => "{row.kind.label}"
+        "width" => <Figure kind={row.kind} measure={:width} amount={row.width}/>
+        "step" => <Figure kind={row.kind} measure={:step} amount={row.step}/>
+        else => <Figure kind={row.kind} measure={:slope} amount={row.slope}/>
       }
     }
   </data_table.Table>
   if @table.page_count > 1 { <data_table.Footer table={@table}/> }
   if @is_adding {
     <NewPassageDialog places={building.plan.places} on.close={@is_adding = false}/>
+  }
+}
+
+view Figure(kind: PassageKind, measure: Measure, amount: Amount?) {
+  if amount is some(measured) {
+    {measure.show(measured)}
+  } else if kind.needs(measure) {
+    <span class="badge warning">"Not measured"</span>
+  } else {
+    <span class="muted">"–"</span>
   }
 }

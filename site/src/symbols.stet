@@ -1,6 +1,7 @@
 // The icon for each kind of thing in the guide.
 import icons { Drawing }
 import ../../share/building { BuildingKind }
+import ../../share/measure { Measure }
 
 pub table of_building(kind: BuildingKind) -> Drawing {
   :government => icons.landmark
@@ -11,4 +12,10 @@ pub table of_building(kind: BuildingKind) -> Drawing {
   :commerce   => icons.store
   :worship    => icons.hand_heart
   :other      => icons.building_2
+}
+
+pub table of_measure(measure: Measure) -> Drawing {
+  :width => icons.move_horizontal
+  :step  => icons.arrow_up_from_line
+  :slope => icons.triangle_right
 }

@@ -1,0 +1,64 @@
+// One of a passage's measurements. Each has a form of its own, and is saved by itself.
+import editing { Draft }
+import icons { Icon }
+import widgets/relative_time { RelativeTime }
+import widgets/toasts
+import ../../share/measure { Measure }
+import ../../share/passage { Passage }
+import ../../src/measurements
+import ./symbols
+
+table how_to_take(measure: Measure) -> Str {
+  :width => "The narrowest gap, with any door fully open. Enter 300 for anything wider."
+  :step  => "The tallest single step, kerb or sill. Enter 0 if it's level."
+  :slope => "How many centimetres it rises in one level metre, at its steepest. 1 in 12 is 8.3."
+}
+
+pub view MeasureCard(passage: Passage, measure: Measure, may_survey: Bool) {
+  <div class="card stack measure" id="card-{measure.name}">
+    <div class="row">
+      <span class="emblem"><Icon name={symbols.of_measure(measure)}/></span>
+      <h2>{measure.label}</h2>
+    </div>
+    <div>
+      if passage.readings.get(measure) is some(reading) {
+        <p class="figure">{measure.show(reading.amount)}</p>
+        <p class="muted">"Measured " <RelativeTime at={reading.taken_at} is_past={true}/></p>
+      } else {
+        <p class="figure warning">"Not measured"</p>
+        <p class="muted">"Until it is, no way through here is usable."</p>
+      }
+    </div>
+    if may_survey { <MeasureForm passage={passage} measure={measure}/> }
+  </div>
+}
+
+view MeasureForm(passage: Passage, measure: Measure) {
+  var draft = Draft.of(passage.readings.get(measure)?.amount)
+
+  <form
+    edits={edit @draft}
+    key="{passage.id} {measure.name}"
+    on.submit={
+      await Server.measurements.record(passage.id, measure, form)
+      toasts.show("Saved the {measure.noun}.", kind: :success)
+    }
+  >
+    <div class="entry">
+      <div>
+        <div class="input">
+          <input
+            aria-label="{measure.label} in {measure.unit}"
+            aria-describedby="help-{measure.name}"
+            inputmode="decimal"
+            autocomplete="off"
+            value={edit @draft}
+          />
+          <span>{measure.unit}</span>
+        </div>
+      </div>
+      <button>"Save {measure.noun}"</button>
+    </div>
+    <small class="muted" id="help-{measure.name}">{how_to_take(measure)}</small>
+  </form>
+}

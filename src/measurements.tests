@@ -1,0 +1,142 @@
+import calls { ExportCall, Seen }
+import tasks
+import test_tabs { css, open_tab }
+import server/scenarios { anonymous, kill, start, wait }
+import ../share/passage { PassageDetails }
+import ./account { joined }
+import ./main { play }
+import ./passages { current, new_clinic }
+import ./people { surveyor }
+
+with scenarios
+
+pub fn recording(id: Str, measure: Measure, was: Amount?, now: Amount?) -> ExportCall<Amount?> {
+  Server.measurements.record(id, measure, Edit.of(was, now))
+}
+
+// The width, step and slope that are saved.
+fn figures(id: Str) -> List<Text> {
+  readings = current(id).readings
+  Measure.all.map(it => readings.get(it).map(reading => it.show(reading.amount)) else "-")
+}
+
+test "a surveyor measures a ramp, and a visitor reads the figures" with test_tabs {
+  play(() => {
+    otieno = surveyor("otieno")
+    clinic = new_clinic(otieno)
+    tab = otieno.open_tab("/passages/{clinic.ramp}")
+    tab.type("Clear width in cm", "120")
+    tab.type("Steepest slope in %", "8.3")
+    tab.click("Save width")
+    tab.click("Save slope")
+
+    visitor = open_tab("/buildings/{clinic.id}?tab=passages", browser: "visitor")
+    expect visitor.texts(css("td"))[2..] == ["120 cm", "Not measured", "8.3%"]
+    visitor.click("Ramp")
+    expect visitor.texts(css(".figure")) == ["120 cm", "Not measured", "8.3%"]
+    expect not visitor.is_visible("Save width")
+
+    tab.type("Clear width in cm", "")
+    tab.click("Save width")
+    expect figures(clinic.ramp) == ["-", "-", "8.3%"]
+  })
+}
+
+test "a width in millimetres, or below zero, is refused" with test_tabs {
+  play(() => {
+    otieno = surveyor("otieno")
+    ramp = new_clinic(otieno).ramp
+    tab = otieno.open_tab("/passages/{ramp}")
+    tab.type("Clear width in cm", each("800", "-1"))
+    tab.click("Save width")
+    expect tab.is_visible("Enter a number from 0 to 300.")
+    expect figures(ramp) == ["-", "-", "-"]
+  })
+}
+
+test "only surveyors measure, and only a ramp has a slope" {
+  play(() => {
+    otieno = surveyor("otieno")
+    clinic = new_clinic(otieno)
+    measuring = recording(clinic.ramp, :width, none, 90)
+    expect joined("amina").send(measuring) fails e and e.kind is :forbidden
+    expect anonymous().send(measuring) fails e and e.kind is :signed_out
+
+    door = otieno.send(Server.passages.add(clinic.gate, clinic.desk, :door, PassageDetails {
+      name: "Door",
+    }))
+
+    expect otieno.send(recording(door, :slope, none, 5)) fails e
+      and e.message == "Only a ramp has a slope to measure."
+  })
+}
+
+test "three surveyors measure different things at once, and all are kept" {
+  play(() => {
+    team = ["otieno", "wanjiru", "kip"].map(name => surveyor(name))
+    ramp = new_clinic(team[0]).ramp
+    calls_made = [
+      recording(ramp, :width, none, 90),
+      recording(ramp, :step, none, 2),
+      recording(ramp, :slope, none, 7),
+    ]
+    simulate(only: [], () => {
+      _ = tasks.map_index(3, i => team[i].send(calls_made[i]))
+      expect figures(ramp) == ["90 cm", "2 cm", "7%"]
+    })
+  })
+}
+
+test "of two who correct the same figure at once, just one is saved" {
+  play(() => {
+    team = ["otieno", "wanjiru"].map(name => surveyor(name))
+    ramp = new_clinic(team[0]).ramp
+    widths: List<Amount> = [80, 90]
+    simulate(only: [], () => {
+      replies = tasks.map_index(2, i => team[i].post_call(recording(ramp, :width, none, widths[i])))
+      expect replies.count(reply => reply.status() == 200) == 1
+      expect figures(ramp)[0] == if replies[0].status() == 200 { "80 cm" } else { "90 cm" }
+    })
+  })
+}
+
+test "a late save keeps a colleague's other figure, and asks before replacing the same one"
+    with test_tabs {
+  play(() => {
+    (otieno, wanjiru) = (surveyor("otieno"), surveyor("wanjiru"))
+    ramp = new_clinic(otieno).ramp
+    tab = otieno.open_tab("/passages/{ramp}")
+    tab.type("Clear width in cm", "90")
+    tab.type("Steepest slope in %", "6")
+    tab.set_network(:late_request(2s))
+    tab.click("Save width")
+    tab.click("Save slope")
+    _ = wanjiru.send(recording(ramp, :step, none, 3))
+    _ = wanjiru.send(recording(ramp, :slope, none, 11))
+    wait(20s)
+    tab.set_network(:ok)
+    expect figures(ramp) == ["90 cm", "3 cm", "11%"]
+    expect tab.has_text(css("#card-slope"), "while you were editing")
+
+    tab.click("Keep mine")
+    tab.click("Save slope")
+    expect figures(ramp) == ["90 cm", "3 cm", "6%"]
+  })
+}
+
+test "an old screen's rename keeps a new measurement, and its Remove is refused" {
+  play(() => {
+    otieno = surveyor("otieno")
+    seen = current(new_clinic(otieno).ramp)
+    _ = surveyor("wanjiru").send(recording(seen.id, :step, none, 3))
+    expect otieno.send(Server.passages.remove(Seen.of(seen))) fails e
+      and e.code == "changed_elsewhere"
+    _ = otieno.send(Server.passages.update(seen.id, Edit.of(seen.details, PassageDetails {
+      name: "Slope",
+    })))
+
+    kill()
+    start([])
+    expect figures(seen.id) == ["-", "3 cm", "-"]
+  })
+}
