@@ -1,8 +1,9 @@
 // Who may do what. Every test of who the user is goes here, and exports get their rows from it.
 import calls
+import server/backend { User }
 import ../share/plan { Plan }
 import ./roles { Role }
-import ./rows { SavedBuilding, SavedPassage, SavedPlace }
+import ./rows { SavedBuilding, SavedEntry, SavedPassage, SavedPlace }
 import ./state { State }
 
 pub fn may_survey(rank: Int) -> Bool { rank >= Role.surveyor.rank() }
@@ -35,4 +36,12 @@ pub fn plan(db: State, building_id: Str) -> Plan {
     places: places.map(row => row.value().shown(row.key())),
     passages: passages.map(row => row.value().shown(row.key())),
   }
+}
+
+// ## What only surveyors may read
+
+// Oldest first, with each entry's key.
+pub fn history(db: State, user: User, passage_id: Str) -> List<((Text, Text), SavedEntry)> {
+  check_surveyor(user.role)
+  db.history.all().under(passage_id).to_list()
 }

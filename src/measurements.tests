@@ -140,3 +140,56 @@ test "an old screen's rename keeps a new measurement, and its Remove is refused"
     expect figures(seen.id) == ["-", "3 cm", "-"]
   })
 }
+
+test "the history says who did what, newest first, and only to surveyors" with test_tabs {
+  play(() => {
+    (otieno, wanjiru) = (surveyor("otieno"), surveyor("wanjiru"))
+    ramp = new_clinic(otieno).ramp
+    expect otieno.send(recording(ramp, :width, none, none)) fails e
+      and e.message == "Enter the figure that you measured."
+    _ = otieno.send(recording(ramp, :width, none, 90))
+    _ = wanjiru.send(recording(ramp, :width, 90, 85.5))
+    wait(3h)
+    tab = otieno.open_tab("/passages/{ramp}")
+    expect tab.has_text(css("#card-width"), "Measured 3 hours ago")
+    tab.click("Save width")
+    expect not tab.has_text(css("#card-width"), "3 hours ago")
+    _ = wanjiru.send(recording(ramp, :width, 85.5, none))
+    wait(15s)
+    expect tab.texts(css(".history p")) == [
+      "wanjiru withdrew the width",
+      "otieno confirmed the width as 85.5 cm",
+      "wanjiru corrected the width from 90 cm to 85.5 cm",
+      "otieno measured the width as 90 cm",
+    ]
+    expect joined("amina").send(Server.measurements.history(ramp)) fails e and e.kind is :forbidden
+
+    otieno.send(Server.passages.remove(Seen.of(current(ramp))))
+    expect otieno.send(Server.measurements.history(ramp)).is_empty()
+  })
+}
+
+test "a figure is saved once, whatever the network does" with test_tabs {
+  play(() => {
+    otieno = surveyor("otieno")
+    ramp = new_clinic(otieno).ramp
+    tab = otieno.open_tab("/passages/{ramp}")
+    tab.type("Highest step in cm", "0")
+    tab.set_network(each(:lost_request(1), :lost_reply(1), :repeat(5s)))
+    tab.click("Save step")
+    wait(45s)
+    expect tab.texts(css(".history p")) == ["otieno measured the step as 0 cm"]
+  })
+}
+
+test "a figure and its history are saved once, even if the server crashes or its disk fails" {
+  play(() => {
+    otieno = surveyor("otieno")
+    ramp = new_clinic(otieno).ramp
+    same_call = otieno.with_header("idempotency-key", "first-width")
+    _ = simulate(() => same_call.post_call(recording(ramp, :width, none, 90)))
+    _ = same_call.send(recording(ramp, :width, none, 90))
+    expect figures(ramp) == ["90 cm", "-", "-"]
+    expect otieno.send(Server.measurements.history(ramp)).size == 1
+  })
+}

@@ -62,5 +62,5 @@ export mutation remove(edit db: State, edit tx: Tx, seen: Seen<Passage>) {
   access.check_surveyor(tx.role)
   id = seen.value.id
   seen.check_unchanged(access.passage(db, id).shown(id))
-  db.passages.remove(id)
+  db.remove_passage(id)
 }

@@ -2,7 +2,7 @@
 import unicode
 import server/store
 import ../share/building { BuildingDetails }
-import ../share/measure { Readings }
+import ../share/measure { Amount, Measure, Readings }
 import ../share/passage { Passage, PassageDetails, PassageKind }
 import ../share/place { Place, PlaceDetails }
 
@@ -58,3 +58,6 @@ pub PassageIndexes is store.Indexes<Text, SavedPassage> {
     @place.add(passage.to)
   }
 }
+
+// One change to one of a passage's measurements.
+pub data SavedEntry { measure: Measure, was: Amount?, now: Amount?, surveyor_id: Text, at: Moment }

@@ -3,10 +3,11 @@
 import server/members
 import server/saved_state
 import server/store
-import ../share/measure { Measure }
+import ../share/measure { Amount, Measure, Reading, Readings }
 import ./roles { Role }
 import ./rows {
-  BuildingIndexes, PassageIndexes, PlaceIndexes, SavedBuilding, SavedPassage, SavedPlace,
+  BuildingIndexes, PassageIndexes, PlaceIndexes, SavedBuilding, SavedEntry, SavedPassage,
+  SavedPlace,
 }
 
 // A form shows the message that follows each `where`.
@@ -19,6 +20,9 @@ pub type State {
 
   pub places: store.Table<Text, SavedPlace, store.InMemory, PlaceIndexes> = store.Table(),
   pub passages: store.Table<Text, SavedPassage, store.InMemory, PassageIndexes> = store.Table(),
+
+  // By the passage's id, and then the entry's.
+  pub history: store.Table<(Text, Text), SavedEntry> = store.Table(),
   pub buildings: store.Table<Text, SavedBuilding, store.InMemory, BuildingIndexes> = store.Table(),
 }
 
@@ -44,7 +48,7 @@ pub State is saved_state.Stored {
   // This runs after every change, whichever mutation, job or sign-up made it. If a rule is broken,
   // nothing is saved.
   fn rules(before: State, after: State, edit tx: saved_state.Tx) {
-    State { names, buildings, places, passages } = after
+    State { names, buildings, places, passages, history } = after
 
     only_own_name = names.all_changes(before.names, (member_id, _, _) => member_id == tx.user_id)
     tx.guard_rule(
@@ -55,6 +59,7 @@ pub State is saved_state.Stored {
     guide_is_unchanged = buildings.all_changes(before.buildings, (_, _, _) => false)
       and places.all_changes(before.places, (_, _, _) => false)
       and passages.all_changes(before.passages, (_, _, _) => false)
+      and history.all_changes(before.history, (_, _, _) => false)
     kept_surveyors = tx.keeps_rule(
       "only surveyors change the guide",
       guide_is_unchanged or tx.role >= Role.surveyor.rank(),
@@ -76,6 +81,21 @@ pub State is saved_state.Stored {
 
     kept_others = tx.keeps_rule("correcting one measurement never changes another", one_at_a_time)
     proved require kept_others
+
+    is_recorded = passages.all_changes(before.passages, (id, was, now) => {
+      now is none
+        or now?.readings == (was?.readings else Readings {})
+        or history.count_under(id) > before.history.count_under(id)
+    })
+
+    is_signed = history.all_new_values(before.history, it => it.surveyor_id, id => id == tx.user_id)
+    tx.guard_rule("every measurement is recorded in its surveyor's name", is_recorded and is_signed)
+
+    history_lasts = history.all_changes(before.history, ((passage_id, _), was, now) => {
+      was is none or (now is none and not passages.has(passage_id))
+    })
+
+    tx.guard_rule("a passage's history lasts as long as it does", history_lasts)
   }
 
   // These are also tested on all of the saved rows when a new release starts.
@@ -108,4 +128,25 @@ pub State is saved_state.Stored {
 
     checks.guard_rule("a passage joins two places of its building", has_ends and keeps_ends)
   }
+}
+
+pub fn State.set_measurement(
+  edit self,
+  edit tx: saved_state.Tx,
+  passage_id: Str,
+  measure: Measure,
+  now: Amount?,
+) {
+  var passage = @passages.get(passage_id) else panic("the caller has found the passage")
+  was = passage.readings.get(measure)?.amount
+  passage.readings.set(measure, now.map(amount => Reading { amount, taken_at: tx.now }))
+  @passages.put(passage_id, passage)
+
+  entry = SavedEntry { measure, was, now, surveyor_id: tx.user_id, at: tx.now }
+  @history.insert((passage_id, tx.new_id()), entry)
+}
+
+pub fn State.remove_passage(edit self, id: Str) {
+  for key in @history.all().under(id).keys() { @history.remove(key) }
+  @passages.remove(id)
 }

@@ -1,7 +1,6 @@
 // These tests break each rule on purpose. The mutations never do, so nothing else would notice if a
 // rule were weakened or removed.
 import ../share/building { BuildingDetails }
-import ../share/measure { Reading, Readings }
 import ../share/passage { PassageDetails }
 import ../share/place { PlaceDetails }
 
@@ -18,12 +17,21 @@ const ramp = SavedPassage {
   details: PassageDetails { name: "Ramp" },
 }
 
+const entry = SavedEntry {
+  measure: :width,
+  was: none,
+  now: 90,
+  surveyor_id: "ann",
+  at: Moment.epoch(),
+}
+
 fn sample_state() -> State {
   var sample = State {}
   sample.buildings.insert("clinic", clinic)
   sample.places.insert("gate", gate)
   sample.places.insert("desk", desk)
   sample.passages.insert("ramp", ramp)
+  sample.history.insert(("ramp", "1"), entry)
   sample
 }
 
@@ -80,10 +88,30 @@ const reading = Reading { amount: 90, taken_at: Moment.epoch() }
 
 fn measure_ramp(edit db: State, readings: Readings) {
   db.passages.put("ramp", SavedPassage { ..ramp, readings })
+  db.history.insert(("ramp", "2"), entry)
 }
 
 test "correcting one measurement never changes another" {
   expect is_allowed(:surveyor, db => measure_ramp(edit db, Readings { width: reading }))
   two = each(Readings { width: reading, step: reading }, Readings { step: reading, slope: reading })
   expect not is_allowed(:surveyor, db => measure_ramp(edit db, two))
+}
+
+test "every measurement is recorded in its surveyor's name" {
+  measured = SavedPassage { ..ramp, readings: Readings { width: reading } }
+  expect not is_allowed(:admin, db => db.passages.put(each("ramp", "another"), measured))
+  expect not is_allowed(:admin, db => db.history.put(("ramp", "2"), SavedEntry {
+    ..entry,
+    surveyor_id: "bo",
+  }))
+}
+
+test "a passage's history lasts as long as it does" {
+  expect not is_allowed(:admin, db => db.history.remove(("ramp", "1")))
+  expect not is_allowed(:admin, db => db.history.put(("ramp", "1"), SavedEntry {
+    ..entry,
+    now: 80,
+  }))
+
+  expect is_allowed(:surveyor, db => db.remove_passage("ramp"))
 }

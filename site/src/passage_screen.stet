@@ -6,6 +6,7 @@ import widgets/dialog
 import widgets/menus
 import ../../share/measure { Measure }
 import ../../src/passages { ShownPassage }
+import ./history_list { HistoryList }
 import ./layout { Shell }
 import ./measure_card { MeasureCard }
 import ./passage_forms { EditPassageDialog }
@@ -35,6 +36,7 @@ view PassageScreen(id: Text) at "/passages/{id}" in Shell {
     <p class="muted">
       "Save a figure again to say that it's still right. Save it blank to withdraw it."
     </p>
+    <HistoryList passage_id={id}/>
   }
 }
 
