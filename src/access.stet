@@ -1,6 +1,8 @@
 // Who may do what. Every test of who the user is goes here, and exports get their rows from it.
 import calls
 import server/backend { User }
+import server/private_rows
+import ../share/limits { Limits }
 import ../share/plan { Plan }
 import ./roles { Role }
 import ./rows { SavedBuilding, SavedEntry, SavedPassage, SavedPlace }
@@ -44,4 +46,13 @@ pub fn plan(db: State, building_id: Str) -> Plan {
 pub fn history(db: State, user: User, passage_id: Str) -> List<((Text, Text), SavedEntry)> {
   check_surveyor(user.role)
   db.history.all().under(passage_id).to_list()
+}
+
+// ## What only its owner may read
+
+pub fn own_limits(db: State, user: User) -> Limits? {
+  claim if result is not none { db.limits.row(user.id)?.owner == user.id }
+
+  stored = try db.limits.get(user.id)
+  stored.read(private_rows.read_as(user.id))?.limits
 }

@@ -5,6 +5,7 @@ import ./account
 import ./account_mail
 import ./buildings
 import ./measurements
+import ./my_limits
 import ./passages
 import ./people
 import ./places
@@ -23,6 +24,7 @@ pub fn add(edit router: backend.Router) {
   account.add_routes(edit router)
   buildings.add_routes(edit router)
   measurements.add_routes(edit router)
+  my_limits.add_routes(edit router)
   passages.add_routes(edit router)
   people.add_routes(edit router)
   places.add_routes(edit router)

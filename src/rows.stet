@@ -2,9 +2,12 @@
 import unicode
 import server/store
 import ../share/building { BuildingDetails }
+import ../share/limits { Limits }
 import ../share/measure { Amount, Measure, Readings }
 import ../share/passage { Passage, PassageDetails, PassageKind }
 import ../share/place { Place, PlaceDetails }
+
+pub data SavedLimits { limits: Limits }
 
 pub data SavedBuilding { details: BuildingDetails }
 

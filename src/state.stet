@@ -1,13 +1,14 @@
 // What the server saves, and the rules that it follows. Rows are held in memory, and each change is
 // synced to a log on disk before the reply is sent.
 import server/members
+import server/private_rows { Private }
 import server/saved_state
 import server/store
 import ../share/measure { Amount, Measure, Reading, Readings }
 import ./roles { Role }
 import ./rows {
-  BuildingIndexes, PassageIndexes, PlaceIndexes, SavedBuilding, SavedEntry, SavedPassage,
-  SavedPlace,
+  BuildingIndexes, PassageIndexes, PlaceIndexes, SavedBuilding, SavedEntry, SavedLimits,
+  SavedPassage, SavedPlace,
 }
 
 // A form shows the message that follows each `where`.
@@ -17,6 +18,7 @@ pub type UserName = Text
 pub type State {
   // By user id. Show these to others, and not email addresses.
   pub names: store.Table<Text, UserName> = store.Table(),
+  pub limits: store.Table<Text, Private<SavedLimits>> = store.Table(),  // by user id
 
   pub places: store.Table<Text, SavedPlace, store.InMemory, PlaceIndexes> = store.Table(),
   pub passages: store.Table<Text, SavedPassage, store.InMemory, PassageIndexes> = store.Table(),
@@ -48,13 +50,20 @@ pub State is saved_state.Stored {
   // This runs after every change, whichever mutation, job or sign-up made it. If a rule is broken,
   // nothing is saved.
   fn rules(before: State, after: State, edit tx: saved_state.Tx) {
-    State { names, buildings, places, passages, history } = after
+    State { names, limits, buildings, places, passages, history } = after
 
     only_own_name = names.all_changes(before.names, (member_id, _, _) => member_id == tx.user_id)
     tx.guard_rule(
       "only an admin can set someone else's name",
       only_own_name or tx.role >= Role.admin.rank(),
     )
+
+    only_own_limits = limits.all_changes(before.limits, (reader_id, _, now) => {
+      reader_id == tx.user_id and (now is none or now?.owner == reader_id)
+    })
+
+    kept_limits = tx.keeps_rule("only a reader can change her limits", only_own_limits)
+    proved require kept_limits
 
     guide_is_unchanged = buildings.all_changes(before.buildings, (_, _, _) => false)
       and places.all_changes(before.places, (_, _, _) => false)

@@ -1,6 +1,7 @@
 // These tests break each rule on purpose. The mutations never do, so nothing else would notice if a
 // rule were weakened or removed.
 import ../share/building { BuildingDetails }
+import ../share/limits { Limits }
 import ../share/passage { PassageDetails }
 import ../share/place { PlaceDetails }
 
@@ -114,4 +115,11 @@ test "a passage's history lasts as long as it does" {
   }))
 
   expect is_allowed(:surveyor, db => db.remove_passage("ramp"))
+}
+
+test "only a reader can change her limits" {
+  figures = SavedLimits { limits: Limits { narrowest_door: 80, highest_step: 2 } }
+  expect is_allowed(:reader, db => db.limits.put("ann", Private("ann", figures)))
+  expect not is_allowed(:admin, db => db.limits.put("bo", Private(each("ann", "bo"), figures)))
+  expect not is_allowed(:admin, db => db.limits.put("ann", Private("bo", figures)))
 }

@@ -33,6 +33,7 @@ pub view Shell(children: view()) in Layout {
       <a class="brand" href="/"><Icon name={icons.door_open}/>"Can I Get In"</a>
       <nav aria-label="Main">
         <NavLink to="/" section="" icon={icons.building_2}>"Buildings"</NavLink>
+        <NavLink to="/limits" section="limits" icon={icons.accessibility}>"My limits"</NavLink>
         if @me?.is_admin == true {
           <NavLink to="/people" section="people" icon={icons.users}>"People"</NavLink>
         }

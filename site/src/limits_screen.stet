@@ -1,0 +1,132 @@
+// Where a reader says what she can manage.
+import editing { Draft }
+import icons { Icon }
+import router
+import widgets/dialog
+import widgets/toasts
+import ../../share/limits { Limits }
+import ../../share/measure { Measure }
+import ../../src/my_limits
+import ./layout { Shell }
+import ./symbols
+
+// Figures to start from, for a reader who has never measured her own.
+const typical: List<(Text, Limits)> = [
+  (
+    "Manual wheelchair",
+    Limits { narrowest_door: 80, highest_step: 2, steepest_ramp: 8.3, avoids_stairs: true },
+  ),
+  (
+    "Power chair or tricycle",
+    Limits { narrowest_door: 90, highest_step: 4, steepest_ramp: 10, avoids_stairs: true },
+  ),
+  ("Crutches or a stick", Limits { narrowest_door: 70, highest_step: 17 }),
+]
+
+// `building` is the id of one to go back to.
+view LimitsScreen(building: Text? = none) at "/limits" in Shell {
+  live saved = await Server.my_limits.get()
+
+  <title>"My limits"</title>
+  <header>
+    <hgroup>
+      <h1>"My limits"</h1>
+      <p>"Say what you can manage, and every building is checked against it."</p>
+    </hgroup>
+  </header>
+  <div class="limits">
+    <LimitsForm
+      saved={@saved}
+      on.save={
+        toasts.show("Your limits are saved.", kind: :success)
+        if building is some(id) { router.push("/buildings/{id}") } else { router.push("/") }
+      }
+    />
+    <aside class="card stack">
+      <span class="emblem"><Icon name={icons.lock}/></span>
+      <h2>"Only you see these"</h2>
+      <p class="muted">
+        "The guide never shows your limits to other readers, surveyors or admins. If you share a link, whoever opens it sees the way for their own limits."
+      </p>
+      if @saved is not none { <DeleteButton/> }
+    </aside>
+  </div>
+}
+
+view LimitsForm(saved: Limits?, on.save) {
+  var draft = Draft.of(saved)
+
+  // Phones are often shared, so what's typed here isn't kept on the device.
+  <form
+    class="card"
+    data-never-store=""
+    edits={edit @draft}
+    key="limits"
+    on.submit={
+      await Server.my_limits.save(form)
+      on.save()
+    }
+  >
+    <div class="stack starts" role="group" aria-labelledby="starts-label">
+      <p class="muted" id="starts-label">
+        "Not sure? Start from typical figures, then make them yours."
+      </p>
+      <div class="row">
+        for (aid, limits) in typical key aid {
+          <button type="button" class="small" on.click={@draft.set(limits)}>{aid}</button>
+        }
+      </div>
+    </div>
+    <LimitField
+      measure={:width}
+      label="Narrowest door, in cm"
+      hint="Your chair or frame at its widest, with room for your hands."
+      value={edit @draft.narrowest_door}
+      required
+    />
+    <LimitField
+      measure={:step}
+      label="Highest step, in cm"
+      hint="The tallest kerb or sill that you can go both up and down. Enter 0 for none."
+      value={edit @draft.highest_step}
+      required
+    />
+    <LimitField
+      measure={:slope}
+      label="Steepest ramp, in % (optional)"
+      hint="8.3% is a rise of 1 in 12. If this is blank, a ramp of any slope counts as usable."
+      value={edit @draft.steepest_ramp}
+    />
+    <label>
+      <input type="checkbox" checked={edit @draft.avoids_stairs}/>
+      "I can't use stairs, however low each step is"
+    </label>
+    <footer><button class="primary">"Save my limits"</button></footer>
+  </form>
+}
+
+view LimitField(measure: Measure, label: Str, hint: Str, ...input) {
+  <div class="limit">
+    <span class="emblem"><Icon name={symbols.of_measure(measure)}/></span>
+    <div>
+      <label>
+        {label}
+        <input inputmode="decimal" autocomplete="off" aria-describedby="hint-{measure.name}" .../>
+      </label>
+      <small class="muted" id="hint-{measure.name}">{hint}</small>
+    </div>
+  </div>
+}
+
+view DeleteButton() {
+  <button
+    on.click={
+      if await dialog.confirm("Delete your limits?", accept: "Delete", is_destructive: true) {
+        await Server.my_limits.delete()
+        toasts.show("Your limits have been deleted.")
+      }
+    }
+  >
+    "Delete my limits"
+  </button>
+}

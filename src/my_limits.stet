@@ -1,0 +1,20 @@
+// A reader's own limits. No export takes anyone's id, so there's no way to ask for another's.
+import calls { Edit }
+import server/backend { Tx, User }
+import server/private_rows { Private }
+import ../share/limits { Limits }
+import ./access
+import ./rows { SavedLimits }
+import ./state { State }
+
+export query get(user: User, db: State) -> Limits? { access.own_limits(db, user) }
+
+export mutation save(user: User, edit db: State, edit tx: Tx, change: Edit<Limits?>) -> Limits? {
+  limits = change.over(access.own_limits(db, user))
+    else fail calls.invalid("Enter your narrowest door and your highest step.")
+
+  db.limits.put(tx.user_id, Private(tx.user_id, SavedLimits { limits }))
+  limits
+}
+
+export mutation delete(edit db: State, edit tx: Tx) { db.limits.remove(tx.user_id) }
