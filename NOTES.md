@@ -38,3 +38,4 @@ Measurements:
 - A figure is from 0 to 300, to one decimal place, so that a width in millimetres is refused. Anything wider is entered as 300 cm.
 - Saving the same figure again renews its date. Saving a blank withdraws it.
 - A reader's narrowest door is from 30 to 300 cm, and her highest step from 0 to 45 cm, to catch the wrong unit. Her narrowest door applies to every kind of passage.
+- A passage that a surveyor has marked as closed is a barrier to everyone until a surveyor reopens it.

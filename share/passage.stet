@@ -14,6 +14,11 @@ pub fn PassageKind.needs(self, measure: Measure) -> Bool { measure != :slope or 
 
 pub data PassageDetails { name: Name, note: Note = "" }
 
+pub type Reason = Text
+  where not it.is_blank() and it.char_count() <= 120, "Say why, in up to 120 characters."
+
+pub data Closure { reason: Reason, since: Moment }
+
 // `from` and `to` are the ids of places.
 pub data Passage {
   key id: Text,
@@ -22,4 +27,5 @@ pub data Passage {
   kind: PassageKind,
   details: PassageDetails,
   readings: Readings,
+  closure: Closure? = none,
 }

@@ -13,6 +13,7 @@ test "each route keeps users apart" with scenarios {
     :shared("/_calls/account/join"),
     :shared("/_calls/reset/*"),
     :shared("/_calls/buildings/*"),
+    :shared("/_calls/closures/*"),
     :shared("/_calls/measurements/*"),
     :shared("/_calls/passages/*"),
     :shared("/_calls/places/*"),

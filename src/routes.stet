@@ -4,6 +4,7 @@ import server/http
 import ./account
 import ./account_mail
 import ./buildings
+import ./closures
 import ./measurements
 import ./my_limits
 import ./passages
@@ -23,6 +24,7 @@ pub fn config() -> http.Config {
 pub fn add(edit router: backend.Router) {
   account.add_routes(edit router)
   buildings.add_routes(edit router)
+  closures.add_routes(edit router)
   measurements.add_routes(edit router)
   my_limits.add_routes(edit router)
   passages.add_routes(edit router)

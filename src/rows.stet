@@ -4,7 +4,7 @@ import server/store
 import ../share/building { BuildingDetails }
 import ../share/limits { Limits }
 import ../share/measure { Amount, Measure, Readings }
-import ../share/passage { Passage, PassageDetails, PassageKind }
+import ../share/passage { Closure, Passage, PassageDetails, PassageKind }
 import ../share/place { Place, PlaceDetails }
 
 pub data SavedLimits { limits: Limits }
@@ -46,10 +46,11 @@ pub data SavedPassage {
   kind: PassageKind,
   details: PassageDetails,
   readings: Readings = Readings {},
+  closure: Closure? = none,
 } where from != to
 
 pub fn SavedPassage.shown(self, id: Str) -> Passage {
-  Passage { id, from: @from, to: @to, kind: @kind, details: @details, readings: @readings }
+  Passage { id, from: @from, to: @to, kind: @kind, details: @details, readings: @readings, closure: @closure }
 }
 
 pub data PassageIndexes { building: store.Index<Text>, place: store.Index<Text> }

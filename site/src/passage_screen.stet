@@ -6,6 +6,7 @@ import widgets/dialog
 import widgets/menus
 import ../../share/measure { Measure }
 import ../../src/passages { ShownPassage }
+import ./closure_parts { CloseDialog, ClosureNotice }
 import ./history_list { HistoryList }
 import ./layout { Shell }
 import ./measure_card { MeasureCard }
@@ -27,6 +28,9 @@ view PassageScreen(id: Text) at "/passages/{id}" in Shell {
     if @shown.may_survey { <PassageMenu shown={@shown}/> }
   </header>
   if not @passage.details.note.is_blank() { <p class="note">{@passage.details.note}</p> }
+  if @passage.closure is some(closure) {
+    <ClosureNotice passage_id={id} closure={closure} may_survey={@shown.may_survey}/>
+  }
   <div class="columns">
     for measure in Measure.all if @passage.kind.needs(measure) {
       <MeasureCard passage={@passage} measure={measure} may_survey={@shown.may_survey}/>
@@ -43,6 +47,7 @@ view PassageScreen(id: Text) at "/passages/{id}" in Shell {
 view PassageMenu(shown: ShownPassage) {
   live decision = calls.deciding_on(shown.passage)
   var is_editing = false
+  var is_closing = false
 
   action remove() {
     skip if running
@@ -58,8 +63,12 @@ view PassageMenu(shown: ShownPassage) {
   <menus.Menu>
     view label() { "Change" <Icon name={icons.chevron_down}/> }
     <menus.MenuItem on.click={@is_editing = true}>"Edit name and note"</menus.MenuItem>
+    if shown.passage.closure is none {
+      <menus.MenuItem on.click={@is_closing = true}>"Mark as closed"</menus.MenuItem>
+    }
     <menus.MenuItem on.click={remove()}>"Remove passage"</menus.MenuItem>
   </menus.Menu>
+  if @is_closing { <CloseDialog passage_id={shown.passage.id} on.close={@is_closing = false}/> }
   if @is_editing {
     <EditPassageDialog passage={shown.passage} on.close={@is_editing = false}/>
   }

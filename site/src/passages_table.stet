@@ -16,6 +16,7 @@ data Row {
   width: Amount?,
   step: Amount?,
   slope: Amount?,
+  is_closed: Bool,
 }
 
 Row is fields.Fields
@@ -29,6 +30,7 @@ fn Row.new(plan: Plan, passage: Passage) -> Row {
     width: passage.readings.width?.amount,
     step: passage.readings.step?.amount,
     slope: passage.readings.slope?.amount,
+    is_closed: passage.closure is not none,
   }
 }
 
@@ -61,6 +63,7 @@ pub view PassagesTable(building: ShownBuilding) {
         "name" => <div class="titled">
           <a class="row-link" href="/passages/{row.id}">{row.name}</a>
           <small>{row.ends}</small>
+          if row.is_closed { <span class="badge danger">"Closed"</span> }
         </div>
         "kind" => "{row.kind.label}"
         "width" => <Figure kind={row.kind} measure={:width} amount={row.width}/>

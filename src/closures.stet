@@ -1,0 +1,26 @@
+// Closing a passage for a while, as when a lift breaks down or a side door is kept locked.
+import calls { Seen }
+import server/backend { Tx }
+import ../share/passage { Closure, Reason }
+import ./access
+import ./state { State }
+
+export mutation close(edit db: State, edit tx: Tx, id: Text, reason: Reason) {
+  access.check_surveyor(tx.role)
+  var passage = access.passage(db, id)
+  if passage.closure is not none {
+    fail calls.invalid("Someone has already marked it as closed.")
+  }
+
+  passage.closure = Closure { reason, since: tx.now }
+  db.passages.put(id, passage)
+}
+
+// `seen` keeps an old screen from ending a newer closure.
+export mutation reopen(edit db: State, edit tx: Tx, id: Text, seen: Seen<Closure>) {
+  access.check_surveyor(tx.role)
+  var passage = access.passage(db, id)
+  seen.check_unchanged(passage.closure else return)
+  passage.closure = none
+  db.passages.put(id, passage)
+}
