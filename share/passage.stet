@@ -29,3 +29,8 @@ pub data Passage {
   readings: Readings,
   closure: Closure? = none,
 }
+
+// What's still to be measured.
+pub fn Passage.missing(self) -> List<Measure> {
+  Measure.all.filter(measure => @kind.needs(measure) and @readings.get(measure) is none)
+}

@@ -1,0 +1,49 @@
+import ../share/measure { Amount, Reading, Readings }
+import ../share/passage { Closure, PassageDetails, PassageKind }
+import ./my_limits { crutches, wheelchair }
+
+pub fn measured(
+  kind: PassageKind,
+  width: Amount?,
+  step: Amount?,
+  slope: Amount? = none,
+) -> Passage {
+  Passage {
+    id: "passage",
+    from: "a",
+    to: "b",
+    kind,
+    details: PassageDetails { name: "Passage" },
+    readings: Readings { width: taken(width), step: taken(step), slope: taken(slope) },
+  }
+}
+
+fn taken(amount: Amount?) -> Reading? { Reading { amount: try amount, taken_at: Moment.epoch() } }
+
+test "a figure that equals a limit meets it, and a tenth beyond doesn't" {
+  expect judge(measured(:ramp, 80, 2, slope: 8.3), wheelchair) == :usable
+  expect barriers(measured(:ramp, 79.9, 2.1, slope: 8.4), wheelchair)
+    == [:too_narrow(79.9, 80), :too_high(2.1, 2), :too_steep(8.4, 8.3)]
+}
+
+test "a missing figure never counts as a good one, even if she has no limit for it" {
+  expect judge(measured(:door, none, 0), crutches) == :unknown
+  expect judge(measured(:door, 90, none), crutches) == :unknown
+  expect judge(measured(:ramp, 90, 0), crutches) == :unknown
+  expect judge(measured(:ramp, 90, 0, slope: 20), crutches) == :usable
+}
+
+test "a known barrier outweighs a missing figure" {
+  expect judge(measured(:door, 60, none), wheelchair) == :blocked
+  expect judge(measured(:ramp, none, none, slope: 12), wheelchair) == :blocked
+  expect judge(measured(:stairs, none, none), wheelchair) == :blocked
+}
+
+test "stairs stop only those who avoid them, and a closure stops everyone" {
+  low_stairs = measured(:stairs, 120, 2)
+  expect barriers(low_stairs, wheelchair) == [:stairs]
+  expect judge(low_stairs, crutches) == :usable
+
+  closure = Closure { reason: "Wet paint", since: Moment.epoch() }
+  expect barriers(Passage { ..low_stairs, closure }, crutches) == [:closed("Wet paint")]
+}
