@@ -1,0 +1,69 @@
+import ../share/measure { Amount }
+import ./fit { measured }
+import ./my_limits { wheelchair }
+
+// A door that's named for its ends, which fits `wheelchair` as it's told to.
+pub fn door(from: Str, to: Str, wanted: Fit) -> Passage {
+  width: Amount? = match wanted {
+    :usable => 90
+    :unknown => none
+    :blocked => 60
+  }
+
+  Passage { ..measured(:door, width, 0), id: "{from}{to}", from, to }
+}
+
+fn best_to_z(doors: [Passage], starts: List<Text> = ["a"]) -> Text? {
+  ways = best_ways(legs_of(doors, wheelchair), starts)
+  (try ways.get("z")).map(leg => leg.passage.id).join(" ")
+}
+
+test "a long usable way beats a short one that's blocked or unmeasured" {
+  shortcut = door("a", "z", each(Fit.blocked, Fit.unknown))
+  doors = [shortcut, door("z", "c", :usable), door("b", "c", :usable), door("a", "b", :usable)]
+  expect best_to_z(doors) == "ab bc zc"
+}
+
+test "two unmeasured passages beat one barrier" {
+  expect best_to_z([door("a", "z", :blocked), door("a", "b", :unknown), door("b", "z", :unknown)])
+    == "ab bz"
+}
+
+test "any start will do, and a place that nothing leads to has no way" {
+  expect best_to_z([door("a", "z", :blocked), door("b", "z", :usable)], starts: ["a", "b"]) == "bz"
+  expect best_to_z([door("b", "z", :usable)]) is none
+  expect best_to_z([door("a", "z", :usable)], starts: []) is none
+}
+
+pub type Room = Int where 0 <= it <= 4
+
+pub fn doors_between(links: [(Room, Room, Fit)]) -> List<Passage> {
+  links[..min(links.size, 10)].map(((from, to, wanted)) => door("{from}", "{to}", wanted))
+}
+
+// Tries every way from `here` that visits no place twice. A barrier scores 10,000, an unmeasured
+// door 100, and each door 1.
+fn lowest_score(doors: [Passage], here: Str, goal: Str, visited: List<Text>) -> Int? {
+  if here == goal { return 0 }
+  var scores = List<Int>()
+  for it in doors {
+    next = if it.from == here { it.to } else if it.to == here { it.from } else { continue }
+    if next == here or visited.has(next) { continue }
+    rest = lowest_score(doors, next, goal, visited + [Text(here)]) else continue
+    scores.push(score(it) + rest)
+  }
+
+  scores.min()
+}
+
+fn score(passage: Passage) -> Int {
+  width = passage.readings.width else return 101
+  if width.amount < 80 { 10_001 } else { 1 }
+}
+
+test "the search does as well as trying every way" (links: List<(Room, Room, Fit)>, goal: Room) {
+  doors = doors_between(links)
+  ways = best_ways(legs_of(doors, wheelchair), ["0"])
+  found = ways.get("{goal}").map(way => way.sum(leg => score(leg.passage)))
+  expect found == lowest_score(doors, "0", "{goal}", [])
+}
