@@ -16,7 +16,7 @@ Who may see and do what:
 Ways:
 - A way is called usable only if every passage on it is open, has been measured, and meets all of the reader's limits.
 - A missing measurement never counts as a good one.
-- A way starts at an entrance, ends at the destination, and has no gaps.
+- A way starts at an entrance or at the place that the reader chose, ends at the destination, and has no gaps.
 - If a usable way exists, the reader is shown one.
 
 Limits:
@@ -39,3 +39,5 @@ Measurements:
 - Saving the same figure again renews its date. Saving a blank withdraws it.
 - A reader's narrowest door is from 30 to 300 cm, and her highest step from 0 to 45 cm, to catch the wrong unit. Her narrowest door applies to every kind of passage.
 - A passage that a surveyor has marked as closed is a barrier to everyone until a surveyor reopens it.
+- The way shown is the one with the fewest barriers, then the fewest unmeasured passages, then the fewest passages. Distances aren't recorded.
+- If that way has a barrier, she's also shown the barriers that cut off the other ways there.

@@ -1,17 +1,21 @@
 // Finding the best way to each place in a building.
 import ../share/limits { Limits }
 import ../share/passage { Passage }
-import ./fit { Fit, judge }
+import ./fit { Barrier, Fit, barriers, judge }
 
 // A passage, taken in one direction by one reader.
-pub data Leg { passage: Passage, from: Text, to: Text, fit: Fit }
+pub data Leg { passage: Passage, from: Text, to: Text, fit: Fit, barriers: List<Barrier> }
+
+fn Leg.new(passage: Passage, from: Text, to: Text, limits: Limits) -> Leg {
+  Leg { passage, from, to, fit: judge(passage, limits), barriers: barriers(passage, limits) }
+}
 
 // The best way to each place that has one, by the place's id.
 pub type Ways = Map<Text, List<Leg>>
 
 pub fn legs_of(passages: [Passage], limits: Limits) -> List<Leg> {
-  passages.map(it => Leg { passage: it, from: it.from, to: it.to, fit: judge(it, limits) })
-    + passages.map(it => Leg { passage: it, from: it.to, to: it.from, fit: judge(it, limits) })
+  passages.map(it => Leg(it, it.from, it.to, limits))
+    + passages.map(it => Leg(it, it.to, it.from, limits))
 }
 
 // A way is as good as its worst leg.

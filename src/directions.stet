@@ -1,0 +1,45 @@
+// What one reader is told about one building.
+import ../share/limits { Limits }
+import ../share/place { Place }
+import ../share/plan { Plan }
+import ./fit { Fit }
+import ./search { Leg, Ways, best_ways, fit_of, legs_of }
+
+// `fit` is that of the best way there, or none if no passages lead there.
+pub data Destination { place: Place, fit: Fit? }
+
+pub data Directions { fit: Fit, legs: List<Leg>, other_barriers: List<Leg> }
+
+// A way starts at the place that she chose, or else at whichever entrance is best.
+pub fn starts_of(plan: Plan, from: Text?) -> List<Text> {
+  if from is some(id) { return [id] }
+  plan.places.filter(place => place.is_entrance()).map(place => place.id)
+}
+
+pub fn destinations(plan: Plan, limits: Limits, starts: [Text]) -> List<Destination> {
+  ways = best_ways(legs_of(plan.passages, limits), starts)
+  plan.places
+    .filter(place => not starts.has(place.id))
+    .map(place => Destination { place, fit: ways.get(place.id).map(way => fit_of(way)) })
+}
+
+// Gives none if no passages lead there.
+pub fn directions_to(plan: Plan, limits: Limits, starts: [Text], goal: Text) -> Directions? {
+  legs = legs_of(plan.passages, limits)
+  ways = best_ways(legs, starts)
+  way = try ways.get(goal)
+  fit = fit_of(way)
+  in_her_way: List<Leg> = if fit == :blocked { first_barriers(legs, ways, goal) } else { [] }
+  Directions { fit, legs: way, other_barriers: in_her_way.filter(leg => not way.has(leg)) }
+}
+
+// The barriers at the edge of where she can get to, leaving out those that don't lead on to `goal`.
+fn first_barriers(legs: [Leg], ways: Ways, goal: Text) -> List<Leg> {
+  beyond = legs.filter(leg => not is_in_reach(ways, leg.from) and not is_in_reach(ways, leg.to))
+  leads_to_goal = best_ways(beyond, [goal])
+  legs.filter(leg => is_in_reach(ways, leg.from) and leads_to_goal.has(leg.to))
+}
+
+fn is_in_reach(ways: Ways, place_id: Str) -> Bool {
+  ways.get(place_id) is some(way) and fit_of(way) != :blocked
+}

@@ -1,0 +1,53 @@
+import ../share/passage { Passage }
+import ../share/place { PlaceDetails }
+import ./my_limits { wheelchair }
+import ./search { Room, door, doors_between }
+
+fn told(passages: List<Passage>, start: Text, goal: Text) -> Directions? {
+  directions_to(Plan { places: [], passages }, wheelchair, [start], goal)
+}
+
+test "she's told of each barrier on the closest way, and of the others that cut her off" {
+  doors = [
+    door("a", "b", :usable),
+    door("b", "c", :blocked),
+    door("c", "z", :blocked),
+    door("d", "a", :blocked),
+    door("d", "c", :unknown),
+    door("b", "x", :blocked),  // A store room, which leads nowhere.
+  ]
+
+  found = told(doors, "a", "z") else never
+  expect found.fit == :blocked
+  expect found.legs.map(leg => (leg.passage.id, leg.barriers.size))
+    == [("ab", 0), ("bc", 1), ("cz", 1)]
+  expect found.other_barriers.map(leg => leg.passage.id) == ["da"]
+}
+
+test "no way gets past all the barriers that she's shown" (
+  links: List<(Room, Room, Fit)>,
+  goal: Room,
+) {
+  doors = doors_between(links)
+  found = told(doors, "0", "{goal}") else return
+  shown = (found.legs + found.other_barriers).filter(leg => not leg.barriers.is_empty())
+  expect found.other_barriers.all(leg => leg.fit == :blocked)
+
+  rest = doors.filter(it => not shown.any(leg => leg.passage == it))
+  expect (told(rest, "0", "{goal}") is none) == (found.fit == :blocked)
+}
+
+test "every place but the start is a destination, with the fit of its best way" {
+  var places =
+    ["a", "b", "c", "d", "e"].map(id => Place { id, details: PlaceDetails { name: "Place" } })
+  places[0].details.kind = :entrance
+  plan = Plan {
+    places,
+    passages: [door("a", "b", :usable), door("b", "c", :unknown), door("c", "d", :blocked)],
+  }
+
+  fits = destinations(plan, wheelchair, starts_of(plan, none)).map(it => it.fit?.name else "-")
+  expect fits == ["usable", "unknown", "blocked", "-"]
+  from_c = destinations(plan, wheelchair, starts_of(plan, "c")).map(it => it.fit?.name else "-")
+  expect from_c == ["unknown", "unknown", "blocked", "-"]
+}
