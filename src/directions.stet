@@ -17,6 +17,10 @@ pub fn starts_of(plan: Plan, from: Text?) -> List<Text> {
 }
 
 pub fn destinations(plan: Plan, limits: Limits, starts: [Text]) -> List<Destination> {
+  claim every it in result {
+    it.fit == directions_to(plan, limits, starts, it.place.id)?.fit
+  }
+
   ways = best_ways(legs_of(plan.passages, limits), starts)
   plan.places
     .filter(place => not starts.has(place.id))
@@ -25,6 +29,10 @@ pub fn destinations(plan: Plan, limits: Limits, starts: [Text]) -> List<Destinat
 
 // Gives none if no passages lead there.
 pub fn directions_to(plan: Plan, limits: Limits, starts: [Text], goal: Text) -> Directions? {
+  claim if result is some(found) and found.fit == :usable {
+    search.is_usable_way(found.legs, plan.passages, limits, starts, goal)
+  }
+
   legs = legs_of(plan.passages, limits)
   ways = best_ways(legs, starts)
   way = try ways.get(goal)
@@ -42,4 +50,18 @@ fn first_barriers(legs: [Leg], ways: Ways, goal: Text) -> List<Leg> {
 
 fn is_in_reach(ways: Ways, place_id: Str) -> Bool {
   ways.get(place_id) is some(way) and fit_of(way) != :blocked
+}
+
+// She's never turned away from somewhere that she could have reached.
+pub proof fn misses_no_usable_way(
+  way: [Leg],
+  plan: Plan,
+  limits: Limits,
+  starts: [Text],
+  goal: Text,
+) {
+  require search.is_usable_way(way, plan.passages, limits, starts, goal)
+  claim directions_to(plan, limits, starts, goal)?.fit == :usable
+
+  search.finds_usable(way, plan.passages, limits, starts, goal)
 }

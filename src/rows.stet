@@ -50,7 +50,15 @@ pub data SavedPassage {
 } where from != to
 
 pub fn SavedPassage.shown(self, id: Str) -> Passage {
-  Passage { id, from: @from, to: @to, kind: @kind, details: @details, readings: @readings, closure: @closure }
+  Passage {
+    id,
+    from: @from,
+    to: @to,
+    kind: @kind,
+    details: @details,
+    readings: @readings,
+    closure: @closure,
+  }
 }
 
 pub data PassageIndexes { building: store.Index<Text>, place: store.Index<Text> }

@@ -1,7 +1,7 @@
 // Finding the best way to each place in a building.
 import ../share/limits { Limits }
 import ../share/passage { Passage }
-import ./fit { Barrier, Fit, barriers, judge }
+import ./fit { Barrier, Fit, barriers, judge, suits }
 
 // A passage, taken in one direction by one reader.
 pub data Leg { passage: Passage, from: Text, to: Text, fit: Fit, barriers: List<Barrier> }
@@ -32,11 +32,16 @@ fn cost(way: [Leg]) -> (Int, Int, Int) {
 
 // This is Bellman and Ford's search, which goes on until no leg improves any way.
 pub fn best_ways(legs: [Leg], starts: [Text]) -> Ways {
-  var ways = Ways()
-  for start in starts { ways[start] = [] }
+  claim are_sound(result, legs, starts)
+  claim every leg in legs { not improves(result, leg) }
 
+  var ways = Map.of(starts, start => (start, List<Leg>()))
   while legs.any(leg => improves(ways, leg)) {
+    invariant are_sound(ways, legs, starts)
+
     for leg in legs {
+      invariant are_sound(ways, legs, starts)
+
       if improves(ways, leg) { ways[leg.to] = (ways.get(leg.from) else never) + [leg] }
     }
   }
@@ -50,4 +55,55 @@ fn improves(ways: Ways, leg: Leg) -> Bool {
   far = ways.get(leg.to) else return true
   (so_far, more) = (cost(near), cost([leg]))
   (so_far.0 + more.0, so_far.1 + more.1, so_far.2 + more.2) < cost(far)
+}
+
+// ## What's proved
+
+// Each leg begins where the one before it ended, from one of the starts to `goal`.
+pub spec fn leads_to(way: [Leg], starts: [Text], goal: Text) -> Bool {
+  if way.is_empty() { return starts.has(goal) }
+  starts.has(way[0].from)
+    and way[way.size - 1].to == goal
+    and every i in 1..way.size { way[i - 1].to == way[i].from }
+}
+
+spec fn are_sound(ways: Ways, legs: [Leg], starts: [Text]) -> Bool {
+  (every start in starts { ways.get(start) is some(way) and way.is_empty() })
+    and every place, way in ways {
+      leads_to(way, starts, place) and every leg in way { legs.has(leg) }
+    }
+}
+
+// The leg goes through one of these passages, from one of its ends to the other.
+pub spec fn is_real(leg: Leg, passages: [Passage]) -> Bool {
+  ends = (leg.passage.from, leg.passage.to)
+  passages.has(leg.passage) and (ends == (leg.from, leg.to) or ends == (leg.to, leg.from))
+}
+
+pub spec fn is_usable_way(
+  way: [Leg],
+  passages: [Passage],
+  limits: Limits,
+  starts: [Text],
+  goal: Text,
+) -> Bool {
+  leads_to(way, starts, goal)
+    and every leg in way { is_real(leg, passages) and suits(leg.passage, limits) }
+}
+
+// If there's any usable way at all, the best one is usable.
+pub proof fn finds_usable(
+  way: [Leg],
+  passages: [Passage],
+  limits: Limits,
+  starts: [Text],
+  goal: Text,
+) {
+  require is_usable_way(way, passages, limits, starts, goal)
+  claim best_ways(legs_of(passages, limits), starts).get(goal) is some(best)
+    and fit_of(best) == :usable
+
+  last = way.last() else return
+  finds_usable(way[..way.size - 1], passages, limits, starts, last.from)
+  prove legs_of(passages, limits).has(Leg(last.passage, last.from, last.to, limits))
 }

@@ -1,4 +1,5 @@
-// Finding a reader's way. It's worked out here from her saved limits, which are never in an address.
+// Finding a reader's way. It's worked out here from her saved limits, which are never in an
+// address.
 import server/backend { User }
 import ../share/limits { Limits }
 import ../share/plan { Plan }

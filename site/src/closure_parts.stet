@@ -28,7 +28,9 @@ pub view ClosureNotice(passage_id: Text, closure: Closure, may_survey: Bool) {
     <Icon name={icons.construction}/>
     <p>"Closed since {locale.date_time(closure.since)}: {closure.reason}"</p>
     if may_survey {
-      <button class="end" on.click={await Server.closures.reopen(passage_id, @decision.seen)}>"Reopen"</button>
+      <button class="end" on.click={await Server.closures.reopen(passage_id, @decision.seen)}>
+        "Reopen"
+      </button>
     }
   </div>
 }

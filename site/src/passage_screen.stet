@@ -68,7 +68,9 @@ view PassageMenu(shown: ShownPassage) {
     }
     <menus.MenuItem on.click={remove()}>"Remove passage"</menus.MenuItem>
   </menus.Menu>
-  if @is_closing { <CloseDialog passage_id={shown.passage.id} on.close={@is_closing = false}/> }
+  if @is_closing {
+    <CloseDialog passage_id={shown.passage.id} on.close={@is_closing = false}/>
+  }
   if @is_editing {
     <EditPassageDialog passage={shown.passage} on.close={@is_editing = false}/>
   }
