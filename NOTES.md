@@ -41,3 +41,4 @@ Measurements:
 - A passage that a surveyor has marked as closed is a barrier to everyone until a surveyor reopens it.
 - The way shown is the one with the fewest barriers, then the fewest unmeasured passages, then the fewest passages. Distances aren't recorded.
 - If that way has a barrier, she's also shown the barriers that cut off the other ways there.
+- While the guide is empty, an admin is offered a made-up practice building, which says that it's made up.

@@ -1,7 +1,7 @@
 // The buildings in the guide.
-import calls { Edit }
+import calls { Edit, Seen }
 import text_search
-import server/backend { Tx, User }
+import server/backend { Staff, Tx, User }
 import ../share/building { BuildingDetails }
 import ../share/plan { Plan }
 import ./access
@@ -30,7 +30,13 @@ fn matches(details: BuildingDetails, search: Str) -> Bool {
   search.words().all(word => text_search.contains(described, word))
 }
 
-pub data ShownBuilding { id: Text, details: BuildingDetails, plan: Plan, may_survey: Bool }
+pub data ShownBuilding {
+  id: Text,
+  details: BuildingDetails,
+  plan: Plan,
+  may_survey: Bool,
+  may_remove: Bool,
+}
 
 export query get(user: User?, db: State, id: Text) -> ShownBuilding by anyone {
   ShownBuilding {
@@ -38,6 +44,7 @@ export query get(user: User?, db: State, id: Text) -> ShownBuilding by anyone {
     details: access.building(db, id).details,
     plan: access.plan(db, id),
     may_survey: user is some(known) and access.may_survey(known.role),
+    may_remove: user is some(known) and access.is_admin(known.role),
   }
 }
 
@@ -63,7 +70,19 @@ export mutation update(
   building.details
 }
 
-fn check_name_is_free(db: State, id: Str, building: SavedBuilding) {
+// All that goes when a building is removed.
+pub data Contents { id: Text, details: BuildingDetails, plan: Plan }
+
+export mutation remove(_: Staff, edit db: State, seen: Seen<Contents>) {
+  id = seen.value.id
+  plan = access.plan(db, id)
+  seen.check_unchanged(Contents { id, details: access.building(db, id).details, plan })
+  for passage in plan.passages { db.remove_passage(passage.id) }
+  for place in plan.places { db.places.remove(place.id) }
+  db.buildings.remove(id)
+}
+
+pub fn check_name_is_free(db: State, id: Str, building: SavedBuilding) {
   namesake = db.buildings.find(it => it.name, building.name_key())
   if namesake is some((other_id, _)) and other_id != id {
     fail calls.invalid("The guide already has a building of that name in that town.", field: "name")

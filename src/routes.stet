@@ -10,6 +10,7 @@ import ./my_limits
 import ./passages
 import ./people
 import ./places
+import ./practice
 import ./reset
 import ./state { database }
 import ./ways
@@ -31,6 +32,7 @@ pub fn add(edit router: backend.Router) {
   passages.add_routes(edit router)
   people.add_routes(edit router)
   places.add_routes(edit router)
+  practice.add_routes(edit router)
   reset.add_routes(edit router)
   ways.add_routes(edit router)
   backend.add_sign_out(edit router, database)

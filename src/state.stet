@@ -75,6 +75,13 @@ pub State is saved_state.Stored {
     )
     proved require kept_surveyors
 
+    none_removed = buildings.all_changes(before.buildings, (_, _, now) => now is not none)
+    kept_buildings = tx.keeps_rule(
+      "only an admin can remove a building",
+      none_removed or tx.role >= Role.admin.rank(),
+    )
+    proved require kept_buildings
+
     stays_itself = passages.all_changes(before.passages, (_, old_row, new_row) => {
       (some(was), some(now)) = (old_row, new_row) else return true
       now.from == was.from and now.to == was.to and now.kind == was.kind

@@ -123,3 +123,14 @@ test "only a reader can change her limits" {
   expect not is_allowed(:admin, db => db.limits.put("bo", Private(each("ann", "bo"), figures)))
   expect not is_allowed(:admin, db => db.limits.put("ann", Private("bo", figures)))
 }
+
+test "only an admin can remove a building" {
+  role = each(Role.surveyor, Role.admin)
+  is_removed = is_allowed(role, db => {
+    db.remove_passage("ramp")
+    for id in ["gate", "desk"] { db.places.remove(id) }
+    db.buildings.remove("clinic")
+  })
+
+  expect is_removed == (role == :admin)
+}

@@ -1,8 +1,11 @@
-// The dialogs in which a surveyor describes a building.
+// Adding, editing and removing a building.
+import calls
 import editing { Draft }
+import icons { Icon }
 import router
+import widgets/dialog
 import ../../share/building { BuildingDetails, BuildingKind }
-import ../../src/buildings { ShownBuilding }
+import ../../src/buildings { Contents, ShownBuilding }
 import ./layout { Field, FormButtons, FormDialog }
 
 pub view NewBuildingDialog(on.close) {
@@ -57,4 +60,23 @@ view BuildingFields(edit details: Draft<BuildingDetails>) {
       placeholder="The street, the nearest matatu stage, opening hours"
     ></textarea>
   </label>
+}
+
+pub view RemoveBuildingButton(building: ShownBuilding) {
+  live decision =
+    calls.deciding_on(Contents { id: building.id, details: building.details, plan: building.plan })
+
+  <button
+    class="ghost"
+    on.click={
+      question = "Remove {building.details.name}?"
+      detail = "All of its places, passages and measurements go with it. This can't be undone."
+      if await dialog.confirm(question, detail, accept: "Remove", is_destructive: true) {
+        await Server.buildings.remove(@decision.seen)
+        router.push("/")
+      }
+    }
+  >
+    <Icon name={icons.trash_2}/>"Remove building"
+  </button>
 }

@@ -2,7 +2,7 @@
 import icons { Icon }
 import widgets/tabs
 import ../../src/buildings
-import ./building_forms { EditBuildingDialog }
+import ./building_forms { EditBuildingDialog, RemoveBuildingButton }
 import ./layout { Shell }
 import ./passages_table { PassagesTable }
 import ./places_table { PlacesTable }
@@ -28,6 +28,7 @@ view BuildingScreen(id: Text, edit tab: Tab = :places) at "/buildings/{id}" in S
         <Icon name={icons.pencil}/>"Edit building"
       </button>
     }
+    if @building.may_remove { <RemoveBuildingButton building={@building}/> }
   </header>
   if not @details.note.is_blank() { <p class="note">{@details.note}</p> }
   <tabs.Tabs

@@ -1,7 +1,9 @@
 // The first screen, which lists the buildings in the guide.
 import icons { Icon }
+import router
 import ../../src/account
 import ../../src/buildings { ListedBuilding }
+import ../../src/practice
 import ./building_forms { NewBuildingDialog }
 import ./layout { Shell }
 import ./symbols
@@ -32,14 +34,10 @@ view BuildingsScreen(edit search: Text = "", edit after: Text? = none) at "/" in
     }
   </header>
   if @is_adding { <NewBuildingDialog on.close={@is_adding = false}/> }
-  if @page.buildings.is_empty() {
-    <p class="empty">
-      if @search.is_blank() {
-        "No buildings have been surveyed yet."
-      } else {
-        "No building matches “{@search}”."
-      }
-    </p>
+  if @page.buildings.is_empty() and @search.is_blank() {
+    <EmptyGuide is_admin={@me?.is_admin == true}/>
+  } else if @page.buildings.is_empty() {
+    <p class="empty" role="status">"No building matches “{@search}”."</p>
   }
   <ul class="buildings">
     for building in @page.buildings { <BuildingCard building={building}/> }
@@ -50,6 +48,22 @@ view BuildingsScreen(edit search: Text = "", edit after: Text? = none) at "/" in
       <a class="end" href="/?search={@search}&after={next}">"More buildings"</a>
     }
   </nav>
+}
+
+view EmptyGuide(is_admin: Bool) {
+  <div class="empty">
+    <p>"No buildings have been surveyed yet."</p>
+    if is_admin {
+      <button
+        on.click={
+          id = await Server.practice.add()
+          router.push("/buildings/{id}")
+        }
+      >
+        "Add a practice building"
+      </button>
+    }
+  </div>
 }
 
 view BuildingCard(building: ListedBuilding) {

@@ -1,0 +1,50 @@
+import calls { Seen }
+import test_tabs { css }
+import server/scenarios { anonymous }
+import ./account { signed_in }
+import ./buildings { Contents, ShownBuilding }
+import ./main { play }
+import ./measurements { recording }
+import ./passages { current, new_clinic }
+import ./people { surveyor }
+
+with scenarios
+
+pub fn practice_building() -> ShownBuilding {
+  anonymous().send(Server.buildings.get(signed_in("admin").send(Server.practice.add())))
+}
+
+pub fn passage_id(building: ShownBuilding, name: Str) -> Text {
+  building.plan.passages.first_where(it => it.details.name == name)?.id else never
+}
+
+test "an admin adds the practice building once, and removes it and nothing else" with test_tabs {
+  play(() => {
+    admin = signed_in("admin")
+    tab = admin.open_tab("/")
+    tab.click("Add a practice building")
+    tab.click("Passages")
+    expect tab.count(css(".row-link")) == 10
+    expect admin.send(Server.practice.add()) fails e
+      and e.message.contains("already has a building")
+
+    clinic = new_clinic(admin)
+    tab.click("Remove building")
+    tab.click("Remove")
+    expect tab.texts(css("h3")) == ["Clinic"]
+    expect current(clinic.ramp).details.name == "Ramp"
+  })
+}
+
+test "only an admin removes a building, and not if it has been measured since they looked" {
+  play(() => {
+    (building, otieno) = (practice_building(), surveyor("otieno"))
+    ShownBuilding { id, plan, .. } = building
+    removing = Server.buildings.remove(Seen.of(Contents { id, details: building.details, plan }))
+    expect otieno.send(Server.practice.add()) fails e and e.kind is :forbidden
+    expect otieno.send(removing) fails e and e.kind is :forbidden
+
+    _ = otieno.send(recording(passage_id(building, "Lift"), :width, none, 90))
+    expect signed_in("admin").send(removing) fails e and e.code == "changed_elsewhere"
+  })
+}
