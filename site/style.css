@@ -36,3 +36,7 @@ fieldset[name=code] { display: contents }
 .titled { display: grid; padding-block: 0.35rem; justify-items: start }
 .titled a { font-weight: 600 }
 .titled small { color: var(--muted-foreground) }
+
+.fit-usable { --tone: var(--success) }
+.fit-unknown { --tone: var(--warning) }
+.fit-blocked { --tone: var(--destructive) }

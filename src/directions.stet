@@ -12,7 +12,7 @@ pub data Directions { fit: Fit, legs: List<Leg>, other_barriers: List<Leg> }
 
 // A way starts at the place that she chose, or else at whichever entrance is best.
 pub fn starts_of(plan: Plan, from: Text?) -> List<Text> {
-  if from is some(id) { return [id] }
+  if from is some(id) and plan.place(id) is not none { return [id] }
   plan.places.filter(place => place.is_entrance()).map(place => place.id)
 }
 

@@ -17,7 +17,7 @@ pub view NewBuildingDialog(on.close) {
       key="new"
       on.submit={
         id = await Server.buildings.add(form)
-        router.push("/buildings/{id}")
+        router.push("/buildings/{id}?tab=places")
       }
     >
       <BuildingFields details={edit @draft}/>

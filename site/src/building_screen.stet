@@ -2,18 +2,27 @@
 import icons { Icon }
 import widgets/tabs
 import ../../src/buildings
+import ../../src/ways
 import ./building_forms { EditBuildingDialog, RemoveBuildingButton }
 import ./layout { Shell }
 import ./passages_table { PassagesTable }
 import ./places_table { PlacesTable }
+import ./way_finder { AskForLimits, WayFinder }
 
 table Tab  | label: Str {
+  way      | "Find a way"
   places   | "Places"
   passages | "Passages"
 }
 
-view BuildingScreen(id: Text, edit tab: Tab = :places) at "/buildings/{id}" in Shell {
+view BuildingScreen(
+  id: Text,
+  edit tab: Tab = :way,
+  from: Text? = none,
+  to: Text? = none,
+) at "/buildings/{id}" in Shell {
   live building = await Server.buildings.get(id)
+  live guide = await Server.ways.find(id, from, to)
   live details = @building.details
   var is_editing = false
 
@@ -42,6 +51,11 @@ view BuildingScreen(id: Text, edit tab: Tab = :places) at "/buildings/{id}" in S
   </tabs.Tabs>
   <tabs.Panel id="parts" class="stack">
     match @tab {
+      :way => if @guide is some(guide) {
+        <WayFinder building_id={id} guide={guide} from={from} to={to}/>
+      } else {
+        <AskForLimits building_id={id}/>
+      }
       :places => <PlacesTable building={@building}/>
       :passages => <PassagesTable building={@building}/>
     }

@@ -1,0 +1,57 @@
+// How findings are put to a reader.
+import ../../share/limits { Limits }
+import ../../share/measure { Measure }
+import ../../src/fit { Barrier, Fit }
+
+// In these tables, none means that no passages lead there.
+pub table verdict(fit: Fit?) -> Str {
+  some(:usable)  => "Usable"
+  some(:unknown) => "Not sure"
+  some(:blocked) => "Blocked"
+  none           => "Not surveyed"
+}
+
+pub table tone(fit: Fit?) -> Literal {
+  some(:usable)  => "success"
+  some(:unknown) => "warning"
+  some(:blocked) => "danger"
+  none           => "muted"
+}
+
+pub fn headline(fit: Fit?, place: Str) -> Text {
+  match fit {
+    some(:usable) => "Yes, you can get to {place}"
+    some(:unknown) => "We can't be sure about {place} yet"
+    some(:blocked) => "The way to {place} is blocked"
+    none => "No way to {place} has been surveyed"
+  }
+}
+
+pub fn barrier(found: Barrier) -> Text {
+  match found {
+    :closed(reason) => "Closed: {reason}"
+    :stairs => "These are stairs, which you can't use."
+    :too_narrow(width, limit) =>
+      "It's {Measure.width.show(width)} wide, and you need {Measure.width.show(limit)}."
+    :too_high(step, limit) =>
+      "It has a step of {Measure.step.show(step)}, and you can manage {Measure.step.show(limit)}."
+    :too_steep(slope, limit) =>
+      "Its slope is {Measure.slope.show(slope)}, and you can manage {Measure.slope.show(limit)}."
+  }
+}
+
+pub fn summary(limits: Limits) -> Text {
+  var parts: List<Text> = [
+    "doors from {Measure.width.show(limits.narrowest_door)}",
+    "steps up to {Measure.step.show(limits.highest_step)}",
+  ]
+
+  if limits.steepest_ramp is some(slope) {
+    parts.push("ramps up to {Measure.slope.show(slope)}")
+  } else {
+    parts.push("any ramp")
+  }
+
+  if limits.avoids_stairs { parts.push("no stairs") }
+  parts.join(", ")
+}

@@ -1,0 +1,130 @@
+import test_tabs { BrowserTab, css, open_tab }
+import server/scenarios { becomes_true, wait }
+import ./account { join_by_form }
+import ./main { play }
+import ./measurements { recording }
+import ./my_limits { crutches, reader, wheelchair }
+import ./people { surveyor }
+import ./places
+import ../share/place { PlaceDetails }
+import ./practice { passage_id, practice_building }
+
+with scenarios, test_tabs
+
+pub fn pick(tab: BrowserTab, place: Str) { tab.click(css(".destinations strong", text: place)) }
+
+fn verdicts(tab: BrowserTab) -> Text { tab.texts(css(".destinations .badge")).join(", ") }
+fn answer(tab: BrowserTab) -> List<Text> { tab.texts(css("#answer h2, #answer p")) }
+
+test "each reader is told which places she can reach" {
+  play(() => {
+    address = "/buildings/{practice_building().id}"
+    amina = reader("amina", wheelchair).open_tab(address)
+    expect amina.texts(css(".destinations strong")).join(", ")
+      == "Forecourt, Lobby, ID card counter, Cash office, Toilets, Upper landing, Bursary office"
+    expect verdicts(amina) == "Usable, Usable, Usable, Not sure, Blocked, Blocked, Blocked"
+    expect amina.has_text(
+      css(".own-limits"),
+      "doors from 80 cm, steps up to 2 cm, ramps up to 8.3%, no stairs.",
+    )
+
+    baraka = reader("baraka", crutches).open_tab(address)
+    expect verdicts(baraka) == "Usable, Usable, Usable, Not sure, Usable, Usable, Usable"
+  })
+}
+
+test "a usable way has each place, passage and figure in order, and its oldest date" {
+  play(() => {
+    building = practice_building()
+    wait(48h)
+    _ = surveyor("otieno").send(recording(passage_id(building, "Cabro path"), :width, 180, 175))
+    tab = reader("amina", wheelchair).open_tab("/buildings/{building.id}")
+    pick(tab, "ID card counter")
+    expect answer(tab)[0] == "Yes, you can get to ID card counter"
+    expect answer(tab)[1].ends_with("The oldest measurement is from 1 Mar 2027.")
+    expect tab.texts(css(".way .stop, .way a")).join(" > ")
+      == "Main gate > Cabro path > Forecourt > Side ramp > Lobby > Glass doors > ID card counter"
+    expect tab.texts(css(".way .badge")).join(", ")
+      == "width 175 cm, step 0 cm, width 110 cm, step 1 cm, slope 7.5%, width 150 cm, step 1.5 cm"
+  })
+}
+
+test "a reader is told what stops her, and what isn't known" {
+  play(() => {
+    tab = reader("amina", wheelchair).open_tab("/buildings/{practice_building().id}")
+    pick(tab, "Toilets")
+    expect answer(tab) == [
+      "The way to Toilets is blocked",
+      "Every surveyed way has a barrier. This one comes closest, and is blocked at 1 passage.",
+    ]
+    expect tab.texts(css(".barrier"))
+      == ["It's 72 cm wide, and you need 80 cm.", "It has a step of 4 cm, and you can manage 2 cm."]
+
+    pick(tab, "Bursary office")
+    expect tab.texts(css(".way .barrier"))[0] == "These are stairs, which you can't use."
+    expect tab.texts(css(".others a, .others .barrier")) == ["Lift", "Closed: Out of order"]
+
+    pick(tab, "Cash office")
+    expect answer(tab) == [
+      "We can't be sure about Cash office yet",
+      "Nothing that's been measured stops you, but this way has 1 passage still to measure.",
+    ]
+    expect tab.texts(css(".way .warning")) == ["step not measured"]
+  })
+}
+
+test "a reader chooses where she starts" {
+  play(() => {
+    tab = reader("amina", wheelchair).open_tab("/buildings/{practice_building().id}")
+    pick(tab, "Lobby")
+    tab.type("Starting from", "Matatu stage gate")
+    expect answer(tab)[0] == "The way to Lobby is blocked"
+    expect tab.texts(css(".way a")) == ["Wicket gate", "Side ramp"]
+    tab.type("Starting from", "The best entrance for me")
+    expect answer(tab)[0] == "Yes, you can get to Lobby"
+  })
+}
+
+test "a way on the screen stops being usable when a figure is corrected or withdrawn" {
+  play(() => {
+    (building, otieno) = (practice_building(), surveyor("otieno"))
+    ramp = passage_id(building, "Side ramp")
+    tab = reader("amina", wheelchair).open_tab("/buildings/{building.id}")
+    pick(tab, "Lobby")
+    _ = otieno.send(recording(ramp, :slope, 7.5, 12))
+    expect becomes_true(15s, () => answer(tab)[0] == "The way to Lobby is blocked")
+    expect tab.is_visible("Its slope is 12%, and you can manage 8.3%.")
+    _ = otieno.send(recording(ramp, :slope, 12, none))
+    expect becomes_true(15s, () => answer(tab)[0] == "We can't be sure about Lobby yet")
+  })
+}
+
+test "a place that no passage leads to isn't called usable or blocked" {
+  play(() => {
+    id = practice_building().id
+    annex = surveyor("otieno").send(Server.places.add(id, PlaceDetails { name: "Annex" }))
+    tab = reader("amina", wheelchair).open_tab("/buildings/{id}?to={annex}")
+    expect answer(tab)[0] == "No way to Annex has been surveyed"
+    expect verdicts(tab).ends_with("Not surveyed")
+  })
+}
+
+test "a link to places that have been removed starts again from the entrances" {
+  play(() => {
+    tab = reader("amina", wheelchair)
+      .open_tab("/buildings/{practice_building().id}?from=gone&to=gone")
+    expect tab.is_visible("That link is to a place that's no longer in the guide.")
+    expect answer(tab).is_empty() and verdicts(tab).starts_with("Usable, Usable")
+  })
+}
+
+test "a visitor joins, saves her limits, and is brought back to the building" {
+  play(() => {
+    tab = open_tab("/buildings/{practice_building().id}")
+    tab.click("Set my limits")
+    join_by_form(tab, "amina")
+    tab.click("Manual wheelchair")
+    tab.click("Save my limits")
+    expect verdicts(tab) == "Usable, Usable, Usable, Not sure, Blocked, Blocked, Blocked"
+  })
+}
