@@ -13,3 +13,7 @@ pub fn Plan.name_of(self, place_id: Str) -> Text {
 pub fn Plan.ends_of(self, passage: Passage) -> Text {
   "{@name_of(passage.from)} to {@name_of(passage.to)}"
 }
+
+pub fn Plan.unmeasured(self) -> List<Passage> {
+  @passages.filter(it => not it.missing().is_empty())
+}

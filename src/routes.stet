@@ -5,6 +5,7 @@ import ./account
 import ./account_mail
 import ./buildings
 import ./closures
+import ./gaps
 import ./measurements
 import ./my_limits
 import ./passages
@@ -27,6 +28,7 @@ pub fn add(edit router: backend.Router) {
   account.add_routes(edit router)
   buildings.add_routes(edit router)
   closures.add_routes(edit router)
+  gaps.add_routes(edit router)
   measurements.add_routes(edit router)
   my_limits.add_routes(edit router)
   passages.add_routes(edit router)

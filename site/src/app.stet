@@ -6,6 +6,7 @@ import ./layout { Shell }
 import ./account_screen
 import ./building_screen
 import ./buildings_screen
+import ./gaps_screen
 import ./limits_screen
 import ./passage_screen
 import ./people_screen

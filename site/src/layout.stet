@@ -34,6 +34,9 @@ pub view Shell(children: view()) in Layout {
       <nav aria-label="Main">
         <NavLink to="/" section="" icon={icons.building_2}>"Buildings"</NavLink>
         <NavLink to="/limits" section="limits" icon={icons.accessibility}>"My limits"</NavLink>
+        if @me?.may_survey == true {
+          <NavLink to="/to-measure" section="to-measure" icon={icons.ruler}>"To measure"</NavLink>
+        }
         if @me?.is_admin == true {
           <NavLink to="/people" section="people" icon={icons.users}>"People"</NavLink>
         }
