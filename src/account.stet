@@ -10,7 +10,7 @@ pub type UserName = state.UserName
 
 pub fn name_of(db: State, user_id: Str) -> Text { db.names.get(user_id) else "" }
 
-pub data Me { name: Text, may_survey: Bool, is_admin: Bool }
+pub data Me { name: Text, has_limits: Bool, may_survey: Bool, is_admin: Bool }
 
 // Gives none to a visitor.
 export query me(user: User?, db: State) -> Me? by anyone { profile(try user, db) }
@@ -18,6 +18,7 @@ export query me(user: User?, db: State) -> Me? by anyone { profile(try user, db)
 export query profile(user: User, db: State) -> Me {
   Me {
     name: name_of(db, user.id),
+    has_limits: access.own_limits(db, user) is not none,
     may_survey: access.may_survey(user.role),
     is_admin: access.is_admin(user.role),
   }

@@ -3,26 +3,46 @@ import calls { Edit, Seen }
 import text_search
 import server/backend { Staff, Tx, User }
 import ../share/building { BuildingDetails }
+import ../share/limits { Limits }
 import ../share/plan { Plan }
 import ./access
+import ./directions
+import ./fit { Fit }
 import ./rows { SavedBuilding }
 import ./state { State }
 
-pub data ListedBuilding { key id: Text, details: BuildingDetails }
+pub data ListedBuilding {
+  key id: Text,
+  details: BuildingDetails,
+  unmeasured_count: Int,
+  fits: List<Fit?>,  // One for each destination, if the user has saved her limits.
+}
 
 // `next` is what to pass as `after` for the following page, if there is one.
 pub data BuildingPage { buildings: List<ListedBuilding>, next: Text? }
 
 const page_size = 24
 
-export query list(_user: User?, db: State, search: Text, after: Text?) -> BuildingPage by anyone {
+export query list(user: User?, db: State, search: Text, after: Text?) -> BuildingPage by anyone {
+  limits = if user is some(known) { access.own_limits(db, known) } else { none }
   by_name = db.buildings.all_by(it => it.name)
   page = by_name.page(after else "", page_size, (id, building) => {
     if not matches(building.details, search) { return none }
-    ListedBuilding { id, details: building.details }
+    listed(id, building.details, access.plan(db, id), limits)
   })
 
   BuildingPage { buildings: page.items, next: page.next }
+}
+
+fn listed(id: Str, details: BuildingDetails, plan: Plan, limits: Limits?) -> ListedBuilding {
+  entrances = directions.starts_of(plan, none)
+  destinations = limits.map(own => directions.destinations(plan, own, entrances)) else []
+  ListedBuilding {
+    id,
+    details,
+    unmeasured_count: plan.unmeasured().size,
+    fits: destinations.map(it => it.fit),
+  }
 }
 
 fn matches(details: BuildingDetails, search: Str) -> Bool {

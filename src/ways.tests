@@ -128,3 +128,19 @@ test "a visitor joins, saves her limits, and is brought back to the building" {
     expect verdicts(tab) == "Usable, Usable, Usable, Not sure, Blocked, Blocked, Blocked"
   })
 }
+
+test "the first screen counts only the places that she's sure to reach" {
+  play(() => {
+    _ = practice_building()
+    (amina, visitor) =
+      (reader("amina", wheelchair).open_tab("/"), open_tab("/", browser: "visitor"))
+    expect amina.is_visible("You can get to 3 of 7 places")
+      and not amina.is_visible("Set my limits")
+    expect amina.count(css(".reach .fit-unknown")) == 1
+      and amina.count(css(".reach .fit-blocked")) == 3
+    expect reader("baraka", crutches).open_tab("/").is_visible("You can get to 6 of 7 places")
+
+    expect visitor.is_visible("2 passages still to measure") and visitor.is_visible("Set my limits")
+    expect visitor.count(css(".reach")) == 0
+  })
+}

@@ -19,6 +19,11 @@
 }
 .buildings li { position: relative; display: flex; gap: 0.9rem; margin: 0 }
 .buildings li:hover { border-color: var(--primary) }
-.buildings li > div { display: grid; gap: 0.3rem; align-content: start; justify-items: start }
+.buildings li > div { display: grid; flex: 1; gap: 0.3rem; align-content: start; justify-items: start }
 .buildings a { color: inherit; text-decoration: none }
 .buildings a::after { content: ""; position: absolute; inset: 0 }
+.buildings p { margin: 0 }
+
+.invitation { flex: 1 1 14rem }
+.reach { display: flex; width: 100%; height: 0.5rem; margin-top: 0.4rem; overflow: hidden; border-radius: 1rem }
+.reach span { flex: 1; background: var(--tone, var(--border)); box-shadow: inset -1px 0 var(--card) }

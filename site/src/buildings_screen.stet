@@ -3,6 +3,7 @@ import icons { Icon }
 import router
 import ../../src/account
 import ../../src/buildings { ListedBuilding }
+import ../../src/fit { Fit }
 import ../../src/practice
 import ./building_forms { NewBuildingDialog }
 import ./layout { Shell }
@@ -27,6 +28,15 @@ view BuildingsScreen(edit search: Text = "", edit after: Text? = none) at "/" in
       on.input={@after = none}
     />
   </div>
+  if @me?.has_limits != true {
+    <div class="card row">
+      <span class="emblem"><Icon name={icons.accessibility}/></span>
+      <p class="invitation">
+        "Save the narrowest door and the highest step that you can manage, and see where you can get to. Nobody else sees them."
+      </p>
+      <a class="button primary" href="/limits">"Set my limits"</a>
+    </div>
+  }
   <header>
     <h2>"Buildings"</h2>
     if @me?.may_survey == true {
@@ -74,6 +84,23 @@ view BuildingCard(building: ListedBuilding) {
     <div>
       <h3><a href="/buildings/{building.id}">{@details.name}</a></h3>
       <p class="muted">"{@details.town} · {@details.kind.label}"</p>
+      if not building.fits.is_empty() { <Reach fits={building.fits}/> }
+      if building.unmeasured_count > 0 {
+        <small class="muted">
+          "{building.unmeasured_count.with_noun("passage", "passages")} still to measure"
+        </small>
+      }
     </div>
   </li>
+}
+
+view Reach(fits: List<Fit?>) {
+  live usable = fits.count(fit => fit == :usable)
+
+  <div class="reach" aria-hidden="true">
+    for i, fit in fits.sorted_by(it => it.map(known => Int(known)) else Fit.all.size) key i {
+      if fit is some(known) { <span class="fit-{known.name}"></span> } else { <span></span> }
+    }
+  </div>
+  <p>"You can get to {@usable} of {fits.size.with_noun("place", "places")}"</p>
 }
