@@ -1,9 +1,15 @@
+import calls { Edit }
 import server/access_test { Customer }
 import server/scenarios { anonymous }
 import server/two_worlds
 import ./account { joined, signed_in }
 import ./main { play }
-import ./people { invited }
+import ./measurements { recording }
+import ./my_limits { crutches, reader, wheelchair }
+import ./passages { new_clinic }
+import ./people { invited, surveyor }
+import ./ways
+import ./buildings
 
 // This fails if a user can see or change what's another's, or use what's only for admins. It finds
 // each export by itself. What the app is meant to share is listed here.
@@ -32,20 +38,60 @@ test "only admins can tell what a member's email address is" with scenarios {
       () => admin.post_call(Server.people.invite("Ann", "ann@example.com", :reader)),
       () => admin.post_call(Server.people.invite("Ann", "amy@example.com", :reader)),
     )
+
+    _ = bo.send(Server.my_limits.save(Edit.of(none, some(crutches))))
   })
 }
+
+test "nobody else can tell that a reader has limits, not even an admin" with scenarios {
+  set_time_limit(5m)
+  two_worlds.run(play, worlds => {
+    (amina, baraka, admin) = (joined("amina"), joined("baraka"), signed_in("admin"))
+    clinic = new_clinic(admin)
+    _ = worlds.secretly(owner: amina, outsiders: [copy baraka, copy admin, anonymous()], () => {
+      amina.post_call(Server.my_limits.save(Edit.of(none, some(wheelchair))))
+    })
+
+    for outsider in [baraka, admin] {
+      expect outsider.send(Server.ways.find(clinic.id, none, clinic.desk)) is none
+      _ = outsider.send(Server.buildings.list("", none))
+      _ = outsider.send(Server.my_limits.save(Edit.of(none, some(crutches))))
+    }
+  })
+}
+
+test "only surveyors can tell who took a measurement" with scenarios {
+  set_time_limit(5m)
+  two_worlds.run(play, worlds => {
+    (otieno, wanjiru, amina) =
+      (surveyor("otieno"), surveyor("wanjiru"), reader("amina", wheelchair))
+    measuring = recording(new_clinic(otieno).ramp, :width, none, 90)
+    _ = worlds.secretly_either(
+      owner: otieno,
+      outsiders: [amina, anonymous()],
+      () => otieno.post_call(measuring),
+      () => wanjiru.post_call(measuring),
+    )
+  })
+}
+
+const only_for_admins = "/_calls/people/* /_calls/practice/add /_calls/buildings/remove"
 
 // This is called for each of two users, on one server. If the test can't make an export work, it
 // prints a line to add here, and a release waits for that.
 fn set_up_users(name: Str) -> Customer {
-  (user, signed_out, admin) = (joined(name), joined("old-{name}"), signed_in("admin"))
+  (user, signed_out, admin) = (reader(name, wheelchair), joined("old-{name}"), signed_in("admin"))
   expect signed_out.post("/_calls/sign_out", "").status() == 204
   (leaver, leaver_id) = invited("left-{name}", :admin)
+  measurer = surveyor("surveyor-{name}")
   Customer {
     people: [user],
-    staff: [copy admin],
-    staff_only: ["/_calls/people/*", "/_calls/practice/add", "/_calls/buildings/remove"],
-    refused: [(signed_out, "/_calls/account/profile")],
+    staff: [copy admin, copy measurer],
+    staff_only: [
+      "/_calls/people/*", "/_calls/practice/add", "/_calls/buildings/remove", "/_calls/gaps/list",
+      "/_calls/measurements/history",
+    ],
+    refused: [(signed_out, "/_calls/account/profile"), (measurer, only_for_admins)],
     leavers: [(leaver, admin.new_call(Server.people.set_disabled(leaver_id, true)))],
   }
 }

@@ -15,6 +15,7 @@ import server/saved_state
 import ./access
 import ./people
 import ./routes
+import ./secrecy
 import ./state { database }
 
 // Only access.own_limits can look inside a reader's saved limits.
