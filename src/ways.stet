@@ -5,12 +5,14 @@ import ../share/limits { Limits }
 import ../share/plan { Plan }
 import ./access
 import ./directions { Destination, Directions, destinations, directions_to, starts_of }
+import ./fit { Fit, judge }
 import ./state { State }
 
 // It has the plan that it was worked out from, so that the page never mixes two versions.
 pub data Guide {
   limits: Limits,
   plan: Plan,
+  passage_fits: Map<Text, Fit>,
   destinations: List<Destination>,
   directions: Directions?,
 }
@@ -23,6 +25,7 @@ export query find(user: User?, db: State, id: Text, from: Text?, to: Text?) -> G
   Guide {
     limits,
     plan,
+    passage_fits: Map.of(plan.passages, passage => (passage.id, judge(passage, limits))),
     destinations: destinations(plan, limits, starts),
     directions: if to is some(goal) { directions_to(plan, limits, starts, goal) } else { none },
   }

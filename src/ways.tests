@@ -144,3 +144,22 @@ test "the first screen counts only the places that she's sure to reach" {
     expect visitor.count(css(".reach")) == 0
   })
 }
+
+test "the diagram marks how each passage suits her, and picks out her way" {
+  play(() => {
+    tab = reader("amina", wheelchair).open_tab("/buildings/{practice_building().id}")
+    expect draws_just(tab, "fit-unknown", ["Cash office door"])
+    expect draws_just(tab, "fit-blocked", [
+      "Wicket gate", "Front steps", "Toilet door", "Main stairs", "Lift",
+    ])
+    pick(tab, "Lobby")
+    expect draws_just(tab, "on-way", ["Cabro path", "Side ramp"])
+    expect tab.texts(css(".place.on-way text")) == ["Main gate", "Forecourt", "Lobby"]
+  })
+}
+
+// Whether the diagram's passages of that class are exactly those named.
+fn draws_just(tab: BrowserTab, class: Str, names: [Str]) -> Bool {
+  tab.count(css(".passage.{class}")) == names.size
+    and names.all(name => tab.count(css(".passage.{class}[data-tip='{name}']")) == 1)
+}

@@ -4,6 +4,7 @@ import router
 import ../../share/place { floor_name }
 import ../../src/directions { Destination }
 import ../../src/ways { Guide }
+import ./building_map { BuildingMap }
 import ./symbols
 import ./way_answer { Answer }
 import ./wording
@@ -54,6 +55,7 @@ pub view WayFinder(building_id: Text, guide: Guide, from: Text?, to: Text?) {
         </a>
         <Answer guide={guide} goal={destination.place}/>
       }
+      if not guide.plan.passages.is_empty() { <BuildingMap guide={guide}/> }
       <p class="muted own-limits">
         <Icon name={icons.lock}/>
         <span>

@@ -1,0 +1,78 @@
+// A diagram of a building, with each passage marked by how it suits the reader. It adds nothing
+// that she needs, since the list of destinations and the answer say it in words.
+import icons { Icon }
+import extra/zoomable { Zoomable }
+import ../../share/place { Place }
+import ../../src/fit { Fit }
+import ../../src/ways { Guide }
+import ./map_layout { Line, Point, box_height, box_width }
+import ./symbols
+import ./wording
+
+pub view BuildingMap(guide: Guide) {
+  live diagram = map_layout.lay_out(guide.plan)
+  live legs = guide.directions?.legs else []
+
+  <figure class="map" class.has-way={not @legs.is_empty()}>
+    <Zoomable label="Diagram of the building">
+      <svg
+        class="drawing"
+        viewBox="0 0 {@diagram.width} {@diagram.height}"
+        role="img"
+        aria-label="The places, joined by their passages"
+      >
+        for line in @diagram.lines key line.passage.id {
+          fit = guide.passage_fits.get(line.passage.id) else continue
+          <PassageLine
+            line={line}
+            fit={fit}
+            is_on_way={@legs.any(leg => leg.passage.id == line.passage.id)}
+          />
+        }
+        for place in guide.plan.places {
+          centre = @diagram.centres.get(place.id) else continue
+          <PlaceBox
+            place={place}
+            centre={centre}
+            is_on_way={@legs.any(leg => leg.from == place.id or leg.to == place.id)}
+          />
+        }
+      </svg>
+    </Zoomable>
+    <figcaption>
+      for fit in Fit.all {
+        <span class="key fit-{fit.name}">{wording.verdict(fit)}</span>
+      }
+      <span>"Not to scale"</span>
+    </figcaption>
+  </figure>
+}
+
+view PassageLine(line: Line, fit: Fit, is_on_way: Bool) {
+  (start, control, middle, end) = (line.start, line.control(), line.middle, line.end)
+
+  <g class="passage fit-{fit.name}" class.on-way={is_on_way} data-tip={line.passage.details.name}>
+    <path class="line" d="M {start.x} {start.y} Q {control.x} {control.y} {end.x} {end.y}"/>
+    <circle cx={middle.x} cy={middle.y} r="14"/>
+    <g transform="translate({middle.x - 8} {middle.y - 8})">
+      <Icon name={symbols.of_passage(line.passage.kind)} width="16" height="16"/>
+    </g>
+  </g>
+}
+
+view PlaceBox(place: Place, centre: Point, is_on_way: Bool) {
+  <g class="place" class.on-way={is_on_way} data-tip={place.details.name}>
+    <rect
+      x={centre.x - box_width / 2}
+      y={centre.y - box_height / 2}
+      width={box_width}
+      height={box_height}
+      rx={if place.is_entrance() { box_height / 2 } else { 8 }}
+    />
+    <text x={centre.x} y={centre.y}>{shortened(place.details.name)}</text>
+  </g>
+}
+
+fn shortened(name: Str) -> Text {
+  if name.size <= 18 { name } else { "{name.first_bytes(16)}…" }
+}
