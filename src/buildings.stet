@@ -97,7 +97,16 @@ export mutation remove(_: Staff, edit db: State, seen: Seen<Contents>) {
   id = seen.value.id
   plan = access.plan(db, id)
   seen.check_unchanged(Contents { id, details: access.building(db, id).details, plan })
-  for passage in plan.passages { db.remove_passage(passage.id) }
+  for passage in plan.passages {
+    // The passages that are left are as they were.
+    invariant every other: Text {
+      db.passages.row(other) is none
+        or identical(db.passages.row(other), (old db).passages.row(other))
+    }
+
+    db.remove_passage(passage.id)
+  }
+
   for place in plan.places { db.places.remove(place.id) }
   db.buildings.remove(id)
 }

@@ -4,7 +4,8 @@ import server/members
 import server/private_rows { Private }
 import server/saved_state
 import server/store
-import ../share/measure { Amount, Measure, Reading, Readings }
+import ../share/measure { Amount, Measure, Reading }
+import ./conditions
 import ./roles { Role }
 import ./rows {
   BuildingIndexes, PassageIndexes, PlaceIndexes, SavedBuilding, SavedEntry, SavedLimits,
@@ -48,101 +49,64 @@ pub State is saved_state.Stored {
   staff_role = Role.admin.rank()  // The lowest rank for an export that takes `Staff`.
 
   // This runs after every change, whichever mutation, job or sign-up made it. If a rule is broken,
-  // nothing is saved.
+  // nothing is saved. Those with a `proved require` are also proved for every mutation.
   fn rules(before: State, after: State, edit tx: saved_state.Tx) {
-    State { names, limits, buildings, places, passages, history } = after
+    (is_surveyor, is_admin) = (tx.role >= Role.surveyor.rank(), tx.role >= Role.admin.rank())
 
-    only_own_name = names.all_changes(before.names, (member_id, _, _) => member_id == tx.user_id)
-    tx.guard_rule(
-      "only an admin can set someone else's name",
-      only_own_name or tx.role >= Role.admin.rank(),
+    kept_limits = tx.keeps_rule(
+      "only a reader can change her limits",
+      conditions.only_own_limits(before, after, tx.user_id),
     )
-
-    only_own_limits = limits.all_changes(before.limits, (reader_id, _, now) => {
-      reader_id == tx.user_id and (now is none or now?.owner == reader_id)
-    })
-
-    kept_limits = tx.keeps_rule("only a reader can change her limits", only_own_limits)
     proved require kept_limits
 
-    guide_is_unchanged = buildings.all_changes(before.buildings, (_, _, _) => false)
-      and places.all_changes(before.places, (_, _, _) => false)
-      and passages.all_changes(before.passages, (_, _, _) => false)
-      and history.all_changes(before.history, (_, _, _) => false)
     kept_surveyors = tx.keeps_rule(
       "only surveyors change the guide",
-      guide_is_unchanged or tx.role >= Role.surveyor.rank(),
+      is_surveyor or conditions.guide_is_unchanged(before, after),
     )
     proved require kept_surveyors
 
-    none_removed = buildings.all_changes(before.buildings, (_, _, now) => now is not none)
     kept_buildings = tx.keeps_rule(
       "only an admin can remove a building",
-      none_removed or tx.role >= Role.admin.rank(),
+      is_admin or conditions.keeps_buildings(before, after),
     )
     proved require kept_buildings
 
-    stays_itself = passages.all_changes(before.passages, (_, old_row, new_row) => {
-      (some(was), some(now)) = (old_row, new_row) else return true
-      now.from == was.from and now.to == was.to and now.kind == was.kind
-    })
-
-    kept_ends = tx.keeps_rule("a passage's ends and its kind never change", stays_itself)
+    kept_ends = tx.keeps_rule(
+      "a passage's ends and its kind never change",
+      conditions.keeps_ends_and_kinds(before, after),
+    )
     proved require kept_ends
 
-    one_at_a_time = passages.all_changes(before.passages, (_, old_row, new_row) => {
-      (some(was), some(now)) = (old_row, new_row) else return true
-      Measure.all.count(it => now.readings.get(it) != was.readings.get(it)) <= 1
-    })
-
-    kept_others = tx.keeps_rule("correcting one measurement never changes another", one_at_a_time)
+    kept_others = tx.keeps_rule(
+      "correcting one measurement never changes another",
+      conditions.one_measurement_at_a_time(before, after),
+    )
     proved require kept_others
 
-    is_recorded = passages.all_changes(before.passages, (id, was, now) => {
-      now is none
-        or now?.readings == (was?.readings else Readings {})
-        or history.count_under(id) > before.history.count_under(id)
-    })
-
-    is_signed = history.all_new_values(before.history, it => it.surveyor_id, id => id == tx.user_id)
-    tx.guard_rule("every measurement is recorded in its surveyor's name", is_recorded and is_signed)
-
-    history_lasts = history.all_changes(before.history, ((passage_id, _), was, now) => {
-      was is none or (now is none and not passages.has(passage_id))
-    })
-
-    tx.guard_rule("a passage's history lasts as long as it does", history_lasts)
+    tx.guard_rule(
+      "only an admin can set someone else's name",
+      is_admin or conditions.only_own_name(before, after, tx.user_id),
+    )
+    tx.guard_rule(
+      "every measurement is recorded in its surveyor's name",
+      conditions.measurements_are_signed(before, after, tx.user_id),
+    )
+    tx.guard_rule(
+      "a passage's history lasts as long as it does",
+      conditions.history_lasts(before, after),
+    )
   }
 
   // These are also tested on all of the saved rows when a new release starts.
   fn invariants(before: State, after: State, edit checks: saved_state.Checks) {
-    State { buildings, places, passages, .. } = after
-
-    has_building = places.all_new_values(
-      before.places,
-      place => place.building_id,
-      id => buildings.has(id),
+    checks.guard_rule(
+      "every place is in a building",
+      conditions.places_have_buildings(before, after),
     )
-      and buildings.all_changes(before.buildings, (id, _, _) => {
-        buildings.has(id) or places.count_by(it => it.building, id) == 0
-      })
-
-    checks.guard_rule("every place is in a building", has_building)
-
-    has_ends = passages.all_new_values(
-      before.passages,
-      passage => (passage.building_id, passage.from, passage.to),
-      ((building_id, from, to)) => {
-        places.get(from)?.building_id == building_id and places.get(to)?.building_id == building_id
-      },
+    checks.guard_rule(
+      "a passage joins two places of its building",
+      conditions.passages_have_ends(before, after),
     )
-    keeps_ends = places.all_changes(before.places, (id, was, now) => {
-      was?.building_id == now?.building_id
-        or was is none
-        or passages.count_by(it => it.place, id) == 0
-    })
-
-    checks.guard_rule("a passage joins two places of its building", has_ends and keeps_ends)
   }
 }
 
@@ -153,6 +117,8 @@ pub fn State.set_measurement(
   measure: Measure,
   now: Amount?,
 ) {
+  claim if succeeds { @passages.differs_only_at(old @passages, passage_id) }
+
   var passage = @passages.get(passage_id) else panic("the caller has found the passage")
   was = passage.readings.get(measure)?.amount
   passage.readings.set(measure, now.map(amount => Reading { amount, taken_at: tx.now }))

@@ -2,6 +2,7 @@
 // rule were weakened or removed.
 import ../share/building { BuildingDetails }
 import ../share/limits { Limits }
+import ../share/measure { Readings }
 import ../share/passage { PassageDetails }
 import ../share/place { PlaceDetails }
 

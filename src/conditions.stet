@@ -1,0 +1,86 @@
+// What each of the rules in state.stet tests, given the State before a change and after it.
+import ../share/measure { Readings }
+import ./state { State }
+
+pub fn only_own_name(before: State, after: State, user_id: Str) -> Bool {
+  after.names.all_changes(before.names, (id, _, _) => id == user_id)
+}
+
+pub fn only_own_limits(before: State, after: State, user_id: Str) -> Bool {
+  after.limits.all_changes(before.limits, (reader_id, _, now) => {
+    reader_id == user_id and (now is none or now?.owner == reader_id)
+  })
+}
+
+pub fn guide_is_unchanged(before: State, after: State) -> Bool {
+  // A new table won't compile until it's listed here.
+  State { names: _, limits: _, buildings, places, passages, history } = after
+  buildings.all_changes(before.buildings, (_, _, _) => false)
+    and places.all_changes(before.places, (_, _, _) => false)
+    and passages.all_changes(before.passages, (_, _, _) => false)
+    and history.all_changes(before.history, (_, _, _) => false)
+}
+
+pub fn keeps_buildings(before: State, after: State) -> Bool {
+  after.buildings.all_changes(before.buildings, (_, _, now) => now is not none)
+}
+
+pub fn keeps_ends_and_kinds(before: State, after: State) -> Bool {
+  after.passages.all_changes(before.passages, (_, old_row, new_row) => {
+    (some(was), some(now)) = (old_row, new_row) else return true
+    now.from == was.from and now.to == was.to and now.kind == was.kind
+  })
+}
+
+pub fn one_measurement_at_a_time(before: State, after: State) -> Bool {
+  after.passages.all_changes(before.passages, (_, old_row, new_row) => {
+    (some(was), some(now)) = (old_row?.readings, new_row?.readings) else return true
+    [now.width != was.width, now.step != was.step, now.slope != was.slope].count(it => it) <= 1
+  })
+}
+
+pub fn measurements_are_signed(before: State, after: State, user_id: Str) -> Bool {
+  is_recorded = after.passages.all_changes(before.passages, (id, was, now) => {
+    now is none
+      or now?.readings == (was?.readings else Readings {})
+      or after.history.count_under(id) > before.history.count_under(id)
+  })
+
+  is_recorded
+    and after.history.all_new_values(before.history, it => it.surveyor_id, id => id == user_id)
+}
+
+pub fn history_lasts(before: State, after: State) -> Bool {
+  after.history.all_changes(before.history, ((passage_id, _), was, now) => {
+    was is none or (now is none and not after.passages.has(passage_id))
+  })
+}
+
+pub fn places_have_buildings(before: State, after: State) -> Bool {
+  State { buildings, places, .. } = after
+  none_left_behind = buildings.all_changes(before.buildings, (id, _, _) => {
+    buildings.has(id) or places.count_by(it => it.building, id) == 0
+  })
+
+  none_left_behind
+    and places.all_new_values(before.places, it => it.building_id, id => buildings.has(id))
+}
+
+pub fn passages_have_ends(before: State, after: State) -> Bool {
+  State { places, passages, .. } = after
+  none_left_behind = places.all_changes(before.places, (id, was, now) => {
+    was is none
+      or was?.building_id == now?.building_id
+      or passages.count_by(it => it.place, id) == 0
+  })
+
+  ends_exist = passages.all_new_values(
+    before.passages,
+    passage => (passage.building_id, passage.from, passage.to),
+    ((building_id, from, to)) => {
+      places.get(from)?.building_id == building_id and places.get(to)?.building_id == building_id
+    },
+  )
+
+  none_left_behind and ends_exist
+}
