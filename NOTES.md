@@ -42,3 +42,4 @@ Measurements:
 - The way shown is the one with the fewest barriers, then the fewest unmeasured passages, then the fewest passages. Distances aren't recorded.
 - If that way has a barrier, she's also shown the barriers that cut off the other ways there.
 - While the guide is empty, an admin is offered a made-up practice building, which says that it's made up.
+- Anyone is taken to be able to reach an entrance. A gate that could stop someone has to be recorded as a passage.

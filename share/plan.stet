@@ -17,3 +17,8 @@ pub fn Plan.ends_of(self, passage: Passage) -> Text {
 pub fn Plan.unmeasured(self) -> List<Passage> {
   @passages.filter(it => not it.missing().is_empty())
 }
+
+// The places that no passage touches.
+pub fn Plan.unjoined(self) -> List<Place> {
+  @places.filter(place => not @passages.any(it => it.from == place.id or it.to == place.id))
+}

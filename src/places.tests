@@ -4,6 +4,7 @@ import ../share/building { BuildingDetails, Name }
 import ./account { joined }
 import ./buildings
 import ./main { play }
+import ./passages { new_clinic }
 import ./people { surveyor }
 
 with scenarios
@@ -65,5 +66,21 @@ test "a place can't be changed by a reader, or from a screen that's out of date"
     _ = otieno.send(Server.places.update(id, Edit.of(lobby, PlaceDetails { ..lobby, floor: 1 })))
     expect otieno.send(renaming) fails e and e.code == "changed_elsewhere"
     expect otieno.send(removing) fails e and e.code == "changed_elsewhere"
+  })
+}
+
+test "a surveyor is warned of a missing entrance, and of places with no passage" with test_tabs {
+  play(() => {
+    otieno = surveyor("otieno")
+    tab = otieno.open_tab("/buildings/{new_building(otieno, name: "Court")}")
+    expect tab.texts(css(".alert"))
+      == ["This building needs an entrance, since that's where ways start."]
+
+    clinic = new_clinic(otieno).id
+    tab.visit("/buildings/{clinic}")
+    expect tab.count(css(".alert")) == 0
+    _ = otieno.send(Server.places.add(clinic, lobby))
+    tab.reload()
+    expect tab.texts(css(".alert")) == ["These places still need a passage: Lobby."]
   })
 }

@@ -1,6 +1,7 @@
 // One building.
 import icons { Icon }
 import widgets/tabs
+import ../../share/plan { Plan }
 import ../../src/buildings
 import ../../src/ways
 import ./building_forms { EditBuildingDialog, RemoveBuildingButton }
@@ -40,6 +41,7 @@ view BuildingScreen(
     if @building.may_remove { <RemoveBuildingButton building={@building}/> }
   </header>
   if not @details.note.is_blank() { <p class="note">{@details.note}</p> }
+  if @building.may_survey { <SurveyWarning plan={@building.plan}/> }
   <tabs.Tabs
     id="parts"
     aria-label="About this building"
@@ -62,5 +64,16 @@ view BuildingScreen(
   </tabs.Panel>
   if @is_editing {
     <EditBuildingDialog building={@building} on.close={@is_editing = false}/>
+  }
+}
+
+// Says what keeps readers from being given any way at all.
+view SurveyWarning(plan: Plan) {
+  live unjoined = plan.unjoined().map(place => place.details.name)
+
+  if not plan.places.any(place => place.is_entrance()) {
+    <p class="alert warning">"This building needs an entrance, since that's where ways start."</p>
+  } else if plan.places.size > 1 and not @unjoined.is_empty() {
+    <p class="alert warning">"These places still need a passage: {@unjoined.join(", ")}."</p>
   }
 }

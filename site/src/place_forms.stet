@@ -52,5 +52,10 @@ view PlaceFields(edit details: Draft<PlaceDetails>) {
       for kind in PlaceKind.all { <option value={kind.name}>{kind.label}</option> }
     </select>
   </label>
+  if @details.kind.value() is some(:entrance) {
+    <p class="muted">
+      "Readers are taken to be able to get this far. If the gate itself could stop someone, make this the pavement outside it, and add the gate as a passage."
+    </p>
+  }
   <Field label="Floor (0 is the ground floor)" type="number" value={edit @details.floor} required/>
 }
