@@ -6,12 +6,13 @@ pub data Plan { places: List<Place>, passages: List<Passage> }
 
 pub fn Plan.place(self, id: Str) -> Place? { @places.first_where(place => place.id == id) }
 
-pub fn Plan.name_of(self, place_id: Str) -> Text {
-  @place(place_id)?.details.name else panic("a plan has both ends of each of its passages")
+// The place at one end of a passage.
+pub fn Plan.end(self, place_id: Str) -> Place {
+  @place(place_id) else panic("a plan has both ends of each of its passages")
 }
 
 pub fn Plan.ends_of(self, passage: Passage) -> Text {
-  "{@name_of(passage.from)} to {@name_of(passage.to)}"
+  "{@end(passage.from).details.name} to {@end(passage.to).details.name}"
 }
 
 pub fn Plan.unmeasured(self) -> List<Passage> {

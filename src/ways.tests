@@ -63,6 +63,7 @@ test "a reader is told what stops her, and what isn't known" {
     pick(tab, "Bursary office")
     expect tab.texts(css(".way .barrier"))[0] == "These are stairs, which you can't use."
     expect tab.texts(css(".others a, .others .barrier")) == ["Lift", "Closed: Out of order"]
+    expect tab.is_visible("Lobby · Ground floor") and tab.is_visible("Upper landing · Floor 1")
 
     pick(tab, "Cash office")
     expect answer(tab) == [

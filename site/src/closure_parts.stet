@@ -1,6 +1,5 @@
 // Marking a passage as closed, and as open again.
 import calls
-import icons { Icon }
 import locale
 import ../../share/passage { Closure }
 import ../../src/closures
@@ -25,8 +24,7 @@ pub view ClosureNotice(passage_id: Text, closure: Closure, may_survey: Bool) {
   live decision = calls.deciding_on(closure)
 
   <div class="alert danger row">
-    <Icon name={icons.construction}/>
-    <p>"Closed since {locale.date_time(closure.since)}: {closure.reason}"</p>
+    <p>"Closed: {closure.reason} (since {locale.date_time(closure.since)})"</p>
     if may_survey {
       <button class="end" on.click={await Server.closures.reopen(passage_id, @decision.seen)}>
         "Reopen"

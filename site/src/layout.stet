@@ -32,7 +32,7 @@ pub view Shell(children: view()) in Layout {
     <header>
       <a class="brand" href="/"><Icon name={icons.door_open}/>"Can I Get In"</a>
       <nav aria-label="Main">
-        <NavLink to="/" section="" icon={icons.building_2}>"Buildings"</NavLink>
+        <NavLink to="/" section="buildings" icon={icons.building_2}>"Buildings"</NavLink>
         <NavLink to="/limits" section="limits" icon={icons.accessibility}>"My limits"</NavLink>
         if @me?.may_survey == true {
           <NavLink to="/to-measure" section="to-measure" icon={icons.ruler}>"To measure"</NavLink>
@@ -53,7 +53,7 @@ pub view Shell(children: view()) in Layout {
 
 // `section` is the first segment of the address that the link stands for.
 view NavLink(to: Href, section: Str, icon: icons.Drawing, children: view()) {
-  live is_current = (router.segments().first() else "") == section
+  live is_current = (router.segments().first() else "buildings") == section
 
   <a href={to} aria-current={if @is_current { "page" }}>
     <Icon name={icon}/>children()

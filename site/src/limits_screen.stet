@@ -87,7 +87,7 @@ view LimitsForm(saved: Limits?, on.save) {
     <LimitField
       measure={:step}
       label="Highest step, in cm"
-      hint="The tallest kerb or sill that you can go both up and down. Enter 0 for none."
+      hint="The tallest kerb or sill that you can go both up and down. Enter 0 if you need it level."
       value={edit @draft.highest_step}
       required
     />

@@ -26,7 +26,7 @@ pub view MeasureCard(passage: Passage, measure: Measure, may_survey: Bool) {
         <p class="muted">"Measured " <RelativeTime at={reading.taken_at} is_past={true}/></p>
       } else {
         <p class="figure warning">"Not measured"</p>
-        <p class="muted">"Until it is, no way through here is usable."</p>
+        <p class="muted">"Until it is, no way through here is called usable."</p>
       }
     </div>
     if may_survey { <MeasureForm passage={passage} measure={measure}/> }

@@ -2,7 +2,7 @@
 import icons { Icon }
 import locale
 import ../../share/measure { Measure }
-import ../../share/place { Place }
+import ../../share/place { Place, floor_name }
 import ../../share/plan { Plan }
 import ../../src/directions { Directions }
 import ../../src/search { Leg }
@@ -23,9 +23,9 @@ pub view Answer(guide: Guide, goal: Place) {
   if guide.directions is some(found) {
     <ol class="way" aria-label="The way, passage by passage">
       for leg in found.legs key leg.passage.id {
-        <li><p class="stop">{guide.plan.name_of(leg.from)}</p><LegCard leg={leg}/></li>
+        <li><Stop place={guide.plan.end(leg.from)}/><LegCard leg={leg}/></li>
       }
-      <li><p class="stop">{goal.details.name}</p></li>
+      <li><Stop place={goal}/></li>
     </ol>
     if not found.other_barriers.is_empty() {
       <OtherBarriers plan={guide.plan} legs={found.other_barriers}/>
@@ -53,11 +53,18 @@ fn age_of(legs: [Leg]) -> Text {
   " The oldest measurement is from {locale.date(day)}."
 }
 
+view Stop(place: Place) {
+  <p>
+    <span class="stop">{place.details.name}</span>
+    <small class="muted">" · {floor_name(place.details.floor)}"</small>
+  </p>
+}
+
 view OtherBarriers(plan: Plan, legs: List<Leg>) {
   <h3>"What blocks the other ways"</h3>
   <ul class="others">
     for leg in legs key leg.passage.id {
-      <li><p class="muted">"From {plan.name_of(leg.from)}"</p><LegCard leg={leg}/></li>
+      <li><p class="muted">"From {plan.end(leg.from).details.name}"</p><LegCard leg={leg}/></li>
     }
   </ul>
 }
