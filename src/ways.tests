@@ -40,6 +40,7 @@ test "a usable way has each place, passage and figure in order, and its oldest d
     _ = surveyor("otieno").send(recording(passage_id(building, "Cabro path"), :width, 180, 175))
     tab = reader("amina", wheelchair).open_tab("/buildings/{building.id}")
     pick(tab, "ID card counter")
+    expect tab.is_focused(css("#answer"))
     expect answer(tab)[0] == "Yes, you can get to ID card counter"
     expect answer(tab)[1].ends_with("The oldest measurement is from 1 Mar 2027.")
     expect tab.texts(css(".way .stop, .way a")).join(" > ")
@@ -63,6 +64,9 @@ test "a reader is told what stops her, and what isn't known" {
     pick(tab, "Bursary office")
     expect tab.texts(css(".way .barrier"))[0] == "These are stairs, which you can't use."
     expect tab.texts(css(".others a, .others .barrier")) == ["Lift", "Closed: Out of order"]
+    expect tab.is_visible("From Lobby")
+    expect tab.texts(css(".leg.fit-blocked a")) == ["Main stairs", "Lift"]
+    expect tab.count(css("#answer.danger")) == 1
     expect tab.is_visible("Lobby · Ground floor") and tab.is_visible("Upper landing · Floor 1")
 
     pick(tab, "Cash office")
@@ -71,6 +75,7 @@ test "a reader is told what stops her, and what isn't known" {
       "Nothing that's been measured stops you, but this way has 1 passage still to measure.",
     ]
     expect tab.texts(css(".way .warning")) == ["step not measured"]
+    expect tab.count(css("#answer.warning")) == 1
   })
 }
 
@@ -81,8 +86,13 @@ test "a reader chooses where she starts" {
     tab.type("Starting from", "Matatu stage gate")
     expect answer(tab)[0] == "The way to Lobby is blocked"
     expect tab.texts(css(".way a")) == ["Wicket gate", "Side ramp"]
+    pick(tab, "Forecourt")
+    expect answer(tab)[0] == "The way to Forecourt is blocked"
+
+    pick(tab, "Lobby")
     tab.type("Starting from", "The best entrance for me")
     expect answer(tab)[0] == "Yes, you can get to Lobby"
+    expect tab.count(css("#answer.success")) == 1
   })
 }
 
