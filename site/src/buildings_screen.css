@@ -1,6 +1,7 @@
 .hero {
   display: grid;
   gap: 0.9rem;
+  margin-bottom: 1rem;
   padding: clamp(1.25rem, 4vw, 2.75rem);
   border-radius: calc(var(--radius) * 1.6);
   background: linear-gradient(120deg, #0d3570, #1553a8);
