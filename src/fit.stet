@@ -29,24 +29,42 @@ pub spec fn suits(passage: Passage, limits: Limits) -> Bool {
     }
 }
 
+// Whether the passage really has this barrier for her, with just these figures. This too calls none
+// of the code that it judges.
+pub spec fn has_barrier(passage: Passage, limits: Limits, barrier: Barrier) -> Bool {
+  readings = passage.readings
+  match barrier {
+    :closed(reason) => passage.closure is some(closure) and closure.reason == reason
+    :stairs => passage.kind == :stairs and limits.avoids_stairs
+    :too_narrow(width, limit) =>
+      readings.width?.amount == width and limits.narrowest_door == limit and width < limit
+    :too_high(step, limit) =>
+      readings.step?.amount == step and limits.highest_step == limit and step > limit
+    :too_steep(slope, limit) =>
+      readings.slope?.amount == slope and limits.steepest_ramp == limit and slope > limit
+  }
+}
+
+pub spec fn stops_her(passage: Passage, limits: Limits) -> Bool {
+  any barrier: Barrier { has_barrier(passage, limits, barrier) }
+}
+
+// She's never told that it's only unmeasured, and so worth a try, when it's known to stop her. Nor
+// is she turned away by a passage that's only unmeasured.
+pub spec fn is_true_fit(fit: Fit, passage: Passage, limits: Limits) -> Bool {
+  (fit == :usable) == suits(passage, limits) and (fit == :blocked) == stops_her(passage, limits)
+}
+
 pub fn judge(passage: Passage, limits: Limits) -> Fit {
-  claim (result == :usable) == suits(passage, limits)
-
-  // She's never told that it's only unmeasured, and so worth a try, when it's known to stop her.
-  claim if passage.closure is not none { result == :blocked }
-  claim if passage.readings.width is some(width) and width.amount < limits.narrowest_door {
-    result == :blocked
-  }
-
-  claim if passage.readings.step is some(step) and step.amount > limits.highest_step {
-    result == :blocked
-  }
+  claim is_true_fit(result, passage, limits)
 
   if not barriers(passage, limits).is_empty() { return :blocked }
   if passage.missing().is_empty() { :usable } else { :unknown }
 }
 
 pub fn barriers(passage: Passage, limits: Limits) -> List<Barrier> {
+  claim every barrier: Barrier { result.has(barrier) == has_barrier(passage, limits, barrier) }
+
   var found = List<Barrier>()
   readings = passage.readings
   if passage.closure is some(closure) { found.push(:closed(closure.reason)) }
