@@ -1,9 +1,10 @@
 // What one reader is told about one building.
 import ../share/limits { Limits }
+import ../share/passage { Passage }
 import ../share/place { Place }
 import ../share/plan { Plan }
-import ./fit { Fit }
-import ./search { Leg, Ways, best_ways, fit_of, legs_of }
+import ./fit { Fit, stops_her }
+import ./search { Leg, Ways, best_ways, fit_of, is_true_leg, leads_to, legs_of }
 
 // `fit` is that of the best way there, or none if no passages lead there.
 pub data Destination { place: Place, fit: Fit? }
@@ -33,9 +34,14 @@ pub fn directions_to(plan: Plan, limits: Limits, starts: [Text], goal: Text) -> 
     search.is_usable_way(found.legs, plan.passages, limits, starts, goal)
   }
 
+  claim if result is some(found) {
+    are_true_directions(found, plan.passages, limits, starts, goal)
+  }
+
   legs = legs_of(plan.passages, limits)
   ways = best_ways(legs, starts)
   way = try ways.get(goal)
+  prove every leg in way { is_true_leg(leg, plan.passages, limits) }
   fit = fit_of(way)
   in_her_way: List<Leg> = if fit == :blocked { first_barriers(legs, ways, goal) } else { [] }
   Directions { fit, legs: way, other_barriers: in_her_way.filter(leg => not way.has(leg)) }
@@ -43,13 +49,36 @@ pub fn directions_to(plan: Plan, limits: Limits, starts: [Text], goal: Text) -> 
 
 // The barriers at the edge of where she can get to, leaving out those that don't lead on to `goal`.
 fn first_barriers(legs: [Leg], ways: Ways, goal: Text) -> List<Leg> {
+  proved require not is_in_reach(ways, goal)
+  proved require every leg in legs { not search.improves(ways, leg) }
+  claim every leg in result { legs.has(leg) and leg.fit == :blocked }
+
   beyond = legs.filter(leg => not is_in_reach(ways, leg.from) and not is_in_reach(ways, leg.to))
   leads_to_goal = best_ways(beyond, [goal])
+  prove every place, _ in leads_to_goal { not is_in_reach(ways, place) }
   legs.filter(leg => is_in_reach(ways, leg.from) and leads_to_goal.has(leg.to))
 }
 
 fn is_in_reach(ways: Ways, place_id: Str) -> Bool {
   ways.get(place_id) is some(way) and fit_of(way) != :blocked
+}
+
+// ## What's proved
+
+// Whatever the verdict, the way has no gaps, and each barrier that she's shown is really there.
+pub spec fn are_true_directions(
+  found: Directions,
+  passages: [Passage],
+  limits: Limits,
+  starts: [Text],
+  goal: Text,
+) -> Bool {
+  leads_to(found.legs, starts, goal)
+    and (every leg in found.legs { is_true_leg(leg, passages, limits) })
+    and (found.fit == :blocked) == (any leg in found.legs { stops_her(leg.passage, limits) })
+    and every leg in found.other_barriers {
+      is_true_leg(leg, passages, limits) and leg.fit == :blocked
+    }
 }
 
 // She's never turned away from somewhere that she could have reached.

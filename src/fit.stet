@@ -32,6 +32,8 @@ pub spec fn suits(passage: Passage, limits: Limits) -> Bool {
 // Whether the passage really has this barrier for her, with just these figures. This too calls none
 // of the code that it judges.
 pub spec fn has_barrier(passage: Passage, limits: Limits, barrier: Barrier) -> Bool {
+  opaque
+
   readings = passage.readings
   match barrier {
     :closed(reason) => passage.closure is some(closure) and closure.reason == reason

@@ -1,7 +1,7 @@
 // Finding the best way to each place in a building.
 import ../share/limits { Limits }
 import ../share/passage { Passage }
-import ./fit { Barrier, Fit, barriers, judge, suits }
+import ./fit { Barrier, Fit, barriers, has_barrier, is_true_fit, judge, stops_her, suits }
 
 // A passage, taken in one direction by one reader.
 pub data Leg { passage: Passage, from: Text, to: Text, fit: Fit, barriers: List<Barrier> }
@@ -14,6 +14,11 @@ fn Leg.new(passage: Passage, from: Text, to: Text, limits: Limits) -> Leg {
 pub type Ways = Map<Text, List<Leg>>
 
 pub fn legs_of(passages: [Passage], limits: Limits) -> List<Leg> {
+  claim every leg in result { is_true_leg(leg, passages, limits) }
+  claim every it in passages {
+    result.has(Leg(it, it.from, it.to, limits)) and result.has(Leg(it, it.to, it.from, limits))
+  }
+
   passages.map(it => Leg(it, it.from, it.to, limits))
     + passages.map(it => Leg(it, it.to, it.from, limits))
 }
@@ -50,7 +55,7 @@ pub fn best_ways(legs: [Leg], starts: [Text]) -> Ways {
 }
 
 // Whether the way to the leg's near end, and then the leg, beats the way to its far end.
-fn improves(ways: Ways, leg: Leg) -> Bool {
+pub fn improves(ways: Ways, leg: Leg) -> Bool {
   near = ways.get(leg.from) else return false
   far = ways.get(leg.to) else return true
   (so_far, more) = (cost(near), cost([leg]))
@@ -78,6 +83,15 @@ spec fn are_sound(ways: Ways, legs: [Leg], starts: [Text]) -> Bool {
 pub spec fn is_real(leg: Leg, passages: [Passage]) -> Bool {
   ends = (leg.passage.from, leg.passage.to)
   passages.has(leg.passage) and (ends == (leg.from, leg.to) or ends == (leg.to, leg.from))
+}
+
+// All that the leg says of its passage is so, and it leaves out none of its barriers.
+pub spec fn is_true_leg(leg: Leg, passages: [Passage], limits: Limits) -> Bool {
+  opaque
+
+  is_real(leg, passages)
+    and is_true_fit(leg.fit, leg.passage, limits)
+    and every it: Barrier { leg.barriers.has(it) == has_barrier(leg.passage, limits, it) }
 }
 
 pub spec fn is_usable_way(
