@@ -94,3 +94,20 @@ pub proof fn misses_no_usable_way(
 
   search.finds_usable(way, plan.passages, limits, starts, goal)
 }
+
+// She's told that no way has been surveyed only if there's none, and no way beats the one shown.
+pub proof fn shows_the_best_way(
+  way: [Leg],
+  plan: Plan,
+  limits: Limits,
+  starts: [Text],
+  goal: Text,
+) {
+  require search.is_way(way, plan.passages, starts, goal)
+  claim directions_to(plan, limits, starts, goal) is some(found)
+    and search.trouble(found.legs, limits) <= search.trouble(way, limits)
+
+  search.finds_best(way, plan.passages, limits, starts, goal)
+  found = directions_to(plan, limits, starts, goal) else return
+  search.cost_is_trouble(found.legs, plan.passages, limits)
+}

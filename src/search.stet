@@ -94,6 +94,20 @@ pub spec fn is_true_leg(leg: Leg, passages: [Passage], limits: Limits) -> Bool {
     and every it: Barrier { leg.barriers.has(it) == has_barrier(leg.passage, limits, it) }
 }
 
+// A way through these passages, whether or not she could manage it.
+pub spec fn is_way(way: [Leg], passages: [Passage], starts: [Text], goal: Text) -> Bool {
+  leads_to(way, starts, goal) and every leg in way { is_real(leg, passages) }
+}
+
+// What a way asks of her: its barriers, then its unmeasured passages, then all of its passages.
+pub spec fn trouble(way: [Leg], limits: Limits) -> (Int, Int, Int) {
+  (
+    way.count(leg => stops_her(leg.passage, limits)),
+    way.count(leg => not stops_her(leg.passage, limits) and not suits(leg.passage, limits)),
+    way.size,
+  )
+}
+
 pub spec fn is_usable_way(
   way: [Leg],
   passages: [Passage],
@@ -120,4 +134,25 @@ pub proof fn finds_usable(
   last = way.last() else return
   finds_usable(way[..way.size - 1], passages, limits, starts, last.from)
   prove legs_of(passages, limits).has(Leg(last.passage, last.from, last.to, limits))
+}
+
+pub proof fn finds_best(
+  way: [Leg],
+  passages: [Passage],
+  limits: Limits,
+  starts: [Text],
+  goal: Text,
+) {
+  require is_way(way, passages, starts, goal)
+  claim best_ways(legs_of(passages, limits), starts).get(goal) is some(best)
+    and cost(best) <= trouble(way, limits)
+
+  last = way.last() else return
+  finds_best(way[..way.size - 1], passages, limits, starts, last.from)
+  prove legs_of(passages, limits).has(Leg(last.passage, last.from, last.to, limits))
+}
+
+pub proof fn cost_is_trouble(way: [Leg], passages: [Passage], limits: Limits) {
+  require every leg in way { is_true_leg(leg, passages, limits) }
+  claim cost(way) == trouble(way, limits)
 }
