@@ -53,10 +53,16 @@ fn first_barriers(legs: [Leg], ways: Ways, goal: Text) -> List<Leg> {
   proved require every leg in legs { not search.improves(ways, leg) }
   claim every leg in result { legs.has(leg) and leg.fit == :blocked }
 
-  beyond = legs.filter(leg => not is_in_reach(ways, leg.from) and not is_in_reach(ways, leg.to))
-  leads_to_goal = best_ways(beyond, [goal])
-  prove every place, _ in leads_to_goal { not is_in_reach(ways, place) }
+  leads_to_goal = ways_beyond(legs, ways, goal)
   legs.filter(leg => is_in_reach(ways, leg.from) and leads_to_goal.has(leg.to))
+}
+
+// The ways back from `goal` that stay beyond where she can get to.
+fn ways_beyond(legs: [Leg], ways: Ways, goal: Text) -> Ways {
+  claim every place, _ in result { place == goal or not is_in_reach(ways, place) }
+
+  beyond = legs.filter(leg => not is_in_reach(ways, leg.from) and not is_in_reach(ways, leg.to))
+  best_ways(beyond, [goal])
 }
 
 fn is_in_reach(ways: Ways, place_id: Str) -> Bool {
@@ -110,4 +116,56 @@ pub proof fn shows_the_best_way(
   search.finds_best(way, plan.passages, limits, starts, goal)
   found = directions_to(plan, limits, starts, goal) else return
   search.cost_is_trouble(found.legs, plan.passages, limits)
+}
+
+// If she's told that it's blocked, every way there meets one of the barriers that she's shown.
+pub proof fn shows_what_cuts_her_off(
+  way: [Leg],
+  plan: Plan,
+  limits: Limits,
+  starts: [Text],
+  goal: Text,
+) {
+  require search.is_way(way, plan.passages, starts, goal)
+  claim if directions_to(plan, limits, starts, goal) is some(found) and found.fit == :blocked {
+    any leg in way { is_shown_as_barrier(leg.passage, found) }
+  }
+
+  found = directions_to(plan, limits, starts, goal) else return
+  if found.fit != :blocked { return }
+  meets_a_first_barrier(way, 0, plan.passages, limits, starts, goal)
+}
+
+spec fn is_shown_as_barrier(passage: Passage, found: Directions) -> Bool {
+  any leg in found.legs + found.other_barriers { leg.passage == passage and leg.fit == :blocked }
+}
+
+// From its leg `at` on, a way meets one of the first barriers, unless it's already beyond them.
+proof fn meets_a_first_barrier(
+  way: [Leg],
+  at: Int,
+  passages: [Passage],
+  limits: Limits,
+  starts: [Text],
+  goal: Text,
+) {
+  spec legs = legs_of(passages, limits)
+  spec ways = best_ways(legs, starts)
+
+  require search.is_way(way, passages, starts, goal), 0 <= at < way.size
+  require not is_in_reach(ways, goal)
+
+  claim ways_beyond(legs, ways, goal).has(way[at].from) or any leg in way {
+    first_barriers(legs, ways, goal).has(Leg(leg.passage, leg.from, leg.to, limits))
+  }
+
+  decreases way.size - at
+
+  if at + 1 < way.size {
+    meets_a_first_barrier(way, at + 1, passages, limits, starts, goal)
+  }
+
+  leg = way[at]
+  prove legs.has(Leg(leg.passage, leg.from, leg.to, limits))
+  prove legs.has(Leg(leg.passage, leg.to, leg.from, limits))
 }

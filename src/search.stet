@@ -6,7 +6,7 @@ import ./fit { Barrier, Fit, barriers, has_barrier, is_true_fit, judge, stops_he
 // A passage, taken in one direction by one reader.
 pub data Leg { passage: Passage, from: Text, to: Text, fit: Fit, barriers: List<Barrier> }
 
-fn Leg.new(passage: Passage, from: Text, to: Text, limits: Limits) -> Leg {
+pub fn Leg.new(passage: Passage, from: Text, to: Text, limits: Limits) -> Leg {
   Leg { passage, from, to, fit: judge(passage, limits), barriers: barriers(passage, limits) }
 }
 
