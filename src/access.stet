@@ -1,11 +1,13 @@
 // Who may do what. Every test of who the user is goes here, and exports get their rows from it.
 import calls
 import server/backend { User }
-import server/private_rows
+import server/private_rows { Private }
 import ../share/limits { Limits }
+import ../share/passage { Passage }
+import ../share/place { Place }
 import ../share/plan { Plan }
 import ./roles { Role }
-import ./rows { SavedBuilding, SavedEntry, SavedPassage, SavedPlace }
+import ./rows { SavedBuilding, SavedEntry, SavedLimits, SavedPassage, SavedPlace }
 import ./state { State }
 
 pub fn may_survey(rank: Int) -> Bool { rank >= Role.surveyor.rank() }
@@ -32,12 +34,54 @@ pub fn passage(db: State, id: Str) -> SavedPassage {
 }
 
 pub fn plan(db: State, building_id: Str) -> Plan {
-  places = db.places.all_with_key(it => it.building, building_id)
-  passages = db.passages.all_with_key(it => it.building, building_id)
-  Plan {
-    places: places.map(row => row.value().shown(row.key())),
-    passages: passages.map(row => row.value().shown(row.key())),
+  claim is_plan_of(result, db, building_id)
+
+  Plan { places: places_in(db, building_id), passages: passages_in(db, building_id) }
+}
+
+fn places_in(db: State, building_id: Str) -> List<Place> {
+  claim result.all_distinct(it => it.id)
+  claim every it in result { is_place_of(it, db, building_id) }
+  claim every it: Place {
+    if is_place_of(it, db, building_id) { result.has(it) }
   }
+
+  found = db.places.all_with_key(it => it.building, building_id).to_list()
+  found.map(((id, saved)) => saved.shown(id))
+}
+
+fn passages_in(db: State, building_id: Str) -> List<Passage> {
+  claim result.all_distinct(it => it.id)
+  claim every it in result { is_passage_of(it, db, building_id) }
+  claim every it: Passage {
+    if is_passage_of(it, db, building_id) { result.has(it) }
+  }
+
+  found = db.passages.all_with_key(it => it.building, building_id).to_list()
+  found.map(((id, saved)) => saved.shown(id))
+}
+
+// It has each of that building's places and passages once, just as they're saved, and no others.
+pub spec fn is_plan_of(shown: Plan, db: State, building_id: Str) -> Bool {
+  shown.places.all_distinct(it => it.id)
+    and shown.passages.all_distinct(it => it.id)
+    and (every it: Place { shown.places.has(it) == is_place_of(it, db, building_id) })
+    and every it: Passage { shown.passages.has(it) == is_passage_of(it, db, building_id) }
+}
+
+pub spec fn is_place_of(shown: Place, db: State, building_id: Str) -> Bool {
+  db.places.row(shown.id) is some(saved)
+    and saved.building_id == building_id
+    and saved.details == shown.details
+}
+
+pub spec fn is_passage_of(shown: Passage, db: State, building_id: Str) -> Bool {
+  db.passages.row(shown.id) is some(saved)
+    and saved.building_id == building_id
+    and (saved.from, saved.to, saved.kind) == (shown.from, shown.to, shown.kind)
+    and saved.details == shown.details
+    and saved.readings == shown.readings
+    and saved.closure == shown.closure
 }
 
 // ## What only surveyors may read
@@ -52,7 +96,12 @@ pub fn history(db: State, user: User, passage_id: Str) -> List<((Text, Text), Sa
 
 pub fn own_limits(db: State, user: User) -> Limits? {
   claim if result is not none { db.limits.row(user.id)?.owner == user.id }
+  claim every limits: Limits { (result == limits) == has_saved(db, user.id, limits) }
 
   stored = try db.limits.get(user.id)
   stored.read(private_rows.read_as(user.id))?.limits
+}
+
+pub spec fn has_saved(db: State, reader_id: Str, limits: Limits) -> Bool {
+  db.limits.row(reader_id) == Private(reader_id, SavedLimits { limits })
 }
