@@ -10,6 +10,12 @@ import ./state { State }
 export query get(user: User, db: State) -> Limits? { access.own_limits(db, user) }
 
 export mutation save(user: User, edit db: State, edit tx: Tx, change: Edit<Limits?>) -> Limits? {
+  claim if succeeds {
+    result is some(saved) and access.has_saved(db, tx.user_id, saved)
+  }
+
+  claim if succeeds { change.over(access.own_limits(old db, user)) == result }
+
   limits = change.over(access.own_limits(db, user))
     else fail calls.invalid("Enter your narrowest door and your highest step.")
 
@@ -17,4 +23,8 @@ export mutation save(user: User, edit db: State, edit tx: Tx, change: Edit<Limit
   limits
 }
 
-export mutation delete(edit db: State, edit tx: Tx) { db.limits.remove(tx.user_id) }
+export mutation delete(edit db: State, edit tx: Tx) {
+  claim if succeeds { db.limits.row(tx.user_id) is none }
+
+  db.limits.remove(tx.user_id)
+}

@@ -4,6 +4,7 @@ import ./account { join_by_form }
 import ./main { play }
 import ./measurements { recording }
 import ./my_limits { crutches, reader, wheelchair }
+import ./passages { new_clinic }
 import ./people { surveyor }
 import ./places
 import ../share/place { PlaceDetails }
@@ -126,6 +127,19 @@ test "a link to places that have been removed starts again from the entrances" {
       .open_tab("/buildings/{practice_building().id}?from=gone&to=gone")
     expect tab.is_visible("That link is to a place that's no longer in the guide.")
     expect answer(tab).is_empty() and verdicts(tab).starts_with("Usable, Usable")
+  })
+}
+
+test "another building's places are neither a start nor a destination" {
+  play(() => {
+    (building, clinic) = (practice_building(), new_clinic(surveyor("otieno")))
+    amina = reader("amina", wheelchair)
+    guide = amina.send(Server.ways.find(building.id, clinic.gate, clinic.desk)) else never
+    expect guide.directions is none and guide.plan == building.plan
+    expect guide.destinations.size == 7 and not guide.passage_fits.has(clinic.ramp)
+
+    // It's no way at all from a place to itself, if the building has no such place.
+    expect amina.send(Server.ways.find(building.id, clinic.gate, clinic.gate))?.directions is none
   })
 }
 
