@@ -2,20 +2,22 @@
 import calls { Edit, Seen }
 import text_search
 import server/backend { Staff, Tx, User }
+import server/store
 import ../share/building { BuildingDetails }
 import ../share/limits { Limits }
 import ../share/plan { Plan }
 import ./access
 import ./directions
 import ./fit { Fit }
-import ./rows { SavedBuilding }
+import ./rows { BuildingIndexes, SavedBuilding }
 import ./state { State }
 
 pub data ListedBuilding {
   key id: Text,
   details: BuildingDetails,
   unmeasured_count: Int,
-  fits: List<Fit?>,  // One for each destination, if the user has saved her limits.
+  fits: List<Fit?>,   // One for each destination, if the user has saved her limits.
+  usable_count: Int,  // How many of those she can get to.
 }
 
 // `next` is what to pass as `after` for the following page, if there is one.
@@ -24,25 +26,59 @@ pub data BuildingPage { buildings: List<ListedBuilding>, next: Text? }
 const page_size = 24
 
 export query list(user: User?, db: State, search: Text, after: Text?) -> BuildingPage by anyone {
-  limits = if user is some(known) { access.own_limits(db, known) } else { none }
-  by_name = db.buildings.all_by(it => it.name)
-  page = by_name.page(after else "", page_size, (id, building) => {
-    if not matches(building.details, search) { return none }
-    listed(id, building.details, access.plan(db, id), limits)
-  })
+  claim succeeds and every it in result.buildings {
+    own = if user is some(reader) { access.own_limits(db, reader) } else { none }
+    db.buildings.row(it.id)?.details == it.details and sums_up(it, access.plan(db, it.id), own)
+  }
 
-  BuildingPage { buildings: page.items, next: page.next }
+  limits = if user is some(known) { access.own_limits(db, known) } else { none }
+  page = matching(db.buildings, search, after)
+  BuildingPage {
+    buildings: page.items.map(((id, details)) => listed(id, details, access.plan(db, id), limits)),
+    next: page.next,
+  }
+}
+
+// This is given just one table, so that a proof knows that nobody's limits affect which are listed.
+fn matching(
+  buildings: store.Table<Text, SavedBuilding, store.InMemory, BuildingIndexes>,
+  search: Str,
+  after: Text?,
+) -> store.Page<(Text, BuildingDetails)> {
+  claim every (id, details) in result.items { buildings.row(id)?.details == details }
+
+  buildings.all_by(it => it.name).page(after else "", page_size, (id, building) => {
+    if not matches(building.details, search) { return none }
+    (id, building.details)
+  })
 }
 
 fn listed(id: Str, details: BuildingDetails, plan: Plan, limits: Limits?) -> ListedBuilding {
+  proved require plan.places.all_distinct(it => it.id)
+  claim result.id == id and result.details == details and sums_up(result, plan, limits)
+
   entrances = directions.starts_of(plan, none)
+  prove every place in plan.places { entrances.has(place.id) == (place.details.kind == :entrance) }
+  prove plan.places.filter(place => not entrances.has(place.id))
+    == plan.places.filter(place => place.details.kind != :entrance)
   destinations = limits.map(own => directions.destinations(plan, own, entrances)) else []
   ListedBuilding {
     id,
     details,
     unmeasured_count: plan.unmeasured().size,
     fits: destinations.map(it => it.fit),
+    usable_count: destinations.count(it => it.fit == :usable),
   }
+}
+
+// Each place but the entrances has the verdict that she'd get by asking for the way there, and is
+// counted only if that's usable.
+spec fn sums_up(shown: ListedBuilding, plan: Plan, limits: Limits?) -> Bool {
+  own = limits else return shown.fits.is_empty() and shown.usable_count == 0
+  destinations = directions.destinations(plan, own, directions.starts_of(plan, none))
+  shown.fits == destinations.map(it => it.fit)
+    and shown.fits.size == plan.places.count(place => place.details.kind != :entrance)
+    and shown.usable_count == destinations.count(it => it.fit == :usable)
 }
 
 fn matches(details: BuildingDetails, search: Str) -> Bool {

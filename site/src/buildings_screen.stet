@@ -84,7 +84,9 @@ view BuildingCard(building: ListedBuilding) {
     <div>
       <h3><a href="/buildings/{building.id}">{@details.name}</a></h3>
       <p class="muted">"{@details.town} · {@details.kind.label}"</p>
-      if not building.fits.is_empty() { <Reach fits={building.fits}/> }
+      if not building.fits.is_empty() {
+        <Reach fits={building.fits} usable_count={building.usable_count}/>
+      }
       if building.unmeasured_count > 0 {
         <small class="muted">
           "{building.unmeasured_count.with_noun("passage", "passages")} still to measure"
@@ -94,13 +96,11 @@ view BuildingCard(building: ListedBuilding) {
   </li>
 }
 
-view Reach(fits: List<Fit?>) {
-  live usable = fits.count(fit => fit == :usable)
-
+view Reach(fits: List<Fit?>, usable_count: Int) {
   <div class="reach" aria-hidden="true">
     for i, fit in fits.sorted_by(it => it.map(known => Int(known)) else Fit.all.size) key i {
       if fit is some(known) { <span class="fit-{known.name}"></span> } else { <span></span> }
     }
   </div>
-  <p>"You can get to {@usable} of {fits.size.with_noun("place", "places")}"</p>
+  <p>"You can get to {usable_count} of {fits.size.with_noun("place", "places")}"</p>
 }
