@@ -1,15 +1,17 @@
-import calls { Edit }
+import calls { Edit, Seen }
 import server/access_test { Customer }
-import server/scenarios { anonymous }
+import server/scenarios { anonymous, checkpoint }
 import server/two_worlds
-import ./account { joined, signed_in }
+import ./account { joined, mailed_code, signed_in }
 import ./main { play }
 import ./measurements { recording }
 import ./my_limits { crutches, reader, wheelchair }
 import ./passages { new_clinic }
 import ./people { invited, surveyor }
+import ./places { new_building }
+import ./reset
 import ./ways
-import ./buildings
+import ./buildings { Contents }
 
 // This fails if a user can see or change what's another's, or use what's only for admins. It finds
 // each export by itself. What the app is meant to share is listed here.
@@ -47,7 +49,7 @@ test "nobody else can tell that a reader has limits, not even an admin" with sce
   set_time_limit(5m)
   two_worlds.run(play, worlds => {
     (amina, baraka, admin) = (joined("amina"), joined("baraka"), signed_in("admin"))
-    clinic = new_clinic(admin)
+    (clinic, _) = (new_clinic(admin), joined("kip"))
     _ = worlds.secretly(owner: amina, outsiders: [copy baraka, copy admin, anonymous()], () => {
       amina.post_call(Server.my_limits.save(Edit.of(none, some(wheelchair))))
     })
@@ -56,6 +58,17 @@ test "nobody else can tell that a reader has limits, not even an admin" with sce
       expect outsider.send(Server.ways.find(clinic.id, none, clinic.desk)) is none
       _ = outsider.send(Server.buildings.list("", none))
       _ = outsider.send(Server.my_limits.save(Edit.of(none, some(crutches))))
+    }
+
+    // The test can't make up the arguments for these two.
+    annex = admin.send(Server.buildings.get(new_building(admin, name: "Annex")))
+    contents = Contents { id: annex.id, details: annex.details, plan: annex.plan }
+    since = checkpoint()
+    anonymous().send(Server.reset.send_link("kip@example.com"))
+    code = mailed_code("kip", since)
+    for outsider in [anonymous(), baraka, admin] {
+      _ = outsider.post_call(Server.buildings.remove(Seen.of(contents)))
+      _ = outsider.post_call(Server.reset.set_password(code, "another-password"))
     }
   })
 }

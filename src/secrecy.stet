@@ -1,46 +1,141 @@
 // Proves that one reader's limits make no difference to what anyone else is shown. Nothing calls
 // it.
-import server/backend { User }
+import calls { Edit }
+import server/backend { Tx, User }
 import server/private_rows { Private }
 import ../share/limits { Limits }
 import ./account
+import ./buildings
+import ./gaps
+import ./measurements
 import ./my_limits
+import ./passages
 import ./rows { SavedLimits }
 import ./state { State }
 import ./ways
 
-// `secret` is what the reader saves, or none if she deletes her limits.
-pub fn limits_stay_hidden(
+// `saved` is none if she deletes her limits.
+pub data Secret { reader_id: Text, saved: SavedLimits? }
+
+// In each of these, `asker` is none for a visitor. Add one for each new query.
+
+pub fn hidden_from_ways(
   edit db: State,
-  reader_id: Text,
-  secret: SavedLimits?,
-  asker: User,
-  building_id: Text,
+  secret: Secret,
+  asker: User?,
+  id: Text,
   from: Text?,
   to: Text?,
 ) -> ProofOnly<Bool> fails nothing {
   claim result
 
-  if asker.id == reader_id { return proof_only(true) }
+  stays_hidden(edit db, secret, asker, state => ways.find(asker, state, id, from, to))
+}
 
-  before = outcome(() => replies_to(asker, db, building_id, from, to))
-  match secret {
-    some(saved) => db.limits.put(reader_id, Private(reader_id, saved))
+pub fn hidden_from_building_list(
+  edit db: State,
+  secret: Secret,
+  asker: User?,
+  search: Text,
+  after: Text?,
+) -> ProofOnly<Bool> fails nothing {
+  claim result
+
+  stays_hidden(edit db, secret, asker, state => buildings.list(asker, state, search, after))
+}
+
+pub fn hidden_from_me(edit db: State, secret: Secret, asker: User?) -> ProofOnly<Bool>
+    fails nothing {
+  claim result
+
+  stays_hidden(edit db, secret, asker, state => account.me(asker, state))
+}
+
+pub fn hidden_from_profile(edit db: State, secret: Secret, asker: User) -> ProofOnly<Bool>
+    fails nothing {
+  claim result
+
+  stays_hidden(edit db, secret, asker, state => account.profile(asker, state))
+}
+
+pub fn hidden_from_own_limits(edit db: State, secret: Secret, asker: User) -> ProofOnly<Bool>
+    fails nothing {
+  claim result
+
+  stays_hidden(edit db, secret, asker, state => my_limits.get(asker, state))
+}
+
+pub fn hidden_from_saving_limits(
+  edit db: State,
+  secret: Secret,
+  asker: User,
+  tx: Tx,
+  change: Edit<Limits?>,
+) -> ProofOnly<Bool> fails nothing {
+  claim result
+
+  stays_hidden(edit db, secret, asker, state => {
+    var draft = copy state, own_tx = copy tx
+
+    // allow(lost-edit): Only the reply is compared.
+    my_limits.save(asker, edit draft, edit own_tx, change)
+  })
+}
+
+pub fn hidden_from_building(
+  edit db: State,
+  secret: Secret,
+  asker: User?,
+  id: Text,
+) -> ProofOnly<Bool> fails nothing {
+  claim result
+
+  stays_hidden(edit db, secret, asker, state => buildings.get(asker, state, id))
+}
+
+pub fn hidden_from_passage(
+  edit db: State,
+  secret: Secret,
+  asker: User?,
+  id: Text,
+) -> ProofOnly<Bool> fails nothing {
+  claim result
+
+  stays_hidden(edit db, secret, asker, state => passages.get(asker, state, id))
+}
+
+pub fn hidden_from_history(edit db: State, secret: Secret, asker: User, id: Text) -> ProofOnly<Bool>
+    fails nothing {
+  claim result
+
+  stays_hidden(edit db, secret, asker, state => measurements.history(asker, state, id))
+}
+
+pub fn hidden_from_gaps(edit db: State, secret: Secret, asker: User) -> ProofOnly<Bool>
+    fails nothing {
+  claim result
+
+  stays_hidden(edit db, secret, asker, state => gaps.list(asker, state))
+}
+
+// Whether anyone but the reader gets the same from `ask` before she changes her limits and after.
+fn stays_hidden<T: Owned, E: Owned>(
+  edit db: State,
+  secret: Secret,
+  asker: User?,
+  ask: fn(State) -> T fails E,
+) -> ProofOnly<Bool> fails nothing {
+  Secret { reader_id, saved } = secret
+  if asker?.id == reader_id { return proof_only(true) }
+
+  before = outcome(() => ask(db))
+  match saved {
+    some(limits) => db.limits.put(reader_id, Private(reader_id, limits))
     none => db.limits.remove(reader_id)
   }
 
-  after = outcome(() => replies_to(asker, db, building_id, from, to))
+  after = outcome(() => ask(db))
   proof_only(identical(before, after))
-}
-
-fn replies_to(
-  asker: User,
-  db: State,
-  building_id: Text,
-  from: Text?,
-  to: Text?,
-) -> (Limits?, account.Me?, ways.Guide?) {
-  (my_limits.get(asker, db), account.me(asker, db), ways.find(asker, db, building_id, from, to))
 }
 
 // A refusal could give a secret away too.
