@@ -1,10 +1,11 @@
 // Taking and correcting measurements.
 import calls { Edit }
 import server/backend { Tx, User }
-import ../share/measure { Amount, Measure }
+import ../share/measure { Amount, Measure, Reading, Readings }
 import ./access
 import ./account
-import ./rows { SavedEntry }
+import ./roles { Role }
+import ./rows { SavedEntry, SavedPassage }
 import ./state { State }
 
 // A call carries just one measurement, so it can't undo a colleague's change to another, however
@@ -16,6 +17,28 @@ export mutation record(
   measure: Measure,
   change: Edit<Amount?>,
 ) -> Amount? {
+  // It's accepted just when a surveyor has been shown the figure that it replaces. `over` gives
+  // what was typed, and only for the figure that was seen.
+  claim every seen: Amount? {
+    if change.over(seen) returns given {
+      succeeds
+          == (old tx.role >= Role.surveyor.rank() and may_replace(old db, id, measure, seen, given))
+        and if succeeds { result == given }
+    }
+  }
+
+  // It saves the figure given, where it was asked to, and changes nothing else but the history.
+  claim if succeeds {
+    (old db).passages.row(id) is some(before)
+      and db.passages.row(id) is some(after)
+      and change.over(before.readings.get(measure)?.amount) == result
+      and sets_only(before, after, measure, result, old tx.now)
+      and db.passages.differs_only_at(old db.passages, id)
+      and identical(db, State { ..old db, passages: db.passages, history: db.history })
+  } else {
+    identical(db, old db)
+  }
+
   access.check_surveyor(tx.role)
   passage = access.passage(db, id)
   if not passage.kind.needs(measure) { fail calls.invalid("Only a ramp has a slope to measure.") }
@@ -26,6 +49,32 @@ export mutation record(
 
   db.set_measurement(edit tx, id, measure, now)
   now
+}
+
+spec fn may_replace(db: State, id: Str, measure: Measure, seen: Amount?, given: Amount?) -> Bool {
+  db.passages.row(id) is some(passage)
+    and (measure != :slope or passage.kind == :ramp)
+    and passage.readings.get(measure)?.amount == seen
+    and (seen is not none or given is not none)
+}
+
+// The passage has that figure and date, and its other figures, its closure and the rest are as they
+// were.
+spec fn sets_only(
+  before: SavedPassage,
+  after: SavedPassage,
+  measure: Measure,
+  given: Amount?,
+  taken_at: Moment,
+) -> Bool {
+  reading = given.map(amount => Reading { amount, taken_at })
+  readings = match measure {
+    :width => Readings { ..before.readings, width: reading }
+    :step => Readings { ..before.readings, step: reading }
+    :slope => Readings { ..before.readings, slope: reading }
+  }
+
+  after == SavedPassage { ..before, readings }
 }
 
 pub data Entry { key id: Text, surveyor: Text, deed: Text, at: Moment }

@@ -4,6 +4,7 @@ import test_tabs { css, open_tab }
 import server/scenarios { anonymous, kill, start, wait }
 import ../share/passage { PassageDetails }
 import ./account { joined }
+import ./closures
 import ./main { play }
 import ./passages { current, new_clinic }
 import ./people { surveyor }
@@ -83,6 +84,26 @@ test "three surveyors measure different things at once, and all are kept" {
     simulate(only: [], () => {
       _ = tasks.map_index(3, i => team[i].send(calls_made[i]))
       expect figures(ramp) == ["90 cm", "2 cm", "7%"]
+    })
+  })
+}
+
+test "a measurement, a closure and a new name that arrive at once are all kept" {
+  play(() => {
+    team = ["otieno", "wanjiru", "kip"].map(name => surveyor(name))
+    ramp = current(new_clinic(team[0]).ramp)
+    renaming = Edit.of(ramp.details, PassageDetails { name: "Slope" })
+    simulate(only: [], () => {
+      replies = tasks.map_index(3, i => match i {
+        0 => team[i].post_call(Server.closures.close(ramp.id, "Flooded"))
+        1 => team[i].post_call(recording(ramp.id, :step, none, 2))
+        else => team[i].post_call(Server.passages.update(ramp.id, renaming))
+      })
+
+      expect replies.all(reply => reply.status() < 300)
+      saved = current(ramp.id)
+      expect saved.closure?.reason == "Flooded" and saved.details.name == "Slope"
+      expect figures(ramp.id) == ["-", "2 cm", "-"]
     })
   })
 }
