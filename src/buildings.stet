@@ -140,6 +140,12 @@ export mutation remove(_: Staff, edit db: State, seen: Seen<Contents>) {
         or identical(db.passages.row(other), (old db).passages.row(other))
     }
 
+    // So is their history.
+    invariant every key: (Text, Text) {
+      identical(db.history.row(key), (old db).history.row(key))
+        or (db.history.row(key) is none and db.passages.row(key.0) is none)
+    }
+
     db.remove_passage(passage.id)
   }
 

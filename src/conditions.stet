@@ -1,5 +1,5 @@
 // What each of the rules in state.stet tests, given the State before a change and after it.
-import ../share/measure { Readings }
+import ../share/measure { Measure, Reading, Readings }
 import ./state { State }
 
 pub fn only_own_name(before: State, after: State, user_id: Str) -> Bool {
@@ -39,15 +39,54 @@ pub fn one_measurement_at_a_time(before: State, after: State) -> Bool {
   })
 }
 
-pub fn measurements_are_signed(before: State, after: State, user_id: Str) -> Bool {
-  is_recorded = after.passages.all_changes(before.passages, (id, was, now) => {
-    now is none
-      or now?.readings == (was?.readings else Readings {})
-      or after.history.count_under(id) > before.history.count_under(id)
+// Each figure or date that changes gets a new entry, for that passage and that measure.
+pub fn measurements_are_recorded(before: State, after: State) -> Bool {
+  after.passages.all_changes(before.passages, (id, old_row, new_row) => {
+    now = new_row?.readings else return true
+    was = old_row?.readings else Readings {}
+    Measure.all.all(it => now.get(it) == was.get(it) or has_new_entry(before, after, id, it))
   })
+}
 
-  is_recorded
-    and after.history.all_new_values(before.history, it => it.surveyor_id, id => id == user_id)
+// The newest come first, so a long history doesn't slow a save.
+fn has_new_entry(before: State, after: State, passage_id: Str, measure: Measure) -> Bool {
+  claim result == adds_entry(before, after, passage_id, measure)
+
+  for row in after.history.all().under(passage_id).reversed() {
+    invariant every key: (Text, Text) {
+      if key.0 == passage_id and is_new_entry(before, after, key, measure) {
+        _rest.rows_left().get(key) is not none
+      }
+    }
+
+    if row.value().measure == measure and not before.history.has(row.key()) { return true }
+  }
+
+  false
+}
+
+pub spec fn adds_entry(before: State, after: State, passage_id: Str, measure: Measure) -> Bool {
+  any key: (Text, Text) {
+    key.0 == passage_id and is_new_entry(before, after, key, measure)
+  }
+}
+
+spec fn is_new_entry(before: State, after: State, key: (Text, Text), measure: Measure) -> Bool {
+  before.history.row(key) is none and after.history.row(key)?.measure == measure
+}
+
+// Each new entry says who made this change and when, what the figure was, and what it is now.
+pub fn entries_are_true(before: State, after: State, user_id: Str, time: Moment) -> Bool {
+  after.history.all_changes(before.history, ((passage_id, _), _, new_row) => {
+    entry = new_row else return true
+    passage = after.passages.get(passage_id) else return false
+    was = before.passages.get(passage_id)?.readings else Readings {}
+    entry.surveyor_id == user_id
+      and entry.at == time
+      and entry.was == was.get(entry.measure)?.amount
+      and passage.readings.get(entry.measure)
+        == entry.now.map(amount => Reading { amount, taken_at: time })
+  })
 }
 
 pub fn history_lasts(before: State, after: State) -> Bool {

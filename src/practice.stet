@@ -2,10 +2,11 @@
 // readers.
 import server/backend { Staff, Tx }
 import ../share/building { BuildingDetails, Name, Note }
-import ../share/measure { Amount, Measure }
+import ../share/measure { Amount, Measure, Reading }
 import ../share/passage { Closure, PassageDetails, PassageKind }
 import ../share/place { PlaceDetails }
 import ./buildings
+import ./conditions
 import ./rows { SavedBuilding, SavedPassage, SavedPlace }
 import ./state { State }
 
@@ -78,6 +79,8 @@ export mutation add(_: Staff, edit db: State, edit tx: Tx) -> Text {
 
   for link in links {
     invariant only_adds_passages(old db, db)
+    invariant only_adds_first_entries(old db, db, tx.user_id, tx.now)
+    invariant records_new_passages(old db, db)
 
     add_link(edit db, edit tx, building_id, place_ids, link)
   }
@@ -86,6 +89,10 @@ export mutation add(_: Staff, edit db: State, edit tx: Tx) -> Text {
 }
 
 fn add_link(edit db: State, edit tx: Tx, building_id: Str, place_ids: [Text], link: Link) {
+  claim only_adds_passages(old db, db)
+  claim only_adds_first_entries(old db, db, tx.user_id, tx.now)
+  claim records_new_passages(old db, db)
+
   id = tx.new_id()
   db.passages.insert(id, SavedPassage {
     building_id,
@@ -102,6 +109,10 @@ fn add_link(edit db: State, edit tx: Tx, building_id: Str, place_ids: [Text], li
 
   for i, amount in link.figures {
     invariant only_adds_passages(old db, db)
+    invariant db.passages.row(id) is some(added)
+      and every later: Measure { Int(later) < i or added.readings.get(later) is none }
+    invariant only_adds_first_entries(old db, db, tx.user_id, tx.now)
+    invariant records_new_passages(old db, db)
 
     db.set_measurement(edit tx, id, Measure.all[i], amount)
   }
@@ -111,5 +122,30 @@ fn add_link(edit db: State, edit tx: Tx, building_id: Str, place_ids: [Text], li
 spec fn only_adds_passages(before: State, after: State) -> Bool {
   every id: Text {
     before.passages.row(id) is none or identical(after.passages.row(id), before.passages.row(id))
+  }
+}
+
+// The old entries are as they were, and each new one is true of a new passage.
+spec fn only_adds_first_entries(before: State, after: State, user_id: Str, time: Moment) -> Bool {
+  every key: (Text, Text) {
+    identical(after.history.row(key), before.history.row(key))
+      or (before.history.row(key) is none
+        and before.passages.row(key.0) is none
+        and after.history.row(key) is some(entry)
+        and (entry.was is none and entry.surveyor_id == user_id and entry.at == time)
+        and entry.now is some(amount)
+        and after.passages.row(key.0) is some(passage)
+        and passage.readings.get(entry.measure) == Reading { amount, taken_at: time })
+  }
+}
+
+// Each figure of a new passage has a new entry.
+spec fn records_new_passages(before: State, after: State) -> Bool {
+  every id: Text, measure: Measure {
+    if before.passages.row(id) is none
+        and after.passages.row(id) is some(passage)
+        and passage.readings.get(measure) is not none {
+      conditions.adds_entry(before, after, id, measure)
+    }
   }
 }

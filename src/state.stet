@@ -83,17 +83,27 @@ pub State is saved_state.Stored {
     )
     proved require kept_others
 
+    kept_recorded = tx.keeps_rule(
+      "every change to a measurement is recorded",
+      conditions.measurements_are_recorded(before, after),
+    )
+    proved require kept_recorded
+
+    kept_true = tx.keeps_rule(
+      "a history entry has the true surveyor, time and figures",
+      conditions.entries_are_true(before, after, tx.user_id, tx.now),
+    )
+    proved require kept_true
+
+    kept_history = tx.keeps_rule(
+      "a passage's history lasts as long as it does",
+      conditions.history_lasts(before, after),
+    )
+    proved require kept_history
+
     tx.guard_rule(
       "only an admin can set someone else's name",
       is_admin or conditions.only_own_name(before, after, tx.user_id),
-    )
-    tx.guard_rule(
-      "every measurement is recorded in its surveyor's name",
-      conditions.measurements_are_signed(before, after, tx.user_id),
-    )
-    tx.guard_rule(
-      "a passage's history lasts as long as it does",
-      conditions.history_lasts(before, after),
     )
   }
 
@@ -129,6 +139,6 @@ pub fn State.set_measurement(
 }
 
 pub fn State.remove_passage(edit self, id: Str) {
-  for key in @history.all().under(id).keys() { @history.remove(key) }
+  _ = @history.remove_range(:under(id))
   @passages.remove(id)
 }

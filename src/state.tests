@@ -19,6 +19,10 @@ const ramp = SavedPassage {
   details: PassageDetails { name: "Ramp" },
 }
 
+const earlier = Moment.epoch() - 24h
+const old_width = Reading { amount: 80, taken_at: earlier }
+const door = SavedPassage { ..ramp, kind: :door, readings: Readings { width: old_width } }
+
 const entry = SavedEntry {
   measure: :width,
   was: none,
@@ -33,6 +37,7 @@ fn sample_state() -> State {
   sample.places.insert("gate", gate)
   sample.places.insert("desk", desk)
   sample.passages.insert("ramp", ramp)
+  sample.passages.insert("door", door)
   sample.history.insert(("ramp", "1"), entry)
   sample
 }
@@ -88,9 +93,13 @@ test "a passage's ends and its kind never change" {
 
 const reading = Reading { amount: 90, taken_at: Moment.epoch() }
 
+// Gives the ramp these figures, with a true entry for each.
 fn measure_ramp(edit db: State, readings: Readings) {
   db.passages.put("ramp", SavedPassage { ..ramp, readings })
-  db.history.insert(("ramp", "2"), entry)
+  for measure in Measure.all {
+    if readings.get(measure) is none { continue }
+    db.history.insert(("ramp", measure.name), SavedEntry { ..entry, measure })
+  }
 }
 
 test "correcting one measurement never changes another" {
@@ -99,13 +108,60 @@ test "correcting one measurement never changes another" {
   expect not is_allowed(:surveyor, db => measure_ramp(edit db, two))
 }
 
-test "every measurement is recorded in its surveyor's name" {
-  measured = SavedPassage { ..ramp, readings: Readings { width: reading } }
+test "every change to a measurement is recorded" {
+  readings =
+    each(Readings { width: reading }, Readings { step: reading }, Readings { slope: reading })
+  measured = SavedPassage { ..ramp, readings }
   expect not is_allowed(:admin, db => db.passages.put(each("ramp", "another"), measured))
-  expect not is_allowed(:admin, db => db.history.put(("ramp", "2"), SavedEntry {
-    ..entry,
-    surveyor_id: "bo",
-  }))
+}
+
+test "a figure isn't withdrawn or given a new date without an entry" {
+  readings =
+    each(Readings {}, Readings { width: Reading { ..old_width, taken_at: Moment.epoch() } })
+  expect not is_allowed(:admin, db => db.passages.put("door", SavedPassage { ..door, readings }))
+}
+
+test "one entry doesn't do for two of a new passage's figures" {
+  step: Reading? = each(none, some(reading))
+  is_saved = is_allowed(:admin, db => {
+    db.passages.put("another", SavedPassage { ..ramp, readings: Readings { width: reading, step } })
+    db.history.insert(("another", "1"), entry)
+  })
+
+  expect is_saved == (step is none)
+}
+
+// Whether Ann may correct the door's width from 80 to `width`, and leave this entry.
+fn may_correct(width: Reading, passage_id: Str, told: SavedEntry) -> Bool {
+  is_allowed(:admin, db => {
+    db.passages.put("door", SavedPassage { ..door, readings: Readings { width } })
+    db.history.insert((passage_id, "2"), told)
+  })
+}
+
+test "a history entry has the true surveyor, time and figures" {
+  truth = SavedEntry { ..entry, was: 80 }
+  expect may_correct(reading, "door", truth)
+  expect not may_correct(reading, "ramp", truth)
+  expect not may_correct(Reading { ..reading, taken_at: earlier }, "door", truth)
+  expect not may_correct(
+    reading,
+    "door",
+    each(
+      SavedEntry { ..truth, measure: :step },
+      SavedEntry { ..truth, was: none },
+      SavedEntry { ..truth, was: 85 },
+      SavedEntry { ..truth, now: none },
+      SavedEntry { ..truth, now: 95 },
+      SavedEntry { ..truth, surveyor_id: "bo" },
+      SavedEntry { ..truth, at: earlier },
+    ),
+  )
+}
+
+test "there's no entry for a measurement that wasn't taken" {
+  told = SavedEntry { ..entry, surveyor_id: each("ann", "bo") }
+  expect not is_allowed(:admin, db => db.history.put((each("ramp", "gone"), "2"), told))
 }
 
 test "a passage's history lasts as long as it does" {
@@ -128,7 +184,7 @@ test "only a reader can change her limits" {
 test "only an admin can remove a building" {
   role = each(Role.surveyor, Role.admin)
   is_removed = is_allowed(role, db => {
-    db.remove_passage("ramp")
+    for id in ["ramp", "door"] { db.remove_passage(id) }
     for id in ["gate", "desk"] { db.places.remove(id) }
     db.buildings.remove("clinic")
   })
