@@ -51,6 +51,14 @@ export mutation update(
   id: Text,
   change: Edit<PassageDetails>,
 ) -> PassageDetails {
+  // A new name or note leaves the passage's figures and its closure alone.
+  claim if succeeds {
+    (old db).passages.row(id) is some(was)
+      and change.over(was.details) == result
+      and db.passages.row(id) == SavedPassage { ..was, details: result }
+      and db.passages.differs_only_at(old db.passages, id)
+  }
+
   access.check_surveyor(tx.role)
   var passage = access.passage(db, id)
   passage.details = change.over(passage.details)
