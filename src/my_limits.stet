@@ -15,6 +15,7 @@ export mutation save(user: User, edit db: State, edit tx: Tx, change: Edit<Limit
   }
 
   claim if succeeds { change.over(access.own_limits(old db, user)) == result }
+  claim changes_only_limits(old db, db)
 
   limits = change.over(access.own_limits(db, user))
     else fail calls.invalid("Enter your narrowest door and your highest step.")
@@ -25,6 +26,12 @@ export mutation save(user: User, edit db: State, edit tx: Tx, change: Edit<Limit
 
 export mutation delete(edit db: State, edit tx: Tx) {
   claim if succeeds { db.limits.row(tx.user_id) is none }
+  claim changes_only_limits(old db, db)
 
   db.limits.remove(tx.user_id)
+}
+
+// secrecy.stet varies only that table, so it would miss a trace that was left in another.
+spec fn changes_only_limits(before: State, after: State) -> Bool {
+  identical(after, State { ..before, limits: after.limits })
 }
