@@ -18,6 +18,7 @@ Ways:
 - A missing measurement never counts as a good one.
 - A way starts at an entrance or at the place that the reader chose, ends at the destination, and has no gaps.
 - If a usable way exists, the reader is shown one.
+- A passage is called blocked exactly when something is known to stop her, and each barrier that she's shown is real.
 
 Limits:
 - Nobody else can see or change a reader's limits, or tell whether she has any. That includes admins.
@@ -26,7 +27,8 @@ Measurements:
 - Only surveyors and admins change the guide.
 - Correcting one measurement never changes another.
 - Nobody replaces a colleague's figure without having been shown it.
-- Every change to a measurement is recorded in its surveyor's name, and that record lasts as long as its passage.
+- Every change to a measurement is recorded in its surveyor's name, with its true time and figures, and that record lasts as long as its passage.
+- Surveyors are told of exactly the passages that lack a measurement.
 - A passage joins two different places of one building. Its ends and its kind never change, so its measurements can't come to describe something else.
 
 ## Other rules
@@ -39,7 +41,8 @@ Measurements:
 - Saving the same figure again renews its date. Saving a blank withdraws it.
 - A reader's narrowest door is from 30 to 300 cm, and her highest step from 0 to 45 cm, to catch the wrong unit. Her narrowest door applies to every kind of passage.
 - A passage that a surveyor has marked as closed is a barrier to everyone until a surveyor reopens it.
-- The way shown is the one with the fewest barriers, then the fewest unmeasured passages, then the fewest passages. Distances aren't recorded.
+- If the start that she chose isn't in the building, as when it has been removed, her ways start from the entrances, and she's warned.
+- The way shown is the one with the fewest blocked passages, then the fewest unmeasured passages, then the fewest passages. Distances aren't recorded.
 - If that way has a barrier, she's also shown the barriers that cut off the other ways there.
 - While the guide is empty, an admin is offered a made-up practice building, which says that it's made up.
 - Anyone is taken to be able to reach an entrance. A gate that could stop someone has to be recorded as a passage.
