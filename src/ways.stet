@@ -26,8 +26,6 @@ export query find(user: User?, db: State, id: Text, from: Text?, to: Text?) -> G
     (result?.limits == own) == (user is some(reader) and access.has_saved(db, reader.id, own))
   }
 
-  claim if succeeds and result is some(guide) { access.is_plan_of(guide.plan, db, id) }
-
   claim if succeeds and result is some(guide) {
     access.is_plan_of(guide.plan, db, id) and answers(guide, from, to) and marks_each_passage(guide)
   }
