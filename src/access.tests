@@ -7,7 +7,7 @@ import ./main { play }
 import ./measurements { recording }
 import ./my_limits { crutches, reader, wheelchair }
 import ./passages { new_clinic }
-import ./people { invited, surveyor }
+import ./people { id_of, invited, surveyor }
 import ./places { new_building }
 import ./reset
 import ./ways
@@ -71,6 +71,29 @@ test "nobody else can tell that a reader has limits, not even an admin" with sce
       _ = outsider.post_call(Server.reset.set_password(code, "another-password"))
     }
   })
+}
+
+// The test above doesn't think of aiming these calls at her.
+test "an admin can't tell that a reader has limits by acting on her account" with scenarios {
+  play(() => {
+    _ = (reader("amina", wheelchair), joined("baraka"))
+    expect replies_about("amina") == replies_about("baraka")
+  })
+}
+
+fn replies_about(name: Str) -> List<Text> {
+  admin = signed_in("admin")
+  id = id_of(admin, name)
+  [
+    Server.people.invite("Someone", "{name}@example.com", :reader),
+    Server.people.withdraw(id),
+    Server.people.set_role(id, :surveyor),
+    Server.people.set_disabled(id, true),
+    Server.people.set_disabled(id, false),
+    Server.reset.send_link("{name}@example.com"),
+  ]
+    .map(call => admin.post_call(call))
+    .map(reply => "{reply.status()} {reply.body}")
 }
 
 test "only surveyors can tell who took a measurement" with scenarios {
