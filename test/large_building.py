@@ -1,31 +1,11 @@
 #!/usr/bin/env python3
 """Has the built server find a way through 300 places in a line, entered in its slowest order."""
-import json
-import os
-import subprocess
 import time
 import urllib.error
-import urllib.request
+
+from helpers.server import call, serving
 
 PLACE_COUNT = 300
-URL = os.environ["URL"]
-ADMIN = {"email": "admin@example.com", "password": "a-long-password"}
-browser = urllib.request.build_opener(urllib.request.HTTPCookieProcessor())
-
-
-def call(export, arguments):
-    headers = {"content-type": "application/json", "origin": URL}
-    request = urllib.request.Request(f"{URL}/_calls/{export}", json.dumps(arguments).encode(), headers)
-    return json.loads(browser.open(request, timeout=40).read() or "null")
-
-
-def wait_until_serving():
-    for _ in range(300):
-        try:
-            return browser.open(f"{URL}/healthz", timeout=5)
-        except urllib.error.URLError:
-            time.sleep(0.1)
-    raise SystemExit("the server didn't start")
 
 
 def add_place(building, number):
@@ -45,8 +25,6 @@ def record(door, measure, was, now):
 
 
 def check_ways():
-    call("account/sign_in", ADMIN)
-    call("my_limits/save", {"change": {"was": None, "now": {"narrowest_door": "80", "highest_step": "2"}}})
     building = call("buildings/add", {"details": {"name": "Referral Hospital", "town": "Eldoret"}})
     places = [add_place(building, number) for number in range(PLACE_COUNT)]
     doors = [add_door(places[i - 1], places[i]) for i in reversed(range(1, PLACE_COUNT))]
@@ -68,11 +46,5 @@ def check_ways():
         assert "Enter a number from 0 to 300." in refusal.read().decode()
 
 
-settings = {"ADMIN_EMAIL": ADMIN["email"], "ADMIN_PASSWORD": ADMIN["password"]}
-server = subprocess.Popen([os.environ["PROGRAM"]], env=os.environ | settings, stderr=open("server.log", "w"))
-try:
-    wait_until_serving()
+with serving():
     check_ways()
-finally:
-    server.terminate()
-    server.wait()
