@@ -70,6 +70,13 @@ test "a surveyor adds a building and corrects its town, and a visitor finds it"
   })
 }
 
+test "a visitor can't have every building checked for ten thousand words" with scenarios {
+  play(() => {
+    search = "e ".repeat(10_000)
+    expect anonymous().post("/_calls/buildings/list", `{"search":"` + search + `"}`).status() == 400
+  })
+}
+
 const clinic = BuildingDetails { name: "Clinic", town: "Embu" }
 
 test "a building is listed once, however its name is typed" with scenarios {
