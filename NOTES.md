@@ -36,6 +36,7 @@ Measurements:
 - A passage is the same in both directions.
 - A measurement that equals a limit meets it.
 - No two buildings in a town share a name, and no two places in a building do.
+- A search is of up to 200 characters. It lists the buildings whose name, town and kind have all of its words.
 - A place can't be removed while a passage leads to it.
 - A figure is from 0 to 300, to one decimal place, so that a width in millimetres is refused. Anything wider is entered as 300 cm.
 - Saving the same figure again renews its date. Saving a blank withdraws it.

@@ -5,6 +5,12 @@ pub type Name = Text
 
 pub type Note = Text where it.char_count() <= 500, "Keep this to 500 characters."
 
+// Anyone can search, and each word is looked for in each building. This leaves room for a whole
+// name, town and kind.
+pub const longest_search = 200
+
+pub type Search = Text where it.char_count() <= longest_search, "Search for fewer words."
+
 pub table BuildingKind | label: Str {
   government           | "Government office"
   health               | "Hospital or clinic"

@@ -3,7 +3,7 @@ import calls { Edit, Seen }
 import text_search
 import server/backend { Staff, Tx, User }
 import server/store
-import ../share/building { BuildingDetails }
+import ../share/building { BuildingDetails, Search }
 import ../share/limits { Limits }
 import ../share/plan { Plan }
 import ./access
@@ -25,7 +25,7 @@ pub data BuildingPage { buildings: List<ListedBuilding>, next: Text? }
 
 const page_size = 24
 
-export query list(user: User?, db: State, search: Text, after: Text?) -> BuildingPage by anyone {
+export query list(user: User?, db: State, search: Search, after: Text?) -> BuildingPage by anyone {
   claim succeeds and every it in result.buildings {
     own = if user is some(reader) { access.own_limits(db, reader) } else { none }
     db.buildings.row(it.id)?.details == it.details and sums_up(it, access.plan(db, it.id), own)
@@ -42,13 +42,14 @@ export query list(user: User?, db: State, search: Text, after: Text?) -> Buildin
 // This is given just one table, so that a proof knows that nobody's limits affect which are listed.
 fn matching(
   buildings: store.Table<Text, SavedBuilding, store.InMemory, BuildingIndexes>,
-  search: Str,
+  search: Search,
   after: Text?,
 ) -> store.Page<(Text, BuildingDetails)> {
   claim every (id, details) in result.items { buildings.row(id)?.details == details }
 
+  folded = text_search.fold(search)
   buildings.all_by(it => it.name).page(after else "", page_size, (id, building) => {
-    if not matches(building.details, search) { return none }
+    if not matches(building.details, folded) { return none }
     (id, building.details)
   })
 }
@@ -81,9 +82,9 @@ spec fn sums_up(shown: ListedBuilding, plan: Plan, limits: Limits?) -> Bool {
     and shown.usable_count == destinations.count(it => it.fit == :usable)
 }
 
-fn matches(details: BuildingDetails, search: Str) -> Bool {
-  described = "{details.name} {details.town} {details.kind.label}"
-  search.words().all(word => text_search.contains(described, word))
+fn matches(details: BuildingDetails, folded_search: Str) -> Bool {
+  described = text_search.fold("{details.name} {details.town} {details.kind.label}")
+  folded_search.words().all(word => described.contains(word))
 }
 
 pub data ShownBuilding {

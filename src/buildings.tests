@@ -1,6 +1,6 @@
 import test_tabs { css, open_tab }
 import server/scenarios { anonymous, wait }
-import ../share/building { Name }
+import ../share/building { BuildingKind, Name }
 import ./account { joined }
 import ./main { play }
 import ./people { surveyor }
@@ -24,7 +24,13 @@ test "a search needs every word, from the name, the town or the kind" {
   expect found_ids(db, "Kisumu huduma").is_empty()
 }
 
-fn found_ids(db: State, search: Str) -> List<Text> {
+test "a search has room for the longest name, town and kind" {
+  (name, kind) = (Name.of("ũ".repeat(80)) else never, each(BuildingKind.all))
+  db = guide_of([BuildingDetails { name, town: name, kind }])
+  expect found_ids(db, Search.of("{name} {name} {kind.label}") else never) == ["0"]
+}
+
+fn found_ids(db: State, search: Search) -> List<Text> {
   list(none, db, search, none).buildings.map(it => it.id)
 }
 

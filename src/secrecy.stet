@@ -3,6 +3,7 @@
 import calls { Edit }
 import server/backend { Tx, User }
 import server/private_rows { Private }
+import ../share/building { Search }
 import ../share/limits { Limits }
 import ./account
 import ./buildings
@@ -36,7 +37,7 @@ pub fn hidden_from_building_list(
   edit db: State,
   secret: Secret,
   asker: User?,
-  search: Text,
+  search: Search,
   after: Text?,
 ) -> ProofOnly<Bool> fails nothing {
   claim result

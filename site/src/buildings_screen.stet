@@ -1,6 +1,7 @@
 // The first screen, which lists the buildings in the guide.
 import icons { Icon }
 import router
+import ../../share/building { Search, longest_search }
 import ../../src/account
 import ../../src/buildings { ListedBuilding }
 import ../../src/fit { Fit }
@@ -9,7 +10,7 @@ import ./building_forms { NewBuildingDialog }
 import ./layout { Shell }
 import ./symbols
 
-view BuildingsScreen(edit search: Text = "", edit after: Text? = none) at "/" in Shell {
+view BuildingsScreen(edit search: Search = "", edit after: Text? = none) at "/" in Shell {
   live page = await Server.buildings.list(@search, @after)
   live me = await Server.account.me()
   var is_adding = false
@@ -24,6 +25,7 @@ view BuildingsScreen(edit search: Text = "", edit after: Text? = none) at "/" in
       type="search"
       aria-label="Search buildings"
       placeholder="Search by building or town"
+      maxlength={longest_search}
       value={edit @search}
       on.input={@after = none}
     />

@@ -14,7 +14,8 @@ browser = urllib.request.build_opener(urllib.request.HTTPCookieProcessor())
 
 def call(export, arguments, seconds=40):
     headers = {"content-type": "application/json", "origin": URL}
-    request = urllib.request.Request(f"{URL}/_calls/{export}", json.dumps(arguments).encode(), headers)
+    body = json.dumps(arguments, ensure_ascii=False).encode()
+    request = urllib.request.Request(f"{URL}/_calls/{export}", body, headers)
     return json.loads(browser.open(request, timeout=seconds).read() or "null")
 
 
