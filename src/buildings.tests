@@ -101,6 +101,15 @@ test "a building is listed once, however its name is typed" with scenarios {
   })
 }
 
+test "Murang'a is one town, whichever apostrophe a phone types" with scenarios {
+  play(() => {
+    otieno = surveyor("otieno")
+    _ = otieno.send(Server.buildings.add(BuildingDetails { ..clinic, town: "Murang'a" }))
+    again = Server.buildings.add(BuildingDetails { ..clinic, town: "Murang’a" })
+    expect otieno.send(again) fails e and e.message.contains("already has a building")
+  })
+}
+
 test "a reader or a visitor can't add or edit a building" with scenarios {
   play(() => {
     id = surveyor("otieno").send(Server.buildings.add(clinic))

@@ -52,6 +52,16 @@ test "two places can share a name only if they're in different buildings" {
   })
 }
 
+test "a second space, which a page doesn't show, doesn't make a second place" {
+  play(() => {
+    otieno = surveyor("otieno")
+    clinic = new_building(otieno)
+    _ = otieno.send(Server.places.add(clinic, PlaceDetails { name: "Cash office" }))
+    expect otieno.send(Server.places.add(clinic, PlaceDetails { name: "Cash  office" })) fails e
+      and e.message == "This building already has a place of that name."
+  })
+}
+
 test "a place can't be changed by a reader, or from a screen that's out of date" {
   play(() => {
     (otieno, amina) = (surveyor("otieno"), joined("amina"))
