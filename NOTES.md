@@ -35,7 +35,7 @@ Measurements:
 - Every passage needs a width and a highest step, which is 0 if it's level. A ramp needs its slope too.
 - A passage is the same in both directions.
 - A measurement that equals a limit meets it.
-- No two buildings in a town share a name, and no two places in a building do.
+- No two buildings in a town share a name, and no two places in a building do. Case, extra spaces, the shape of an apostrophe and invisible characters make no difference. If two that are already saved share one, editing either takes a new name.
 - A search is of up to 200 characters. It lists the buildings whose name, town and kind have all of its words.
 - A place can't be removed while a passage leads to it.
 - A figure is from 0 to 300, to one decimal place, so that a width in millimetres is refused. Anything wider is entered as 300 cm.

@@ -155,8 +155,8 @@ export mutation remove(_: Staff, edit db: State, seen: Seen<Contents>) {
 }
 
 pub fn check_name_is_free(db: State, id: Str, building: SavedBuilding) {
-  namesake = db.buildings.find(it => it.name, building.name_key())
-  if namesake is some((other_id, _)) and other_id != id {
+  namesakes = db.buildings.all_with_key(it => it.name, building.name_key()).keys()
+  if namesakes.any(other_id => other_id != id) {
     fail calls.invalid("The guide already has a building of that name in that town.", field: "name")
   }
 }

@@ -25,6 +25,23 @@ pub fn keeps_buildings(before: State, after: State) -> Bool {
   after.buildings.all_changes(before.buildings, (_, _, now) => now is not none)
 }
 
+pub fn new_names_are_free(before: State, after: State) -> Bool {
+  State { buildings, places, .. } = after
+  for_buildings = buildings.all_new_values(
+    before.buildings,
+    it => it.name_key(),
+    key => buildings.count_by(it => it.name, key) == 1,
+  )
+
+  for_places = places.all_new_values(
+    before.places,
+    it => it.name_key(),
+    key => places.count_by(it => it.name, key) == 1,
+  )
+
+  for_buildings and for_places
+}
+
 pub fn keeps_ends_and_kinds(before: State, after: State) -> Bool {
   after.passages.all_changes(before.passages, (_, old_row, new_row) => {
     (some(was), some(now)) = (old_row, new_row) else return true

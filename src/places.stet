@@ -42,7 +42,8 @@ export mutation remove(edit db: State, edit tx: Tx, seen: Seen<Place>) {
 
 // Directions name the places on the way, so two with one name would mislead.
 fn check_name_is_free(db: State, id: Str, place: SavedPlace) {
-  if db.places.find(it => it.name, place.name_key()) is some((other_id, _)) and other_id != id {
+  namesakes = db.places.all_with_key(it => it.name, place.name_key()).keys()
+  if namesakes.any(other_id => other_id != id) {
     fail calls.invalid("This building already has a place of that name.", field: "name")
   }
 }

@@ -1,4 +1,5 @@
-// The rows that the server saves, and their indexes.
+// The rows that the server saves, and their indexes. `State.rules` keeps names apart, and not a
+// unique index, which would stop the server from starting if two saved names came to share a key.
 import unicode
 import server/store
 import ../share/building { BuildingDetails }
@@ -9,33 +10,43 @@ import ../share/place { Place, PlaceDetails }
 
 pub data SavedLimits { limits: Limits }
 
+// Two names have the same key if they read the same, whatever their case, their spacing, their
+// apostrophes or any invisible characters.
+fn key_of(name: Str) -> Text {
+  var visible = ""
+  for char in name.chars {
+    if unicode.is_default_ignorable(char) { continue }
+    visible.push_char(if char is '’' | '‘' | 'ʼ' | '`' | '´' { '\'' } else { char })
+  }
+
+  unicode.name_key(unicode.words(visible).join(" "))
+}
+
 pub data SavedBuilding { details: BuildingDetails }
 
 pub fn SavedBuilding.name_key(self) -> (Text, Text) {
-  (unicode.name_key(@details.name), unicode.name_key(@details.town))
+  (key_of(@details.name), key_of(@details.town))
 }
 
 // `name` also gives the guide its order, which is by name and then by town.
 pub data BuildingIndexes { name: store.Index<(Text, Text)> }
 
 pub BuildingIndexes is store.Indexes<Text, SavedBuilding> {
-  fn add_keys(edit self, _id: Text, building: SavedBuilding) {
-    @name.add_unique(building.name_key())
-  }
+  fn add_keys(edit self, _id: Text, building: SavedBuilding) { @name.add(building.name_key()) }
 }
 
 pub data SavedPlace { building_id: Text, details: PlaceDetails }
 
 pub fn SavedPlace.shown(self, id: Str) -> Place { Place { id, details: @details } }
 
-pub fn SavedPlace.name_key(self) -> (Text, Text) { (@building_id, unicode.name_key(@details.name)) }
+pub fn SavedPlace.name_key(self) -> (Text, Text) { (@building_id, key_of(@details.name)) }
 
 pub data PlaceIndexes { building: store.Index<Text>, name: store.Index<(Text, Text)> }
 
 pub PlaceIndexes is store.Indexes<Text, SavedPlace> {
   fn add_keys(edit self, _id: Text, place: SavedPlace) {
     @building.add(place.building_id)
-    @name.add_unique(place.name_key())
+    @name.add(place.name_key())
   }
 }
 

@@ -102,6 +102,11 @@ pub State is saved_state.Stored {
     proved require kept_history
 
     tx.guard_rule(
+      "no building or place takes another's name",
+      conditions.new_names_are_free(before, after),
+    )
+
+    tx.guard_rule(
       "only an admin can set someone else's name",
       is_admin or conditions.only_own_name(before, after, tx.user_id),
     )

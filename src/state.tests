@@ -66,6 +66,11 @@ test "only surveyors change the guide" {
   expect is_allowed(role, db => db.passages.put("another", ramp)) == may_survey
 }
 
+test "no building or place takes another's name" {
+  expect not is_allowed(:admin, db => db.buildings.put("another", clinic))
+  expect not is_allowed(:admin, db => db.places.put(each("another", "desk"), gate))
+}
+
 test "every place is in a building" {
   expect not is_allowed(:admin, db => db.places.put("yard", SavedPlace {
     ..yard,
