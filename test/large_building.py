@@ -1,11 +1,11 @@
 #!/usr/bin/env python3
-"""Has the built server find a way through 300 places in a line, entered in its slowest order."""
+"""Has the built server find a way through 1,200 places in a line, entered in its slowest order."""
 import time
 import urllib.error
 
 from helpers.server import call, serving
 
-PLACE_COUNT = 300
+PLACE_COUNT = 1200
 
 
 def add_place(building, number):
@@ -29,6 +29,9 @@ def check_ways():
     places = [add_place(building, number) for number in range(PLACE_COUNT)]
     doors = [add_door(places[i - 1], places[i]) for i in reversed(range(1, PLACE_COUNT))]
     asking = {"id": building, "from": None, "to": places[-1]}
+
+    [listed] = call("buildings/list", {"search": "", "after": None})["buildings"]
+    assert listed["usable_count"] == PLACE_COUNT - 1
 
     started = time.monotonic()
     way = call("ways/find", asking)["directions"]
