@@ -1,3 +1,4 @@
+import tasks
 import ../share/passage { Passage }
 import ../share/place { PlaceDetails }
 import ./my_limits { wheelchair }
@@ -50,4 +51,27 @@ test "every place but the start is a destination, with the fit of its best way" 
   expect fits == ["usable", "unknown", "blocked", "-"]
   from_c = destinations(plan, wheelchair, starts_of(plan, "c")).map(it => it.fit?.name else "-")
   expect from_c == ["unknown", "unknown", "blocked", "-"]
+}
+
+const place_count = 300
+
+// Each place is joined to one of the five before it, so the ways are long.
+test "a building takes memory in step with its size, whatever its shape" (
+  pattern: [(Room, Fit); 4],
+  is_entered_backwards: Bool,
+) {
+  places =
+    List.filled_by(place_count, i => Place { id: "{i}", details: PlaceDetails { name: "Ward" } })
+  var passages = List.filled_by(place_count - 1, i => {
+    (back, wanted) = pattern[i % pattern.size]
+    door("{max(i - back, 0)}", "{i + 1}", wanted)
+  })
+
+  if is_entered_backwards { passages.reverse() }
+  plan = Plan { places, passages }
+  limits = tasks.Limits { memory: place_count * 10_000 }
+  expect tasks.isolated(limits: limits, () => {
+    destinations(plan, wheelchair, ["0"]).all(it => it.fit is not none)
+      and directions_to(plan, wheelchair, ["0"], "{place_count - 1}") is not none
+  })
 }
