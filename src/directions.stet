@@ -4,7 +4,7 @@ import ../share/passage { Passage }
 import ../share/place { Place }
 import ../share/plan { Plan }
 import ./fit { Fit, stops_her }
-import ./search { Leg, Ways, best_ways, fit_of, is_true_leg, leads_to, legs_of }
+import ./search { Leg, Ways, best_ways, is_true_leg, leads_to, legs_of, way_to }
 
 // `fit` is that of the best way there, or none if no passages lead there.
 pub data Destination { place: Place, fit: Fit? }
@@ -35,7 +35,7 @@ pub fn destinations(plan: Plan, limits: Limits, starts: [Text]) -> List<Destinat
   ways = best_ways(legs_of(plan.passages, limits), starts)
   plan.places
     .filter(place => not starts.has(place.id))
-    .map(place => Destination { place, fit: ways.get(place.id).map(way => fit_of(way)) })
+    .map(place => Destination { place, fit: ways.get(place.id)?.fit() })
 }
 
 // Gives none if no passages lead there.
@@ -50,9 +50,9 @@ pub fn directions_to(plan: Plan, limits: Limits, starts: [Text], goal: Text) -> 
 
   legs = legs_of(plan.passages, limits)
   ways = best_ways(legs, starts)
-  way = try ways.get(goal)
+  fit = (try ways.get(goal)).fit()
+  way = way_to(ways, goal)
   prove every leg in way { is_true_leg(leg, plan.passages, limits) }
-  fit = fit_of(way)
   in_her_way: List<Leg> = if fit == :blocked { first_barriers(legs, ways, goal) } else { [] }
   Directions { fit, legs: way, other_barriers: in_her_way.filter(leg => not way.has(leg)) }
 }
@@ -76,7 +76,7 @@ fn ways_beyond(legs: [Leg], ways: Ways, goal: Text) -> Ways {
 }
 
 fn is_in_reach(ways: Ways, place_id: Str) -> Bool {
-  ways.get(place_id) is some(way) and fit_of(way) != :blocked
+  ways.get(place_id) is some(arrival) and arrival.fit() != :blocked
 }
 
 // ## What's proved

@@ -10,8 +10,22 @@ pub fn Leg.new(passage: Passage, from: Text, to: Text, limits: Limits) -> Leg {
   Leg { passage, from, to, fit: judge(passage, limits), barriers: barriers(passage, limits) }
 }
 
-// The best way to each place that has one, by the place's id.
-pub type Ways = Map<Text, List<Leg>>
+// The best way has the fewest blocked passages, then the fewest unmeasured ones, then the fewest of
+// all.
+pub type Cost = (Size, Size, Size)
+
+// How the best way to a place ends. At a start there's no `last_leg`.
+pub data Arrival { cost: Cost, last_leg: Leg? }
+
+// A way is as good as its worst leg.
+pub fn Arrival.fit(self) -> Fit {
+  (blocked, unmeasured, _) = @cost
+  if blocked > 0 { return :blocked }
+  if unmeasured > 0 { :unknown } else { :usable }
+}
+
+// Each place that has a way, by its id.
+pub type Ways = Map<Text, Arrival>
 
 pub fn legs_of(passages: [Passage], limits: Limits) -> List<Leg> {
   claim every leg in result { is_true_leg(leg, passages, limits) }
@@ -23,43 +37,82 @@ pub fn legs_of(passages: [Passage], limits: Limits) -> List<Leg> {
     + passages.map(it => Leg(it, it.to, it.from, limits))
 }
 
-// A way is as good as its worst leg.
-pub fn fit_of(way: [Leg]) -> Fit {
-  if way.any(leg => leg.fit == :blocked) { return :blocked }
-  if way.any(leg => leg.fit == :unknown) { :unknown } else { :usable }
-}
+// A leg to a place that has no way yet, and the cost of getting there by it.
+data Exit { leg: Leg, cost: Cost }
 
-// The best way has the fewest barriers, then the fewest unmeasured passages, then the fewest of
-// all.
-fn cost(way: [Leg]) -> (Int, Int, Int) {
-  (way.count(leg => leg.fit == :blocked), way.count(leg => leg.fit == :unknown), way.size)
-}
-
-// This is Bellman and Ford's search, which goes on until no leg improves any way.
+// This is Dijkstra's search, which takes the cheapest exit until there's none left.
 pub fn best_ways(legs: [Leg], starts: [Text]) -> Ways {
-  claim are_sound(result, legs, starts)
+  claim terminates
+  claim never panics
+  claim are_sound(result, legs, starts) and are_linked(result)
   claim every leg in legs { not improves(result, leg) }
 
-  var ways = Map.of(starts, start => (start, List<Leg>()))
-  while legs.any(leg => improves(ways, leg)) {
-    invariant are_sound(ways, legs, starts)
+  var ways = Map.of(starts, start => (start, Arrival { cost: (0, 0, 0), last_leg: none }))
+  var exits =
+    legs.filter(leg => ways.has(leg.from) and not ways.has(leg.to)).map(leg => Exit(leg, (0, 0, 0)))
 
-    for leg in legs {
-      invariant are_sound(ways, legs, starts)
-
-      if improves(ways, leg) { ways[leg.to] = (ways.get(leg.from) else never) + [leg] }
+  loop {
+    invariant are_sound(ways, legs, starts) and are_linked(ways)
+    invariant every _, it in ways { is_under(it.cost, ways.size) }
+    invariant every it in exits { legs.has(it.leg) and is_exit(it, ways) }
+    invariant every leg in legs {
+      if improves(ways, leg) {
+        any it in exits { it.leg == leg }
+      }
     }
-  }
 
-  ways
+    invariant every it in exits {
+      every _, arrival in ways { arrival.cost <= it.cost }
+    }
+
+    decreases legs.count(leg => not ways.has(leg.to))
+
+    next = exits.min_by(it => it.cost) else return ways
+    place = next.leg.to
+    ways[place] = Arrival { cost: next.cost, last_leg: next.leg }
+    onward = legs.filter(leg => leg.from == place and not ways.has(leg.to))
+    exits.retain(it => it.leg.to != place)
+    exits.append(onward.map(leg => Exit(leg, next.cost)))
+  }
 }
 
-// Whether the way to the leg's near end, and then the leg, beats the way to its far end.
-pub fn improves(ways: Ways, leg: Leg) -> Bool {
-  near = ways.get(leg.from) else return false
-  far = ways.get(leg.to) else return true
-  (so_far, more) = (cost(near), cost([leg]))
-  (so_far.0 + more.0, so_far.1 + more.1, so_far.2 + more.2) < cost(far)
+fn Exit.new(leg: Leg, so_far: Cost) -> Exit {
+  proved require is_under(so_far, Size.max_items())
+
+  (blocked, unmeasured, all) = so_far
+  total: Cost = match leg.fit {
+    :blocked => (blocked + 1, unmeasured, all + 1)
+    :unknown => (blocked, unmeasured + 1, all + 1)
+    :usable => (blocked, unmeasured, all + 1)
+  }
+
+  Exit { leg, cost: total }
+}
+
+// Follows the last legs back from `goal` to a start.
+pub fn way_to(ways: Ways, goal: Text) -> List<Leg> {
+  proved require are_linked(ways) and ways.has(goal)
+  claim terminates
+  claim never panics
+  spec start = result.first()?.from else goal
+  claim ways.get(start) is some(first) and first.last_leg is none
+  claim leads_to(result, [start], goal) and ways.get(goal)?.cost == cost(result)
+  claim every leg in result { ways.get(leg.to)?.last_leg == leg }
+
+  var way = List<Leg>(), place = copy goal
+  while ways.get(place)?.last_leg is some(leg) {
+    invariant leads_to(way, [place], goal)
+    invariant every it in way { ways.get(it.to)?.last_leg == it }
+    invariant ways.get(place) is some(here)
+      and ways.get(goal) is some(end)
+      and end.cost == plus(here.cost, cost(way))
+    decreases ways.get(place)?.cost.2 else 0
+
+    way.insert(0, leg)
+    place = leg.from
+  }
+
+  way
 }
 
 // ## What's proved
@@ -72,11 +125,50 @@ pub spec fn leads_to(way: [Leg], starts: [Text], goal: Text) -> Bool {
     and every i in 1..way.size { way[i - 1].to == way[i].from }
 }
 
+spec fn cost(way: [Leg]) -> (Int, Int, Int) {
+  (way.count(leg => leg.fit == :blocked), way.count(leg => leg.fit == :unknown), way.size)
+}
+
+spec fn is_under(total: Cost, limit: Int) -> Bool {
+  total.0 < limit and total.1 < limit and total.2 < limit
+}
+
+spec fn plus(a: (Int, Int, Int), b: (Int, Int, Int)) -> (Int, Int, Int) {
+  (a.0 + b.0, a.1 + b.1, a.2 + b.2)
+}
+
+// Whether the way to the leg's near end, and then the leg, beats the way to its far end.
+pub spec fn improves(ways: Ways, leg: Leg) -> Bool {
+  near = ways.get(leg.from) else return false
+  far = ways.get(leg.to) else return true
+  plus(near.cost, cost([leg])) < far.cost
+}
+
+spec fn is_exit(it: Exit, ways: Ways) -> Bool {
+  not ways.has(it.leg.to)
+    and ways.get(it.leg.from) is some(near)
+    and plus(near.cost, cost([it.leg])) == it.cost
+}
+
 spec fn are_sound(ways: Ways, legs: [Leg], starts: [Text]) -> Bool {
-  (every start in starts { ways.get(start) is some(way) and way.is_empty() })
-    and every place, way in ways {
-      leads_to(way, starts, place) and every leg in way { legs.has(leg) }
+  (every start in starts {
+    ways.get(start) is some(arrival) and arrival.last_leg is none
+  })
+    and every place, arrival in ways {
+      if arrival.last_leg is some(leg) { legs.has(leg) } else { starts.has(place) }
     }
+}
+
+// Each place costs just what its last leg adds to the place before it.
+pub spec fn are_linked(ways: Ways) -> Bool {
+  every place, arrival in ways {
+    match arrival.last_leg {
+      none => arrival.cost == (0, 0, 0)
+      some(leg) => leg.to == place
+        and ways.get(leg.from) is some(near)
+        and plus(near.cost, cost([leg])) == arrival.cost
+    }
+  }
 }
 
 // The leg goes through one of these passages, from one of its ends to the other.
@@ -99,7 +191,7 @@ pub spec fn is_way(way: [Leg], passages: [Passage], starts: [Text], goal: Text) 
   leads_to(way, starts, goal) and every leg in way { is_real(leg, passages) }
 }
 
-// What a way asks of her: its barriers, then its unmeasured passages, then all of its passages.
+// What a way asks of her: its blocked passages, then its unmeasured ones, then all of them.
 pub spec fn trouble(way: [Leg], limits: Limits) -> (Int, Int, Int) {
   (
     way.count(leg => stops_her(leg.passage, limits)),
@@ -129,7 +221,7 @@ pub proof fn finds_usable(
 ) {
   require is_usable_way(way, passages, limits, starts, goal)
   claim best_ways(legs_of(passages, limits), starts).get(goal) is some(best)
-    and fit_of(best) == :usable
+    and best.fit() == :usable
 
   last = way.last() else return
   finds_usable(way[..way.size - 1], passages, limits, starts, last.from)
@@ -145,7 +237,7 @@ pub proof fn finds_best(
 ) {
   require is_way(way, passages, starts, goal)
   claim best_ways(legs_of(passages, limits), starts).get(goal) is some(best)
-    and cost(best) <= trouble(way, limits)
+    and best.cost <= trouble(way, limits)
 
   last = way.last() else return
   finds_best(way[..way.size - 1], passages, limits, starts, last.from)

@@ -13,9 +13,13 @@ pub fn door(from: Str, to: Str, wanted: Fit) -> Passage {
   Passage { ..measured(:door, width, 0), id: "{from}{to}", from, to }
 }
 
-fn best_to_z(doors: [Passage], starts: List<Text> = ["a"]) -> Text? {
+fn best_way(doors: [Passage], starts: [Text], goal: Text) -> List<Leg>? {
   ways = best_ways(legs_of(doors, wheelchair), starts)
-  (try ways.get("z")).map(leg => leg.passage.id).join(" ")
+  if ways.has(goal) { way_to(ways, goal) } else { none }
+}
+
+fn best_to_z(doors: [Passage], starts: List<Text> = ["a"]) -> Text? {
+  (try best_way(doors, starts, "z")).map(leg => leg.passage.id).join(" ")
 }
 
 test "a long usable way beats a short one that's blocked or unmeasured" {
@@ -63,7 +67,6 @@ fn score(passage: Passage) -> Int {
 
 test "the search does as well as trying every way" (links: List<(Room, Room, Fit)>, goal: Room) {
   doors = doors_between(links)
-  ways = best_ways(legs_of(doors, wheelchair), ["0"])
-  found = ways.get("{goal}").map(way => way.sum(leg => score(leg.passage)))
+  found = best_way(doors, ["0"], "{goal}").map(way => way.sum(leg => score(leg.passage)))
   expect found == lowest_score(doors, "0", "{goal}", [])
 }
