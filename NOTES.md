@@ -1,10 +1,20 @@
 # Notes
 
 ## Open questions
+Please decide these before the guide is released, since each can harm a reader:
+- **Should any ramp be too steep for everyone?** If she saves only a door and a step, a ramp of 50% is called usable, with its slope shown. The form tells her so. We could instead require a slope limit, or assume one.
+- **Should a figure that can't be right be refused?** Stairs with a highest step of 0, or of 0.2 because it was typed in metres, are called usable for a wheelchair unless she has ruled out stairs. And 12, meant as "1 in 12", is taken as 12%. We could set a least step for stairs, and take slopes as ratios too.
+- **Is a surveyor's word enough for an entrance?** Nothing is measured up to one. So changing a lobby's kind to entrance makes the rooms beyond it usable, whatever steps lead to it, and no history records that or a place's new name. We could record those edits, or leave them to admins once a place has passages.
+- **May one surveyor erase a colleague's work?** Removing a passage takes its figures and its history with it, for good. So a surveyor can empty a building that only an admin may remove. We could keep the history, or leave measured passages to admins.
+- **Must limits be hidden from someone who watches her connection?** We assume not. Even over HTTPS, the size of her replies depends on her limits, and a surveyor on her Wi-Fi could test guesses at them. Hiding that would take working out the way on her phone.
+
+These matter less:
 - **Are the group's members and its surveyors the same people?** We assume so. One role, surveyor, both describes buildings and measures them.
 - **May anyone read the guide?** We assume so, since the buildings are public. Saving limits, and so finding a way, takes an account.
 - **Are two limits enough?** The brief records ramps, but gives a reader no limit for them, and one 15 cm kerb isn't a flight of 15 cm stairs. So she may also give her steepest ramp, and rule out stairs. Both are optional.
 - **Does a measurement go out of date?** We assume not. A usable way says when its oldest measurement was taken, and the reader judges.
+- **Should there be quotas?** We assume not. Beyond Stet's defaults, nothing limits one account's calls or a building's size. A building of some thousands of passages can't be removed until some of them have been.
+- **May a reader close her account?** She can only delete her limits, and not even that once she has been disabled. Admins see every reader's name and email address.
 
 ## Rules that must always hold
 Who may see and do what:
