@@ -1,20 +1,7 @@
 # Notes
 
 ## Open questions
-Please decide these before the guide is released, since each can harm a reader:
-- **Should any ramp be too steep for everyone?** If she saves only a door and a step, a ramp of 50% is called usable, with its slope shown. The form tells her so. We could instead require a slope limit, or assume one.
-- **Should a figure that can't be right be refused?** Stairs with a highest step of 0, or of 0.2 because it was typed in metres, are called usable for a wheelchair unless she has ruled out stairs. And 12, meant as "1 in 12", is taken as 12%. We could set a least step for stairs, and take slopes as ratios too.
-- **Is a surveyor's word enough for an entrance?** Nothing is measured up to one. So changing a lobby's kind to entrance makes the rooms beyond it usable, whatever steps lead to it, and no history records that or a place's new name. We could record those edits, or leave them to admins once a place has passages.
-- **May one surveyor erase a colleague's work?** Removing a passage takes its figures and its history with it, for good. So a surveyor can empty a building that only an admin may remove. We could keep the history, or leave measured passages to admins.
-- **Must limits be hidden from someone who watches her connection?** We assume not. Even over HTTPS, the size of her replies depends on her limits, and a surveyor on her Wi-Fi could test guesses at them. Hiding that would take working out the way on her phone.
-
-These matter less:
-- **Are the group's members and its surveyors the same people?** We assume so. One role, surveyor, both describes buildings and measures them.
-- **May anyone read the guide?** We assume so, since the buildings are public. Saving limits, and so finding a way, takes an account.
-- **Are two limits enough?** The brief records ramps, but gives a reader no limit for them, and one 15 cm kerb isn't a flight of 15 cm stairs. So she may also give her steepest ramp, and rule out stairs. Both are optional.
-- **Does a measurement go out of date?** We assume not. A usable way says when its oldest measurement was taken, and the reader judges.
-- **Should there be quotas?** We assume not. Beyond Stet's defaults, nothing limits one account's calls or a building's size. A building of some thousands of passages can't be removed until some of them have been.
-- **May a reader close her account?** She can only delete her limits, and not even that once she has been disabled. Admins see every reader's name and email address.
+There are none.
 
 ## Rules that must always hold
 Who may see and do what:
@@ -22,6 +9,8 @@ Who may see and do what:
 - A **reader** is anyone who has joined. She may also save, change and delete her own limits, and find ways that suit them.
 - A **surveyor** may also describe buildings, measure passages, see what's left to measure, and see who measured what.
 - An **admin** may also remove a building, invite people, give roles and disable accounts.
+- Only an admin can turn a place that has a passage into an entrance.
+- Nobody but an admin can remove another person's entries from the history.
 
 Ways:
 - A way is called usable only if every passage on it is open, has been measured, and meets all of the reader's limits.
@@ -48,6 +37,8 @@ Measurements:
 - No two buildings in a town share a name, and no two places in a building do. Case, extra spaces, the shape of an apostrophe and invisible characters make no difference. If two that are already saved share one, editing either takes a new name.
 - A search is of up to 200 characters. It lists the buildings whose name, town and kind have all of its words.
 - A place can't be removed while a passage leads to it.
+- A surveyor who tries to turn a place that has a passage into an entrance saves nothing, not even its new name, and is told to ask an admin. A closed or unmeasured passage counts too.
+- A surveyor may remove a passage only if its history, at that moment, has no entry by anyone else, even for a figure that has been withdrawn. Otherwise she's told to close it or ask an admin. Adding, renaming or closing a passage makes no entry. An admin may remove any passage.
 - A figure is from 0 to 300, to one decimal place, so that a width in millimetres is refused. Anything wider is entered as 300 cm.
 - Saving the same figure again renews its date. Saving a blank withdraws it.
 - A reader's narrowest door is from 30 to 300 cm, and her highest step from 0 to 45 cm, to catch the wrong unit. Her narrowest door applies to every kind of passage.
