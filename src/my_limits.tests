@@ -14,6 +14,9 @@ pub const wheelchair = Limits {
 
 pub const crutches = Limits { narrowest_door: 70, highest_step: 17 }
 
+// She has left the slope blank, and hasn't ruled out stairs.
+pub const door_and_step = Limits { narrowest_door: 80, highest_step: 2 }
+
 pub fn reader(name: Str, limits: Limits) -> TestClient {
   client = joined(name)
   _ = client.send(Server.my_limits.save(Edit.of(none, some(limits))))

@@ -3,7 +3,7 @@ import server/scenarios { becomes_true, wait }
 import ./account { join_by_form }
 import ./main { play }
 import ./measurements { recording }
-import ./my_limits { crutches, reader, wheelchair }
+import ./my_limits { crutches, door_and_step, reader, wheelchair }
 import ./passages { new_clinic }
 import ./people { surveyor }
 import ./places
@@ -108,6 +108,34 @@ test "a way on the screen stops being usable when a figure is corrected or withd
     expect tab.is_visible("Its slope is 12%, and you can manage 8.3%.")
     _ = otieno.send(recording(ramp, :slope, 12, none))
     expect becomes_true(15s, () => answer(tab)[0] == "We can't be sure about Lobby yet")
+  })
+}
+
+test "a reader who left the slope blank isn't sent up a ramp of over 8.3%" {
+  play(() => {
+    otieno = surveyor("otieno")
+    clinic = new_clinic(otieno)
+    _ = otieno.send(recording(clinic.ramp, :width, none, 100))
+    _ = otieno.send(recording(clinic.ramp, :step, none, 0))
+    _ = otieno.send(recording(clinic.ramp, :slope, none, 50))
+    amina = reader("amina", door_and_step)
+    tab = amina.open_tab("/buildings/{clinic.id}?to={clinic.desk}")
+    expect answer(tab)[0] == "The way to Desk is blocked"
+    expect tab.texts(css(".barrier"))
+      == ["Its slope is 50%. A limit of 8.3% is assumed until you give your own."]
+    expect tab.has_text(css(".own-limits"), "ramps up to 8.3% (assumed until you give your own).")
+    expect amina.open_tab("/").is_visible("You can get to 0 of 1 place")
+
+    _ = otieno.send(recording(clinic.ramp, :slope, 50, 8.4))
+    tab.reload()
+    expect verdicts(tab) == "Blocked"
+    _ = otieno.send(recording(clinic.ramp, :slope, 8.4, 8.3))
+    tab.reload()
+    expect verdicts(tab) == "Usable"
+    expect amina.open_tab("/").is_visible("You can get to 1 of 1 place")
+    _ = otieno.send(recording(clinic.ramp, :slope, 8.3, none))
+    tab.reload()
+    expect verdicts(tab) == "Not sure"
   })
 }
 
