@@ -24,9 +24,7 @@ pub spec fn suits(passage: Passage, limits: Limits) -> Bool {
     and step.amount <= limits.highest_step
     and (passage.kind != :ramp or readings.slope is not none)
     and (passage.kind != :stairs or not limits.avoids_stairs)
-    and if readings.slope is some(slope) and limits.steepest_ramp is some(most) {
-      slope.amount <= most
-    }
+    and if readings.slope is some(slope) { slope.amount <= (limits.steepest_ramp else 8.3) }
 }
 
 // Whether the passage really has this barrier for her, with just these figures. This too calls none
@@ -59,6 +57,11 @@ pub spec fn is_true_fit(fit: Fit, passage: Passage, limits: Limits) -> Bool {
 
 pub fn judge(passage: Passage, limits: Limits) -> Fit {
   claim is_true_fit(result, passage, limits)
+
+  // She's never sent up more than 1 in 12 unless she has said that she can manage it.
+  claim if result == :usable and passage.readings.slope is some(slope) and slope.amount * 12 > 100 {
+    limits.steepest_ramp is some(own) and own >= slope.amount
+  }
 
   if not barriers(passage, limits).is_empty() { return :blocked }
   if passage.missing().is_empty() { :usable } else { :unknown }
