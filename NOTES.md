@@ -14,6 +14,7 @@ Who may see and do what:
 
 Ways:
 - A way is called usable only if every passage on it is open, has been measured, and meets all of the reader's limits.
+- No way is called usable if it has a ramp steeper than her limit, which is 8.3% if she gave none.
 - A missing measurement never counts as a good one.
 - A way starts at an entrance or at the place that the reader chose, ends at the destination, and has no gaps.
 - If a usable way exists, the reader is shown one.
@@ -42,6 +43,7 @@ Measurements:
 - A figure is from 0 to 300, to one decimal place, so that a width in millimetres is refused. Anything wider is entered as 300 cm.
 - Saving the same figure again renews its date. Saving a blank withdraws it.
 - A reader's narrowest door is from 30 to 300 cm, and her highest step from 0 to 45 cm, to catch the wrong unit. Her narrowest door applies to every kind of passage.
+- A blank slope limit is saved as blank. The form, the summary of her limits and any barrier that comes of it say that 8.3% is assumed until she gives her own, which may be higher or lower. The typical figures for crutches or a stick have a slope of 12.5%.
 - A passage that a surveyor has marked as closed is a barrier to everyone until a surveyor reopens it.
 - If the start that she chose isn't in the building, as when it has been removed, her ways start from the entrances, and she's warned.
 - The way shown is the one with the fewest blocked passages, then the fewest unmeasured passages, then the fewest passages. Distances aren't recorded.

@@ -6,9 +6,12 @@ import ./measure { Amount, Tenths }
 pub type DoorLimit = Tenths where 30 <= it <= 300, "Enter a width from 30 to 300 cm."
 pub type StepLimit = Tenths where 0 <= it <= 45, "Enter a height from 0 to 45 cm."
 
+// A rise of 1 in 12, in percent. It's never saved, so that it can't be taken for her own figure.
+pub const assumed_slope: Amount = 8.3
+
 pub data Limits {
   narrowest_door: DoorLimit,
   highest_step: StepLimit,
-  steepest_ramp: Amount? = none,  // None if any slope will do.
+  steepest_ramp: Amount? = none,  // While it's none, `assumed_slope` applies.
   avoids_stairs: Bool = false,
 }

@@ -1,5 +1,5 @@
 // Whether one passage suits one reader.
-import ../share/limits { Limits }
+import ../share/limits { Limits, assumed_slope }
 import ../share/measure { Tenths }
 import ../share/passage { Passage }
 
@@ -11,6 +11,7 @@ pub type Barrier =
   | too_narrow(width: Tenths, limit: Tenths)
   | too_high(step: Tenths, limit: Tenths)
   | too_steep(slope: Tenths, limit: Tenths)
+  | steeper_than_assumed(slope: Tenths, limit: Tenths)
   | stairs
 
 // The brief's rule: a passage has been measured, and meets all of the reader's limits. This calls
@@ -42,6 +43,10 @@ pub spec fn has_barrier(passage: Passage, limits: Limits, barrier: Barrier) -> B
       readings.step?.amount == step and limits.highest_step == limit and step > limit
     :too_steep(slope, limit) =>
       readings.slope?.amount == slope and limits.steepest_ramp == limit and slope > limit
+    :steeper_than_assumed(slope, limit) => readings.slope?.amount == slope
+      and limits.steepest_ramp is none
+      and limit == 8.3
+      and slope > limit
   }
 }
 
@@ -83,8 +88,11 @@ pub fn barriers(passage: Passage, limits: Limits) -> List<Barrier> {
     found.push(:too_high(step.amount, limits.highest_step))
   }
 
-  if readings.slope is some(slope) and limits.steepest_ramp is some(most) and slope.amount > most {
-    found.push(:too_steep(slope.amount, most))
+  if readings.slope?.amount is some(slope) {
+    match limits.steepest_ramp {
+      some(own) => if slope > own { found.push(:too_steep(slope, own)) }
+      none => if slope > assumed_slope { found.push(:steeper_than_assumed(slope, assumed_slope)) }
+    }
   }
 
   found

@@ -1,6 +1,6 @@
 import ../share/measure { Amount, Reading, Readings }
 import ../share/passage { Closure, PassageDetails, PassageKind }
-import ./my_limits { crutches, wheelchair }
+import ./my_limits { crutches, door_and_step, wheelchair }
 
 pub fn measured(
   kind: PassageKind,
@@ -30,8 +30,19 @@ test "a missing figure never counts as a good one, even if she has no limit for 
   expect judge(measured(:door, none, 0), crutches) == :unknown
   expect judge(measured(:door, 90, none), crutches) == :unknown
   expect judge(measured(:ramp, 90, 0), crutches) == :unknown
-  expect judge(measured(:ramp, 90, 0, slope: 20), crutches) == :usable
+  expect judge(measured(:ramp, 90, 0, slope: 8.3), crutches) == :usable
 }
+
+test "her own slope limit takes the place of 8.3%, whether it's higher or lower" {
+  (higher, lower) =
+    (Limits { ..door_and_step, steepest_ramp: 12 }, Limits { ..door_and_step, steepest_ramp: 5 })
+  expect barriers(ramp(8.4), door_and_step) == [:steeper_than_assumed(8.4, 8.3)]
+  expect judge(ramp(12), higher) == :usable
+  expect barriers(ramp(12.1), higher) == [:too_steep(12.1, 12)]
+  expect barriers(ramp(8.3), lower) == [:too_steep(8.3, 5)]
+}
+
+fn ramp(slope: Amount) -> Passage { measured(:ramp, 100, 0, slope) }
 
 test "a known barrier outweighs a missing figure" {
   expect judge(measured(:door, 60, none), wheelchair) == :blocked

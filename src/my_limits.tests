@@ -1,4 +1,4 @@
-import test_tabs
+import test_tabs { css }
 import server/scenarios { TestClient, anonymous, kill, start }
 import ./account { joined }
 import ./main { play }
@@ -55,6 +55,19 @@ test "limits in the wrong unit are refused, and two figures are enough" with tes
     tab.type("Highest step, in cm", "17")
     tab.click("Save my limits")
     expect amina.send(Server.my_limits.get()) == crutches
+  })
+}
+
+test "a blank slope stays blank, and the form says what's assumed" with test_tabs {
+  play(() => {
+    amina = reader("amina", door_and_step)
+    tab = amina.open_tab("/limits")
+    expect tab.value("Steepest ramp, in % (optional)") == ""
+    expect tab.has_text(css("#hint-slope"), "A limit of 8.3% is assumed until you give your own.")
+
+    tab.click("Crutches or a stick")
+    tab.click("Save my limits")
+    expect amina.send(Server.my_limits.get()) == Limits { ..crutches, steepest_ramp: 12.5 }
   })
 }
 

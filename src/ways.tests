@@ -139,6 +139,25 @@ test "a reader who left the slope blank isn't sent up a ramp of over 8.3%" {
   })
 }
 
+test "nothing is said to be assumed while she has a slope limit of her own" {
+  play(() => {
+    building = practice_building()
+    _ = surveyor("otieno").send(recording(passage_id(building, "Side ramp"), :slope, 7.5, 8.3))
+    amina = reader("amina", Limits { ..door_and_step, steepest_ramp: 5 })
+    tab = amina.open_tab("/buildings/{building.id}")
+    pick(tab, "Lobby")
+    expect tab.is_visible("Its slope is 8.3%, and you can manage 5%.")
+    expect not tab.screen().contains("assumed")
+
+    tab.click("Change my limits")
+    tab.type("Steepest ramp, in % (optional)", "")
+    tab.click("Save my limits")
+    pick(tab, "Lobby")
+    expect answer(tab)[0] == "Yes, you can get to Lobby"
+    expect amina.send(Server.my_limits.get()) == door_and_step
+  })
+}
+
 test "a place that no passage leads to isn't called usable or blocked" {
   play(() => {
     id = practice_building().id

@@ -4,7 +4,7 @@ import icons { Icon }
 import router
 import widgets/dialog
 import widgets/toasts
-import ../../share/limits { Limits }
+import ../../share/limits { Limits, assumed_slope }
 import ../../share/measure { Measure }
 import ../../src/my_limits
 import ./layout { Shell }
@@ -20,7 +20,7 @@ const typical: List<(Text, Limits)> = [
     "Power chair or tricycle",
     Limits { narrowest_door: 90, highest_step: 4, steepest_ramp: 10, avoids_stairs: true },
   ),
-  ("Crutches or a stick", Limits { narrowest_door: 70, highest_step: 17 }),
+  ("Crutches or a stick", Limits { narrowest_door: 70, highest_step: 17, steepest_ramp: 12.5 }),
 ]
 
 // `building` is the id of one to go back to.
@@ -94,7 +94,7 @@ view LimitsForm(saved: Limits?, on.save) {
     <LimitField
       measure={:slope}
       label="Steepest ramp, in % (optional)"
-      hint="8.3% is a rise of 1 in 12. If this is blank, a ramp of any slope counts as usable."
+      hint="A limit of {Measure.slope.show(assumed_slope)} is assumed until you give your own. That's a rise of 1 in 12."
       value={edit @draft.steepest_ramp}
     />
     <label>

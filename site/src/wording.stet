@@ -1,5 +1,5 @@
 // How findings are put to a reader.
-import ../../share/limits { Limits }
+import ../../share/limits { Limits, assumed_slope }
 import ../../share/measure { Measure }
 import ../../src/fit { Barrier, Fit }
 
@@ -37,6 +37,8 @@ pub fn barrier(found: Barrier) -> Text {
       "It has a step of {Measure.step.show(step)}, and you can manage {Measure.step.show(limit)}."
     :too_steep(slope, limit) =>
       "Its slope is {Measure.slope.show(slope)}, and you can manage {Measure.slope.show(limit)}."
+    :steeper_than_assumed(slope, limit) =>
+      "Its slope is {Measure.slope.show(slope)}. A limit of {Measure.slope.show(limit)} is assumed until you give your own."
   }
 }
 
@@ -49,7 +51,7 @@ pub fn summary(limits: Limits) -> Text {
   if limits.steepest_ramp is some(slope) {
     parts.push("ramps up to {Measure.slope.show(slope)}")
   } else {
-    parts.push("any ramp")
+    parts.push("ramps up to {Measure.slope.show(assumed_slope)} (assumed until you give your own)")
   }
 
   if limits.avoids_stairs { parts.push("no stairs") }
