@@ -2,6 +2,8 @@ import test_tabs { css }
 import server/scenarios { anonymous }
 import ./account { joined }
 import ./main { play }
+import ./measurements { recording, too_low_for_stairs }
+import ./old_data { save_step_in_metres }
 import ./passages { new_clinic }
 import ./people { surveyor }
 import ./practice { practice_building }
@@ -27,6 +29,42 @@ test "a surveyor sees what each passage lacks, until it has been measured" {
     tab.click("To measure")
     expect tab.texts(css(".row-link")) == ["Ramp", "Lift"]
     expect tab.has_text(css("main"), "Fully measured: 9 of 11 passages")
+  })
+}
+
+test "stairs that were saved with a step of 0.2 show it, and are listed until it's corrected" {
+  play(() => {
+    otieno = surveyor("otieno")
+    clinic = new_clinic(otieno)
+    stairs = clinic.add(otieno, :stairs, "Steps")
+    _ = otieno.send(recording(stairs, :width, none, 120))
+    save_step_in_metres(otieno, stairs)
+
+    tab = otieno.open_tab("/buildings/{clinic.id}?tab=passages")
+    expect tab.texts(css("td")).reversed()[1] == "0.2 cm, to be measured again"
+    tab.click("To measure")
+    expect tab.texts(css(".row-link")) == ["Ramp", "Steps"]
+    expect tab.texts(css("td .badge")) == ["width, step, slope", "step"]
+
+    tab.click("Steps")
+    expect tab.texts(css(".figure")) == ["120 cm", "0.2 cm"]
+    expect tab.has_text(css("#card-step"), "Needs to be measured again")
+    tab.type("Clear width in cm", "125")
+    tab.click("Save width")
+    tab.click("Save step")
+    expect tab.is_visible(too_low_for_stairs)
+    tab.type("Highest step in cm", "17")
+    tab.click("Save step")
+    expect not tab.has_text(css("#card-step"), "measured again")
+    expect tab.texts(css(".history p")) == [
+      "otieno corrected the step from 0.2 cm to 17 cm",
+      "otieno corrected the width from 120 cm to 125 cm",
+      "otieno measured the step as 0.2 cm",
+      "otieno measured the width as 120 cm",
+    ]
+
+    tab.click("To measure")
+    expect tab.texts(css(".row-link")) == ["Ramp"]
   })
 }
 

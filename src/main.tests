@@ -1,6 +1,7 @@
 // Scenes run the real main on a simulated network, disk and clock. ways.tests has examples.
 import server/scenarios
 import ./account { joined }  // so that stet eval has it
+import ./old_data
 
 // Starts the server and runs a scene. Put any settings that the server needs here, as in "LIMIT=5".
 pub fn play(scene: fn()) {
@@ -12,5 +13,11 @@ pub fn play(scene: fn()) {
     "SITE_URL=https://app.example",
   ]
 
-  scenarios.run(main, settings: settings, scene)
+  scenarios.run(either_release, settings: settings, scene)
+}
+
+fn either_release() -> u8 {
+  if Env.get("RELEASE") != "earlier" { return main() }
+  old_data.earlier_release() catch e { panic("{e}") }
+  0
 }

@@ -55,6 +55,36 @@ test "a width in millimetres, or below zero, is refused" with test_tabs {
   })
 }
 
+pub const too_low_for_stairs = "A step on stairs is at least 5 cm. Enter it in centimetres. A lower sill belongs on a door or a path."
+
+test "a step of under 5 cm is refused for stairs, and changes nothing" with test_tabs {
+  play(() => {
+    otieno = surveyor("otieno")
+    stairs = new_clinic(otieno).add(otieno, :stairs, "Steps")
+    _ = otieno.send(recording(stairs, :step, none, 17))
+    saved = current(stairs)
+    wait(1m)
+    tab = otieno.open_tab("/passages/{stairs}")
+    tab.type("Highest step in cm", each("0", "0.2", "4.9"))
+    tab.click("Save step")
+    expect tab.is_visible(too_low_for_stairs)
+    expect current(stairs) == saved
+    expect otieno.send(Server.measurements.history(stairs)).size == 1
+  })
+}
+
+test "stairs take a step of 5 cm or a blank, and a door takes a lower one" {
+  play(() => {
+    otieno = surveyor("otieno")
+    clinic = new_clinic(otieno)
+    (stairs, door) = (clinic.add(otieno, :stairs, "Steps"), clinic.add(otieno, :door, "Door"))
+    expect otieno.send(recording(stairs, :step, none, 5)) == 5
+    expect otieno.send(recording(stairs, :step, 5, none)) is none
+    expect otieno.send(recording(door, :step, none, 0)) == 0
+    expect otieno.send(recording(door, :step, 0, 0.2)) == 0.2
+  })
+}
+
 test "only surveyors measure, and only a ramp has a slope" {
   play(() => {
     otieno = surveyor("otieno")

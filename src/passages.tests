@@ -21,6 +21,11 @@ pub fn new_clinic(by: TestClient, name: Name = "Clinic") -> Clinic {
   Clinic { id, gate, desk, ramp }
 }
 
+// Adds another passage from the gate to the desk.
+pub fn Clinic.add(self, by: TestClient, kind: PassageKind, name: Name) -> Text {
+  by.send(Server.passages.add(@gate, @desk, kind, PassageDetails { name }))
+}
+
 pub fn current(id: Str) -> Passage { anonymous().send(Server.passages.get(id)).passage }
 
 test "a surveyor adds a passage, renames it and removes it" with test_tabs {

@@ -1,10 +1,12 @@
+import calls { Seen }
 import test_tabs { BrowserTab, css, open_tab }
 import server/scenarios { becomes_true, wait }
 import ./account { join_by_form }
 import ./main { play }
 import ./measurements { recording }
 import ./my_limits { crutches, door_and_step, reader, wheelchair }
-import ./passages { new_clinic }
+import ./old_data { save_step_in_metres }
+import ./passages { current, new_clinic }
 import ./people { surveyor }
 import ./places
 import ../share/place { PlaceDetails }
@@ -155,6 +157,35 @@ test "nothing is said to be assumed while she has a slope limit of her own" {
     pick(tab, "Lobby")
     expect answer(tab)[0] == "Yes, you can get to Lobby"
     expect amina.send(Server.my_limits.get()) == door_and_step
+  })
+}
+
+test "stairs that were saved with a step of 0.2 are never usable, but can still block her" {
+  play(() => {
+    otieno = surveyor("otieno")
+    clinic = new_clinic(otieno)
+    stairs = clinic.add(otieno, :stairs, "Steps")
+    otieno.send(Server.passages.remove(Seen.of(current(clinic.ramp))))
+    _ = otieno.send(recording(stairs, :width, none, 120))
+    amina = reader("amina", door_and_step)
+    save_step_in_metres(otieno, stairs)
+
+    address = "/buildings/{clinic.id}?to={clinic.desk}"
+    tab = amina.open_tab(address)
+    expect answer(tab)[0] == "We can't be sure about Desk yet"
+    expect tab.texts(css(".way .warning")) == ["step 0.2 cm, to be measured again"]
+    first_screen = amina.open_tab("/")
+    expect first_screen.is_visible("You can get to 0 of 1 place")
+    expect first_screen.is_visible("1 passage still to measure")
+
+    baraka = reader("baraka", Limits { ..door_and_step, highest_step: 0 }).open_tab(address)
+    expect baraka.texts(css(".barrier")) == ["It has a step of 0.2 cm, and you can manage 0 cm."]
+    kip = reader("kip", wheelchair).open_tab(address)
+    expect verdicts(baraka) == "Blocked" and verdicts(kip) == "Blocked"
+
+    _ = otieno.send(recording(stairs, :step, 0.2, 17))
+    tab.reload()
+    expect answer(tab)[0] == "The way to Desk is blocked"
   })
 }
 

@@ -37,8 +37,7 @@ pub fn barrier(found: Barrier) -> Text {
       "It has a step of {Measure.step.show(step)}, and you can manage {Measure.step.show(limit)}."
     :too_steep(slope, limit) =>
       "Its slope is {Measure.slope.show(slope)}, and you can manage {Measure.slope.show(limit)}."
-    :steeper_than_assumed(slope, limit) =>
-      "Its slope is {Measure.slope.show(slope)}. A limit of {Measure.slope.show(limit)} is assumed until you give your own."
+    :steeper_than_assumed(slope, limit) => "Its slope is {Measure.slope.show(slope)}. A limit of {Measure.slope.show(limit)} is assumed until you give your own."
   }
 }
 
