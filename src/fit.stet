@@ -24,7 +24,7 @@ pub spec fn suits(passage: Passage, limits: Limits) -> Bool {
     and readings.step is some(step)
     and step.amount <= limits.highest_step
     and (passage.kind != :ramp or readings.slope is not none)
-    and (passage.kind != :stairs or not limits.avoids_stairs)
+    and (passage.kind != :stairs or (step.amount >= 5 and not limits.avoids_stairs))
     and if readings.slope is some(slope) { slope.amount <= (limits.steepest_ramp else 8.3) }
 }
 
@@ -67,6 +67,9 @@ pub fn judge(passage: Passage, limits: Limits) -> Fit {
   claim if result == :usable and passage.readings.slope is some(slope) and slope.amount * 12 > 100 {
     limits.steepest_ramp is some(own) and own >= slope.amount
   }
+
+  // Whatever was typed for them, stairs are never offered to someone who can only manage a sill.
+  claim if result == :usable and passage.kind == :stairs { limits.highest_step >= 5 }
 
   if not barriers(passage, limits).is_empty() { return :blocked }
   if passage.missing().is_empty() { :usable } else { :unknown }

@@ -79,12 +79,15 @@ fn gaps_in(db: State, building_id: Text) -> List<Gap> {
 
 // ## What's proved
 
-// Every passage needs a width and a step, and a ramp needs its slope too. This calls none of the
-// code that it judges.
+// Every passage needs a width and a step, and a ramp needs its slope too. For stairs, a step of
+// under 5 cm doesn't count. This calls none of the code that it judges.
 spec fn lacks(passage: SavedPassage, measure: Measure) -> Bool {
   match measure {
     :width => passage.readings.width is none
-    :step => passage.readings.step is none
+    :step => match passage.readings.step {
+      some(step) => passage.kind == :stairs and step.amount < 5
+      none => true
+    }
     :slope => passage.readings.slope is none and passage.kind == :ramp
   }
 }

@@ -17,8 +17,8 @@ export mutation record(
   measure: Measure,
   change: Edit<Amount?>,
 ) -> Amount? {
-  // It's accepted just when a surveyor has been shown the figure that it replaces. `over` gives
-  // what was typed, and only for the figure that was seen.
+  // It's accepted just when it suits the passage, and a surveyor has been shown the figure that it
+  // replaces. `over` gives what was typed, and only for the figure that was seen.
   claim every seen: Amount? {
     if change.over(seen) returns given {
       succeeds
@@ -54,6 +54,7 @@ export mutation record(
 spec fn may_replace(db: State, id: Str, measure: Measure, seen: Amount?, given: Amount?) -> Bool {
   db.passages.row(id) is some(passage)
     and (measure != :slope or passage.kind == :ramp)
+    and not (measure == :step and passage.kind == :stairs and given is some(step) and step < 5)
     and passage.readings.get(measure)?.amount == seen
     and (seen is not none or given is not none)
 }
