@@ -14,7 +14,7 @@ Who may see and do what:
 
 Ways:
 - A way is called usable only if every passage on it is open, has been measured, and meets all of the reader's limits.
-- No way is called usable if it has a ramp steeper than her limit, which is 8.3% if she gave none.
+- No way is called usable if it has a ramp steeper than her limit, which is 8.3% if she gave none, or stairs whose step is recorded as under 5 cm.
 - A missing measurement never counts as a good one.
 - A way starts at an entrance or at the place that the reader chose, ends at the destination, and has no gaps.
 - If a usable way exists, the reader is shown one.
@@ -41,6 +41,8 @@ Measurements:
 - A surveyor who tries to turn a place that has a passage into an entrance saves nothing, not even its new name, and is told to ask an admin. A closed or unmeasured passage counts too.
 - A surveyor may remove a passage only if its history, at that moment, has no entry by anyone else, even for a figure that has been withdrawn. Otherwise she's told to close it or ask an admin. Adding, renaming or closing a passage makes no entry. An admin may remove any passage.
 - A figure is from 0 to 300, to one decimal place, so that a width in millimetres is refused. Anything wider is entered as 300 cm.
+- A step of under 5 cm is refused for stairs. The surveyor is told to enter centimetres, and that a lower sill belongs on a door or a path.
+- Such a step that's already saved stays on show with its history, marked as needing to be measured again. It counts as a missing measurement, but still blocks a reader whose limit it's over.
 - Saving the same figure again renews its date. Saving a blank withdraws it.
 - A reader's narrowest door is from 30 to 300 cm, and her highest step from 0 to 45 cm, to catch the wrong unit. Her narrowest door applies to every kind of passage.
 - A blank slope limit is saved as blank. The form, the summary of her limits and any barrier that comes of it say that 8.3% is assumed until she gives her own, which may be higher or lower. The typical figures for crutches or a stick have a slope of 12.5%.

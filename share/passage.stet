@@ -1,6 +1,6 @@
 // A passage joins two places, and is the same in both directions.
 import ./building { Name, Note }
-import ./measure { Measure, Readings }
+import ./measure { Amount, Measure, Readings }
 
 pub table PassageKind | label: Str {
   door                | "Door or gate"
@@ -11,6 +11,14 @@ pub table PassageKind | label: Str {
 }
 
 pub fn PassageKind.needs(self, measure: Measure) -> Bool { measure != :slope or self == :ramp }
+
+// In centimetres. Anything lower was typed in metres, or isn't stairs.
+pub const lowest_stair: Amount = 5
+
+// This isn't a `where`, since earlier releases saved figures that fail it.
+pub fn PassageKind.can_have(self, measure: Measure, amount: Amount) -> Bool {
+  self != :stairs or measure != :step or amount >= lowest_stair
+}
 
 pub data PassageDetails { name: Name, note: Note = "" }
 
@@ -30,7 +38,10 @@ pub data Passage {
   closure: Closure? = none,
 }
 
-// What's still to be measured.
+// What's still to be measured, or to be measured again.
 pub fn Passage.missing(self) -> List<Measure> {
-  Measure.all.filter(measure => @kind.needs(measure) and @readings.get(measure) is none)
+  Measure.all.filter(measure => match @readings.get(measure) {
+    some(reading) => not @kind.can_have(measure, reading.amount)
+    none => @kind.needs(measure)
+  })
 }

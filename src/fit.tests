@@ -50,9 +50,15 @@ test "a known barrier outweighs a missing figure" {
   expect judge(measured(:stairs, none, none), wheelchair) == :blocked
 }
 
+test "a step of under 5 cm is no measurement of stairs, but still stops her if it's too high" {
+  expect judge(measured(:stairs, 120, each(0, 0.2, 4.9)), crutches) == :unknown
+  expect barriers(measured(:stairs, 120, 4.9), door_and_step) == [:too_high(4.9, 2)]
+  expect barriers(measured(:stairs, 120, 2), wheelchair) == [:stairs]
+}
+
 test "stairs stop only those who avoid them, and a closure stops everyone" {
-  low_stairs = measured(:stairs, 120, 2)
-  expect barriers(low_stairs, wheelchair) == [:stairs]
+  low_stairs = measured(:stairs, 120, 5)
+  expect barriers(low_stairs, Limits { ..crutches, avoids_stairs: true }) == [:stairs]
   expect judge(low_stairs, crutches) == :usable
 
   closure = Closure { reason: "Wet paint", since: Moment.epoch() }

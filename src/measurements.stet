@@ -2,6 +2,7 @@
 import calls { Edit }
 import server/backend { Tx, User }
 import ../share/measure { Amount, Measure, Reading, Readings }
+import ../share/passage { lowest_stair }
 import ./access
 import ./account
 import ./roles { Role }
@@ -46,6 +47,11 @@ export mutation record(
   was = passage.readings.get(measure)?.amount
   now = change.over(was)
   if was is none and now is none { fail calls.invalid("Enter the figure that you measured.") }
+  if now is some(amount) and not passage.kind.can_have(measure, amount) {
+    fail calls.invalid(
+      "A step on stairs is at least {measure.show(lowest_stair)}. Enter it in centimetres. A lower sill belongs on a door or a path."
+    )
+  }
 
   db.set_measurement(edit tx, id, measure, now)
   now

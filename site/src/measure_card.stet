@@ -4,14 +4,15 @@ import icons { Icon }
 import widgets/relative_time { RelativeTime }
 import widgets/toasts
 import ../../share/measure { Measure }
-import ../../share/passage { Passage }
+import ../../share/passage { Passage, PassageKind, lowest_stair }
 import ../../src/measurements
 import ./symbols
 
-table how_to_take(measure: Measure) -> Str {
-  :width => "The narrowest gap, with any door fully open. Enter 300 for anything wider."
-  :step  => "The tallest single step, kerb or sill. Enter 0 if it's level."
-  :slope => "How many centimetres it rises in one level metre, at its steepest. 1 in 12 is 8.3."
+table how_to_take(measure: Measure, kind: PassageKind) -> Text {
+  :width | _       => "The narrowest gap, with any door fully open. Enter 300 for anything wider."
+  :step  | :stairs => "The tallest single step. On stairs that's at least {Measure.step.show(lowest_stair)}."
+  :step  | _       => "The tallest single step, kerb or sill. Enter 0 if it's level."
+  :slope | _       => "How many centimetres it rises in one level metre, at its steepest. 1 in 12 is 8.3."
 }
 
 pub view MeasureCard(passage: Passage, measure: Measure, may_survey: Bool) {
@@ -24,6 +25,11 @@ pub view MeasureCard(passage: Passage, measure: Measure, may_survey: Bool) {
       if passage.readings.get(measure) is some(reading) {
         <p class="figure">{measure.show(reading.amount)}</p>
         <p class="muted">"Measured " <RelativeTime at={reading.taken_at} is_past={true}/></p>
+        if not passage.kind.can_have(measure, reading.amount) {
+          <p class="warning">
+            "Needs to be measured again, since it's too low for stairs. Until it is, no way through here is called usable."
+          </p>
+        }
       } else {
         <p class="figure warning">"Not measured"</p>
         <p class="muted">"Until it is, no way through here is called usable."</p>
@@ -59,6 +65,6 @@ view MeasureForm(passage: Passage, measure: Measure) {
       </div>
       <button>"Save {measure.noun}"</button>
     </div>
-    <small class="muted" id="help-{measure.name}">{how_to_take(measure)}</small>
+    <small class="muted" id="help-{measure.name}">{how_to_take(measure, passage.kind)}</small>
   </form>
 }

@@ -7,6 +7,7 @@ import ../../share/passage { Passage, PassageKind }
 import ../../share/plan { Plan }
 import ../../src/buildings { ShownBuilding }
 import ./passage_forms { NewPassageDialog }
+import ./wording
 
 data Row {
   id: Text,
@@ -79,8 +80,10 @@ pub view PassagesTable(building: ShownBuilding) {
 }
 
 view Figure(kind: PassageKind, measure: Measure, amount: Amount?) {
-  if amount is some(measured) {
+  if amount is some(measured) and kind.can_have(measure, measured) {
     {measure.show(measured)}
+  } else if amount is some(measured) {
+    <span class="badge warning">{wording.doubted(measure, measured)}</span>
   } else if kind.needs(measure) {
     <span class="badge warning">"Not measured"</span>
   } else {

@@ -82,10 +82,14 @@ view LegCard(leg: Leg) {
       for i, found in leg.barriers key i { <p class="barrier danger">{wording.barrier(found)}</p> }
       <p class="figures">
         for measure in Measure.all if @passage.kind.needs(measure) {
-          if @passage.readings.get(measure) is some(reading) {
-            <span class="badge">"{measure.noun} {measure.show(reading.amount)}"</span>
-          } else {
-            <span class="badge warning">"{measure.noun} not measured"</span>
+          match @passage.readings.get(measure)?.amount {
+            some(amount) if @passage.kind.can_have(measure, amount) => <span class="badge">
+              "{measure.noun} {measure.show(amount)}"
+            </span>
+            some(amount) => <span class="badge warning">
+              "{measure.noun} {wording.doubted(measure, amount)}"
+            </span>
+            none => <span class="badge warning">"{measure.noun} not measured"</span>
           }
         }
       </p>

@@ -1,6 +1,6 @@
 // How findings are put to a reader.
 import ../../share/limits { Limits, assumed_slope }
-import ../../share/measure { Measure }
+import ../../share/measure { Amount, Measure }
 import ../../src/fit { Barrier, Fit }
 
 // In these tables, none means that no passages lead there.
@@ -39,6 +39,11 @@ pub fn barrier(found: Barrier) -> Text {
       "Its slope is {Measure.slope.show(slope)}, and you can manage {Measure.slope.show(limit)}."
     :steeper_than_assumed(slope, limit) => "Its slope is {Measure.slope.show(slope)}. A limit of {Measure.slope.show(limit)} is assumed until you give your own."
   }
+}
+
+// A saved figure that can't be right.
+pub fn doubted(measure: Measure, amount: Amount) -> Text {
+  "{measure.show(amount)}, to be measured again"
 }
 
 pub fn summary(limits: Limits) -> Text {
