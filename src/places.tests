@@ -1,11 +1,15 @@
 import test_tabs { css, open_tab }
 import server/scenarios { TestClient }
 import ../share/building { BuildingDetails, Name }
-import ./account { joined }
+import ../share/passage { PassageDetails }
+import ./account { joined, signed_in }
 import ./buildings
 import ./main { play }
+import ./measurements { recording }
+import ./my_limits { door_and_step, reader }
 import ./passages { new_clinic }
 import ./people { surveyor }
+import ./ways
 
 with scenarios
 
@@ -76,6 +80,64 @@ test "a place can't be changed by a reader, or from a screen that's out of date"
     _ = otieno.send(Server.places.update(id, Edit.of(lobby, PlaceDetails { ..lobby, floor: 1 })))
     expect otieno.send(renaming) fails e and e.code == "changed_elsewhere"
     expect otieno.send(removing) fails e and e.code == "changed_elsewhere"
+  })
+}
+
+const ask_an_admin = "This place has a passage, so ask an admin to make it an entrance."
+
+test "only an admin can make an entrance of a lobby that's up a flight of steps" {
+  play(() => {
+    (otieno, amina) = (surveyor("otieno"), reader("amina", door_and_step))
+    id = new_building(otieno)
+    hall = PlaceDetails { name: "Lobby", kind: :hall }
+    gate = otieno.send(Server.places.add(id, PlaceDetails { name: "Gate", kind: :entrance }))
+    hall_id = otieno.send(Server.places.add(id, hall))
+    counter = otieno.send(Server.places.add(id, PlaceDetails { name: "Counter" }))
+    stairs =
+      otieno.send(Server.passages.add(gate, hall_id, :stairs, PassageDetails { name: "Steps" }))
+    door =
+      otieno.send(Server.passages.add(hall_id, counter, :door, PassageDetails { name: "Door" }))
+    _ = otieno.send(recording(stairs, :width, none, 120))
+    _ = otieno.send(recording(stairs, :step, none, 17))
+    _ = otieno.send(recording(door, :width, none, 90))
+    _ = otieno.send(recording(door, :step, none, 0))
+
+    foyer = PlaceDetails { name: "Foyer", kind: :entrance }
+    opening = Server.places.update(hall_id, Edit.of(hall, foyer))
+    asking = Server.ways.find(id, none, counter)
+    expect otieno.send(opening) fails e and e.kind is :forbidden and e.message == ask_an_admin
+    expect amina.send(asking)?.plan.place(hall_id)?.details == hall
+    expect amina.send(asking)?.directions?.fit == :blocked
+
+    _ = signed_in("admin").send(opening)
+    expect amina.send(asking)?.directions?.fit == :usable
+
+    porch = PlaceDetails { ..foyer, name: "Porch", floor: 1 }
+    expect otieno.send(Server.places.update(hall_id, Edit.of(foyer, porch))) == porch
+    _ = otieno.send(Server.places.update(hall_id, Edit.of(porch, hall)))
+    expect amina.send(asking)?.directions?.fit == :blocked
+  })
+}
+
+test "a surveyor can make a room an entrance until a passage touches it" with test_tabs {
+  play(() => {
+    (otieno, wanjiru) = (surveyor("otieno"), surveyor("wanjiru"))
+    clinic = new_clinic(otieno)
+    _ = otieno.send(Server.places.add(clinic.id, PlaceDetails { name: "Porch" }))
+    lab = otieno.send(Server.places.add(clinic.id, PlaceDetails { name: "Lab" }))
+    tab = otieno.open_tab("/buildings/{clinic.id}?tab=places")
+    tab.click("Edit Porch")
+    tab.type("Kind of place", "Entrance from the street")
+    tab.click("Save")
+
+    tab.click("Edit Lab")
+    tab.type("Kind of place", "Entrance from the street")
+    (from, to) = each((lab, clinic.desk), (clinic.desk, lab))
+    _ = wanjiru.send(Server.passages.add(from, to, :door, PassageDetails { name: "Door" }))
+    tab.click("Save")
+    expect tab.is_visible(ask_an_admin)
+    saved = otieno.send(Server.buildings.get(clinic.id)).plan.places
+    expect saved.filter(it => it.is_entrance()).map(it => it.details.name) == ["Gate", "Porch"]
   })
 }
 
