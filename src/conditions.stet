@@ -25,6 +25,13 @@ pub fn keeps_buildings(before: State, after: State) -> Bool {
   after.buildings.all_changes(before.buildings, (_, _, now) => now is not none)
 }
 
+pub fn makes_no_joined_place_an_entrance(before: State, after: State) -> Bool {
+  after.places.all_changes(before.places, (id, old_row, new_row) => {
+    (some(was), some(now)) = (old_row?.details, new_row?.details) else return true
+    was.kind == :entrance or now.kind != :entrance or not before.has_passage_at(id)
+  })
+}
+
 pub fn new_names_are_free(before: State, after: State) -> Bool {
   State { buildings, places, .. } = after
   for_buildings = buildings.all_new_values(

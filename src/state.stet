@@ -71,6 +71,12 @@ pub State is saved_state.Stored {
     )
     proved require kept_buildings
 
+    kept_entrances = tx.keeps_rule(
+      "only an admin can turn a place that has a passage into an entrance",
+      is_admin or conditions.makes_no_joined_place_an_entrance(before, after),
+    )
+    proved require kept_entrances
+
     kept_ends = tx.keeps_rule(
       "a passage's ends and its kind never change",
       conditions.keeps_ends_and_kinds(before, after),
@@ -123,6 +129,14 @@ pub State is saved_state.Stored {
       conditions.passages_have_ends(before, after),
     )
   }
+}
+
+pub fn State.has_passage_at(self, place_id: Text) -> Bool {
+  claim result == any id: Text {
+    @passages.row(id) is some(passage) and (passage.from == place_id or passage.to == place_id)
+  }
+
+  @passages.count_by(it => it.place, place_id) > 0
 }
 
 pub fn State.set_measurement(

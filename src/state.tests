@@ -36,6 +36,7 @@ fn sample_state() -> State {
   sample.buildings.insert("clinic", clinic)
   sample.places.insert("gate", gate)
   sample.places.insert("desk", desk)
+  sample.places.insert("store", SavedPlace { ..gate, details: PlaceDetails { name: "Store" } })
   sample.passages.insert("ramp", ramp)
   sample.passages.insert("door", door)
   sample.history.insert(("ramp", "1"), entry)
@@ -64,6 +65,13 @@ test "only surveyors change the guide" {
   expect is_allowed(role, db => db.buildings.put(each("clinic", "court"), court)) == may_survey
   expect is_allowed(role, db => db.places.put("yard", yard)) == may_survey
   expect is_allowed(role, db => db.passages.put("another", ramp)) == may_survey
+}
+
+test "only an admin can turn a place that has a passage into an entrance" {
+  (role, id) = (each(Role.surveyor, Role.admin), each("gate", "desk", "store", "new"))
+  entrance = SavedPlace { ..gate, details: PlaceDetails { name: "Porch", kind: :entrance } }
+  expect is_allowed(role, db => db.places.put(id, entrance))
+    == (role == :admin or id == "store" or id == "new")
 }
 
 test "no building or place takes another's name" {
@@ -190,7 +198,7 @@ test "only an admin can remove a building" {
   role = each(Role.surveyor, Role.admin)
   is_removed = is_allowed(role, db => {
     for id in ["ramp", "door"] { db.remove_passage(id) }
-    for id in ["gate", "desk"] { db.places.remove(id) }
+    for id in ["gate", "desk", "store"] { db.places.remove(id) }
     db.buildings.remove("clinic")
   })
 
