@@ -19,6 +19,13 @@ pub fn check_surveyor(rank: Int) {
   }
 }
 
+// Ways start at an entrance, so the passages up to a new one would count for nothing.
+pub fn check_may_make_entrance(db: State, rank: Int, place_id: Text) {
+  if not is_admin(rank) and db.has_passage_at(place_id) {
+    fail calls.forbidden("This place has a passage, so ask an admin to make it an entrance.")
+  }
+}
+
 // ## The guide, which anyone may read
 
 pub fn building(db: State, id: Str) -> SavedBuilding {

@@ -23,7 +23,12 @@ export mutation update(
 ) -> PlaceDetails {
   access.check_surveyor(tx.role)
   var place = access.place(db, id)
-  place.details = change.over(place.details)
+  details = change.over(place.details)
+  if details.kind == :entrance and place.details.kind != :entrance {
+    access.check_may_make_entrance(db, tx.role, id)
+  }
+
+  place.details = details
   check_name_is_free(db, id, place)
   db.places.put(id, place)
   place.details
@@ -33,7 +38,7 @@ export mutation remove(edit db: State, edit tx: Tx, seen: Seen<Place>) {
   access.check_surveyor(tx.role)
   id = seen.value.id
   seen.check_unchanged(access.place(db, id).shown(id))
-  if db.passages.count_by(it => it.place, id) > 0 {
+  if db.has_passage_at(id) {
     fail calls.invalid("Passages still lead to that place. Remove them first.")
   }
 
