@@ -1,10 +1,13 @@
+import tasks
 import test_tabs { css, open_tab }
 import server/scenarios { TestClient, anonymous }
 import ../share/building { Name }
 import ../share/place { PlaceDetails }
-import ./account { joined }
+import ./account { joined, signed_in }
 import ./buildings
+import ./closures
 import ./main { play }
+import ./measurements { recording }
 import ./people { surveyor }
 import ./places { new_building }
 
@@ -56,6 +59,60 @@ test "a surveyor adds a passage, renames it and removes it" with test_tabs {
     tab.click("Remove passage")
     tab.click("Remove")
     expect tab.texts(css(".row-link")) == ["Ramp"]
+  })
+}
+
+pub const close_it_or_ask =
+  "A colleague has measured this passage, so close it or ask an admin to remove it."
+
+test "a surveyor removes a passage that only she has measured, or that nobody has" {
+  play(() => {
+    (otieno, wanjiru) = (surveyor("otieno"), surveyor("wanjiru"))
+    clinic = new_clinic(wanjiru)
+    _ = wanjiru.send(recording(clinic.ramp, :width, none, 100))
+    (own, unmeasured) = (clinic.add(otieno, :door, "Door"), clinic.add(wanjiru, :door, "Gate"))
+    _ = otieno.send(recording(own, :width, none, 90))
+    _ = otieno.send(recording(own, :width, 90, 85))
+    for id in [own, unmeasured] { otieno.send(Server.passages.remove(Seen.of(current(id)))) }
+    expect otieno.send(Server.buildings.get(clinic.id)).plan.passages == [current(clinic.ramp)]
+  })
+}
+
+test "only an admin removes a passage whose history has two surveyors in it" with test_tabs {
+  play(() => {
+    (otieno, wanjiru) = (surveyor("otieno"), surveyor("wanjiru"))
+    door = new_clinic(otieno).add(otieno, :door, "Door")
+    _ = otieno.send(recording(door, :width, none, 90))
+    _ = wanjiru.send(recording(door, :step, none, 3))
+    _ = wanjiru.send(recording(door, :step, 3, none))
+
+    either = if each(true, false) { otieno } else { wanjiru }
+    tab = either.open_tab("/passages/{door}")
+    tab.click("Change")
+    tab.click("Remove passage")
+    tab.click("Remove")
+    expect tab.is_visible(close_it_or_ask)
+    expect either.send(Server.measurements.history(door)).size == 3
+
+    either.send(Server.closures.close(door, "Bricked up"))
+    signed_in("admin").send(Server.passages.remove(Seen.of(current(door))))
+    expect anonymous().send(Server.passages.get(door)) fails e and e.kind is :not_found
+  })
+}
+
+test "a removal and a colleague's measurement that arrive at once aren't both accepted" {
+  play(() => {
+    (otieno, wanjiru) = (surveyor("otieno"), surveyor("wanjiru"))
+    ramp = current(new_clinic(otieno).ramp)
+    simulate(only: [], () => {
+      statuses = tasks.map_index(2, i => match i {
+        0 => otieno.post_call(Server.passages.remove(Seen.of(ramp))).status()
+        else => wanjiru.post_call(recording(ramp.id, :width, none, 90)).status()
+      })
+
+      entries = wanjiru.send(Server.measurements.history(ramp.id)).size
+      expect (statuses[0], statuses[1], entries) is (204, 404, 0) | (403, 200, 1)
+    })
   })
 }
 
