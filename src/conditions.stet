@@ -119,6 +119,10 @@ pub fn history_lasts(before: State, after: State) -> Bool {
   })
 }
 
+pub fn removes_only_own_entries(before: State, after: State, user_id: Str) -> Bool {
+  after.history.all_old_rows(before.history, entry => entry.surveyor_id == user_id)
+}
+
 pub fn places_have_buildings(before: State, after: State) -> Bool {
   State { buildings, places, .. } = after
   none_left_behind = buildings.all_changes(before.buildings, (id, _, _) => {

@@ -107,6 +107,12 @@ pub State is saved_state.Stored {
     )
     proved require kept_history
 
+    kept_colleagues = tx.keeps_rule(
+      "only an admin can remove another person's entries from the history",
+      is_admin or conditions.removes_only_own_entries(before, after, tx.user_id),
+    )
+    proved require kept_colleagues
+
     tx.guard_rule(
       "no building or place takes another's name",
       conditions.new_names_are_free(before, after),

@@ -43,10 +43,10 @@ fn sample_state() -> State {
   sample
 }
 
-// Returns whether the rules let Ann make this edit to the sample, if she has this role.
-fn is_allowed(role: Role, make_edit: fn(edit State)) -> Bool {
+// Returns whether the rules let Ann, or another user, make this edit to the sample in this role.
+fn is_allowed(role: Role, make_edit: fn(edit State), user_id: Str = "ann") -> Bool {
   before = sample_state()
-  var after = copy before, tx = saved_state.fake_tx("ann", Moment.epoch(), role.rank())
+  var after = copy before, tx = saved_state.fake_tx(user_id, Moment.epoch(), role.rank())
   make_edit(edit after)
   saved_state.run_rules(before, after, edit tx)
   tx.broken_rule is none
@@ -185,6 +185,12 @@ test "a passage's history lasts as long as it does" {
   }))
 
   expect is_allowed(:surveyor, db => db.remove_passage("ramp"))
+}
+
+test "only an admin can remove another person's entries from the history" {
+  (role, user_id) = (each(Role.surveyor, Role.admin), each("ann", "bo"))
+  expect is_allowed(role, db => db.remove_passage("ramp"), user_id: user_id)
+    == (role == :admin or user_id == "ann")
 }
 
 test "only a reader can change her limits" {
