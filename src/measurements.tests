@@ -3,10 +3,10 @@ import tasks
 import test_tabs { css, open_tab }
 import server/scenarios { anonymous, kill, start, wait }
 import ../share/passage { PassageDetails }
-import ./account { joined }
+import ./account { joined, signed_in }
 import ./closures
 import ./main { play }
-import ./passages { current, new_clinic }
+import ./passages { close_it_or_ask, current, new_clinic }
 import ./people { surveyor }
 
 with scenarios
@@ -177,11 +177,13 @@ test "a late save keeps a colleague's other figure, and asks before replacing th
 
 test "an old screen's rename keeps a new measurement, and its Remove is refused" {
   play(() => {
-    otieno = surveyor("otieno")
+    (otieno, wanjiru) = (surveyor("otieno"), surveyor("wanjiru"))
     seen = current(new_clinic(otieno).ramp)
-    _ = surveyor("wanjiru").send(recording(seen.id, :step, none, 3))
-    expect otieno.send(Server.passages.remove(Seen.of(seen))) fails e
-      and e.code == "changed_elsewhere"
+    _ = wanjiru.send(recording(seen.id, :step, none, 3))
+    removing = Server.passages.remove(Seen.of(seen))
+    expect otieno.send(removing) fails e and e.message == close_it_or_ask
+    expect wanjiru.send(removing) fails e and e.code == "changed_elsewhere"
+    expect signed_in("admin").send(removing) fails e and e.code == "changed_elsewhere"
     _ = otieno.send(Server.passages.update(seen.id, Edit.of(seen.details, PassageDetails {
       name: "Slope",
     })))
@@ -215,7 +217,7 @@ test "the history says who did what, newest first, and only to surveyors" with t
     ]
     expect joined("amina").send(Server.measurements.history(ramp)) fails e and e.kind is :forbidden
 
-    otieno.send(Server.passages.remove(Seen.of(current(ramp))))
+    signed_in("admin").send(Server.passages.remove(Seen.of(current(ramp))))
     expect otieno.send(Server.measurements.history(ramp)).is_empty()
   })
 }

@@ -69,6 +69,7 @@ export mutation update(
 export mutation remove(edit db: State, edit tx: Tx, seen: Seen<Passage>) {
   access.check_surveyor(tx.role)
   id = seen.value.id
+  access.check_may_remove_passage(db, tx.role, tx.user_id, id)
   seen.check_unchanged(access.passage(db, id).shown(id))
   db.remove_passage(id)
 }

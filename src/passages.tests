@@ -111,7 +111,7 @@ test "a removal and a colleague's measurement that arrive at once aren't both ac
       })
 
       entries = wanjiru.send(Server.measurements.history(ramp.id)).size
-      expect (statuses[0], statuses[1], entries) is (204, 404, 0) | (403, 200, 1)
+      expect (statuses[0], statuses[1], entries) is (200, 404, 0) | (403, 200, 1)
     })
   })
 }
