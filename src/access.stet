@@ -30,7 +30,9 @@ pub fn check_may_make_entrance(db: State, rank: Int, place_id: Text) {
 pub fn check_may_remove_passage(db: State, rank: Int, user_id: Str, passage_id: Str) {
   if is_admin(rank) { return }
   if db.history.all().under(passage_id).values().any(entry => entry.surveyor_id != user_id) {
-    fail calls.forbidden("A colleague has measured this passage, so close it or ask an admin to remove it.")
+    fail calls.forbidden(
+      "A colleague has measured this passage, so close it or ask an admin to remove it."
+    )
   }
 }
 
