@@ -32,6 +32,9 @@ fieldset[name=code] { display: contents }
 
 .back { display: inline-flex; align-items: center; gap: 0.4rem; width: fit-content }
 
+/* A badge that's too long for a small phone. */
+.badge.wraps { max-width: 100%; white-space: normal }
+
 /* A table's cell with a name, and a detail under it. */
 .titled { display: grid; padding-block: 0.35rem; justify-items: start }
 .titled a { font-weight: 600 }

@@ -83,7 +83,7 @@ view Figure(kind: PassageKind, measure: Measure, amount: Amount?) {
   if amount is some(measured) and kind.can_have(measure, measured) {
     {measure.show(measured)}
   } else if amount is some(measured) {
-    <span class="badge warning">{wording.doubted(measure, measured)}</span>
+    <span class="badge warning wraps">{wording.doubted(measure, measured)}</span>
   } else if kind.needs(measure) {
     <span class="badge warning">"Not measured"</span>
   } else {

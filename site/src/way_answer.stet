@@ -86,7 +86,7 @@ view LegCard(leg: Leg) {
             some(amount) if @passage.kind.can_have(measure, amount) => <span class="badge">
               "{measure.noun} {measure.show(amount)}"
             </span>
-            some(amount) => <span class="badge warning">
+            some(amount) => <span class="badge warning wraps">
               "{measure.noun} {wording.doubted(measure, amount)}"
             </span>
             none => <span class="badge warning">"{measure.noun} not measured"</span>
