@@ -5,9 +5,9 @@ There are none.
 
 ## Rules that must always hold
 Who may see and do what:
-- A **visitor** may read every building, place, passage and measurement.
-- A **reader** is anyone who has joined. She may also save, change and delete her own limits, and find ways that suit them.
-- A **surveyor** may also describe buildings, measure passages, see what's left to measure, and see who measured what.
+- A **visitor** may read every building, place, passage and measurement, and each passage's waiting problems, with their number of reports and the latest date.
+- A **reader** is anyone who has joined. She may also save, change and delete her own limits, find ways that suit them, and make, list and delete her own reports.
+- A **surveyor** may also describe buildings, measure passages, see what's left to measure, see who measured what, and read and settle the waiting reports.
 - An **admin** may also remove a building, invite people, give roles and disable accounts.
 - Only an admin can turn a place that has a passage into an entrance.
 - Nobody but an admin can remove another person's entries from the history.
@@ -22,6 +22,11 @@ Ways:
 
 Limits:
 - Nobody else can see or change a reader's limits, or tell whether she has any. That includes admins.
+
+Reports:
+- Nobody else, admins included, can tell from the guide who made a report, or anything of her limits, beyond what she writes in its note.
+- No report changes a verdict, a figure or a closure, and a way with a reported passage is never given a plain "Yes".
+- A report stops waiting only when its author deletes it, a surveyor or admin who was shown it settles it, or an admin removes its passage.
 
 Measurements:
 - Only surveyors and admins change the guide.
@@ -39,7 +44,7 @@ Measurements:
 - A search is of up to 200 characters. It lists the buildings whose name, town and kind have all of its words.
 - A place can't be removed while a passage leads to it.
 - A surveyor who tries to turn a place that has a passage into an entrance saves nothing, not even its new name, and is told to ask an admin. A closed or unmeasured passage counts too.
-- A surveyor may remove a passage only if its history, at that moment, has no entry by anyone else, even for a figure that has been withdrawn. Otherwise she's told to close it or ask an admin. Adding, renaming or closing a passage makes no entry. An admin may remove any passage.
+- A surveyor may remove a passage only if its history, at that moment, has no entry by anyone else, even for a figure that has been withdrawn. Otherwise she's told to close it or ask an admin. Adding, renaming or closing a passage makes no entry, and nor does a report or its outcome. Nor may she remove a passage with a waiting report. An admin may remove any passage. A removed passage or building takes its reports with it.
 - A figure is from 0 to 300, to one decimal place, so that a width in millimetres is refused. Anything wider is entered as 300 cm.
 - A step of under 5 cm is refused for stairs. The surveyor is told to enter centimetres, and that a lower sill belongs on a door or a path.
 - Such a step that's already saved stays on show with its history, marked as needing to be measured again. It counts as a missing measurement, but still blocks a reader whose limit it's over.
@@ -48,7 +53,16 @@ Measurements:
 - A blank slope limit is saved as blank. The form, the summary of her limits and any barrier that comes of it say that 8.3% is assumed until she gives her own, which may be higher or lower. The typical figures for crutches or a stick have a slope of 12.5%.
 - A passage that a surveyor has marked as closed is a barrier to everyone until a surveyor reopens it.
 - If the start that she chose isn't in the building, as when it has been removed, her ways start from the entrances, and she's warned.
-- The way shown is the one with the fewest blocked passages, then the fewest unmeasured passages, then the fewest passages. Distances aren't recorded.
+- The way shown is the one with the fewest blocked passages, then the fewest unmeasured, then the fewest reported, then the fewest passages. Distances aren't recorded.
 - If that way has a barrier, she's also shown the barriers that cut off the other ways there.
 - While the guide is empty, an admin is offered a made-up practice building, which says that it's made up.
 - Anyone is taken to be able to reach an entrance. A gate that could stop someone has to be recorded as a passage.
+- A report has one problem: "Locked", "Out of order", "Obstructed" or "Not as measured", or for a closed passage only "Open again". Its note is of up to 300 characters, and only surveyors, admins and its author read it.
+- A reader may have one report waiting on a passage, and ten in all. "My reports" lists hers, newest first, with each outcome and its date, and she may delete any of them.
+- A passage is *reported* while it has a waiting report other than "Open again". It counts once, however many it has. Its waiting problems are shown even after it has been closed or reopened.
+- A usable way with a reported passage is headed "Yes, but a problem has been reported". Its destination is still "Usable", and is marked in the list and counted on the first screen. A way that's blocked or not sure keeps its heading, and shows the reports on its cards.
+- The surveyors' list is in the order of each passage's oldest waiting report.
+- A surveyor settles the reports that a passage had when she pressed "Settle", with one outcome. "Closed" closes an open passage with her reason, "Reopened" reopens a closed one, and "Guide corrected" and "Nothing to change" change nothing else. She may settle a report of her own.
+- A report that came in since keeps waiting, and one deleted since is skipped, even if that leaves none. Nothing is saved, and she's asked to look again, if one was settled meanwhile, even if it was then deleted, or if the closure isn't the one that she was shown. A passage that was closed and reopened meanwhile is as she was shown it.
+- The diagram opens large enough for its names to be read, on any screen, at the place where her way starts.
+- A surveyor's box shows a whole figure without ".0".
