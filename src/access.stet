@@ -7,7 +7,7 @@ import ../share/passage { Passage }
 import ../share/place { Place }
 import ../share/plan { Plan }
 import ./roles { Role }
-import ./rows { SavedBuilding, SavedEntry, SavedLimits, SavedPassage, SavedPlace }
+import ./rows { SavedBuilding, SavedEntry, SavedLimits, SavedPassage, SavedPlace, SavedReport }
 import ./state { State }
 
 pub fn may_survey(rank: Int) -> Bool { rank >= Role.surveyor.rank() }
@@ -26,13 +26,17 @@ pub fn check_may_make_entrance(db: State, rank: Int, place_id: Text) {
   }
 }
 
-// A passage takes its history with it.
+// A passage takes its history and its reports with it.
 pub fn check_may_remove_passage(db: State, rank: Int, user_id: Str, passage_id: Str) {
   if is_admin(rank) { return }
   if db.history.all().under(passage_id).values().any(entry => entry.surveyor_id != user_id) {
     fail calls.forbidden(
       "A colleague has measured this passage, so close it or ask an admin to remove it."
     )
+  }
+
+  if db.reports.count_by(it => it.waiting, passage_id) > 0 {
+    fail calls.forbidden("This passage has a report waiting, so only an admin can remove it.")
   }
 }
 
@@ -121,4 +125,14 @@ pub fn own_limits(db: State, user: User) -> Limits? {
 
 pub spec fn has_saved(db: State, reader_id: Str, limits: Limits) -> Bool {
   db.limits.row(reader_id) == Private(reader_id, SavedLimits { limits })
+}
+
+pub fn own_report_keys(db: State, user_id: Text) -> List<(Text, Text)> {
+  db.report_authors.all_with_key(it => it.author, user_id).keys()
+}
+
+// Someone else's report gets the same answer as one that doesn't exist.
+pub fn own_report(db: State, user_id: Str, key: (Text, Text)) -> SavedReport {
+  if db.report_authors.get(key) == user_id and db.reports.get(key) is some(report) { return report }
+  fail calls.not_found("That report has already gone.")
 }

@@ -3,15 +3,18 @@ import server/access_test { Customer }
 import server/scenarios { anonymous, checkpoint }
 import server/two_worlds
 import ./account { joined, mailed_code, signed_in }
+import ./closures
 import ./main { play }
 import ./measurements { recording }
 import ./my_limits { crutches, reader, wheelchair }
-import ./passages { new_clinic }
+import ./passages { current, new_clinic }
 import ./people { id_of, invited, surveyor }
 import ./places { new_building }
+import ./reports { reporting }
 import ./reset
+import ../share/report { Problem, ReportNote }
 import ./ways
-import ./buildings { Contents }
+import ./buildings { removing_building }
 
 // This fails if a user can see or change what's another's, or use what's only for admins. It finds
 // each export by itself. What the app is meant to share is listed here.
@@ -25,6 +28,7 @@ test "each route keeps users apart" with scenarios {
     :shared("/_calls/measurements/*"),
     :shared("/_calls/passages/*"),
     :shared("/_calls/places/*"),
+    :shared_input("/_calls/reports/add", "passage_id"),
   ])
 }
 
@@ -61,13 +65,12 @@ test "nobody else can tell that a reader has limits, not even an admin" with sce
     }
 
     // The test can't make up the arguments for these two.
-    annex = admin.send(Server.buildings.get(new_building(admin, name: "Annex")))
-    contents = Contents { id: annex.id, details: annex.details, plan: annex.plan }
+    removing = removing_building(new_building(admin, name: "Annex"))
     since = checkpoint()
     anonymous().send(Server.reset.send_link("kip@example.com"))
     code = mailed_code("kip", since)
     for outsider in [anonymous(), baraka, admin] {
-      _ = outsider.post_call(Server.buildings.remove(Seen.of(contents)))
+      _ = outsider.post_call(removing)
       _ = outsider.post_call(Server.reset.set_password(code, "another-password"))
     }
   })
@@ -101,13 +104,19 @@ test "only surveyors can tell who took a measurement" with scenarios {
   two_worlds.run(play, worlds => {
     (otieno, wanjiru, amina) =
       (surveyor("otieno"), surveyor("wanjiru"), reader("amina", wheelchair))
-    measuring = recording(new_clinic(otieno).ramp, :width, none, 90)
+    ramp = new_clinic(otieno).ramp
+    measuring = recording(ramp, :width, none, 90)
     _ = worlds.secretly_either(
       owner: otieno,
       outsiders: [amina, anonymous()],
       () => otieno.post_call(measuring),
       () => wanjiru.post_call(measuring),
     )
+
+    // The test can't make up the arguments for this.
+    for outsider in [amina, anonymous()] {
+      _ = outsider.post_call(Server.passages.remove(Seen.of(current(ramp))))
+    }
   })
 }
 
@@ -120,6 +129,14 @@ fn set_up_users(name: Str) -> Customer {
   expect signed_out.post("/_calls/sign_out", "").status() == 204
   (leaver, leaver_id) = invited("left-{name}", :admin)
   measurer = surveyor("surveyor-{name}")
+  clinic = new_clinic(measurer, name: if name == access_test.names[0] { "Clinic" } else { "Court" })
+  for problem in Problem.all {
+    door = clinic.add(measurer, :door, "Door")
+    if problem == :open_again { measurer.send(Server.closures.close(door, "Wet paint")) }
+    user.send(reporting(door, problem, note: ReportNote.of("Seen by {name}") else never))
+  }
+
+  admin.send(removing_building(new_building(admin, name: "Annex")))
   Customer {
     people: [user],
     staff: [copy admin, copy measurer],

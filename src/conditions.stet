@@ -1,5 +1,6 @@
 // What each of the rules in state.stet tests, given the State before a change and after it.
 import ../share/measure { Measure, Reading, Readings }
+import ./rows { SavedReport }
 import ./state { State }
 
 pub fn only_own_name(before: State, after: State, user_id: Str) -> Bool {
@@ -14,7 +15,17 @@ pub fn only_own_limits(before: State, after: State, user_id: Str) -> Bool {
 
 pub fn guide_is_unchanged(before: State, after: State) -> Bool {
   // A new table won't compile until it's listed here.
-  State { names: _, limits: _, buildings, places, passages, history } = after
+  State {
+    names: _,
+    limits: _,
+    reports: _,
+    report_authors: _,
+    buildings,
+    places,
+    passages,
+    history,
+  } = after
+
   buildings.all_changes(before.buildings, (_, _, _) => false)
     and places.all_changes(before.places, (_, _, _) => false)
     and passages.all_changes(before.passages, (_, _, _) => false)
@@ -123,6 +134,33 @@ pub fn removes_only_own_entries(before: State, after: State, user_id: Str) -> Bo
   after.history.all_old_rows(before.history, entry => entry.surveyor_id == user_id)
 }
 
+// Nor is it rewritten while it waits, which could turn a warning into "Open again".
+pub fn reports_keep_waiting(
+  before: State,
+  after: State,
+  user_id: Str,
+  is_surveyor: Bool,
+  is_admin: Bool,
+) -> Bool {
+  after.reports.all_changes(before.reports, (key, old_row, new_row) => {
+    was = old_row else return true
+    if was.settlement is not none { return true }
+    match new_row {
+      some(now) => is_surveyor and now == SavedReport { ..was, settlement: now.settlement }
+      none =>
+        before.report_authors.get(key) == user_id or (is_admin and not after.passages.has(key.0))
+    }
+  })
+}
+
+pub fn keeps_authors(before: State, after: State, user_id: Str) -> Bool {
+  after.report_authors.all_changes(before.report_authors, (key, was, now) => match (was, now) {
+    (none, _) => now == user_id and not before.reports.has(key)
+    (some(author), none) => author == user_id or not after.passages.has(key.0)
+    (some(_), some(_)) => false
+  })
+}
+
 pub fn places_have_buildings(before: State, after: State) -> Bool {
   State { buildings, places, .. } = after
   none_left_behind = buildings.all_changes(before.buildings, (id, _, _) => {
@@ -150,4 +188,19 @@ pub fn passages_have_ends(before: State, after: State) -> Bool {
   )
 
   none_left_behind and ends_exist
+}
+
+pub fn reports_have_passages(before: State, after: State) -> Bool {
+  State { passages, reports, report_authors, .. } = after
+  passages.all_changes(
+    before.passages,
+    (id, _, _) => passages.has(id) or reports.count_under(id) == 0,
+  )
+    and reports.all_changes(before.reports, (key, _, now) => {
+      if now is none { not report_authors.has(key) } else { passages.has(key.0) }
+    })
+    and report_authors.all_changes(
+      before.report_authors,
+      (key, _, now) => now is none or reports.has(key),
+    )
 }

@@ -12,6 +12,7 @@ import ./passages
 import ./people
 import ./places
 import ./practice
+import ./reports
 import ./reset
 import ./state { database }
 import ./ways
@@ -35,6 +36,7 @@ pub fn add(edit router: backend.Router) {
   people.add_routes(edit router)
   places.add_routes(edit router)
   practice.add_routes(edit router)
+  reports.add_routes(edit router)
   reset.add_routes(edit router)
   ways.add_routes(edit router)
   backend.add_sign_out(edit router, database)

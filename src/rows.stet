@@ -7,6 +7,7 @@ import ../share/limits { Limits }
 import ../share/measure { Amount, Measure, Readings }
 import ../share/passage { Closure, Passage, PassageDetails, PassageKind }
 import ../share/place { Place, PlaceDetails }
+import ../share/report { Problem, ReportNote, Settlement }
 
 pub data SavedLimits { limits: Limits }
 
@@ -84,3 +85,28 @@ pub PassageIndexes is store.Indexes<Text, SavedPassage> {
 
 // One change to one of a passage's measurements.
 pub data SavedEntry { measure: Measure, was: Amount?, now: Amount?, surveyor_id: Text, at: Moment }
+
+// It waits while `settlement` is none. Its author is in a table of its own.
+pub data SavedReport {
+  problem: Problem,
+  note: ReportNote,
+  at: Moment,
+  settlement: Settlement? = none,
+}
+
+// `waiting` has the waiting reports, by their passage's id.
+pub data ReportIndexes { waiting: store.Index<Text> }
+
+pub ReportIndexes is store.Indexes<(Text, Text), SavedReport> {
+  fn add_keys(edit self, key: (Text, Text), report: SavedReport) {
+    if report.settlement is none { @waiting.add(key.0) }
+  }
+}
+
+pub type Reports = store.Table<(Text, Text), SavedReport, store.InMemory, ReportIndexes>
+
+pub data AuthorIndexes { author: store.Index<Text> }
+
+pub AuthorIndexes is store.Indexes<(Text, Text), Text> {
+  fn add_keys(edit self, _key: (Text, Text), user_id: Text) { @author.add(user_id) }
+}

@@ -8,8 +8,8 @@ import ../share/measure { Amount, Measure, Reading }
 import ./conditions
 import ./roles { Role }
 import ./rows {
-  BuildingIndexes, PassageIndexes, PlaceIndexes, SavedBuilding, SavedEntry, SavedLimits,
-  SavedPassage, SavedPlace,
+  AuthorIndexes, BuildingIndexes, PassageIndexes, PlaceIndexes, Reports, SavedBuilding, SavedEntry,
+  SavedLimits, SavedPassage, SavedPlace,
 }
 
 // A form shows the message that follows each `where`.
@@ -27,6 +27,12 @@ pub type State {
   // By the passage's id, and then the entry's.
   pub history: store.Table<(Text, Text), SavedEntry> = store.Table(),
   pub buildings: store.Table<Text, SavedBuilding, store.InMemory, BuildingIndexes> = store.Table(),
+
+  // Both are by the passage's id, and then the report's. The authors' user ids are kept apart, so
+  // that secrecy.stet can prove that they make no difference to what others are shown.
+  pub reports: Reports = store.Table(),
+  pub report_authors: store.Table<(Text, Text), Text, store.InMemory, AuthorIndexes> =
+    store.Table(),
 }
 
 pub State is store.Tables
@@ -113,6 +119,18 @@ pub State is saved_state.Stored {
     )
     proved require kept_colleagues
 
+    kept_waiting = tx.keeps_rule(
+      "a report waits until its author deletes it, a surveyor settles it or an admin removes its passage",
+      conditions.reports_keep_waiting(before, after, tx.user_id, is_surveyor, is_admin),
+    )
+    proved require kept_waiting
+
+    kept_authors = tx.keeps_rule(
+      "a report is its maker's until she deletes it or its passage is removed",
+      conditions.keeps_authors(before, after, tx.user_id),
+    )
+    proved require kept_authors
+
     tx.guard_rule(
       "no building or place takes another's name",
       conditions.new_names_are_free(before, after),
@@ -134,6 +152,10 @@ pub State is saved_state.Stored {
       "a passage joins two places of its building",
       conditions.passages_have_ends(before, after),
     )
+    checks.guard_rule(
+      "every report is of a passage, and every author has her report",
+      conditions.reports_have_passages(before, after),
+    )
   }
 }
 
@@ -143,6 +165,10 @@ pub fn State.has_passage_at(self, place_id: Text) -> Bool {
   }
 
   @passages.count_by(it => it.place, place_id) > 0
+}
+
+pub fn State.is_waiting(self, report_key: (Text, Text)) -> Bool {
+  @reports.get(report_key) is some(report) and report.settlement is none
 }
 
 pub fn State.set_measurement(
@@ -165,5 +191,7 @@ pub fn State.set_measurement(
 
 pub fn State.remove_passage(edit self, id: Str) {
   _ = @history.remove_range(:under(id))
+  _ = @reports.remove_range(:under(id))
+  _ = @report_authors.remove_range(:under(id))
   @passages.remove(id)
 }

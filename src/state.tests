@@ -5,6 +5,8 @@ import ../share/limits { Limits }
 import ../share/measure { Readings }
 import ../share/passage { PassageDetails }
 import ../share/place { PlaceDetails }
+import ../share/report { Settlement }
+import ./rows { SavedReport }
 
 const clinic = SavedBuilding { details: BuildingDetails { name: "Clinic", town: "Embu" } }
 const gate = SavedPlace { building_id: "clinic", details: PlaceDetails { name: "Gate" } }
@@ -31,6 +33,10 @@ const entry = SavedEntry {
   at: Moment.epoch(),
 }
 
+// Cy has reported the door.
+const locked = SavedReport { problem: :locked, note: "", at: earlier }
+const locked_key: (Text, Text) = ("door", "1")
+
 fn sample_state() -> State {
   var sample = State {}
   sample.buildings.insert("clinic", clinic)
@@ -40,12 +46,18 @@ fn sample_state() -> State {
   sample.passages.insert("ramp", ramp)
   sample.passages.insert("door", door)
   sample.history.insert(("ramp", "1"), entry)
+  sample.reports.insert(locked_key, locked)
+  sample.report_authors.insert(locked_key, "cy")
   sample
 }
 
 // Returns whether the rules let Ann, or another user, make this edit to the sample in this role.
-fn is_allowed(role: Role, make_edit: fn(edit State), user_id: Str = "ann") -> Bool {
-  before = sample_state()
+fn is_allowed(
+  role: Role,
+  make_edit: fn(edit State),
+  user_id: Str = "ann",
+  before: State = sample_state(),
+) -> Bool {
   var after = copy before, tx = saved_state.fake_tx(user_id, Moment.epoch(), role.rank())
   make_edit(edit after)
   saved_state.run_rules(before, after, edit tx)
@@ -202,11 +214,53 @@ test "only a reader can change her limits" {
 
 test "only an admin can remove a building" {
   role = each(Role.surveyor, Role.admin)
+
+  // With no report, no other rule stands in a surveyor's way.
+  var before = sample_state()
+  delete_report(edit before)
   is_removed = is_allowed(role, db => {
     for id in ["ramp", "door"] { db.remove_passage(id) }
     for id in ["gate", "desk", "store"] { db.places.remove(id) }
     db.buildings.remove("clinic")
-  })
+  }, before: before)
 
   expect is_removed == (role == :admin)
+}
+
+fn delete_report(edit db: State) {
+  db.reports.remove(locked_key)
+  db.report_authors.remove(locked_key)
+}
+
+test "a report waits until its author deletes it, a surveyor settles it or an admin removes its passage" {
+  (role, user_id) = (each(Role.all), each("ann", "cy"))
+  expect is_allowed(role, db => delete_report(edit db), user_id: user_id) == (user_id == "cy")
+  expect is_allowed(role, db => db.remove_passage("door")) == (role == :admin)
+
+  settled = SavedReport { ..locked, settlement: Settlement { outcome: :closed, at: earlier } }
+  expect is_allowed(role, db => db.reports.put(locked_key, settled), user_id: user_id)
+    == (role != :reader)
+  reworded = SavedReport { ..locked, problem: :open_again }
+  expect not is_allowed(role, db => db.reports.put(locked_key, reworded), user_id: user_id)
+}
+
+// Whether Ann may save a report of that passage, in that name.
+fn may_report(passage_id: Text, author: Text) -> Bool {
+  is_allowed(:reader, db => {
+    db.reports.insert((passage_id, "2"), locked)
+    db.report_authors.insert((passage_id, "2"), author)
+  })
+}
+
+test "a report is its maker's until she deletes it or its passage is removed" {
+  expect may_report("ramp", "ann") and not may_report("ramp", "cy")
+  expect not is_allowed(:admin, db => db.report_authors.put(locked_key, "ann"))
+  expect not is_allowed(:admin, db => db.report_authors.remove(locked_key))
+}
+
+test "every report is of a passage, and every author has her report" {
+  expect not may_report("gone", "ann")
+  expect not is_allowed(:admin, db => db.passages.remove("door"))
+  expect not is_allowed(:reader, db => db.reports.remove(locked_key), user_id: "cy")
+  expect not is_allowed(:reader, db => db.report_authors.put(("ramp", "2"), "ann"))
 }

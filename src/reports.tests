@@ -1,0 +1,165 @@
+import calls { ExportCall, Seen }
+import tasks
+import server/scenarios { TestClient, anonymous }
+import ../share/building { Name }
+import ../share/passage { PassageDetails, PassageKind }
+import ../share/place { PlaceDetails }
+import ./account { joined, signed_in }
+import ./buildings { removing_building }
+import ./closures
+import ./main { play }
+import ./measurements { recording }
+import ./passages { current, new_clinic }
+import ./people { surveyor }
+import ./places { new_building }
+
+with scenarios
+
+// The ids in a building with two ways from Gate to Lobby: Ramp, or Path and Side door by way of
+// Yard. Door goes on to Counter. Each is 100 cm wide and level, and Ramp has a slope of 5%.
+pub data Office { id: Text, counter: Text, ramp: Text, door: Text, path: Text, side_door: Text }
+
+pub fn new_office(by: TestClient) -> Office {
+  id = new_building(by, name: "Office")
+  gate = by.send(Server.places.add(id, PlaceDetails { name: "Gate", kind: :entrance }))
+  lobby = by.send(Server.places.add(id, PlaceDetails { name: "Lobby" }))
+  counter = by.send(Server.places.add(id, PlaceDetails { name: "Counter" }))
+  yard = by.send(Server.places.add(id, PlaceDetails { name: "Yard" }))
+  Office {
+    id,
+    counter,
+    ramp: new_passage(by, "Ramp", :ramp, gate, lobby),
+    door: new_passage(by, "Door", :door, lobby, counter),
+    path: new_passage(by, "Path", :path, gate, yard),
+    side_door: new_passage(by, "Side door", :door, yard, lobby),
+  }
+}
+
+fn new_passage(by: TestClient, name: Name, kind: PassageKind, from: Text, to: Text) -> Text {
+  id = by.send(Server.passages.add(from, to, kind, PassageDetails { name }))
+  _ = by.send(recording(id, :width, none, 100))
+  _ = by.send(recording(id, :step, none, 0))
+  if kind == :ramp { _ = by.send(recording(id, :slope, none, 5)) }
+  id
+}
+
+pub fn reporting(passage_id: Str, problem: Problem, note: ReportNote = "") -> ExportCall<()> {
+  Server.reports.add(passage_id, problem, note)
+}
+
+pub fn reports_of(author: TestClient) -> List<OwnReport> { author.send(Server.reports.mine()) }
+
+pub fn deleting_newest(author: TestClient) -> ExportCall<()> {
+  newest = copy reports_of(author)[0]
+  Server.reports.delete(newest.passage_id, newest.id)
+}
+
+// The passages are in two buildings.
+pub fn eleven_passages(by: TestClient) -> List<Text> {
+  clinics = [new_clinic(by), new_clinic(by, name: "Annex")]
+  List.filled_by(11, i => clinics[i % 2].add(by, :door, "Door"))
+}
+
+fn post_note(by: TestClient, passage_id: Str, note: Str) -> Int {
+  body = `{"problem":"locked","passage_id":"` + passage_id + `","note":"` + note + `"}`
+  by.post("/_calls/reports/add", body).status()
+}
+
+test "a report is refused from a visitor, with a long note, or if it doesn't suit the passage" {
+  play(() => {
+    (otieno, amina) = (surveyor("otieno"), joined("amina"))
+    office = new_office(otieno)
+    otieno.send(Server.closures.close(office.door, "Wet paint"))
+    expect anonymous().send(reporting(office.ramp, :locked)) fails e and e.kind is :signed_out
+    expect post_note(amina, office.ramp, "ũ".repeat(301)) == 400
+    expect amina.send(reporting("gone", :locked)) fails e and e.kind is :not_found
+    expect amina.send(reporting(office.ramp, :open_again)) fails e
+      and e.message.contains("isn't marked as closed")
+    for problem in Problem.all.filter(it => it != :open_again) {
+      expect amina.send(reporting(office.door, problem)) fails e
+        and e.message.contains("only report that it's open again")
+    }
+
+    expect reports_of(amina).is_empty()
+    expect post_note(amina, office.ramp, "ũ".repeat(300)) < 300
+    amina.send(reporting(office.door, :open_again))
+    expect reports_of(amina).map(it => (it.passage, it.note.char_count()))
+      == [("Door", 0), ("Ramp", 300)]
+  })
+}
+
+test "she may have one report waiting on a passage, and ten in all" {
+  play(() => {
+    (ids, amina) = (eleven_passages(surveyor("otieno")), joined("amina"))
+    amina.send(reporting(ids[0], :locked))
+    expect amina.send(reporting(ids[0], :obstructed)) fails e
+      and e.message.contains("a report waiting on this passage")
+    for id in ids[1..10] { amina.send(reporting(id, :locked)) }
+    expect amina.send(reporting(ids[10], :locked)) fails e
+      and e.message.contains("10 reports waiting")
+    expect reports_of(amina).size == 10
+
+    joined("baraka").send(reporting(ids[0], :locked))
+    amina.send(deleting_newest(amina))
+    amina.send(reporting(ids[10], :locked))
+  })
+}
+
+test "reports that she sends at once can't get past either limit" {
+  play(() => {
+    (ids, amina) = (eleven_passages(surveyor("otieno")), joined("amina"))
+    for id in ids[..8] { amina.send(reporting(id, :locked)) }
+    sent = [ids[8], ids[8], ids[9], ids[10]]
+    simulate(only: [], () => {
+      replies = tasks.map_index(4, i => amina.post_call(reporting(sent[i], :locked)))
+      expect replies.count(reply => reply.status() < 300) == 2
+      saved = reports_of(amina).map(it => it.passage_id)
+      expect saved.size == 10 and Set.of(saved).size == 10
+    })
+  })
+}
+
+test "nobody else can delete her report, not even an admin" {
+  play(() => {
+    (otieno, amina) = (surveyor("otieno"), joined("amina"))
+    amina.send(reporting(new_clinic(otieno).ramp, :locked))
+    for other in [joined("baraka"), otieno, signed_in("admin")] {
+      expect other.send(deleting_newest(amina)) fails e and e.kind is :not_found
+      expect reports_of(other).is_empty()
+    }
+
+    expect reports_of(amina).size == 1
+  })
+}
+
+test "only an admin removes a passage with a waiting report, and its reports go with it" {
+  play(() => {
+    (otieno, amina, admin) = (surveyor("otieno"), joined("amina"), signed_in("admin"))
+    (office, clinic) = (new_office(otieno), new_clinic(otieno))
+    for id in [office.door, office.ramp, clinic.ramp] { amina.send(reporting(id, :locked)) }
+    removing = Server.passages.remove(Seen.of(current(office.door)))
+    expect otieno.send(removing) fails e
+      and e.message == "This passage has a report waiting, so only an admin can remove it."
+    admin.send(removing)
+    expect reports_of(amina).map(it => it.passage_id) == [clinic.ramp, office.ramp]
+
+    admin.send(removing_building(office.id))
+    expect reports_of(amina).map(it => it.passage_id) == [clinic.ramp]
+  })
+}
+
+test "a surveyor's removal and a report that arrive at once aren't both accepted" {
+  play(() => {
+    (otieno, amina) = (surveyor("otieno"), joined("amina"))
+    ramp = current(new_clinic(otieno).ramp)
+    simulate(only: [], () => {
+      are_saved = tasks.map_index(2, i => match i {
+        0 => otieno.post_call(Server.passages.remove(Seen.of(ramp))).status() < 300
+        else => amina.post_call(reporting(ramp.id, :locked)).status() < 300
+      })
+
+      expect (are_saved[0], are_saved[1], reports_of(amina).size) is (true, false, 0)
+        | (false, true, 1)
+    })
+  })
+}
