@@ -22,3 +22,6 @@ pub table Outcome   | label: Str {
 }
 
 pub data Settlement { outcome: Outcome, at: Moment }
+
+// What everyone is shown of a passage's waiting reports of one problem.
+pub data Tally { key problem: Problem, count: Int, latest: Moment }

@@ -2,7 +2,9 @@
 import calls { Edit, Seen }
 import server/backend { Tx, User }
 import ../share/passage { Passage, PassageDetails, PassageKind }
+import ../share/report { Tally }
 import ./access
+import ./problems
 import ./rows { SavedPassage }
 import ./state { State }
 
@@ -11,6 +13,8 @@ pub data ShownPassage {
   ends: Text,
   building_id: Text,
   building_name: Text,
+  tallies: List<Tally>,
+  may_report: Bool,
   may_survey: Bool,
 }
 
@@ -22,6 +26,8 @@ export query get(user: User?, db: State, id: Text) -> ShownPassage by anyone {
     ends: access.plan(db, saved.building_id).ends_of(passage),
     building_id: saved.building_id,
     building_name: access.building(db, saved.building_id).details.name,
+    tallies: problems.tallies(db.reports, id),
+    may_report: user is not none,
     may_survey: user is some(known) and access.may_survey(known.role),
   }
 }

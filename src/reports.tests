@@ -1,6 +1,7 @@
 import calls { ExportCall, Seen }
 import tasks
-import server/scenarios { TestClient, anonymous }
+import test_tabs { BrowserTab, css, open_tab }
+import server/scenarios { TestClient, anonymous, becomes_true, wait }
 import ../share/building { Name }
 import ../share/passage { PassageDetails, PassageKind }
 import ../share/place { PlaceDetails }
@@ -161,5 +162,77 @@ test "a surveyor's removal and a report that arrive at once aren't both accepted
       expect (are_saved[0], are_saved[1], reports_of(amina).size) is (true, false, 0)
         | (false, true, 1)
     })
+  })
+}
+
+pub fn problems_on(tab: BrowserTab) -> List<Text> { tab.texts(css(".problems li")) }
+
+test "a reader reports a passage from its screen, and a visitor's open screen shows it"
+    with test_tabs {
+  play(() => {
+    address = "/passages/{new_clinic(surveyor("otieno")).ramp}"
+    (tab, visitor) = (joined("amina").open_tab(address), open_tab(address, browser: "visitor"))
+    expect visitor.is_visible("Sign in to report what you found")
+    expect not visitor.is_visible("Report what you found")
+
+    tab.click("Report what you found")
+    expect tab.texts(css("fieldset label"))
+      == ["Locked", "Out of order", "Obstructed", "Not as measured"]
+    expect tab.has_text(
+      css("dialog"),
+      "Only surveyors and admins read the note, and nobody is shown your name.",
+    )
+    tab.click("Locked")
+    tab.type("Note (optional)", "a".repeat(301))
+    tab.click("Send report")
+    expect tab.is_visible("Keep this to 300 characters.")
+    tab.type("Note (optional)", "Guard has the key")
+    tab.click("Send report")
+    expect problems_on(tab) == ["Locked: 1 report, latest 1 Mar 2027"]
+    expect becomes_true(15s, () => problems_on(visitor) == problems_on(tab))
+    expect not visitor.received_text().contains("Guard")
+  })
+}
+
+test "each waiting problem has its own count and latest date" with test_tabs {
+  play(() => {
+    (ramp, chebet) = (new_clinic(surveyor("otieno")).ramp, joined("chebet"))
+    joined("amina").send(reporting(ramp, :obstructed))
+    joined("baraka").send(reporting(ramp, :locked))
+    wait(48h)
+    chebet.send(reporting(ramp, :locked))
+    tab = open_tab("/passages/{ramp}")
+    expect problems_on(tab)
+      == ["Locked: 2 reports, latest 3 Mar 2027", "Obstructed: 1 report, latest 1 Mar 2027"]
+    chebet.send(deleting_newest(chebet))
+    tab.reload()
+    expect problems_on(tab)[0] == "Locked: 1 report, latest 1 Mar 2027"
+  })
+}
+
+test "she reports that a closed passage is open, and deletes that in My reports" with test_tabs {
+  play(() => {
+    (otieno, amina) = (surveyor("otieno"), joined("amina"))
+    office = new_office(otieno)
+    otieno.send(Server.closures.close(office.ramp, "Wet paint"))
+    tab = amina.open_tab("/")
+    tab.click("My reports")
+    expect tab.has_text(css(".empty"), "You have no reports.")
+
+    amina.send(reporting(office.door, :obstructed, note: "Boxes"))
+    tab.visit("/passages/{office.ramp}")
+    tab.click("Report what you found")
+    expect tab.texts(css("fieldset label")) == ["Open again"]
+    tab.click("Open again")
+    tab.click("Send report")
+    tab.click("My reports")
+    expect tab.texts(css(".own-reports .titled > *")) == [
+      "Ramp, Office", "Open again, reported 1 Mar 2027", "Waiting",
+      "Door, Office", "Obstructed, reported 1 Mar 2027", "Boxes", "Waiting",
+    ]
+
+    tab.click("Delete my report of Ramp")
+    tab.click("Delete")
+    expect tab.texts(css(".own-reports a")) == ["Door, Office"]
   })
 }

@@ -8,6 +8,7 @@ import ./building_screen
 import ./buildings_screen
 import ./gaps_screen
 import ./limits_screen
+import ./my_reports_screen
 import ./passage_screen
 import ./people_screen
 import ./reset_screens

@@ -70,7 +70,8 @@ pub view RemoveBuildingButton(building: ShownBuilding) {
     class="ghost"
     on.click={
       question = "Remove {building.details.name}?"
-      detail = "All of its places, passages and measurements go with it. This can't be undone."
+      detail =
+        "All of its places, passages, measurements and reports go with it. This can't be undone."
       if await dialog.confirm(question, detail, accept: "Remove", is_destructive: true) {
         await Server.buildings.remove(@decision.seen)
         router.push("/")

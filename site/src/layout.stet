@@ -34,6 +34,9 @@ pub view Shell(children: view()) in Layout {
       <nav aria-label="Main">
         <NavLink to="/" section="buildings" icon={icons.building_2}>"Buildings"</NavLink>
         <NavLink to="/limits" section="limits" icon={icons.accessibility}>"My limits"</NavLink>
+        if @me is not none {
+          <NavLink to="/my-reports" section="my-reports" icon={icons.flag}>"My reports"</NavLink>
+        }
         if @me?.may_survey == true {
           <NavLink to="/to-measure" section="to-measure" icon={icons.ruler}>"To measure"</NavLink>
         }

@@ -59,7 +59,7 @@ pub view EditPassageDialog(passage: Passage, on.close) {
       <Field label="Name" value={edit @draft.name} required autofocus/>
       <label>"Good to know" <textarea value={edit @draft.note}></textarea></label>
       <p class="muted">
-        "To change its kind or its ends, remove it and add the right passage. If a colleague has measured it, only an admin can remove it."
+        "To change its kind or its ends, remove it and add the right passage. If a colleague has measured it, or a report is waiting, only an admin can remove it."
       </p>
       <FormButtons submit="Save" on.cancel={on.close()}/>
     </form>

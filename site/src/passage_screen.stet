@@ -11,6 +11,7 @@ import ./history_list { HistoryList }
 import ./layout { Shell }
 import ./measure_card { MeasureCard }
 import ./passage_forms { EditPassageDialog }
+import ./report_parts { ProblemList, ReportDialog }
 
 view PassageScreen(id: Text) at "/passages/{id}" in Shell {
   live shown = await Server.passages.get(id)
@@ -31,6 +32,7 @@ view PassageScreen(id: Text) at "/passages/{id}" in Shell {
   if @passage.closure is some(closure) {
     <ClosureNotice passage_id={id} closure={closure} may_survey={@shown.may_survey}/>
   }
+  <Reports shown={@shown}/>
   <div class="columns">
     for measure in Measure.all if @passage.kind.needs(measure) {
       <MeasureCard passage={@passage} measure={measure} may_survey={@shown.may_survey}/>
@@ -44,6 +46,29 @@ view PassageScreen(id: Text) at "/passages/{id}" in Shell {
   }
 }
 
+view Reports(shown: ShownPassage) {
+  var is_reporting = false
+
+  if not shown.tallies.is_empty() {
+    <div class="alert warning stack">
+      <p>"Readers have reported this, and nobody has checked it yet."</p>
+      <ProblemList tallies={shown.tallies}/>
+    </div>
+  }
+  <p>
+    if shown.may_report {
+      <button on.click={@is_reporting = true}>
+        <Icon name={icons.flag}/>"Report what you found"
+      </button>
+    } else {
+      <a href="/sign-in">"Sign in to report what you found"</a>
+    }
+  </p>
+  if @is_reporting {
+    <ReportDialog passage={shown.passage} on.close={@is_reporting = false}/>
+  }
+}
+
 view PassageMenu(shown: ShownPassage) {
   live decision = calls.deciding_on(shown.passage)
   var is_editing = false
@@ -53,7 +78,7 @@ view PassageMenu(shown: ShownPassage) {
     skip if running
 
     question = "Remove {shown.passage.details.name}?"
-    detail = "Its measurements and their history go with it."
+    detail = "Its measurements, their history and its reports go with it."
     if await dialog.confirm(question, detail, accept: "Remove", is_destructive: true) {
       await Server.passages.remove(@decision.seen)
       router.push("/buildings/{shown.building_id}?tab=passages")
