@@ -9,15 +9,17 @@ import ../share/plan { Plan }
 import ./access
 import ./directions
 import ./fit { Fit }
-import ./rows { BuildingIndexes, SavedBuilding }
+import ./problems
+import ./rows { BuildingIndexes, Reports, SavedBuilding }
 import ./state { State }
 
 pub data ListedBuilding {
   key id: Text,
   details: BuildingDetails,
   unmeasured_count: Int,
-  fits: List<Fit?>,   // One for each destination, if the user has saved her limits.
-  usable_count: Int,  // How many of those she can get to.
+  fits: List<Fit?>,     // One for each destination, if the user has saved her limits.
+  usable_count: Int,    // How many of those she can get to.
+  reported_count: Int,  // How many of those are by a way with a reported passage.
 }
 
 // `next` is what to pass as `after` for the following page, if there is one.
@@ -28,13 +30,16 @@ const page_size = 24
 export query list(user: User?, db: State, search: Search, after: Text?) -> BuildingPage by anyone {
   claim succeeds and every it in result.buildings {
     own = if user is some(reader) { access.own_limits(db, reader) } else { none }
-    db.buildings.row(it.id)?.details == it.details and sums_up(it, access.plan(db, it.id), own)
+    db.buildings.row(it.id)?.details == it.details
+      and sums_up(it, access.plan(db, it.id), db.reports, own)
   }
 
   limits = if user is some(known) { access.own_limits(db, known) } else { none }
   page = matching(db.buildings, search, after)
   BuildingPage {
-    buildings: page.items.map(((id, details)) => listed(id, details, access.plan(db, id), limits)),
+    buildings: page.items.map(
+      ((id, details)) => listed(id, details, access.plan(db, id), db.reports, limits)
+    ),
     next: page.next,
   }
 }
@@ -54,32 +59,44 @@ fn matching(
   })
 }
 
-fn listed(id: Str, details: BuildingDetails, plan: Plan, limits: Limits?) -> ListedBuilding {
+fn listed(
+  id: Str,
+  details: BuildingDetails,
+  plan: Plan,
+  reports: Reports,
+  limits: Limits?,
+) -> ListedBuilding {
   proved require plan.places.all_distinct(it => it.id)
-  claim result.id == id and result.details == details and sums_up(result, plan, limits)
+  claim result.id == id and result.details == details and sums_up(result, plan, reports, limits)
 
   entrances = directions.starts_of(plan, none)
   prove every place in plan.places { entrances.has(place.id) == (place.details.kind == :entrance) }
   prove plan.places.filter(place => not entrances.has(place.id))
     == plan.places.filter(place => place.details.kind != :entrance)
-  destinations = limits.map(own => directions.destinations(plan, own, entrances)) else []
+  destinations = limits.map(
+    own => directions.destinations(plan, own, problems.reported_in(reports, plan), entrances)
+  ) else []
   ListedBuilding {
     id,
     details,
     unmeasured_count: plan.unmeasured().size,
     fits: destinations.map(it => it.fit),
     usable_count: destinations.count(it => it.fit == :usable),
+    reported_count: destinations.count(it => it.fit == :usable and it.is_reported),
   }
 }
 
 // Each place but the entrances has the verdict that she'd get by asking for the way there, and is
 // counted only if that's usable.
-spec fn sums_up(shown: ListedBuilding, plan: Plan, limits: Limits?) -> Bool {
-  own = limits else return shown.fits.is_empty() and shown.usable_count == 0
-  destinations = directions.destinations(plan, own, directions.starts_of(plan, none))
+spec fn sums_up(shown: ListedBuilding, plan: Plan, reports: Reports, limits: Limits?) -> Bool {
+  own = limits
+    else return shown.fits.is_empty() and shown.usable_count == 0 and shown.reported_count == 0
+  reported = problems.reported_in(reports, plan)
+  destinations = directions.destinations(plan, own, reported, directions.starts_of(plan, none))
   shown.fits == destinations.map(it => it.fit)
     and shown.fits.size == plan.places.count(place => place.details.kind != :entrance)
     and shown.usable_count == destinations.count(it => it.fit == :usable)
+    and shown.reported_count == destinations.count(it => it.fit == :usable and it.is_reported)
 }
 
 fn matches(details: BuildingDetails, folded_search: Str) -> Bool {

@@ -6,10 +6,11 @@ import ../share/plan { Plan }
 import ./fit { Fit, stops_her }
 import ./search { Leg, Ways, best_ways, is_true_leg, leads_to, legs_of, way_to }
 
-// `fit` is that of the best way there, or none if no passages lead there.
-pub data Destination { place: Place, fit: Fit? }
+// `fit` is that of the best way there, or none if no passages lead there. `is_reported` says
+// whether that way has a reported passage.
+pub data Destination { place: Place, fit: Fit?, is_reported: Bool }
 
-pub data Directions { fit: Fit, legs: List<Leg>, other_barriers: List<Leg> }
+pub data Directions { fit: Fit, is_reported: Bool, legs: List<Leg>, other_barriers: List<Leg> }
 
 // A way starts at the place that she chose, or else at whichever entrance is best.
 pub fn starts_of(plan: Plan, from: Text?) -> List<Text> {
@@ -26,35 +27,59 @@ pub fn starts_of(plan: Plan, from: Text?) -> List<Text> {
   plan.places.filter(place => place.is_entrance()).map(place => place.id)
 }
 
-pub fn destinations(plan: Plan, limits: Limits, starts: [Text]) -> List<Destination> {
+pub fn destinations(
+  plan: Plan,
+  limits: Limits,
+  reported: Set<Text>,
+  starts: [Text],
+) -> List<Destination> {
   claim result.map(it => it.place) == plan.places.filter(place => not starts.has(place.id))
   claim every it in result {
-    it.fit == directions_to(plan, limits, starts, it.place.id)?.fit
+    it.fit == directions_to(plan, limits, reported, starts, it.place.id)?.fit
   }
 
-  ways = best_ways(legs_of(plan.passages, limits), starts)
-  plan.places
-    .filter(place => not starts.has(place.id))
-    .map(place => Destination { place, fit: ways.get(place.id)?.fit() })
+  claim every it in result {
+    it.is_reported
+      == (directions_to(plan, limits, reported, starts, it.place.id)?.is_reported == true)
+  }
+
+  ways = best_ways(legs_of(plan.passages, limits, reported), starts)
+  plan.places.filter(place => not starts.has(place.id)).map(place => Destination {
+    place,
+    fit: ways.get(place.id)?.fit(),
+    is_reported: ways.get(place.id)?.is_reported() == true,
+  })
 }
 
 // Gives none if no passages lead there.
-pub fn directions_to(plan: Plan, limits: Limits, starts: [Text], goal: Text) -> Directions? {
+pub fn directions_to(
+  plan: Plan,
+  limits: Limits,
+  reported: Set<Text>,
+  starts: [Text],
+  goal: Text,
+) -> Directions? {
   claim if result is some(found) and found.fit == :usable {
     search.is_usable_way(found.legs, plan.passages, limits, starts, goal)
   }
 
   claim if result is some(found) {
-    are_true_directions(found, plan.passages, limits, starts, goal)
+    are_true_directions(found, plan.passages, limits, reported, starts, goal)
   }
 
-  legs = legs_of(plan.passages, limits)
+  legs = legs_of(plan.passages, limits, reported)
   ways = best_ways(legs, starts)
-  fit = (try ways.get(goal)).fit()
+  arrival = try ways.get(goal)
+  fit = arrival.fit()
   way = way_to(ways, goal)
-  prove every leg in way { is_true_leg(leg, plan.passages, limits) }
+  prove every leg in way { is_true_leg(leg, plan.passages, limits, reported) }
   in_her_way: List<Leg> = if fit == :blocked { first_barriers(legs, ways, goal) } else { [] }
-  Directions { fit, legs: way, other_barriers: in_her_way.filter(leg => not way.has(leg)) }
+  Directions {
+    fit,
+    is_reported: arrival.is_reported(),
+    legs: way,
+    other_barriers: in_her_way.filter(leg => not way.has(leg)),
+  }
 }
 
 // The barriers at the edge of where she can get to, leaving out those that don't lead on to `goal`.
@@ -86,14 +111,16 @@ pub spec fn are_true_directions(
   found: Directions,
   passages: [Passage],
   limits: Limits,
+  reported: Set<Text>,
   starts: [Text],
   goal: Text,
 ) -> Bool {
   leads_to(found.legs, starts, goal)
-    and (every leg in found.legs { is_true_leg(leg, passages, limits) })
+    and (every leg in found.legs { is_true_leg(leg, passages, limits, reported) })
     and (found.fit == :blocked) == (any leg in found.legs { stops_her(leg.passage, limits) })
+    and found.is_reported == (any leg in found.legs { reported.has(leg.passage.id) })
     and every leg in found.other_barriers {
-      is_true_leg(leg, passages, limits) and leg.fit == :blocked
+      is_true_leg(leg, passages, limits, reported) and leg.fit == :blocked
     }
 }
 
@@ -102,13 +129,14 @@ pub proof fn misses_no_usable_way(
   way: [Leg],
   plan: Plan,
   limits: Limits,
+  reported: Set<Text>,
   starts: [Text],
   goal: Text,
 ) {
   require search.is_usable_way(way, plan.passages, limits, starts, goal)
-  claim directions_to(plan, limits, starts, goal)?.fit == :usable
+  claim directions_to(plan, limits, reported, starts, goal)?.fit == :usable
 
-  search.finds_usable(way, plan.passages, limits, starts, goal)
+  search.finds_usable(way, plan.passages, limits, reported, starts, goal)
 }
 
 // She's told that no way has been surveyed only if there's none, and no way beats the one shown.
@@ -116,16 +144,30 @@ pub proof fn shows_the_best_way(
   way: [Leg],
   plan: Plan,
   limits: Limits,
+  reported: Set<Text>,
   starts: [Text],
   goal: Text,
 ) {
   require search.is_way(way, plan.passages, starts, goal)
-  claim directions_to(plan, limits, starts, goal) is some(found)
-    and search.trouble(found.legs, limits) <= search.trouble(way, limits)
+  claim directions_to(plan, limits, reported, starts, goal) is some(found)
+    and search.trouble(found.legs, limits, reported) <= search.trouble(way, limits, reported)
 
-  search.finds_best(way, plan.passages, limits, starts, goal)
-  found = directions_to(plan, limits, starts, goal) else return
-  search.cost_is_trouble(found.legs, plan.passages, limits)
+  search.finds_best(way, plan.passages, limits, reported, starts, goal)
+  found = directions_to(plan, limits, reported, starts, goal) else return
+  search.cost_is_trouble(found.legs, plan.passages, limits, reported)
+}
+
+// Whichever passages are reported, each place has the same verdict.
+pub proof fn reports_change_no_verdict(
+  plan: Plan,
+  limits: Limits,
+  reported: Set<Text>,
+  otherwise: Set<Text>,
+  starts: [Text],
+  goal: Text,
+) {
+  claim directions_to(plan, limits, reported, starts, goal)?.fit
+    == directions_to(plan, limits, otherwise, starts, goal)?.fit
 }
 
 // If she's told that it's blocked, every way there meets one of the barriers that she's shown.
@@ -133,17 +175,19 @@ pub proof fn shows_what_cuts_her_off(
   way: [Leg],
   plan: Plan,
   limits: Limits,
+  reported: Set<Text>,
   starts: [Text],
   goal: Text,
 ) {
   require search.is_way(way, plan.passages, starts, goal)
-  claim if directions_to(plan, limits, starts, goal) is some(found) and found.fit == :blocked {
+  claim if directions_to(plan, limits, reported, starts, goal) is some(found)
+      and found.fit == :blocked {
     any leg in way { is_shown_as_barrier(leg.passage, found) }
   }
 
-  found = directions_to(plan, limits, starts, goal) else return
+  found = directions_to(plan, limits, reported, starts, goal) else return
   if found.fit != :blocked { return }
-  meets_a_first_barrier(way, 0, plan.passages, limits, starts, goal)
+  meets_a_first_barrier(way, 0, plan.passages, limits, reported, starts, goal)
 }
 
 spec fn is_shown_as_barrier(passage: Passage, found: Directions) -> Bool {
@@ -156,26 +200,27 @@ proof fn meets_a_first_barrier(
   at: Int,
   passages: [Passage],
   limits: Limits,
+  reported: Set<Text>,
   starts: [Text],
   goal: Text,
 ) {
-  spec legs = legs_of(passages, limits)
+  spec legs = legs_of(passages, limits, reported)
   spec ways = best_ways(legs, starts)
 
   require search.is_way(way, passages, starts, goal), 0 <= at < way.size
   require not is_in_reach(ways, goal)
 
   claim ways_beyond(legs, ways, goal).has(way[at].from) or any leg in way {
-    first_barriers(legs, ways, goal).has(Leg(leg.passage, leg.from, leg.to, limits))
+    first_barriers(legs, ways, goal).has(Leg(leg.passage, leg.from, leg.to, limits, reported))
   }
 
   decreases way.size - at
 
   if at + 1 < way.size {
-    meets_a_first_barrier(way, at + 1, passages, limits, starts, goal)
+    meets_a_first_barrier(way, at + 1, passages, limits, reported, starts, goal)
   }
 
   leg = way[at]
-  prove legs.has(Leg(leg.passage, leg.from, leg.to, limits))
-  prove legs.has(Leg(leg.passage, leg.to, leg.from, limits))
+  prove legs.has(Leg(leg.passage, leg.from, leg.to, limits, reported))
+  prove legs.has(Leg(leg.passage, leg.to, leg.from, limits, reported))
 }

@@ -5,7 +5,7 @@ import ./my_limits { wheelchair }
 import ./search { Room, door, doors_between }
 
 fn told(passages: List<Passage>, start: Text, goal: Text) -> Directions? {
-  directions_to(Plan { places: [], passages }, wheelchair, [start], goal)
+  directions_to(Plan { places: [], passages }, wheelchair, Set(), [start], goal)
 }
 
 test "she's told of each barrier on the closest way, and of the others that cut her off" {
@@ -47,9 +47,11 @@ test "every place but the start is a destination, with the fit of its best way" 
     passages: [door("a", "b", :usable), door("b", "c", :unknown), door("c", "d", :blocked)],
   }
 
-  fits = destinations(plan, wheelchair, starts_of(plan, none)).map(it => it.fit?.name else "-")
+  fits =
+    destinations(plan, wheelchair, Set(), starts_of(plan, none)).map(it => it.fit?.name else "-")
   expect fits == ["usable", "unknown", "blocked", "-"]
-  from_c = destinations(plan, wheelchair, starts_of(plan, "c")).map(it => it.fit?.name else "-")
+  from_c =
+    destinations(plan, wheelchair, Set(), starts_of(plan, "c")).map(it => it.fit?.name else "-")
   expect from_c == ["unknown", "unknown", "blocked", "-"]
 }
 
@@ -71,7 +73,7 @@ test "a building takes memory in step with its size, whatever its shape" (
   plan = Plan { places, passages }
   limits = tasks.Limits { memory: place_count * 10_000 }
   expect tasks.isolated(limits: limits, () => {
-    destinations(plan, wheelchair, ["0"]).all(it => it.fit is not none)
-      and directions_to(plan, wheelchair, ["0"], "{place_count - 1}") is not none
+    destinations(plan, wheelchair, Set(), ["0"]).all(it => it.fit is not none)
+      and directions_to(plan, wheelchair, Set(), ["0"], "{place_count - 1}") is not none
   })
 }

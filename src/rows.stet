@@ -94,12 +94,15 @@ pub data SavedReport {
   settlement: Settlement? = none,
 }
 
-// `waiting` has the waiting reports, by their passage's id.
-pub data ReportIndexes { waiting: store.Index<Text> }
+// `waiting` has the waiting reports, by their passage's id, and `warning` has those of them that
+// make it count as reported.
+pub data ReportIndexes { waiting: store.Index<Text>, warning: store.Index<Text> }
 
 pub ReportIndexes is store.Indexes<(Text, Text), SavedReport> {
   fn add_keys(edit self, key: (Text, Text), report: SavedReport) {
-    if report.settlement is none { @waiting.add(key.0) }
+    if report.settlement is not none { return }
+    @waiting.add(key.0)
+    if report.problem != :open_again { @warning.add(key.0) }
   }
 }
 

@@ -4,37 +4,55 @@ import ../share/passage { Passage }
 import ./fit { Barrier, Fit, barriers, has_barrier, is_true_fit, judge, stops_her, suits }
 
 // A passage, taken in one direction by one reader.
-pub data Leg { passage: Passage, from: Text, to: Text, fit: Fit, barriers: List<Barrier> }
-
-pub fn Leg.new(passage: Passage, from: Text, to: Text, limits: Limits) -> Leg {
-  Leg { passage, from, to, fit: judge(passage, limits), barriers: barriers(passage, limits) }
+pub data Leg {
+  passage: Passage,
+  from: Text,
+  to: Text,
+  fit: Fit,
+  barriers: List<Barrier>,
+  is_reported: Bool,
 }
 
-// The best way has the fewest blocked passages, then the fewest unmeasured ones, then the fewest of
-// all.
-pub type Cost = (Size, Size, Size)
+// Here and below, `reported` has the ids of the reported passages.
+pub fn Leg.new(passage: Passage, from: Text, to: Text, limits: Limits, reported: Set<Text>) -> Leg {
+  Leg {
+    passage,
+    from,
+    to,
+    fit: judge(passage, limits),
+    barriers: barriers(passage, limits),
+    is_reported: reported.has(passage.id),
+  }
+}
+
+// The best way has the fewest blocked passages, then the fewest unmeasured ones, then the fewest
+// reported ones, then the fewest of all.
+pub type Cost = (Size, Size, Size, Size)
 
 // How the best way to a place ends. At a start there's no `last_leg`.
 pub data Arrival { cost: Cost, last_leg: Leg? }
 
 // A way is as good as its worst leg.
 pub fn Arrival.fit(self) -> Fit {
-  (blocked, unmeasured, _) = @cost
+  (blocked, unmeasured, _, _) = @cost
   if blocked > 0 { return :blocked }
   if unmeasured > 0 { :unknown } else { :usable }
 }
 
+pub fn Arrival.is_reported(self) -> Bool { @cost.2 > 0 }
+
 // Each place that has a way, by its id.
 pub type Ways = Map<Text, Arrival>
 
-pub fn legs_of(passages: [Passage], limits: Limits) -> List<Leg> {
-  claim every leg in result { is_true_leg(leg, passages, limits) }
+pub fn legs_of(passages: [Passage], limits: Limits, reported: Set<Text>) -> List<Leg> {
+  claim every leg in result { is_true_leg(leg, passages, limits, reported) }
   claim every it in passages {
-    result.has(Leg(it, it.from, it.to, limits)) and result.has(Leg(it, it.to, it.from, limits))
+    result.has(Leg(it, it.from, it.to, limits, reported))
+      and result.has(Leg(it, it.to, it.from, limits, reported))
   }
 
-  passages.map(it => Leg(it, it.from, it.to, limits))
-    + passages.map(it => Leg(it, it.to, it.from, limits))
+  passages.map(it => Leg(it, it.from, it.to, limits, reported))
+    + passages.map(it => Leg(it, it.to, it.from, limits, reported))
 }
 
 // A leg to a place that has no way yet, and the cost of getting there by it.
@@ -47,9 +65,10 @@ pub fn best_ways(legs: [Leg], starts: [Text]) -> Ways {
   claim are_sound(result, legs, starts) and are_linked(result)
   claim every leg in legs { not improves(result, leg) }
 
-  var ways = Map.of(starts, start => (start, Arrival { cost: (0, 0, 0), last_leg: none }))
-  var exits =
-    legs.filter(leg => ways.has(leg.from) and not ways.has(leg.to)).map(leg => Exit(leg, (0, 0, 0)))
+  var ways = Map.of(starts, start => (start, Arrival { cost: (0, 0, 0, 0), last_leg: none }))
+  var exits = legs
+    .filter(leg => ways.has(leg.from) and not ways.has(leg.to))
+    .map(leg => Exit(leg, (0, 0, 0, 0)))
 
   loop {
     invariant are_sound(ways, legs, starts) and are_linked(ways)
@@ -79,11 +98,12 @@ pub fn best_ways(legs: [Leg], starts: [Text]) -> Ways {
 fn Exit.new(leg: Leg, so_far: Cost) -> Exit {
   proved require is_under(so_far, Size.max_items())
 
-  (blocked, unmeasured, all) = so_far
+  (blocked, unmeasured, reported_so_far, all) = so_far
+  reported = if leg.is_reported { reported_so_far + 1 } else { reported_so_far }
   total: Cost = match leg.fit {
-    :blocked => (blocked + 1, unmeasured, all + 1)
-    :unknown => (blocked, unmeasured + 1, all + 1)
-    :usable => (blocked, unmeasured, all + 1)
+    :blocked => (blocked + 1, unmeasured, reported, all + 1)
+    :unknown => (blocked, unmeasured + 1, reported, all + 1)
+    :usable => (blocked, unmeasured, reported, all + 1)
   }
 
   Exit { leg, cost: total }
@@ -106,7 +126,7 @@ pub fn way_to(ways: Ways, goal: Text) -> List<Leg> {
     invariant ways.get(place) is some(here)
       and ways.get(goal) is some(end)
       and end.cost == plus(here.cost, cost(way))
-    decreases ways.get(place)?.cost.2 else 0
+    decreases ways.get(place)?.cost.3 else 0
 
     way.insert(0, leg)
     place = leg.from
@@ -125,16 +145,21 @@ pub spec fn leads_to(way: [Leg], starts: [Text], goal: Text) -> Bool {
     and every i in 1..way.size { way[i - 1].to == way[i].from }
 }
 
-spec fn cost(way: [Leg]) -> (Int, Int, Int) {
-  (way.count(leg => leg.fit == :blocked), way.count(leg => leg.fit == :unknown), way.size)
+spec fn cost(way: [Leg]) -> (Int, Int, Int, Int) {
+  (
+    way.count(leg => leg.fit == :blocked),
+    way.count(leg => leg.fit == :unknown),
+    way.count(leg => leg.is_reported),
+    way.size,
+  )
 }
 
 spec fn is_under(total: Cost, limit: Int) -> Bool {
-  total.0 < limit and total.1 < limit and total.2 < limit
+  total.0 < limit and total.1 < limit and total.2 < limit and total.3 < limit
 }
 
-spec fn plus(a: (Int, Int, Int), b: (Int, Int, Int)) -> (Int, Int, Int) {
-  (a.0 + b.0, a.1 + b.1, a.2 + b.2)
+spec fn plus(a: (Int, Int, Int, Int), b: (Int, Int, Int, Int)) -> (Int, Int, Int, Int) {
+  (a.0 + b.0, a.1 + b.1, a.2 + b.2, a.3 + b.3)
 }
 
 // Whether the way to the leg's near end, and then the leg, beats the way to its far end.
@@ -163,7 +188,7 @@ spec fn are_sound(ways: Ways, legs: [Leg], starts: [Text]) -> Bool {
 pub spec fn are_linked(ways: Ways) -> Bool {
   every place, arrival in ways {
     match arrival.last_leg {
-      none => arrival.cost == (0, 0, 0)
+      none => arrival.cost == (0, 0, 0, 0)
       some(leg) => leg.to == place
         and ways.get(leg.from) is some(near)
         and plus(near.cost, cost([leg])) == arrival.cost
@@ -178,11 +203,17 @@ pub spec fn is_real(leg: Leg, passages: [Passage]) -> Bool {
 }
 
 // All that the leg says of its passage is so, and it leaves out none of its barriers.
-pub spec fn is_true_leg(leg: Leg, passages: [Passage], limits: Limits) -> Bool {
+pub spec fn is_true_leg(
+  leg: Leg,
+  passages: [Passage],
+  limits: Limits,
+  reported: Set<Text>,
+) -> Bool {
   opaque
 
   is_real(leg, passages)
     and is_true_fit(leg.fit, leg.passage, limits)
+    and leg.is_reported == reported.has(leg.passage.id)
     and every it: Barrier { leg.barriers.has(it) == has_barrier(leg.passage, limits, it) }
 }
 
@@ -191,11 +222,13 @@ pub spec fn is_way(way: [Leg], passages: [Passage], starts: [Text], goal: Text) 
   leads_to(way, starts, goal) and every leg in way { is_real(leg, passages) }
 }
 
-// What a way asks of her: its blocked passages, then its unmeasured ones, then all of them.
-pub spec fn trouble(way: [Leg], limits: Limits) -> (Int, Int, Int) {
+// What a way asks of her: its blocked passages, then its unmeasured ones, then its reported ones,
+// then all of them.
+pub spec fn trouble(way: [Leg], limits: Limits, reported: Set<Text>) -> (Int, Int, Int, Int) {
   (
     way.count(leg => stops_her(leg.passage, limits)),
     way.count(leg => not stops_her(leg.passage, limits) and not suits(leg.passage, limits)),
+    way.count(leg => reported.has(leg.passage.id)),
     way.size,
   )
 }
@@ -216,35 +249,39 @@ pub proof fn finds_usable(
   way: [Leg],
   passages: [Passage],
   limits: Limits,
+  reported: Set<Text>,
   starts: [Text],
   goal: Text,
 ) {
   require is_usable_way(way, passages, limits, starts, goal)
-  claim best_ways(legs_of(passages, limits), starts).get(goal) is some(best)
+  claim best_ways(legs_of(passages, limits, reported), starts).get(goal) is some(best)
     and best.fit() == :usable
 
   last = way.last() else return
-  finds_usable(way[..way.size - 1], passages, limits, starts, last.from)
-  prove legs_of(passages, limits).has(Leg(last.passage, last.from, last.to, limits))
+  finds_usable(way[..way.size - 1], passages, limits, reported, starts, last.from)
+  prove legs_of(passages, limits, reported)
+    .has(Leg(last.passage, last.from, last.to, limits, reported))
 }
 
 pub proof fn finds_best(
   way: [Leg],
   passages: [Passage],
   limits: Limits,
+  reported: Set<Text>,
   starts: [Text],
   goal: Text,
 ) {
   require is_way(way, passages, starts, goal)
-  claim best_ways(legs_of(passages, limits), starts).get(goal) is some(best)
-    and best.cost <= trouble(way, limits)
+  claim best_ways(legs_of(passages, limits, reported), starts).get(goal) is some(best)
+    and best.cost <= trouble(way, limits, reported)
 
   last = way.last() else return
-  finds_best(way[..way.size - 1], passages, limits, starts, last.from)
-  prove legs_of(passages, limits).has(Leg(last.passage, last.from, last.to, limits))
+  finds_best(way[..way.size - 1], passages, limits, reported, starts, last.from)
+  prove legs_of(passages, limits, reported)
+    .has(Leg(last.passage, last.from, last.to, limits, reported))
 }
 
-pub proof fn cost_is_trouble(way: [Leg], passages: [Passage], limits: Limits) {
-  require every leg in way { is_true_leg(leg, passages, limits) }
-  claim cost(way) == trouble(way, limits)
+pub proof fn cost_is_trouble(way: [Leg], passages: [Passage], limits: Limits, reported: Set<Text>) {
+  require every leg in way { is_true_leg(leg, passages, limits, reported) }
+  claim cost(way) == trouble(way, limits, reported)
 }

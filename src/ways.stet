@@ -4,9 +4,11 @@ import server/backend { User }
 import ../share/limits { Limits }
 import ../share/place { Place }
 import ../share/plan { Plan }
+import ../share/report { Tally }
 import ./access
 import ./directions { Destination, Directions, destinations, directions_to, starts_of }
 import ./fit { Fit, is_true_fit, judge, suits }
+import ./problems
 import ./search { Leg, is_real, leads_to }
 import ./state { State }
 
@@ -17,6 +19,7 @@ pub data Guide {
   passage_fits: Map<Text, Fit>,
   destinations: List<Destination>,
   directions: Directions?,
+  tallies: Map<Text, List<Tally>>,  // For each passage in `directions`, by its id.
 }
 
 // Gives none to someone who has no limits saved. `from` and `to` are the ids of places.
@@ -27,7 +30,9 @@ export query find(user: User?, db: State, id: Text, from: Text?, to: Text?) -> G
   }
 
   claim if succeeds and result is some(guide) {
-    access.is_plan_of(guide.plan, db, id) and answers(guide, from, to) and marks_each_passage(guide)
+    access.is_plan_of(guide.plan, db, id)
+      and answers(guide, problems.reported_in(db.reports, guide.plan), from, to)
+      and marks_each_passage(guide)
   }
 
   // She's never sent where she can't go.
@@ -36,26 +41,35 @@ export query find(user: User?, db: State, id: Text, from: Text?, to: Text?) -> G
       or (to is some(goal) and is_usable_as_saved(found.legs, db, id, guide.limits, from, goal))
   }
 
+  // She's never given a plain "Yes" for a way that someone has warned of.
+  claim if succeeds and result?.directions is some(found) {
+    found.is_reported == any leg in found.legs { problems.is_reported(db.reports, leg.passage.id) }
+  }
+
   limits = try access.own_limits(db, try user)
   plan = access.plan(db, id)
   starts = starts_of(plan, from)
   proof starts_where_she_may(plan, db, id, from)
+  reported = problems.reported_in(db.reports, plan)
+  found = if to is some(goal) { directions_to(plan, limits, reported, starts, goal) } else { none }
   Guide {
     limits,
     plan,
     passage_fits: Map.of(plan.passages, passage => (passage.id, judge(passage, limits))),
-    destinations: destinations(plan, limits, starts),
-    directions: if to is some(goal) { directions_to(plan, limits, starts, goal) } else { none },
+    destinations: destinations(plan, limits, reported, starts),
+    directions: found,
+    tallies: problems.tallies_on(db.reports, found),
   }
 }
 
 // ## What's proved
 
 // With this, all that's proved in directions.stet holds for what she's sent.
-spec fn answers(guide: Guide, from: Text?, to: Text?) -> Bool {
+spec fn answers(guide: Guide, reported: Set<Text>, from: Text?, to: Text?) -> Bool {
   starts = starts_of(guide.plan, from)
-  guide.destinations == destinations(guide.plan, guide.limits, starts) and match to {
-    some(goal) => guide.directions == directions_to(guide.plan, guide.limits, starts, goal)
+  guide.destinations == destinations(guide.plan, guide.limits, reported, starts) and match to {
+    some(goal) =>
+      guide.directions == directions_to(guide.plan, guide.limits, reported, starts, goal)
     none => guide.directions is none
   }
 }
@@ -110,7 +124,8 @@ pub proof fn sends_a_usable_way(
 
   plan = access.plan(db, id)
   starts_where_she_may(plan, db, id, from)
-  directions.misses_no_usable_way(way, plan, limits, starts_of(plan, from), goal)
+  reported = problems.reported_in(db.reports, plan)
+  directions.misses_no_usable_way(way, plan, limits, reported, starts_of(plan, from), goal)
 }
 
 proof fn starts_where_she_may(plan: Plan, db: State, building_id: Str, from: Text?) {

@@ -1,7 +1,7 @@
 import calls { Seen }
 import test_tabs { BrowserTab, css, open_tab }
 import server/scenarios { becomes_true, wait }
-import ./account { join_by_form }
+import ./account { join_by_form, joined }
 import ./main { play }
 import ./measurements { recording }
 import ./my_limits { crutches, door_and_step, reader, wheelchair }
@@ -9,6 +9,7 @@ import ./old_data { save_step_in_metres }
 import ./passages { current, new_clinic }
 import ./people { surveyor }
 import ./places
+import ./reports { new_office, problems_on, reporting }
 import ../share/place { PlaceDetails }
 import ./practice { passage_id, practice_building }
 
@@ -16,8 +17,8 @@ with scenarios, test_tabs
 
 pub fn pick(tab: BrowserTab, place: Str) { tab.click(css(".destinations strong", text: place)) }
 
-fn verdicts(tab: BrowserTab) -> Text { tab.texts(css(".destinations .badge")).join(", ") }
-fn answer(tab: BrowserTab) -> List<Text> { tab.texts(css("#answer h2, #answer p")) }
+pub fn verdicts(tab: BrowserTab) -> Text { tab.texts(css(".destinations .badge")).join(", ") }
+pub fn answer(tab: BrowserTab) -> List<Text> { tab.texts(css("#answer h2, #answer p")) }
 
 test "each reader is told which places she can reach" {
   play(() => {
@@ -265,4 +266,89 @@ test "the diagram marks how each passage suits her, and picks out her way" {
 fn draws_just(tab: BrowserTab, class: Str, names: [Str]) -> Bool {
   tab.count(css(".passage.{class}")) == names.size
     and names.all(name => tab.count(css(".passage.{class}[data-tip='{name}']")) == 1)
+}
+
+pub const yes_but = "Yes, but a problem has been reported"
+
+fn passages_on(tab: BrowserTab) -> Text { tab.texts(css(".way a")).join(", ") }
+fn marked(tab: BrowserTab) -> List<Text> { tab.texts(css(".name:has(.reported) strong")) }
+pub fn reach(tab: BrowserTab) -> Text { tab.texts(css(".reach + p")).join("") }
+
+test "her way goes round a report if it can, and otherwise says so, on screens that are open" {
+  play(() => {
+    office = new_office(surveyor("otieno"))
+    (amina, baraka) = (reader("amina", door_and_step), joined("baraka"))
+    (tab, first) =
+      (amina.open_tab("/buildings/{office.id}?to={office.counter}"), amina.open_tab("/"))
+    expect passages_on(tab) == "Ramp, Door"
+
+    baraka.send(reporting(office.ramp, :locked))
+    wait(15s)
+    expect passages_on(tab) == "Path, Side door, Door"
+    expect answer(tab)[0] == "Yes, you can get to Counter" and marked(tab).is_empty()
+    expect reach(first) == "You can get to 3 of 3 places"
+
+    baraka.send(reporting(office.side_door, :obstructed))
+    wait(15s)
+    expect passages_on(tab) == "Ramp, Door"
+    expect answer(tab)[0] == yes_but and tab.count(css("#answer.warning")) == 1
+    expect marked(tab) == ["Lobby", "Counter"] and verdicts(tab) == "Usable, Usable, Usable"
+    expect reach(first) == "You can get to 3 of 3 places, 2 with a reported problem"
+
+    for name in ["chebet", "kip"] { joined(name).send(reporting(office.ramp, :locked)) }
+    wait(15s)
+    expect passages_on(tab) == "Ramp, Door"
+    expect problems_on(tab) == ["Locked: 3 reports, latest 1 Mar 2027"]
+  })
+}
+
+test "a reported way beats an unmeasured one, and only a usable way is marked" {
+  play(() => {
+    (otieno, amina) = (surveyor("otieno"), reader("amina", door_and_step))
+    office = new_office(otieno)
+    joined("baraka").send(reporting(office.ramp, :obstructed))
+    _ = otieno.send(recording(office.side_door, :step, 0, none))
+    tab = amina.open_tab("/buildings/{office.id}?to={office.counter}")
+    expect passages_on(tab) == "Ramp, Door" and answer(tab)[0] == yes_but
+
+    _ = otieno.send(recording(office.ramp, :slope, 5, none))
+    tab.reload()
+    expect passages_on(tab) == "Path, Side door, Door"
+    expect answer(tab)[0] == "We can't be sure about Counter yet"
+    expect reach(amina.open_tab("/")) == "You can get to 1 of 3 places"
+
+    amina.send(reporting(office.door, :locked))
+    tab.reload()
+    expect answer(tab)[0] == "We can't be sure about Counter yet" and marked(tab).is_empty()
+    expect problems_on(tab) == ["Locked: 1 report, latest 1 Mar 2027"]
+    expect reach(amina.open_tab("/")) == "You can get to 1 of 3 places"
+  })
+}
+
+test "she reports a passage from her way, even if that changes while she's typing" {
+  play(() => {
+    (office, amina) = (new_office(surveyor("otieno")), reader("amina", door_and_step))
+    tab = amina.open_tab("/buildings/{office.id}?to={office.counter}")
+    tab.click("Report Ramp")
+    tab.click("Locked")
+    tab.type("Note (optional)", "Padlock")
+    joined("baraka").send(reporting(office.ramp, :obstructed))
+    wait(15s)
+    tab.click("Send report")
+    expect passages_on(tab) == "Path, Side door, Door"
+    expect amina.send(Server.reports.mine()).map(it => (it.passage, it.problem, it.note))
+      == [("Ramp", :locked, "Padlock")]
+  })
+}
+
+test "a barrier on another way can be reported too, and its card shows that" {
+  play(() => {
+    tab = reader("amina", wheelchair).open_tab("/buildings/{practice_building().id}")
+    pick(tab, "Bursary office")
+    tab.click("Report Lift")
+    tab.click("Open again")
+    tab.click("Send report")
+    expect tab.texts(css(".others .problems li")) == ["Open again: 1 report, latest 1 Mar 2027"]
+    expect answer(tab)[0] == "The way to Bursary office is blocked"
+  })
 }

@@ -87,7 +87,11 @@ view BuildingCard(building: ListedBuilding) {
       <h3><a href="/buildings/{building.id}">{@details.name}</a></h3>
       <p class="muted">"{@details.town} · {@details.kind.label}"</p>
       if not building.fits.is_empty() {
-        <Reach fits={building.fits} usable_count={building.usable_count}/>
+        <Reach
+          fits={building.fits}
+          usable_count={building.usable_count}
+          reported_count={building.reported_count}
+        />
       }
       if building.unmeasured_count > 0 {
         <small class="muted">
@@ -98,11 +102,14 @@ view BuildingCard(building: ListedBuilding) {
   </li>
 }
 
-view Reach(fits: List<Fit?>, usable_count: Int) {
+view Reach(fits: List<Fit?>, usable_count: Int, reported_count: Int) {
   <div class="reach" aria-hidden="true">
     for i, fit in fits.sorted_by(it => it.map(known => Int(known)) else Fit.all.size) key i {
       if fit is some(known) { <span class="fit-{known.name}"></span> } else { <span></span> }
     }
   </div>
-  <p>"You can get to {usable_count} of {fits.size.with_noun("place", "places")}"</p>
+  <p>
+    "You can get to {usable_count} of {fits.size.with_noun("place", "places")}"
+    if reported_count > 0 { ", {reported_count} with a reported problem" }
+  </p>
 }

@@ -25,5 +25,6 @@ h2 { font-size: 1.15rem }
 .destinations a:hover { background: var(--muted) }
 .destinations a[aria-current] { border-color: var(--primary); background: var(--selected); box-shadow: 0 0 0 1px var(--primary) }
 .name { display: grid; flex: 1; overflow-wrap: anywhere }
+.reported { display: flex; gap: 0.3rem; align-items: center; font-weight: 600 }
 
 .own-limits { display: flex; gap: 0.5rem; align-items: center; font-size: 0.9rem }

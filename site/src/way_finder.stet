@@ -84,6 +84,9 @@ view DestinationLink(destination: Destination, ...a) {
       <Icon name={symbols.of_place(@details.kind)}/>
       <span class="name">
         <strong>{@details.name}</strong><small class="muted">{floor_name(@details.floor)}</small>
+        if destination.fit == :usable and destination.is_reported {
+          <small class="warning reported"><Icon name={icons.flag}/>"Problem reported"</small>
+        }
       </span>
       <span class="badge {wording.tone(destination.fit)}">
         <Icon name={symbols.of_fit(destination.fit)}/>{wording.verdict(destination.fit)}

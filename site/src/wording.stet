@@ -18,6 +18,9 @@ pub table tone(fit: Fit?) -> Literal {
   none           => "muted"
 }
 
+// In place of the headline of a usable way that has a reported passage.
+pub const yes_but = "Yes, but a problem has been reported"
+
 pub fn headline(fit: Fit?, place: Str) -> Text {
   match fit {
     some(:usable) => "Yes, you can get to {place}"
