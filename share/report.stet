@@ -21,6 +21,12 @@ pub table Outcome   | label: Str {
   nothing_to_change | "Nothing to change"
 }
 
+pub table Outcome.is_choice(self, is_closed: Bool) -> Bool {
+  :closed   | true  => false
+  :reopened | false => false
+  _         | _     => true
+}
+
 pub data Settlement { outcome: Outcome, at: Moment }
 
 // What everyone is shown of a passage's waiting reports of one problem.

@@ -7,7 +7,9 @@ import ../share/passage { Passage }
 import ../share/place { Place }
 import ../share/plan { Plan }
 import ./roles { Role }
-import ./rows { SavedBuilding, SavedEntry, SavedLimits, SavedPassage, SavedPlace, SavedReport }
+import ./rows {
+  Reports, SavedBuilding, SavedEntry, SavedLimits, SavedPassage, SavedPlace, SavedReport,
+}
 import ./state { State }
 
 pub fn may_survey(rank: Int) -> Bool { rank >= Role.surveyor.rank() }
@@ -111,6 +113,12 @@ pub spec fn is_passage_of(shown: Passage, db: State, building_id: Str) -> Bool {
 pub fn history(db: State, user: User, passage_id: Str) -> List<((Text, Text), SavedEntry)> {
   check_surveyor(user.role)
   db.history.all().under(passage_id).to_list()
+}
+
+// Oldest first, with each report's key. Later ids sort after earlier ones, whatever the clock does.
+pub fn waiting_reports(reports: Reports, user: User) -> List<((Text, Text), SavedReport)> {
+  check_surveyor(user.role)
+  reports.all_by(it => it.waiting).to_list().sorted_by(row => row.0.1[..])
 }
 
 // ## What only its owner may read

@@ -1,4 +1,4 @@
-import calls { Edit, Seen }
+import calls { Edit, ExportCall, Seen }
 import server/access_test { Customer }
 import server/scenarios { anonymous, checkpoint }
 import server/two_worlds
@@ -12,7 +12,8 @@ import ./people { id_of, invited, surveyor }
 import ./places { new_building }
 import ./reports { reporting }
 import ./reset
-import ../share/report { Problem, ReportNote }
+import ../share/report { Outcome, Problem, ReportNote }
+import ./settling { Shown, settling_all }
 import ./ways
 import ./buildings { removing_building }
 
@@ -64,13 +65,14 @@ test "nobody else can tell that a reader has limits, not even an admin" with sce
       _ = outsider.send(Server.my_limits.save(Edit.of(none, some(crutches))))
     }
 
-    // The test can't make up the arguments for these two.
+    // The test can't make up the arguments for these three.
     removing = removing_building(new_building(admin, name: "Annex"))
     since = checkpoint()
     anonymous().send(Server.reset.send_link("kip@example.com"))
     code = mailed_code("kip", since)
     for outsider in [anonymous(), baraka, admin] {
       _ = outsider.post_call(removing)
+      _ = outsider.post_call(settling_none(clinic.ramp))
       _ = outsider.post_call(Server.reset.set_password(code, "another-password"))
     }
   })
@@ -113,11 +115,17 @@ test "only surveyors can tell who took a measurement" with scenarios {
       () => wanjiru.post_call(measuring),
     )
 
-    // The test can't make up the arguments for this.
+    // The test can't make up the arguments for these two.
     for outsider in [amina, anonymous()] {
       _ = outsider.post_call(Server.passages.remove(Seen.of(current(ramp))))
+      _ = outsider.post_call(settling_none(ramp))
     }
   })
+}
+
+fn settling_none(passage_id: Text) -> ExportCall<()> {
+  shown = Shown { passage_id, closure: none, report_ids: [] }
+  Server.settling.settle(Seen.of(shown), :nothing_to_change, none)
 }
 
 const only_for_admins = "/_calls/people/* /_calls/practice/add /_calls/buildings/remove"
@@ -136,13 +144,18 @@ fn set_up_users(name: Str) -> Customer {
     user.send(reporting(door, problem, note: ReportNote.of("Seen by {name}") else never))
   }
 
+  for outcome in Outcome.all {
+    user.send(reporting(clinic.ramp, if outcome == :reopened { :open_again } else { :locked }))
+    measurer.send(settling_all(measurer, clinic.ramp, outcome))
+  }
+
   admin.send(removing_building(new_building(admin, name: "Annex")))
   Customer {
     people: [user],
     staff: [copy admin, copy measurer],
     staff_only: [
       "/_calls/people/*", "/_calls/practice/add", "/_calls/buildings/remove", "/_calls/gaps/list",
-      "/_calls/measurements/history",
+      "/_calls/measurements/history", "/_calls/settling/*",
     ],
     refused: [(signed_out, "/_calls/account/profile"), (measurer, only_for_admins)],
     leavers: [(leaver, admin.new_call(Server.people.set_disabled(leaver_id, true)))],

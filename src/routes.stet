@@ -14,6 +14,7 @@ import ./places
 import ./practice
 import ./reports
 import ./reset
+import ./settling
 import ./state { database }
 import ./ways
 
@@ -38,6 +39,7 @@ pub fn add(edit router: backend.Router) {
   practice.add_routes(edit router)
   reports.add_routes(edit router)
   reset.add_routes(edit router)
+  settling.add_routes(edit router)
   ways.add_routes(edit router)
   backend.add_sign_out(edit router, database)
   router.background(() => account_mail.send_codes(database))
