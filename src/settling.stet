@@ -44,10 +44,6 @@ export query list(user: User, db: State) -> List<WaitingPassage> {
 // All that a surveyor's decision rests on. A report is never edited, so its id stands for it.
 pub data Shown { passage_id: Text, closure: Closure?, report_ids: List<Text> }
 
-pub fn WaitingPassage.shown(self) -> Shown {
-  Shown { passage_id: @id, closure: @closure, report_ids: @reports.map(it => it.id) }
-}
-
 // `reason` is only for "Closed".
 export mutation settle(
   edit db: State,

@@ -1,5 +1,6 @@
 import calls { ExportCall }
 import tasks
+import test_tabs { css }
 import server/scenarios { TestClient, anonymous, kill, start, wait }
 import ../share/passage { Passage }
 import ./account { joined, signed_in }
@@ -9,8 +10,10 @@ import ./measurements { recording }
 import ./my_limits { door_and_step, reader }
 import ./passages { current, new_clinic }
 import ./people { id_of, surveyor }
-import ./reports { deleting_newest, eleven_passages, new_office, reporting, reports_of }
-import ./ways
+import ./reports {
+  deleting_newest, eleven_passages, new_office, problems_on, reporting, reports_of,
+}
+import ./ways { answer, reach, yes_but }
 
 with scenarios
 
@@ -18,7 +21,8 @@ with scenarios
 pub fn settling_all(by: TestClient, passage_id: Str, outcome: Outcome) -> ExportCall<()> {
   listed = by.send(Server.settling.list()).first_where(it => it.id == passage_id) else never
   reason: Reason? = if outcome == :closed { "Padlocked" } else { none }
-  Server.settling.settle(Seen.of(listed.shown()), outcome, reason)
+  shown = Shown { passage_id, closure: listed.closure, report_ids: listed.reports.map(it => it.id) }
+  Server.settling.settle(Seen.of(shown), outcome, reason)
 }
 
 // Of each of her reports, newest first.
@@ -209,5 +213,100 @@ test "a surveyor who corrects her own passage can remove it once its report is s
     expect outcomes(amina) == ["Guide corrected"]
     otieno.send(removing)
     expect outcomes(amina).is_empty()
+  })
+}
+
+test "the surveyors' list has each passage's building, town, problems, notes and dates"
+    with test_tabs {
+  play(() => {
+    (otieno, amina, baraka) = (surveyor("otieno"), joined("amina"), joined("baraka"))
+    (office, clinic) = (new_office(otieno), new_clinic(otieno))
+    tab = otieno.open_tab("/")
+    tab.click("To settle")
+    expect tab.is_visible("No reports are waiting.")
+    expect not amina.open_tab("/").is_visible("To settle")
+
+    amina.send(reporting(clinic.ramp, :locked, note: "Guard has the key"))
+    amina.send(reporting(office.door, :out_of_order))
+    baraka.send(reporting(clinic.ramp, :obstructed))
+    wait(15s)
+    expect tab.texts(css("td a, td:not(:has(.titled)), td p")) == [
+      "Ramp", "Clinic", "Embu", "Locked, 1 Mar 2027", "Guard has the key", "Obstructed, 1 Mar 2027",
+      "Door", "Office", "Embu", "Out of order, 1 Mar 2027",
+    ]
+  })
+}
+
+test "a surveyor settles what she opened, and a report that has come in since still waits"
+    with test_tabs {
+  play(() => {
+    (otieno, amina, baraka) = (surveyor("otieno"), joined("amina"), joined("baraka"))
+    ramp = new_clinic(otieno).ramp
+    amina.send(reporting(ramp, :locked))
+    tab = otieno.open_tab("/to-settle")
+    tab.click("Settle Ramp, Clinic")
+    expect tab.texts(css("fieldset label")) == ["Closed", "Guide corrected", "Nothing to change"]
+    baraka.send(reporting(ramp, :obstructed))
+    wait(15s)
+    tab.click("Nothing to change")
+    tab.click("Settle 1 report")
+    expect outcomes(amina) == ["Nothing to change"] and outcomes(baraka) == ["Waiting"]
+    expect tab.texts(css(".reports p")) == ["Obstructed, 1 Mar 2027"]
+  })
+}
+
+test "her open form closes the passage if its report was deleted, but not if it was settled"
+    with test_tabs {
+  play(() => {
+    (otieno, wanjiru, amina) = (surveyor("otieno"), surveyor("wanjiru"), joined("amina"))
+    ramp = new_clinic(otieno).ramp
+    amina.send(reporting(ramp, :locked))
+    tab = otieno.open_tab("/to-settle")
+    tab.click("Settle Ramp, Clinic")
+    is_deleted = each(true, false)
+    if is_deleted {
+      amina.send(deleting_newest(amina))
+    } else {
+      wanjiru.send(settling_all(wanjiru, ramp, :guide_corrected))
+    }
+
+    wait(15s)
+    tab.click("Closed")
+    tab.type("Why is it closed? Everyone can read this.", "Key lost")
+    tab.click("Settle 1 report")
+    expect current(ramp).closure?.reason == if is_deleted { "Key lost" } else { none }
+    expect tab.screen().contains("look again") == not is_deleted
+  })
+}
+
+test "Open again changes nothing until it's reopened, and is settled only by its outcome"
+    with test_tabs {
+  play(() => {
+    (otieno, amina) = (surveyor("otieno"), reader("amina", door_and_step))
+    office = new_office(otieno)
+    otieno.send(Server.closures.close(office.door, "Wet paint"))
+    amina.send(reporting(office.door, :open_again))
+    tab = amina.open_tab("/buildings/{office.id}?to={office.counter}")
+    expect answer(tab)[0] == "The way to Counter is blocked"
+    expect problems_on(tab) == ["Open again: 1 report, latest 1 Mar 2027"]
+    expect reach(amina.open_tab("/")) == "You can get to 2 of 3 places"
+
+    wait(24h)
+    is_settled = each(true, false)
+    if is_settled {
+      list_tab = otieno.open_tab("/to-settle")
+      list_tab.click("Settle Door, Office")
+      list_tab.click("Reopened")
+      list_tab.click("Settle 1 report")
+    } else {
+      otieno.send(reopening(office.door))
+    }
+
+    tab.reload()
+    expect answer(tab)[0] == "Yes, you can get to Counter"
+    expect problems_on(tab).is_empty() == is_settled
+    tab.click("My reports")
+    expect tab.texts(css(".own-reports .badge"))
+      == [if is_settled { "Reopened, 2 Mar 2027" } else { "Waiting" }]
   })
 }

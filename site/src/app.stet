@@ -12,6 +12,7 @@ import ./my_reports_screen
 import ./passage_screen
 import ./people_screen
 import ./reset_screens
+import ./settling_screen
 import ./sign_in { SignInForm }
 
 const config = site.Config {}

@@ -39,6 +39,7 @@ pub view Shell(children: view()) in Layout {
         }
         if @me?.may_survey == true {
           <NavLink to="/to-measure" section="to-measure" icon={icons.ruler}>"To measure"</NavLink>
+          <NavLink to="/to-settle" section="to-settle" icon={icons.clipboard_check}>"To settle"</NavLink>
         }
         if @me?.is_admin == true {
           <NavLink to="/people" section="people" icon={icons.users}>"People"</NavLink>
