@@ -17,6 +17,27 @@
 .sign-in-again::backdrop { background: var(--background) }
 fieldset[name=code] { display: contents }
 
+/* The links at the end of the top bar. */
+.accounts { display: flex; flex: none; gap: 0.15rem; margin-inline-start: auto }
+.accounts a {
+  display: grid;
+  justify-items: center;
+  gap: 0.1rem;
+  padding: 0.2rem 0.4rem;
+  color: var(--muted-foreground);
+  font-size: 0.75rem;
+  text-decoration: none;
+}
+.accounts svg { width: 1.3rem; height: 1.3rem }
+.accounts a:is(:hover, [aria-current]) { color: var(--primary-text) }
+.accounts a[aria-current] { font-weight: 600 }
+
+/* A phone on its side has the nav on top, where an admin's links only fit under their icons. */
+@media (44rem <= width < 68rem) {
+  .shell > header > nav a { flex-direction: column; justify-content: center; gap: 0.1rem; height: auto; padding-block: 0.2rem; font-size: 0.75rem }
+  .shell > header > nav svg { width: 1.3rem; height: 1.3rem }
+}
+
 /* An icon on a tinted tile. */
 .emblem {
   display: grid;
@@ -39,6 +60,9 @@ fieldset[name=code] { display: contents }
 .titled { display: grid; padding-block: 0.35rem; justify-items: start }
 .titled a { font-weight: 600 }
 .titled small { color: var(--muted-foreground) }
+
+/* On a phone each row of a table is a card, and this cell takes all of its width. */
+td.whole-card { flex-basis: 100% }
 
 .fit-usable { --tone: var(--success) }
 .fit-unknown { --tone: var(--warning) }

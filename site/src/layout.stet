@@ -39,8 +39,13 @@ pub view Shell(children: view()) in Layout {
         }
         if @me?.may_survey == true {
           <NavLink to="/to-measure" section="to-measure" icon={icons.ruler}>"To measure"</NavLink>
-          <NavLink to="/to-settle" section="to-settle" icon={icons.clipboard_check}>"To settle"</NavLink>
+          <NavLink to="/to-settle" section="to-settle" icon={icons.clipboard_check}>
+            "To settle"
+          </NavLink>
         }
+      </nav>
+      // On a phone the nav is a bar along the bottom, which has room for five. These stay on top.
+      <div class="accounts" role="navigation" aria-label="Accounts">
         if @me?.is_admin == true {
           <NavLink to="/people" section="people" icon={icons.users}>"People"</NavLink>
         }
@@ -49,7 +54,7 @@ pub view Shell(children: view()) in Layout {
         } else {
           <NavLink to="/account" section="account" icon={icons.circle_user}>"Account"</NavLink>
         }
-      </nav>
+      </div>
     </header>
     <main class="flow">children()</main>
   </div>

@@ -15,12 +15,13 @@ Row is fields.Fields
 view SettlingScreen() at "/to-settle" in Shell {
   live waiting = await Server.settling.list()
   live by_id = Map.of(@waiting, it => (it.id, it))
-  live rows = @waiting.map(it => Row { id: it.id, name: it.name, building: it.building, town: it.town })
+  live rows =
+    @waiting.map(it => Row { id: it.id, name: it.name, building: it.building, town: it.town })
   live columns = [
     column("name", "Passage"),
     column("building", "Building", filter: true),
     column("town", "Town", filter: true),
-    column("reports", "Reports", has_data: false),
+    column("reports", "Reports", cell_class: "whole-card", has_data: false),
   ]
 
   live table = data_table.table(@rows, row => row.id, @columns)
@@ -45,7 +46,11 @@ view SettlingScreen() at "/to-settle" in Shell {
         </div>
         "reports" => <div class="titled waiting">
           <ReportList reports={passage.reports}/>
-          <button class="small" aria-label="Settle {row.name}, {row.building}" on.click={@opened = passage}>
+          <button
+            class="small"
+            aria-label="Settle {row.name}, {row.building}"
+            on.click={@opened = passage}
+          >
             "Settle"
           </button>
         </div>
@@ -53,7 +58,9 @@ view SettlingScreen() at "/to-settle" in Shell {
       }
     }
   </DataTable>
-  if @opened is some(passage) { <SettleDialog key={passage.id} passage={passage} on.close={@opened = none}/> }
+  if @opened is some(passage) {
+    <SettleDialog key={passage.id} passage={passage} on.close={@opened = none}/>
+  }
 }
 
 view ReportList(reports: List<WaitingReport>) {
@@ -75,7 +82,11 @@ view SettleDialog(passage: WaitingPassage, on.close) {
     <form
       data-never-store=""
       on.submit={
-        shown = Shown { passage_id: passage.id, closure: passage.closure, report_ids: passage.reports.map(it => it.id) }
+        shown = Shown {
+          passage_id: passage.id,
+          closure: passage.closure,
+          report_ids: passage.reports.map(it => it.id),
+        }
         await Server.settling.settle(Seen.of(shown), form)
         toasts.show("Settled.", kind: :success)
         on.close()
@@ -88,7 +99,13 @@ view SettleDialog(passage: WaitingPassage, on.close) {
         <legend>"Outcome"</legend>
         for outcome in Outcome.all if outcome.is_choice(passage.closure is not none) {
           <label>
-            <input type="radio" name="outcome" value={outcome.name} required on.change={@is_closing = outcome == :closed}/>
+            <input
+              type="radio"
+              name="outcome"
+              value={outcome.name}
+              required
+              on.change={@is_closing = outcome == :closed}
+            />
             {outcome.label}
           </label>
         }
@@ -96,7 +113,10 @@ view SettleDialog(passage: WaitingPassage, on.close) {
       if @is_closing {
         <Field label="Why is it closed? Everyone can read this." name="reason" required/>
       }
-      <FormButtons submit="Settle {passage.reports.size.with_noun("report", "reports")}" on.cancel={on.close()}/>
+      <FormButtons
+        submit="Settle {passage.reports.size.with_noun("report", "reports")}"
+        on.cancel={on.close()}
+      />
     </form>
   </FormDialog>
 }
