@@ -1,13 +1,18 @@
 // These lay the page out in a real browser.
 import calls { Edit }
 import test_tabs { BrowserTab, css }
-import server/scenarios
+import server/scenarios { becomes_true }
+import ../share/building { Name }
+import ../share/passage { PassageDetails }
+import ../share/place { PlaceDetails }
 import ../share/report { ReportNote }
 import ./account { signed_in }
 import ./main { play }
-import ./my_limits { wheelchair }
+import ./my_limits { reader, wheelchair }
 import ./people { surveyor }
+import ./places { new_building }
 import ./reports { new_office, reporting }
+import ./passages
 
 with scenarios, test_tabs
 
@@ -52,5 +57,51 @@ test "the screens and forms for reports fit a small phone, even with the longest
     expect tab.bounding_box(css(".reports")).width > 250.0
     tab.click("Settle Door, Office")
     expect not tab.overflows_horizontally(css("dialog"))
+  })
+}
+
+type Shape = wide | deep
+
+// Twenty rooms, each joined to the gate or else to the room before it.
+fn new_hospital(shape: Shape) -> (Text, List<Text>) {
+  otieno = surveyor("otieno")
+  id = new_building(otieno)
+  var ids: List<Text> = [
+    otieno.send(Server.places.add(id, PlaceDetails { name: "Gate", kind: :entrance })),
+  ]
+  for i in 1..=20 {
+    ids.push(otieno.send(Server.places.add(id, PlaceDetails {
+      name: Name.of("Ward {i}") else never,
+    })))
+
+    from = if shape == :wide { ids[0] } else { ids[i - 1] }
+    _ = otieno.send(Server.passages.add(from, ids[i], :door, PassageDetails { name: "Door" }))
+  }
+
+  (id, ids)
+}
+
+// Whether all of the place's box is in the diagram's frame, with its name at least 12 pixels high.
+fn can_read(tab: BrowserTab, place: Str) -> Bool {
+  (frame, box) =
+    (tab.bounding_box(css(".zoomer")), tab.bounding_box(css(".place[data-tip='{place}'] rect")))
+  box.width / 132.0 * 13.0 >= 12.0
+    and frame.x <= box.x
+    and box.x + box.width <= frame.x + frame.width
+    and frame.y <= box.y
+    and box.y + box.height <= frame.y + frame.height
+}
+
+test "the diagram opens large enough to read, at the start of her way, whatever its shape" {
+  set_time_limit(2m)
+  play(() => {
+    (id, places) = new_hospital(each(Shape.all))
+    tab = reader("amina", wheelchair).open_tab("/")
+    tab.resize(320, 700)
+    tab.visit("/buildings/{id}")
+    expect becomes_true(5s, () => can_read(tab, "Gate"))
+    expect not tab.overflows_horizontally(css("html"))
+    tab.visit("/buildings/{id}?from={places[20]}&to={places[0]}")
+    expect becomes_true(5s, () => can_read(tab, "Ward 20"))
   })
 }

@@ -1,5 +1,9 @@
 .map { margin: 0; overflow: hidden; border: 1px solid var(--border); border-radius: var(--radius); background: var(--card) }
-.drawing { display: block; width: 100%; max-height: 38rem; padding-bottom: 1.75rem; background: var(--card) }
+.zoomer { padding-bottom: 1.75rem; background: var(--card) }
+.drawing { display: block; width: 100%; min-height: 20rem; max-height: 38rem; background: var(--card) }
+
+/* A finger on the diagram drags it, so leave some of the page to scroll by. */
+@media (width < 56rem) { .drawing { min-height: min(20rem, 55svh); max-height: 55svh } }
 
 /* The lines differ in pattern as well as in colour. */
 .line { fill: none; stroke: var(--tone); stroke-width: 3; stroke-linecap: round }

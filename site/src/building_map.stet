@@ -1,7 +1,8 @@
 // A diagram of a building, with each passage marked by how it suits the reader. It adds nothing
 // that she needs, since the list of destinations and the answer say it in words.
+import browser
 import icons { Icon }
-import extra/zoomable { Zoomable }
+import extra/zoomable { Zoom, Zoomable }
 import ../../share/place { Place }
 import ../../src/fit { Fit }
 import ../../src/ways { Guide }
@@ -12,14 +13,45 @@ import ./wording
 pub view BuildingMap(guide: Guide) {
   live diagram = map_layout.lay_out(guide.plan)
   live legs = guide.directions?.legs else []
+  var frame: (F64, F64)? = none
+  var zoom = Zoom.new()
+
+  // It opens at the start of her way, or else at the first place in the top row.
+  live start =
+    @legs.first().map(leg => @diagram.centres.get(leg.from)) else @diagram.centres.values().first()
+  live opening = match (@start, @frame) {
+    (some(centre), some((width, height))) => some(@diagram.opening(centre, width, height))
+    else => none
+  }
+
+  task open_readably {
+    restart on @opening
+
+    if @opening is some(it) { @zoom = Zoom.new(it.zoom, it.x, it.y) }
+  }
+
+  fn measure(drawing: Element) {
+    observer = ResizeObserver(entries => {
+      box = entries[0].content_rect
+      if box.width > 0.0 and box.height > 0.0 { @frame = (box.width, box.height) }
+    })
+
+    observer.observe(drawing)
+  }
 
   <figure class="map" class.has-way={not @legs.is_empty()}>
-    <Zoomable label="Diagram of the building">
+    <Zoomable
+      label="Diagram of the building"
+      class="zoomer"
+      zoom={edit @zoom}
+      most={8.0 * (@opening?.zoom else 1.0)}
+    >
       <svg
         class="drawing"
         viewBox="0 0 {@diagram.width} {@diagram.height}"
         role="img"
         aria-label="The places, joined by their passages"
+        on.mount={measure(element)}
       >
         for line in @diagram.lines key line.passage.id {
           fit = guide.passage_fits.get(line.passage.id) else continue
@@ -44,6 +76,7 @@ pub view BuildingMap(guide: Guide) {
         <span class="key fit-{fit.name}">{wording.verdict(fit)}</span>
       }
       <span>"Not to scale"</span>
+      if @zoom.scale > 1.0 { <span>"Drag to see the rest"</span> }
     </figcaption>
   </figure>
 }

@@ -95,3 +95,27 @@ fn line_for(plan: Plan, centres: Map<Text, Point>, passage: Passage) -> Line {
 pub fn Line.control(self) -> Point {
   Point { x: 2 * @middle.x - (@start.x + @end.x) / 2, y: 2 * @middle.y - (@start.y + @end.y) / 2 }
 }
+
+// The names are 13 units high, so at this many pixels to a unit they're over 12 pixels.
+const readable_scale = 0.95
+
+// How far to zoom in for the names to be read, and the point to put in the middle of the frame,
+// from 0 to 1 each way.
+pub data Opening { zoom: F64, x: F64, y: F64 }
+
+// Before any zoom, the whole diagram fits in the middle of a frame of this many pixels.
+pub fn Diagram.opening(self, start: Point, frame_width: F64, frame_height: F64) -> Opening {
+  scale = min(frame_width / F64(@width), frame_height / F64(@height))
+  zoom = max(readable_scale / scale, 1.0)
+  Opening {
+    zoom,
+    x: middle_for(F64(start.x) * scale, F64(@width) * scale, frame_width, zoom),
+    y: middle_for(F64(start.y) * scale, F64(@height) * scale, frame_height, zoom),
+  }
+}
+
+// As near to `wanted` as it can be while the diagram, which is `size` long, still fills the frame.
+fn middle_for(wanted: F64, size: F64, frame: F64, zoom: F64) -> F64 {
+  leeway = max(size - frame / zoom, 0.0) / 2.0
+  0.5 + (wanted - size / 2.0).clamp(-leeway, leeway) / frame
+}

@@ -87,6 +87,8 @@ view SettleDialog(passage: WaitingPassage, on.close) {
           closure: passage.closure,
           report_ids: passage.reports.map(it => it.id),
         }
+
+        // allow(unchecked-edit): `passage` is a copy, which no refresh changes.
         await Server.settling.settle(Seen.of(shown), form)
         toasts.show("Settled.", kind: :success)
         on.close()
