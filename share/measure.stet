@@ -13,9 +13,14 @@ pub table Measure | label: Str       | noun: Str | unit: Str {
   slope           | "Steepest slope" | "slope"   | "%"
 }
 
+// As in "80" or "8.3".
+pub fn digits(amount: Tenths) -> Text {
+  if amount.units % 10 == 0 { "{amount.units / 10}" } else { "{amount}" }
+}
+
 // As in "80 cm" or "8.3%".
 pub fn Measure.show(self, amount: Tenths) -> Text {
-  number = if amount.units % 10 == 0 { "{amount.units / 10}" } else { "{amount}" }
+  number = digits(amount)
   if self is :slope { "{number}%" } else { "{number} cm" }
 }
 

@@ -43,6 +43,46 @@ test "a surveyor measures a ramp, and a visitor reads the figures" with test_tab
   })
 }
 
+test "a surveyor's box has no .0, whoever saved its figure, and takes one that she types"
+    with test_tabs {
+  play(() => {
+    (otieno, wanjiru) = (surveyor("otieno"), surveyor("wanjiru"))
+    (ramp, box) = (new_clinic(otieno).ramp, "Clear width in cm")
+    _ = wanjiru.send(recording(ramp, :width, none, 110))
+    _ = wanjiru.send(recording(ramp, :step, none, 0))
+    _ = wanjiru.send(recording(ramp, :slope, none, 7.5))
+    tab = otieno.open_tab("/passages/{ramp}")
+    expect [box, "Highest step in cm", "Steepest slope in %"].map(it => tab.value(it))
+      == ["110", "0", "7.5"]
+
+    _ = wanjiru.send(recording(ramp, :width, 110, 100))
+    wait(15s)
+    expect tab.value(box) == "100"
+    tab.click("Save width")
+    expect tab.value(box) == "100" and tab.count(css(".history p")) == 5
+    expect tab.is_focused("Save width")
+
+    tab.type(box, "100.0")
+    expect tab.value(box) == "100.0"
+    tab.type(box, "90.0")
+    tab.press_in(box, "enter")
+    expect tab.is_focused(box)
+    expect tab.value(box) == "90" and figures(ramp)[0] == "90 cm"
+
+    tab.type(box, "80")
+    _ = wanjiru.send(recording(ramp, :width, 90, 70))
+    wait(15s)
+    tab.click("Save width")
+    expect figures(ramp)[0] == "70 cm"
+    tab.click("Use theirs")
+    expect tab.value(box) == "70"
+
+    _ = wanjiru.send(recording(ramp, :width, 70, none))
+    wait(15s)
+    expect tab.value(box) == ""
+  })
+}
+
 test "a width in millimetres, or below zero, is refused" with test_tabs {
   play(() => {
     otieno = surveyor("otieno")

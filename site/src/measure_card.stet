@@ -3,7 +3,7 @@ import editing { Draft }
 import icons { Icon }
 import widgets/relative_time { RelativeTime }
 import widgets/toasts
-import ../../share/measure { Measure }
+import ../../share/measure { Measure, digits }
 import ../../share/passage { Passage, PassageKind, lowest_stair }
 import ../../src/measurements
 import ./symbols
@@ -40,13 +40,32 @@ pub view MeasureCard(passage: Passage, measure: Measure, may_survey: Bool) {
 }
 
 view MeasureForm(passage: Passage, measure: Measure) {
-  var draft = Draft.of(passage.readings.get(measure)?.amount)
+  live saved = passage.readings.get(measure)?.amount
+  var typed = ""
+  var fresh_starts = 0
+
+  // A draft shows 110 as "110.0". Rewriting that any later would count as her edit, and the box
+  // would stop following the saved figure. So the form starts afresh whenever the ".0" is put back,
+  // as it is by a save or by "Use theirs".
+  var draft = Draft.of(@saved)
+    .preset((edit new) => if @saved is some(amount) { editing.enter(edit new, digits(amount)) })
+
+  task drop_point_zero {
+    restart on @draft.text()
+
+    if @saved is some(amount)
+        and @draft.text() == "{digits(amount)}.0"
+        and @draft.text() != @typed {
+      @fresh_starts += 1
+    }
+  }
 
   <form
     edits={edit @draft}
-    key="{passage.id} {measure.name}"
+    key="{passage.id} {measure.name} {@fresh_starts}"
     on.submit={
       await Server.measurements.record(passage.id, measure, form)
+      form.reset()
       toasts.show("Saved the {measure.noun}.", kind: :success)
     }
   >
@@ -59,6 +78,7 @@ view MeasureForm(passage: Passage, measure: Measure) {
             inputmode="decimal"
             autocomplete="off"
             value={edit @draft}
+            on.input={@typed = @draft.text()}
           />
           <span>{measure.unit}</span>
         </div>
