@@ -123,6 +123,63 @@ test "only surveyors can tell who took a measurement" with scenarios {
   })
 }
 
+test "nobody else can tell who made a report, or that she has limits, even once she's disabled"
+    with scenarios {
+  set_time_limit(5m)
+  two_worlds.run(play, worlds => {
+    (amina, baraka, chebet) =
+      (reader("amina", wheelchair), joined("baraka"), reader("chebet", crutches))
+    (otieno, admin) = (surveyor("otieno"), signed_in("admin"))
+    ramp = new_clinic(otieno).ramp
+    locked = reporting(ramp, :locked, note: "Guard has the key")
+    outsiders = [anonymous(), chebet, copy otieno, copy admin]
+    _ = worlds.secretly_either(
+      owner: amina,
+      outsiders: outsiders,
+      () => amina.post_call(locked),
+      () => baraka.post_call(locked),
+    )
+
+    _ = amina.send(Server.reports.mine())
+    _ = admin.send(Server.people.list())
+    admin.send(Server.people.set_disabled(id_of(admin, "amina"), true))
+
+    // The test can't make up the arguments for these.
+    report_id = copy otieno.send(Server.settling.list())[0].reports[0].id
+    annex = new_clinic(admin, name: "Annex")
+    (removing, spare) = (removing_building(annex.id), current(annex.ramp))
+    for outsider in outsiders {
+      _ = outsider.post_call(Server.passages.remove(Seen.of(spare)))
+      _ = outsider.post_call(Server.reports.delete(ramp, report_id))
+      _ = outsider.post_call(settling_none(ramp))
+      _ = outsider.post_call(removing)
+    }
+  })
+}
+
+test "visitors and other readers aren't sent a report's note" with scenarios {
+  set_time_limit(5m)
+  two_worlds.run(play, worlds => {
+    (amina, chebet) = (joined("amina"), reader("chebet", crutches))
+    clinic = new_clinic(surveyor("otieno"))
+    _ = worlds.secretly_either(
+      owner: amina,
+      outsiders: [anonymous(), copy chebet],
+      () => amina.post_call(reporting(clinic.ramp, :locked, note: "Guard has the key")),
+      () => amina.post_call(reporting(clinic.ramp, :locked)),
+    )
+
+    guide = chebet.send(Server.ways.find(clinic.id, none, clinic.desk)) else never
+    expect guide.tallies.get(clinic.ramp)?.size == 1
+
+    // The test can't make up the arguments for these two.
+    for outsider in [anonymous(), chebet] {
+      _ = outsider.post_call(Server.passages.remove(Seen.of(current(clinic.ramp))))
+      _ = outsider.post_call(settling_none(clinic.ramp))
+    }
+  })
+}
+
 fn settling_none(passage_id: Text) -> ExportCall<()> {
   shown = Shown { passage_id, closure: none, report_ids: [] }
   Server.settling.settle(Seen.of(shown), :nothing_to_change, none)

@@ -36,12 +36,19 @@ export query list(user: User?, db: State, search: Search, after: Text?) -> Build
 
   limits = if user is some(known) { access.own_limits(db, known) } else { none }
   page = matching(db.buildings, search, after)
-  BuildingPage {
-    buildings: page.items.map(
-      ((id, details)) => listed(id, details, access.plan(db, id), db.reports, limits)
-    ),
-    next: page.next,
-  }
+  planned = page.items.map(((id, details)) => (id, details, access.plan(db, id)))
+  BuildingPage { buildings: all_listed(planned, db.reports, limits), next: page.next }
+}
+
+// Like `matching`, this is given just one table, for the sake of the proof in secrecy.stet.
+fn all_listed(
+  planned: [(Text, BuildingDetails, Plan)],
+  reports: Reports,
+  limits: Limits?,
+) -> List<ListedBuilding> {
+  proved require every it in planned { it.2.places.all_distinct(place => place.id) }
+
+  planned.map(((id, details, plan)) => listed(id, details, plan, reports, limits))
 }
 
 // This is given just one table, so that a proof knows that nobody's limits affect which are listed.

@@ -73,6 +73,7 @@ pub fn directions_to(
   fit = arrival.fit()
   way = way_to(ways, goal)
   prove every leg in way { is_true_leg(leg, plan.passages, limits, reported) }
+  proof search.cost_is_trouble(way, plan.passages, limits, reported)
   in_her_way: List<Leg> = if fit == :blocked { first_barriers(legs, ways, goal) } else { [] }
   Directions {
     fit,
@@ -168,6 +169,31 @@ pub proof fn reports_change_no_verdict(
 ) {
   claim directions_to(plan, limits, reported, starts, goal)?.fit
     == directions_to(plan, limits, otherwise, starts, goal)?.fit
+
+  is_no_worse(plan, limits, reported, otherwise, starts, goal)
+  is_no_worse(plan, limits, otherwise, reported, starts, goal)
+}
+
+// The way that's found with one set of reports is still there to be found with another.
+proof fn is_no_worse(
+  plan: Plan,
+  limits: Limits,
+  reported: Set<Text>,
+  otherwise: Set<Text>,
+  starts: [Text],
+  goal: Text,
+) {
+  claim if directions_to(plan, limits, reported, starts, goal) is some(first) {
+    directions_to(plan, limits, otherwise, starts, goal) is some(second)
+      and (first.fit != :usable or second.fit == :usable)
+      and (first.fit == :blocked or second.fit != :blocked)
+  }
+
+  found = directions_to(plan, limits, reported, starts, goal) else return
+  shows_the_best_way(found.legs, plan, limits, otherwise, starts, goal)
+  if found.fit == :usable {
+    misses_no_usable_way(found.legs, plan, limits, otherwise, starts, goal)
+  }
 }
 
 // If she's told that it's blocked, every way there meets one of the barriers that she's shown.

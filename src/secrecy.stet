@@ -1,5 +1,5 @@
-// Proves that one reader's limits make no difference to what anyone else is shown. Nothing calls
-// it.
+// Proves that neither a reader's limits nor who made a report makes any difference to what anyone
+// else is shown. Nothing calls it.
 import calls { Edit }
 import server/backend { Tx, User }
 import server/private_rows { Private }
@@ -11,12 +11,16 @@ import ./gaps
 import ./measurements
 import ./my_limits
 import ./passages
+import ./reports
 import ./rows { SavedLimits }
+import ./settling
 import ./state { State }
 import ./ways
 
 // `saved` is none if she deletes her limits.
-pub data Secret { reader_id: Text, saved: SavedLimits? }
+pub type Secret =
+  | limits(reader_id: Text, saved: SavedLimits?)
+  | author(report_key: (Text, Text), user_id: Text)
 
 // In each of these, `asker` is none for a visitor. Add one for each new query.
 
@@ -119,20 +123,39 @@ pub fn hidden_from_gaps(edit db: State, secret: Secret, asker: User) -> ProofOnl
   stays_hidden(edit db, secret, asker, state => gaps.list(asker, state))
 }
 
-// Whether anyone but the reader gets the same from `ask` before she changes her limits and after.
+pub fn hidden_from_waiting_reports(edit db: State, secret: Secret, asker: User) -> ProofOnly<Bool>
+    fails nothing {
+  claim result
+
+  stays_hidden(edit db, secret, asker, state => settling.list(asker, state))
+}
+
+// This list has to depend on the authors. Its own claim says that it has only the asker's reports.
+pub fn hidden_from_own_reports(
+  edit db: State,
+  reader_id: Text,
+  saved: SavedLimits?,
+  asker: User,
+) -> ProofOnly<Bool> fails nothing {
+  claim result
+
+  stays_hidden(edit db, :limits(reader_id, saved), asker, state => reports.mine(asker, state))
+}
+
+// Whether `ask` gives the same before the secret changes and after, unless it's the asker's limits.
 fn stays_hidden<T: Owned, E: Owned>(
   edit db: State,
   secret: Secret,
   asker: User?,
   ask: fn(State) -> T fails E,
 ) -> ProofOnly<Bool> fails nothing {
-  Secret { reader_id, saved } = secret
-  if asker?.id == reader_id { return proof_only(true) }
+  if secret is :limits(reader_id, _) and asker?.id == reader_id { return proof_only(true) }
 
   before = outcome(() => ask(db))
-  match saved {
-    some(limits) => db.limits.put(reader_id, Private(reader_id, limits))
-    none => db.limits.remove(reader_id)
+  match secret {
+    :limits(reader_id, some(saved)) => db.limits.put(reader_id, Private(reader_id, saved))
+    :limits(reader_id, none) => db.limits.remove(reader_id)
+    :author(report_key, user_id) => db.report_authors.put(report_key, user_id)
   }
 
   after = outcome(() => ask(db))

@@ -4,6 +4,7 @@ import server/backend { Tx, User }
 import ../share/passage { Closure, Reason }
 import ../share/report { Outcome, Problem, Settlement }
 import ./access
+import ./roles { Role }
 import ./rows { SavedPassage, SavedReport }
 import ./state { State }
 
@@ -21,6 +22,8 @@ pub data WaitingPassage {
 
 // The longest-waiting first.
 export query list(user: User, db: State) -> List<WaitingPassage> {
+  claim if succeeds { user.role >= Role.surveyor.rank() }
+
   var by_passage = Map<Text, List<WaitingReport>>()
   for ((passage_id, id), saved) in access.waiting_reports(db.reports, user) {
     report = WaitingReport { id, problem: saved.problem, note: saved.note, at: saved.at }
@@ -52,6 +55,15 @@ export mutation settle(
   outcome: Outcome,
   reason: Reason?,
 ) {
+  claim if succeeds { is_as_shown(old db, seen.value) }
+  claim if succeeds {
+    settles_just(old db, db, seen.value, Settlement { outcome, at: old tx.now })
+  }
+
+  claim if succeeds {
+    has_outcome(old db, db, seen.value.passage_id, outcome, reason, old tx.now)
+  }
+
   access.check_surveyor(tx.role)
   Shown { passage_id, report_ids, .. } = seen.value
   passage = access.passage(db, passage_id)
@@ -86,4 +98,48 @@ fn closure_after(closure: Closure?, outcome: Outcome, reason: Reason?, now: Mome
     :reopened => none
     :guide_corrected | :nothing_to_change => closure
   }
+}
+
+// ## What's proved
+
+// The passage has the closure that she saw, and none of the reports that she saw has been settled.
+spec fn is_as_shown(db: State, shown: Shown) -> Bool {
+  db.passages.row(shown.passage_id) is some(passage)
+    and passage.closure == shown.closure
+    and every id in shown.report_ids { db.reports.row((shown.passage_id, id))?.settlement is none }
+}
+
+// Each report that she saw is settled, if it's still there, and every other is as it was.
+spec fn settles_just(before: State, after: State, shown: Shown, settlement: Settlement) -> Bool {
+  every key: (Text, Text) {
+    if key.0 == shown.passage_id
+        and shown.report_ids.has(key.1)
+        and before.reports.row(key) is some(was) {
+      after.reports.row(key) == SavedReport { ..was, settlement }
+    } else {
+      after.reports.row(key) == before.reports.row(key)
+    }
+  }
+}
+
+// Apart from the reports, only that passage's closure changes, and only as the outcome says.
+spec fn has_outcome(
+  before: State,
+  after: State,
+  id: Text,
+  outcome: Outcome,
+  reason: Reason?,
+  now: Moment,
+) -> Bool {
+  (some(was), some(passage)) = (before.passages.row(id), after.passages.row(id)) else return false
+  identical(after, State { ..before, reports: after.reports, passages: after.passages })
+    and after.passages.differs_only_at(before.passages, id)
+    and passage == SavedPassage { ..was, closure: passage.closure }
+    and match outcome {
+      :closed => was.closure is none
+        and reason is some(why)
+        and passage.closure == Closure { reason: why, since: now }
+      :reopened => was.closure is not none and passage.closure is none
+      :guide_corrected | :nothing_to_change => passage.closure == was.closure
+    }
 }

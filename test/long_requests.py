@@ -19,6 +19,7 @@ def valid_queries():
         "buildings/list": {"search": "", "after": None},
         "buildings/get": {"id": building},
         "passages/get": {"id": passage["id"]},
+        "reports/mine": {},
         "ways/find": {"id": building, "from": passage["from"], "to": passage["to"]},
     }
 
