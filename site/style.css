@@ -8,6 +8,7 @@
 
 .slim { max-width: 34rem }
 .note { max-width: 48rem; white-space: pre-line; overflow-wrap: anywhere }
+dialog, h1, .back { overflow-wrap: anywhere }
 
 .sign-in { width: 100%; max-width: 24rem; margin-inline: auto }
 .signed-out { visibility: hidden }

@@ -146,8 +146,8 @@ test "nobody else can tell who made a report, or that she has limits, even once 
 
     // The test can't make up the arguments for these.
     report_id = copy otieno.send(Server.settling.list())[0].reports[0].id
-    annex = new_clinic(admin, name: "Annex")
-    (removing, spare) = (removing_building(annex.id), current(annex.ramp))
+    spare = current(new_clinic(admin, name: "Court").ramp)
+    removing = removing_building(new_building(admin, name: "Annex"))
     for outsider in outsiders {
       _ = outsider.post_call(Server.passages.remove(Seen.of(spare)))
       _ = outsider.post_call(Server.reports.delete(ramp, report_id))
