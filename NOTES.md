@@ -66,3 +66,4 @@ Measurements:
 - A report that came in since keeps waiting, and one deleted since is skipped, even if that leaves none. Nothing is saved, and she's asked to look again, if one was settled meanwhile, even if it was then deleted, or if the closure isn't the one that she was shown. A passage that was closed and reopened meanwhile is as she was shown it.
 - The diagram opens large enough for its names to be read, on any screen, at the place where her way starts.
 - A surveyor's box shows a whole figure without ".0".
+- "People", "Account" and "Sign in or join" stay in the top bar, and a phone has the other links along the bottom.
