@@ -30,9 +30,11 @@ Reports:
 
 Measurements:
 - Only surveyors and admins change the guide.
-- Correcting one measurement never changes another.
+- Correcting one measurement never changes another. So "Save all" leaves a figure alone unless she changed its box, even if a colleague has changed that figure since.
 - Nobody replaces a colleague's figure without having been shown it.
 - Every change to a measurement is recorded in its surveyor's name, with its true time and figures, and that record lasts as long as its passage.
+- One press of "Save all" saves all of her new figures or none of them, even if her connection drops.
+- Each figure that it saves or withdraws has exactly one new entry in the history, in her name.
 - Surveyors are told of exactly the passages that lack a measurement.
 - A passage joins two different places of one building. Its ends and its kind never change, so its measurements can't come to describe something else.
 
@@ -48,7 +50,10 @@ Measurements:
 - A figure is from 0 to 300, to one decimal place, so that a width in millimetres is refused. Anything wider is entered as 300 cm.
 - A step of under 5 cm is refused for stairs. The surveyor is told to enter centimetres, and that a lower sill belongs on a door or a path.
 - Such a step that's already saved stays on show with its history, marked as needing to be measured again. It counts as a missing measurement, but still blocks a reader whose limit it's over.
-- Saving the same figure again renews its date. Saving a blank withdraws it.
+- A box's own button, or Enter in it, saves just that box. Saving the same figure again that way renews its date. Saving a blank withdraws it.
+- "Save all" records each new figure and withdraws each emptied one, with one time, in the order width, step, slope. She's told which were saved, counting those withdrawn, or else "Nothing to save".
+- It skips a figure that's the same as the saved one, and a blank that's still blank. They keep their dates, make no entry and aren't checked, so an old step of under 5 cm on stairs doesn't stop her from saving the width.
+- If it refuses a figure, it saves none, all that she typed stays, and the reason is at that box. That includes a figure that both she and a colleague have changed, where she's asked which to keep.
 - A reader's narrowest door is from 30 to 300 cm, and her highest step from 0 to 45 cm, to catch the wrong unit. Her narrowest door applies to every kind of passage.
 - A blank slope limit is saved as blank. The form, the summary of her limits and any barrier that comes of it say that 8.3% is assumed until she gives her own, which may be higher or lower. The typical figures for crutches or a stick have a slope of 12.5%.
 - A passage that a surveyor has marked as closed is a barrier to everyone until a surveyor reopens it.
@@ -65,5 +70,6 @@ Measurements:
 - A surveyor settles the reports that a passage had when she pressed "Settle", with one outcome. "Closed" closes an open passage with her reason, "Reopened" reopens a closed one, and "Guide corrected" and "Nothing to change" change nothing else. She may settle a report of her own.
 - A report that came in since keeps waiting, and one deleted since is skipped, even if that leaves none. Nothing is saved, and she's asked to look again, if one was settled meanwhile, even if it was then deleted, or if the closure isn't the one that she was shown. A passage that was closed and reopened meanwhile is as she was shown it.
 - The diagram opens large enough for its names to be read, on any screen, at the place where her way starts.
+- The diagram has a flag on each reported passage, on her way or off it, whatever its verdict. Its key has "Problem reported" while there is one. A passage's colour and line give only its verdict.
 - A surveyor's box shows a whole figure without ".0".
 - "People", "Account" and "Sign in or join" stay in the top bar, and a phone has the other links along the bottom.
