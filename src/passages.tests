@@ -29,6 +29,29 @@ pub fn Clinic.add(self, by: TestClient, kind: PassageKind, name: Name) -> Text {
   by.send(Server.passages.add(@gate, @desk, kind, PassageDetails { name }))
 }
 
+// The ids in a building where Ramp joins Gate to Lobby, and Stairs join Lobby to Landing.
+pub data Hall { id: Text, ramp: Text, stairs: Text }
+
+pub fn new_hall(by: TestClient) -> Hall {
+  id = new_building(by, "Hall")
+  gate = by.send(Server.places.add(id, PlaceDetails { name: "Gate", kind: :entrance }))
+  lobby = by.send(Server.places.add(id, PlaceDetails { name: "Lobby" }))
+  landing = by.send(Server.places.add(id, PlaceDetails { name: "Landing" }))
+  Hall {
+    id,
+    ramp: by.send(Server.passages.add(gate, lobby, :ramp, PassageDetails { name: "Ramp" })),
+    stairs: by.send(Server.passages.add(lobby, landing, :stairs, PassageDetails {
+      name: "Stairs",
+    })),
+  }
+}
+
+pub fn Hall.measure_ramp(self, by: TestClient) {
+  _ = by.send(recording(@ramp, :width, none, 110))
+  _ = by.send(recording(@ramp, :step, none, 1))
+  _ = by.send(recording(@ramp, :slope, none, 7.5))
+}
+
 pub fn current(id: Str) -> Passage { anonymous().send(Server.passages.get(id)).passage }
 
 test "a surveyor adds a passage, renames it and removes it" with test_tabs {

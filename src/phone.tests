@@ -12,7 +12,7 @@ import ./my_limits { reader, wheelchair }
 import ./people { surveyor }
 import ./places { new_building }
 import ./reports { new_office, reporting }
-import ./passages
+import ./passages { new_hall }
 
 with scenarios, test_tabs
 
@@ -57,6 +57,22 @@ test "the screens and forms for reports fit a small phone, even with the longest
     expect tab.bounding_box(css(".reports")).width > 250.0
     tab.click("Settle Door, Office")
     expect not tab.overflows_horizontally(css("dialog"))
+  })
+}
+
+test "a flag sits by its passage's marker, and it and the key fit a small phone" {
+  play(() => {
+    (hall, amina) = (new_hall(surveyor("otieno")), reader("amina", wheelchair))
+    amina.send(reporting(hall.ramp, :locked))
+    tab = amina.open_tab("/")
+    tab.resize(320, 700)
+    tab.visit("/buildings/{hall.id}")
+    expect becomes_true(5s, () => can_read(tab, "Gate"))
+    (frame, flag) = (tab.bounding_box(css(".zoomer")), tab.bounding_box(css(".flag")))
+    expect flag.width >= 20.0 and frame.x <= flag.x and flag.x + flag.width <= frame.x + frame.width
+    expect flag.overlaps(tab.bounding_box(css(".passage[data-tip='Ramp'] > circle")))
+    expect not tab.overflows_horizontally(css("figcaption"))
+    expect not tab.overflows_horizontally(css("html"))
   })
 }
 

@@ -17,6 +17,7 @@ pub data Guide {
   limits: Limits,
   plan: Plan,
   passage_fits: Map<Text, Fit>,
+  reported: Set<Text>,  // The ids of the plan's reported passages.
   destinations: List<Destination>,
   directions: Directions?,
   tallies: Map<Text, List<Tally>>,  // For each passage in `directions`, by its id.
@@ -46,6 +47,13 @@ export query find(user: User?, db: State, id: Text, from: Text?, to: Text?) -> G
     found.is_reported == any leg in found.legs { problems.is_reported(db.reports, leg.passage.id) }
   }
 
+  // The diagram is told of just the reported passages, on her way or off it.
+  claim if succeeds and result is some(guide) {
+    every passage in guide.plan.passages {
+      guide.reported.has(passage.id) == problems.is_reported(db.reports, passage.id)
+    }
+  }
+
   limits = try access.own_limits(db, try user)
   plan = access.plan(db, id)
   starts = starts_of(plan, from)
@@ -56,6 +64,7 @@ export query find(user: User?, db: State, id: Text, from: Text?, to: Text?) -> G
     limits,
     plan,
     passage_fits: Map.of(plan.passages, passage => (passage.id, judge(passage, limits))),
+    reported,
     destinations: destinations(plan, limits, reported, starts),
     directions: found,
     tallies: problems.tallies_on(db.reports, found),

@@ -6,8 +6,10 @@ import ./main { play }
 import ./measurements { recording }
 import ./my_limits { crutches, door_and_step, reader, wheelchair }
 import ./old_data { save_step_in_metres }
-import ./passages { current, new_clinic }
+import ./passages { current, new_clinic, new_hall }
 import ./people { surveyor }
+import ./closures
+import ./settling { settling_all }
 import ./places
 import ./reports { new_office, problems_on, reporting }
 import ../share/place { PlaceDetails }
@@ -266,6 +268,48 @@ test "the diagram marks how each passage suits her, and picks out her way" {
 fn draws_just(tab: BrowserTab, class: Str, names: [Str]) -> Bool {
   tab.count(css(".passage.{class}")) == names.size
     and names.all(name => tab.count(css(".passage.{class}[data-tip='{name}']")) == 1)
+}
+
+// Whether the diagram's flags are on exactly the passages named.
+fn flags_just(tab: BrowserTab, names: [Str]) -> Bool {
+  tab.count(css(".flag")) == names.size
+    and names.all(name => tab.count(css(".flag[data-tip='{name}: problem reported']")) == 1)
+}
+
+fn key_of(tab: BrowserTab) -> Text { tab.texts(css(".map figcaption span")).join(", ") }
+
+test "the diagram flags a reported passage until it's settled, and still gives its verdict" {
+  play(() => {
+    (otieno, amina) = (surveyor("otieno"), reader("amina", door_and_step))
+    hall = new_hall(otieno)
+    hall.measure_ramp(otieno)
+    otieno.send(Server.closures.close(hall.stairs, "Wet paint"))
+    amina.send(reporting(hall.ramp, :locked))
+    amina.send(reporting(hall.stairs, :open_again))
+    tab = amina.open_tab("/buildings/{hall.id}")
+    expect flags_just(tab, ["Ramp"])
+    expect draws_just(tab, "fit-usable", ["Ramp"]) and draws_just(tab, "fit-blocked", ["Stairs"])
+    expect key_of(tab) == "Usable, Not sure, Blocked, Problem reported, Not to scale"
+
+    otieno.send(settling_all(otieno, hall.ramp, :nothing_to_change))
+    expect becomes_true(15s, () => flags_just(tab, []))
+    expect key_of(tab) == "Usable, Not sure, Blocked, Not to scale"
+  })
+}
+
+test "a flag is drawn off her way and on a blocked passage too, but not for another building" {
+  play(() => {
+    (otieno, amina) = (surveyor("otieno"), reader("amina", door_and_step))
+    (office, clinic) = (new_office(otieno), new_clinic(otieno))
+    for id in [office.path, office.side_door] { amina.send(reporting(id, :obstructed)) }
+    otieno.send(Server.closures.close(office.path, "Flooded"))
+    tab = amina.open_tab("/buildings/{office.id}?to={office.counter}")
+    expect draws_just(tab, "on-way", ["Ramp", "Door"]) and draws_just(tab, "fit-blocked", ["Path"])
+    expect flags_just(tab, ["Path", "Side door"])
+
+    tab.visit("/buildings/{clinic.id}")
+    expect flags_just(tab, []) and not key_of(tab).contains("Problem reported")
+  })
 }
 
 pub const yes_but = "Yes, but a problem has been reported"

@@ -16,6 +16,10 @@
 .passage.on-way .line { stroke-width: 5 }
 .has-way .passage:not(.on-way) .line { stroke-width: 1.5 }
 
+.flag circle { fill: var(--warning-soft); stroke: var(--warning); stroke-width: 1.5 }
+.flag, .flag-key > :global(svg) { color: var(--warning) }
+.flag-key { display: inline-flex; align-items: center; gap: 0.4rem }
+
 .place rect { fill: var(--muted); stroke: var(--input) }
 .place text { fill: var(--foreground); font-size: 13px; font-weight: 600; text-anchor: middle; dominant-baseline: central }
 .place.on-way rect { fill: var(--selected); stroke: var(--primary-text); stroke-width: 2 }

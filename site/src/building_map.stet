@@ -69,11 +69,18 @@ pub view BuildingMap(guide: Guide) {
             is_on_way={@legs.any(leg => leg.from == place.id or leg.to == place.id)}
           />
         }
+        // The flags come last, so that no line or place covers one.
+        for line in @diagram.lines if guide.reported.has(line.passage.id) key line.passage.id {
+          <Flag line={line}/>
+        }
       </svg>
     </Zoomable>
     <figcaption>
       for fit in Fit.all {
         <span class="key fit-{fit.name}">{wording.verdict(fit)}</span>
+      }
+      if not guide.reported.is_empty() {
+        <span class="flag-key"><Icon name={icons.flag}/>"Problem reported"</span>
       }
       <span>"Not to scale"</span>
       if @zoom.scale > 1.0 { <span>"Drag to see the rest"</span> }
@@ -90,6 +97,16 @@ view PassageLine(line: Line, fit: Fit, is_on_way: Bool) {
     <g transform="translate({middle.x - 8} {middle.y - 8})">
       <Icon name={symbols.of_passage(line.passage.kind)} width="16" height="16"/>
     </g>
+  </g>
+}
+
+// It sits on the shoulder of the passage's marker.
+view Flag(line: Line) {
+  (x, y) = (line.middle.x + 19, line.middle.y - 14)
+
+  <g class="flag" data-tip="{line.passage.details.name}: problem reported">
+    <circle cx={x} cy={y} r="11"/>
+    <g transform="translate({x - 7} {y - 7})"><Icon name={icons.flag} width="14" height="14"/></g>
   </g>
 }
 
