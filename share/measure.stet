@@ -48,6 +48,23 @@ pub fn Readings.set(edit self, measure: Measure, reading: Reading?) {
   }
 }
 
+// What one of a surveyor's boxes held before she changed it, and what it holds now. None is blank.
+pub data Correction { was: Amount? = none, now: Amount? = none }
+
+pub data Corrections {
+  width: Correction = Correction {},
+  step: Correction = Correction {},
+  slope: Correction = Correction {},
+}
+
+pub fn Corrections.get(self, measure: Measure) -> Correction {
+  match measure {
+    :width => @width
+    :step => @step
+    :slope => @slope
+  }
+}
+
 expect Measure.width.show(80) == "80 cm"
 expect Measure.step.show(0.5) == "0.5 cm"
 expect Measure.slope.show(8.3) == "8.3%"

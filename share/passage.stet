@@ -1,4 +1,5 @@
 // A passage joins two places, and is the same in both directions.
+import calls
 import ./building { Name, Note }
 import ./measure { Amount, Measure, Readings }
 
@@ -18,6 +19,16 @@ pub const lowest_stair: Amount = 5
 // This isn't a `where`, since earlier releases saved figures that fail it.
 pub fn PassageKind.can_have(self, measure: Measure, amount: Amount) -> Bool {
   self != :stairs or measure != :step or amount >= lowest_stair
+}
+
+// Refuses a figure that doesn't suit this kind of passage. None withdraws a figure.
+pub fn PassageKind.check(self, measure: Measure, figure: Amount?) {
+  if not @needs(measure) { fail calls.invalid("Only a ramp has a slope to measure.") }
+  if figure is some(amount) and not @can_have(measure, amount) {
+    fail calls.invalid(
+      "A step on stairs is at least {measure.show(lowest_stair)}. Enter it in centimetres. A lower sill belongs on a door or a path."
+    )
+  }
 }
 
 pub data PassageDetails { name: Name, note: Note = "" }

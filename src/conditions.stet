@@ -67,10 +67,14 @@ pub fn keeps_ends_and_kinds(before: State, after: State) -> Bool {
   })
 }
 
-pub fn one_measurement_at_a_time(before: State, after: State) -> Bool {
+// A change may correct several figures, but one that only gets a new date has to be saved alone.
+pub fn confirms_one_at_a_time(before: State, after: State) -> Bool {
   after.passages.all_changes(before.passages, (_, old_row, new_row) => {
     (some(was), some(now)) = (old_row?.readings, new_row?.readings) else return true
     [now.width != was.width, now.step != was.step, now.slope != was.slope].count(it => it) <= 1
+      or Measure.all.all(
+        it => now.get(it) == was.get(it) or now.get(it)?.amount != was.get(it)?.amount
+      )
   })
 }
 

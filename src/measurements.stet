@@ -1,8 +1,7 @@
 // Taking and correcting measurements.
-import calls { Edit }
+import calls { CallError, Edit }
 import server/backend { Tx, User }
-import ../share/measure { Amount, Measure, Reading, Readings }
-import ../share/passage { lowest_stair }
+import ../share/measure { Amount, Correction, Corrections, Measure, Reading, Readings }
 import ./access
 import ./account
 import ./roles { Role }
@@ -42,19 +41,53 @@ export mutation record(
 
   access.check_surveyor(tx.role)
   passage = access.passage(db, id)
-  if not passage.kind.needs(measure) { fail calls.invalid("Only a ramp has a slope to measure.") }
-
   was = passage.readings.get(measure)?.amount
   now = change.over(was)
+  passage.kind.check(measure, now)
   if was is none and now is none { fail calls.invalid("Enter the figure that you measured.") }
-  if now is some(amount) and not passage.kind.can_have(measure, amount) {
-    fail calls.invalid(
-      "A step on stairs is at least {measure.show(lowest_stair)}. Enter it in centimetres. A lower sill belongs on a door or a path."
-    )
-  }
 
   db.set_measurement(edit tx, id, measure, now)
   now
+}
+
+// "Save all". It's one change, so all of her new figures are saved or none. It returns their
+// measures.
+export mutation record_all(
+  edit db: State,
+  edit tx: Tx,
+  id: Text,
+  corrections: Corrections,
+) -> List<Measure> {
+  access.check_surveyor(tx.role)
+  passage = access.passage(db, id)
+
+  // A box that she didn't change is skipped even if it's out of date, so a colleague's figure
+  // stays.
+  new_measures = Measure.all.filter(measure => {
+    Correction { was, now } = corrections.get(measure)
+    now != was and now != passage.readings.get(measure)?.amount
+  })
+
+  for measure in new_measures {
+    check_correction(passage, measure, corrections.get(measure)) catch e {
+      fail CallError { ..e, field: measure.name }
+    }
+  }
+
+  for measure in new_measures {
+    db.set_measurement(edit tx, id, measure, corrections.get(measure).now)
+  }
+
+  new_measures
+}
+
+fn check_correction(passage: SavedPassage, measure: Measure, correction: Correction) {
+  passage.kind.check(measure, correction.now)
+  if correction.was != passage.readings.get(measure)?.amount {
+    fail calls.invalid(
+      "The {measure.noun} has changed since you saw it. Please check it and try again."
+    )
+  }
 }
 
 spec fn may_replace(db: State, id: Str, measure: Measure, seen: Amount?, given: Amount?) -> Bool {

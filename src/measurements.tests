@@ -16,7 +16,7 @@ pub fn recording(id: Str, measure: Measure, was: Amount?, now: Amount?) -> Expor
 }
 
 // The width, step and slope that are saved.
-fn figures(id: Str) -> List<Text> {
+pub fn figures(id: Str) -> List<Text> {
   readings = current(id).readings
   Measure.all.map(it => readings.get(it).map(reading => it.show(reading.amount)) else "-")
 }

@@ -90,8 +90,8 @@ pub State is saved_state.Stored {
     proved require kept_ends
 
     kept_others = tx.keeps_rule(
-      "correcting one measurement never changes another",
-      conditions.one_measurement_at_a_time(before, after),
+      "saving one figure never renews another's date",
+      conditions.confirms_one_at_a_time(before, after),
     )
     proved require kept_others
 

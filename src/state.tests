@@ -118,19 +118,17 @@ test "a passage's ends and its kind never change" {
 
 const reading = Reading { amount: 90, taken_at: Moment.epoch() }
 
-// Gives the ramp these figures, with a true entry for each.
-fn measure_ramp(edit db: State, readings: Readings) {
-  db.passages.put("ramp", SavedPassage { ..ramp, readings })
-  for measure in Measure.all {
-    if readings.get(measure) is none { continue }
-    db.history.insert(("ramp", measure.name), SavedEntry { ..entry, measure })
-  }
-}
+test "saving one figure never renews another's date" {
+  (width, step): (Amount?, Amount?) = (each(none, some(80), some(90)), each(none, some(2)))
 
-test "correcting one measurement never changes another" {
-  expect is_allowed(:surveyor, db => measure_ramp(edit db, Readings { width: reading }))
-  two = each(Readings { width: reading, step: reading }, Readings { step: reading, slope: reading })
-  expect not is_allowed(:surveyor, db => measure_ramp(edit db, two))
+  // The door's width was 80, and none leaves a figure alone.
+  is_saved = is_allowed(:surveyor, db => {
+    var tx = saved_state.fake_tx("ann", Moment.epoch(), Role.surveyor.rank())
+    if width is not none { db.set_measurement(edit tx, "door", :width, width) }
+    if step is not none { db.set_measurement(edit tx, "door", :step, step) }
+  })
+
+  expect is_saved == (width != 80 or step is none)
 }
 
 test "every change to a measurement is recorded" {

@@ -1,4 +1,5 @@
-// One of a passage's measurements. Each has a form of its own, and is saved by itself.
+// One of a passage's measurements. Each has a form of its own, which its button saves by itself.
+import browser
 import editing { Draft }
 import icons { Icon }
 import widgets/relative_time { RelativeTime }
@@ -6,6 +7,7 @@ import widgets/toasts
 import ../../share/measure { Measure, digits }
 import ../../share/passage { Passage, PassageKind, lowest_stair }
 import ../../src/measurements
+import ./save_all { saving_all }
 import ./symbols
 
 table how_to_take(measure: Measure, kind: PassageKind) -> Text {
@@ -15,7 +17,7 @@ table how_to_take(measure: Measure, kind: PassageKind) -> Text {
   :slope | _       => "How many centimetres it rises in one level metre, at its steepest. 1 in 12 is 8.3."
 }
 
-pub view MeasureCard(passage: Passage, measure: Measure, may_survey: Bool) {
+pub view MeasureCard(passage: Passage, measure: Measure, may_survey: Bool, all: saving_all) {
   <div class="card stack measure" id="card-{measure.name}">
     <div class="row">
       <span class="emblem"><Icon name={symbols.of_measure(measure)}/></span>
@@ -35,11 +37,13 @@ pub view MeasureCard(passage: Passage, measure: Measure, may_survey: Bool) {
         <p class="muted">"Until it is, no way through here is called usable."</p>
       }
     </div>
-    if may_survey { <MeasureForm passage={passage} measure={measure}/> }
+    if may_survey {
+      <MeasureForm passage={passage} measure={measure} all={all}/>
+    }
   </div>
 }
 
-view MeasureForm(passage: Passage, measure: Measure) {
+view MeasureForm(passage: Passage, measure: Measure, all: saving_all) {
   live saved = passage.readings.get(measure)?.amount
   var typed = ""
   var fresh_starts = 0
@@ -63,16 +67,22 @@ view MeasureForm(passage: Passage, measure: Measure) {
   <form
     edits={edit @draft}
     key="{passage.id} {measure.name} {@fresh_starts}"
+    on.mount={all.add_form(measure, element)}
     on.submit={
-      await Server.measurements.record(passage.id, measure, form)
-      form.reset()
-      toasts.show("Saved the {measure.noun}.", kind: :success)
+      if all.is_asking {
+        if await all.offer(measure, form) { form.reset() }
+      } else {
+        await Server.measurements.record(passage.id, measure, form)
+        form.reset()
+        toasts.show("Saved the {measure.noun}.", kind: :success)
+      }
     }
   >
     <div class="entry">
       <div>
         <div class="input">
           <input
+            id="box-{measure.name}"
             aria-label="{measure.label} in {measure.unit}"
             aria-describedby="help-{measure.name}"
             inputmode="decimal"

@@ -10,12 +10,14 @@ import ./closure_parts { CloseDialog, ClosureNotice }
 import ./history_list { HistoryList }
 import ./layout { Shell }
 import ./measure_card { MeasureCard }
+import ./save_all { saving_all }
 import ./passage_forms { EditPassageDialog }
 import ./report_parts { ProblemList, ReportDialog }
 
 view PassageScreen(id: Text) at "/passages/{id}" in Shell {
   live shown = await Server.passages.get(id)
   live passage = @shown.passage
+  live all = saving_all(@passage)
 
   <title>"{@passage.details.name}, {@shown.building_name}"</title>
   <a class="back" href="/buildings/{@shown.building_id}?tab=passages">
@@ -35,12 +37,13 @@ view PassageScreen(id: Text) at "/passages/{id}" in Shell {
   <Reports shown={@shown}/>
   <div class="columns">
     for measure in Measure.all if @passage.kind.needs(measure) {
-      <MeasureCard passage={@passage} measure={measure} may_survey={@shown.may_survey}/>
+      <MeasureCard passage={@passage} measure={measure} may_survey={@shown.may_survey} all={@all}/>
     }
   </div>
   if @shown.may_survey {
+    <p><button class="primary" on.click={await @all.save()}>"Save all"</button></p>
     <p class="muted">
-      "Save a figure again to say that it's still right. Save it blank to withdraw it."
+      "“Save all” saves what you've changed, and withdraws a figure whose box you've emptied. To say that a figure is still right, press its own button."
     </p>
     <HistoryList passage_id={id}/>
   }

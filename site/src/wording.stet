@@ -49,6 +49,13 @@ pub fn doubted(measure: Measure, amount: Amount) -> Text {
   "{measure.show(amount)}, to be measured again"
 }
 
+pub fn saved(measures: [Measure]) -> Text {
+  nouns = measures.map(it => "the {it.noun}")
+  last = nouns.last() else return "Nothing to save"
+  others = nouns[..nouns.size - 1]
+  if others.is_empty() { "Saved {last}." } else { "Saved {others.join(", ")} and {last}." }
+}
+
 pub fn summary(limits: Limits) -> Text {
   var parts: List<Text> = [
     "doors from {Measure.width.show(limits.narrowest_door)}",

@@ -1,0 +1,67 @@
+// "Save all". Each box has a form of its own, so this submits them all, and Stet checks each one
+// and asks about a colleague's change just as it does for the box's own button. The forms offer
+// their figures in place of saving them, and one call then saves them together.
+import browser
+import calls { CallError, Edit }
+import form_state
+import widgets/toasts
+import ../../share/measure { Amount, Correction, Corrections, Measure }
+import ../../share/passage { Passage }
+import ../../src/measurements
+import ./wording
+
+type Stage = idle | asking | sending | saved | refused(CallError)
+
+pub helper saving_all(passage: Passage) {
+  var forms = Map<Measure, HTMLFormElement>()
+  var offers = Map<Measure, Correction>()
+  var stage = Stage.idle
+  pub live is_asking = @stage is :asking
+
+  pub fn add_form(measure: Measure, element: HTMLFormElement) { @forms[measure] = element }
+
+  // Returns whether the figures were saved, and fails if this one is refused. Its form stays busy
+  // until that's known, so that nothing is typed over a figure that's on its way.
+  pub fn offer(measure: Measure, change: Edit<Amount?>) -> Bool {
+    typed = form_state.for_later(change)
+
+    // The server checks this too, but isn't asked if another box is wrong.
+    if typed.now != typed.was { passage.kind.check(measure, typed.now) }
+    @offers[measure] = Correction { was: typed.was, now: typed.now }
+
+    await until @stage is not (:asking | :sending)
+    if @stage is :refused(e) and e.field == measure.name { fail CallError { ..e, field: none } }
+    @stage is :saved
+  }
+
+  pub fn save() {
+    // A form that's still saving its own figure would ignore being submitted.
+    await until Server.measurements.record.pending.is_empty()
+
+    (@offers, @stage) = (Map(), :asking)
+    for element in @forms.values() { await element.request_submit() }
+    if Measure.all.first_where(it => passage.kind.needs(it) and not @offers.has(it)) is some(stopped) {
+      @stage = :idle
+      return point_out(stopped)
+    }
+
+    @stage = :sending
+    saved = await Server.measurements.record_all(passage.id, Corrections {
+      width: @offers.get(:width) else Correction {},
+      step: @offers.get(:step) else Correction {},
+      slope: @offers.get(:slope) else Correction {},
+    }) catch e {
+      @stage = :refused(e)
+      return point_out(Measure.from_name(e.field else "") else fail e)
+    }
+
+    @stage = :saved
+    toasts.show(wording.saved(saved), kind: if saved.is_empty() { :info } else { :success })
+  }
+}
+
+// On a phone, the box that has the reason may be out of sight.
+fn point_out(measure: Measure) {
+  toasts.show("Nothing was saved. Check the {measure.noun}.")
+  Window.focus("box-{measure.name}")
+}
