@@ -1,12 +1,14 @@
 import calls { ExportCall }
+import tasks
 import test_tabs { BrowserTab, css, open_tab }
-import server/scenarios { anonymous, wait }
+import server/scenarios { anonymous, becomes_true, wait }
 import ../share/measure { Correction, Corrections, Measure }
 import ./account { joined, signed_in }
 import ./closures
 import ./main { play }
-import ./measurements { figures, too_low_for_stairs }
+import ./measurements { figures, recording, too_low_for_stairs }
 import ./my_limits { door_and_step, reader }
+import ./old_data { save_step_in_metres }
 import ./passages { current, new_hall }
 import ./people { surveyor }
 import ./reports { problems_on, reporting }
@@ -163,5 +165,195 @@ test "an admin's press leaves the closure and the report, and nobody else may pr
     expect figures(ramp) == ["110 cm", "1 cm", "7.5%"]
     expect current(ramp).closure?.reason == "Wet paint"
     expect problems_on(tab) == ["Not as measured: 1 report, latest 1 Mar 2027"]
+  })
+}
+
+test "the server refuses what the page would, whichever figure it is, and saves none" {
+  play(() => {
+    otieno = surveyor("otieno")
+    stairs = new_hall(otieno).stairs
+    width = Correction { now: 130 }
+    expect otieno.send(recording_all(stairs, Corrections {
+      width,
+      step: Correction { now: 4.9 },
+    })) fails e and (e.field, e.message) == ("step", too_low_for_stairs)
+
+    expect otieno.send(recording_all(stairs, Corrections {
+      width,
+      slope: Correction { now: 5 },
+    })) fails e and e.message == "Only a ramp has a slope to measure."
+
+    expect otieno.send(recording_all("gone", first_figures)) fails e and e.kind is :not_found
+    expect figures(stairs) == ["-", "-", "-"]
+    expect otieno.send(Server.measurements.history(stairs)).is_empty()
+  })
+}
+
+test "an old step that's too low for stairs is left as it is, and doesn't stop the width" {
+  play(() => {
+    otieno = surveyor("otieno")
+    stairs = new_hall(otieno).stairs
+    save_step_in_metres(otieno, stairs)
+    tab = otieno.open_tab("/passages/{stairs}")
+    save_all(tab, ["130"])
+    expect tab.is_visible("Saved the width.") and history_on(tab).size == 2
+    expect tab.has_text(css("#card-step"), "Needs to be measured again")
+  })
+}
+
+test "a box's own button, or Enter, saves just that box, even after a refused press" {
+  play(() => {
+    otieno = surveyor("otieno")
+    ramp = new_hall(otieno).ramp
+    tab = otieno.open_tab("/passages/{ramp}")
+    save_all(tab, ["950", "3", "9"])
+    if each(true, false) { tab.click("Save step") } else { tab.press_in(boxes[1], "enter") }
+    expect figures(ramp) == ["-", "3 cm", "-"] and in_boxes(tab) == ["950", "3", "9"]
+  })
+}
+
+test "a press waits for a box's own save, and then saves the rest" {
+  play(() => {
+    otieno = surveyor("otieno")
+    ramp = new_hall(otieno).ramp
+    tab = otieno.open_tab("/passages/{ramp}")
+    tab.type(boxes[0], "95")
+    tab.set_network(:late_request(1s))
+    tab.click("Save width")
+    save_all(tab, [none, "3"])
+    wait(2s)
+    expect tab.is_visible("Saved the step.")
+    expect history_on(tab)
+      == ["otieno measured the step as 3 cm", "otieno measured the width as 95 cm"]
+  })
+}
+
+test "a colleague's change to a box that she left alone stays, whether or not her page has it" {
+  play(() => {
+    (otieno, wanjiru) = (surveyor("otieno"), surveyor("wanjiru"))
+    hall = new_hall(otieno)
+    hall.measure_ramp(otieno)
+    tab = otieno.open_tab("/passages/{hall.ramp}")
+    tab.type(boxes[1], "3")
+    _ = wanjiru.send(recording(hall.ramp, :slope, 7.5, none))
+    wait(15s)
+    tab.set_network(:late_request(1s))
+    tab.click("Save all")
+    _ = wanjiru.send(recording(hall.ramp, :width, 110, 70))
+    wait(2s)
+    expect tab.is_visible("Saved the step.")
+    expect figures(hall.ramp) == ["70 cm", "3 cm", "-"] and in_boxes(tab) == ["70", "3", ""]
+
+    // The width's form has started afresh, to show her colleague's figure.
+    save_all(tab, ["75"])
+    expect figures(hall.ramp) == ["75 cm", "3 cm", "-"]
+  })
+}
+
+test "a figure that a colleague has changed too saves nothing until she has chosen one" {
+  play(() => {
+    (otieno, wanjiru) = (surveyor("otieno"), surveyor("wanjiru"))
+    hall = new_hall(otieno)
+    hall.measure_ramp(otieno)
+    tab = otieno.open_tab("/passages/{hall.ramp}")
+    tab.type(boxes[0], "95")
+    tab.type(boxes[1], "3")
+    is_on_its_way = each(false, true)
+    if is_on_its_way {
+      tab.set_network(:late_request(1s))
+      tab.click("Save all")
+    }
+
+    _ = wanjiru.send(recording(hall.ramp, :step, 1, 8))
+    wait(15s)
+    if is_on_its_way {
+      expect tab.has_text(css("#card-step"), "The step has changed since you saw it.")
+    }
+
+    tab.click("Save all")
+    expect tab.has_text(css("#card-step"), "while you were editing")
+    expect figures(hall.ramp) == ["110 cm", "8 cm", "7.5%"] and in_boxes(tab) == ["95", "3", "7.5"]
+
+    (choice, step) = each(("Keep mine", "3 cm"), ("Use theirs", "8 cm"))
+    tab.click(choice)
+    tab.click("Save all")
+    expect figures(hall.ramp) == ["95 cm", step, "7.5%"]
+  })
+}
+
+test "a figure that a colleague has just saved too keeps her date and her entry" {
+  play(() => {
+    (otieno, wanjiru) = (surveyor("otieno"), surveyor("wanjiru"))
+    ramp = new_hall(otieno).ramp
+    _ = wanjiru.send(recording(ramp, :step, none, 1))
+    expect otieno.send(recording_all(ramp, first_figures)) == [:width, :slope]
+    expect otieno.send(Server.measurements.history(ramp)).map(it => it.surveyor)
+      == ["otieno", "otieno", "wanjiru"]
+  })
+}
+
+test "of two presses at once that share a figure, one is saved whole and the other not at all" {
+  play(() => {
+    team = ["otieno", "wanjiru"].map(name => surveyor(name))
+    ramp = new_hall(team[0]).ramp
+    presses = [
+      Corrections { width: Correction { now: 90 }, slope: Correction { now: 6 } },
+      Corrections { step: Correction { now: 2 }, slope: Correction { now: 9 } },
+    ]
+    simulate(only: [], () => {
+      are_saved =
+        tasks.map_index(2, i => team[i].post_call(recording_all(ramp, presses[i])).status() == 200)
+      expect are_saved[0] != are_saved[1]
+      expect figures(ramp) == if are_saved[0] { ["90 cm", "-", "6%"] } else { ["-", "2 cm", "9%"] }
+      expect team[0].send(Server.measurements.history(ramp)).size == 2
+    })
+  })
+}
+
+test "a press is saved once, whatever the network does, and even if she leaves the screen" {
+  play(() => {
+    otieno = surveyor("otieno")
+    ramp = new_hall(otieno).ramp
+    tab = otieno.open_tab("/passages/{ramp}")
+    tab.set_network(each(:lost_request(1), :lost_reply(1), :late_request(5s), :repeat(5s)))
+    save_all(tab, ["110", "1", "7.5"])
+    if each(false, true) { tab.click("To measure") }
+    expect becomes_true(45s, () => tab.is_visible("Saved the width, the step and the slope."))
+    wait(45s)
+    expect figures(ramp) == ["110 cm", "1 cm", "7.5%"]
+    expect otieno.send(Server.measurements.history(ramp)).size == 3
+    expect tab.count(css("[role=alert] button")) == 0
+  })
+}
+
+test "a press with no connection saves nothing, and she can press again once it's back" {
+  play(() => {
+    otieno = surveyor("otieno")
+    ramp = new_hall(otieno).ramp
+    tab = otieno.open_tab("/passages/{ramp}")
+    tab.set_network(:offline)
+    save_all(tab, ["110", "1", "7.5"])
+    wait(45s)
+    expect tab.screen().contains("The server can't be reached.")
+    tab.set_network(:ok)
+    wait(45s)
+    expect figures(ramp) == ["-", "-", "-"] and in_boxes(tab) == ["110", "1", "7.5"]
+
+    tab.double_click("Save all")
+    expect history_on(tab).size == 3 and not tab.is_visible("Nothing to save")
+  })
+}
+
+test "a crash or a failing disk leaves all of a press's figures and entries, or none" {
+  play(() => {
+    otieno = surveyor("otieno")
+    ramp = new_hall(otieno).ramp
+    same_call = otieno.with_header("idempotency-key", "first-figures")
+    _ = simulate(() => same_call.post_call(recording_all(ramp, first_figures)))
+    entry_count = otieno.send(Server.measurements.history(ramp)).size
+    expect (figures(ramp).join(" "), entry_count) is ("- - -", 0) | ("110 cm 1 cm 7.5%", 3)
+
+    expect same_call.send(recording_all(ramp, first_figures)) == [:width, :step, :slope]
+    expect otieno.send(Server.measurements.history(ramp)).size == 3
   })
 }
