@@ -76,6 +76,23 @@ test "a flag sits by its passage's marker, and it and the key fit a small phone"
   })
 }
 
+test "Save all is below the boxes on a small phone, and brings a refused box and its reason into sight" {
+  play(() => {
+    otieno = surveyor("otieno")
+    tab = otieno.open_tab("/passages/{new_hall(otieno).ramp}")
+    tab.resize(320, 600)
+    (card, button) = (tab.bounding_box(css("#card-slope")), tab.bounding_box("Save all"))
+    expect button.y >= card.y + card.height and button.x + button.width <= 320.0
+
+    tab.type("Clear width in cm", "950")
+    tab.click("Save all")
+    (box, reason) =
+      (tab.bounding_box(css("#card-width .input")), tab.bounding_box(css(".field-error")))
+    expect box.y >= 60.0 and reason.y >= box.y + box.height and reason.y + reason.height <= 500.0
+    expect not tab.overflows_horizontally(css("html"))
+  })
+}
+
 type Shape = wide | deep
 
 // Twenty rooms, each joined to the gate or else to the room before it.

@@ -80,7 +80,8 @@ view MeasureForm(passage: Passage, measure: Measure, all: saving_all) {
   >
     <div class="entry">
       <div>
-        <div class="input">
+        // Stet puts a reason after the label, which keeps it outside the box.
+        <label class="input">
           <input
             id="box-{measure.name}"
             aria-label="{measure.label} in {measure.unit}"
@@ -91,7 +92,7 @@ view MeasureForm(passage: Passage, measure: Measure, all: saving_all) {
             on.input={@typed = @draft.text()}
           />
           <span>{measure.unit}</span>
-        </div>
+        </label>
       </div>
       <button>"Save {measure.noun}"</button>
     </div>

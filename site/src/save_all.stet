@@ -40,7 +40,8 @@ pub helper saving_all(passage: Passage) {
 
     (@offers, @stage) = (Map(), :asking)
     for element in @forms.values() { await element.request_submit() }
-    if Measure.all.first_where(it => passage.kind.needs(it) and not @offers.has(it)) is some(stopped) {
+    if Measure.all.first_where(it => passage.kind.needs(it) and not @offers.has(it))
+        is some(stopped) {
       @stage = :idle
       return point_out(stopped)
     }
