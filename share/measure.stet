@@ -65,6 +65,12 @@ pub fn Corrections.get(self, measure: Measure) -> Correction {
   }
 }
 
+// The claims about "Save all" read her boxes with `get`, just as its code does.
+pub proof fn gets_each_box(boxes: Corrections) {
+  claim (boxes.get(:width), boxes.get(:step), boxes.get(:slope))
+    == (boxes.width, boxes.step, boxes.slope)
+}
+
 expect Measure.width.show(80) == "80 cm"
 expect Measure.step.show(0.5) == "0.5 cm"
 expect Measure.slope.show(8.3) == "8.3%"

@@ -110,7 +110,7 @@ pub spec fn adds_entry(before: State, after: State, passage_id: Str, measure: Me
   }
 }
 
-spec fn is_new_entry(before: State, after: State, key: (Text, Text), measure: Measure) -> Bool {
+pub spec fn is_new_entry(before: State, after: State, key: (Text, Text), measure: Measure) -> Bool {
   before.history.row(key) is none and after.history.row(key)?.measure == measure
 }
 

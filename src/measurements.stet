@@ -4,6 +4,7 @@ import server/backend { Tx, User }
 import ../share/measure { Amount, Correction, Corrections, Measure, Reading, Readings }
 import ./access
 import ./account
+import ./conditions
 import ./roles { Role }
 import ./rows { SavedEntry, SavedPassage }
 import ./state { State }
@@ -58,6 +59,38 @@ export mutation record_all(
   id: Text,
   corrections: Corrections,
 ) -> List<Measure> {
+  // It's accepted just when it's from a surveyor, and each new figure would be accepted by itself.
+  claim succeeds
+    == (old tx.role >= Role.surveyor.rank()
+      and (old db).passages.row(id) is some(before)
+      and every measure: Measure {
+        box = corrections.get(measure)
+        not is_new(before, measure, box) or may_replace(old db, id, measure, box.was, box.now)
+      })
+
+  // It saves all of her new figures or none, and changes nothing else but the history.
+  claim if succeeds {
+    (old db).passages.row(id) is some(before)
+      and db.passages.row(id) is some(after)
+      and result == Measure.all.filter(it => is_new(before, it, corrections.get(it)))
+      and sets_just(before, after, result, corrections, old tx.now)
+      and db.passages.differs_only_at(old db.passages, id)
+      and identical(db, State { ..old db, passages: db.passages, history: db.history })
+  } else {
+    identical(db, old db)
+  }
+
+  // Each gets exactly one entry. That it's true, and in her name, is one of `State.rules`.
+  claim if succeeds { adds_one_entry_each(old db, db, id, result) }
+
+  // A figure or its date is only ever lost to someone who was shown it and changed it.
+  claim every measure: Measure {
+    was = (old db).passages.row(id)?.readings.get(measure)
+    box = corrections.get(measure)
+    db.passages.row(id)?.readings.get(measure) == was
+      or (box.was == was?.amount and box.now != box.was)
+  }
+
   access.check_surveyor(tx.role)
   passage = access.passage(db, id)
 
@@ -68,13 +101,24 @@ export mutation record_all(
     now != was and now != passage.readings.get(measure)?.amount
   })
 
-  for measure in new_measures {
+  for i, measure in new_measures {
+    invariant every done in new_measures[..i] {
+      may_replace(db, id, done, corrections.get(done).was, corrections.get(done).now)
+    }
+
     check_correction(passage, measure, corrections.get(measure)) catch e {
       fail CallError { ..e, field: measure.name }
     }
   }
 
-  for measure in new_measures {
+  for i, measure in new_measures {
+    invariant db.passages.row(id) is some(so_far)
+      and sets_just(passage, so_far, new_measures[..i], corrections, tx.now)
+    invariant db.passages.differs_only_at(old db.passages, id)
+    invariant adds_one_entry_each(old db, db, id, new_measures[..i])
+    invariant conditions.entries_are_true(old db, db, tx.user_id, tx.now)
+    invariant conditions.history_lasts(old db, db)
+
     db.set_measurement(edit tx, id, measure, corrections.get(measure).now)
   }
 
@@ -115,6 +159,41 @@ spec fn sets_only(
   }
 
   after == SavedPassage { ..before, readings }
+}
+
+// She has changed the box, and not to what's already saved.
+spec fn is_new(passage: SavedPassage, measure: Measure, box: Correction) -> Bool {
+  box.now != box.was and box.now != passage.readings.get(measure)?.amount
+}
+
+// Those measures have her figures and that date, and all the rest of the passage is as it was.
+spec fn sets_just(
+  before: SavedPassage,
+  after: SavedPassage,
+  measures: [Measure],
+  corrections: Corrections,
+  taken_at: Moment,
+) -> Bool {
+  after == SavedPassage { ..before, readings: after.readings } and every measure: Measure {
+    after.readings.get(measure)
+      == if measures.has(measure) {
+        corrections.get(measure).now.map(amount => Reading { amount, taken_at })
+      } else {
+        before.readings.get(measure)
+      }
+  }
+}
+
+// The passage gains one entry for each of those measures, and the history gains no others.
+spec fn adds_one_entry_each(before: State, after: State, id: Str, measures: [Measure]) -> Bool {
+  (every measure in measures { conditions.adds_entry(before, after, id, measure) })
+    and every key: (Text, Text) {
+      if before.history.row(key) is none and after.history.row(key) is some(entry) {
+        key.0 == id and measures.has(entry.measure) and every other: (Text, Text) {
+          other == key or not conditions.is_new_entry(before, after, other, entry.measure)
+        }
+      }
+    }
 }
 
 pub data Entry { key id: Text, surveyor: Text, deed: Text, at: Moment }
