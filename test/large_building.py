@@ -41,9 +41,15 @@ def check_ways():
     record(doors[100], "width", "90", "79.9")
     assert call("ways/find", asking)["directions"]["fit"] == "blocked"
 
+    both = {"width": {"was": "79.9", "now": "80"}, "step": {"was": "0", "now": "2"}}
+    assert call("measurements/record_all", {"id": doors[100], "corrections": both}) == ["width", "step"]
+    call("reports/add", {"passage_id": doors[100], "problem": "locked", "note": ""})
+    guide = call("ways/find", asking)
+    assert (guide["directions"]["fit"], guide["reported"]) == ("usable", [doors[100]])
+
     # The page would never send a width in millimetres, but anyone can.
     try:
-        record(doors[100], "width", "79.9", "799")
+        record(doors[100], "width", "80", "799")
         raise SystemExit("a width of 799 cm was saved")
     except urllib.error.HTTPError as refusal:
         assert "Enter a number from 0 to 300." in refusal.read().decode()
