@@ -53,7 +53,8 @@ Measurements:
 - A box's own button, or Enter in it, saves just that box. Saving the same figure again that way renews its date. Saving a blank withdraws it.
 - "Save all" records each new figure and withdraws each emptied one, with one time, in the order width, step, slope. She's told which were saved, counting those withdrawn, or else "Nothing to save".
 - It skips a figure that's the same as the saved one, and a blank that's still blank. They keep their dates, make no entry and aren't checked, so an old step of under 5 cm on stairs doesn't stop her from saving the width.
-- If it refuses a figure, it saves none, all that she typed stays, and the reason is at that box. That includes a figure that both she and a colleague have changed, where she's asked which to keep.
+- If it refuses a figure, it saves none, all that she typed stays, and the reason is at that box. She's told "Nothing was saved", and taken to the first such box.
+- It refuses a figure that both she and a colleague have changed, until she has chosen which to keep.
 - A reader's narrowest door is from 30 to 300 cm, and her highest step from 0 to 45 cm, to catch the wrong unit. Her narrowest door applies to every kind of passage.
 - A blank slope limit is saved as blank. The form, the summary of her limits and any barrier that comes of it say that 8.3% is assumed until she gives her own, which may be higher or lower. The typical figures for crutches or a stick have a slope of 12.5%.
 - A passage that a surveyor has marked as closed is a barrier to everyone until a surveyor reopens it.
