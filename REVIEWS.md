@@ -31,3 +31,33 @@ These are smaller, and I didn't count them as bugs:
 - If she presses "Save all" while a box's own save is on its way, and leaves the screen, the press is dropped. The next screen does say "Nothing was saved. Check the step."
 - A search for "Muranga" doesn't find Murang'a, and nor does "clinic, Murang'a", because of its comma.
 - In a scene, Back after signing out showed her limits for a second or more, and for over a minute offline, if she had since opened another address in that tab. Chromium on the built server didn't, since it doesn't keep the page for Back. I had no other browser to try.
+
+## 2027-01-08, a second review, at 469ed8b
+I looked where the first review didn't, mostly in Chromium on the built server:
+- A reader's screens: odd figures for her limits, choosing a start on a slow or dead connection, paging and searching 81 buildings with odd names, long names on a phone, and a building of 1,000 places.
+- The dialogs for buildings, places, passages, reports and settling, most of them with a colleague's change while they were open. Reopening from an old screen, and sorting and searching the tables.
+- A session that ends with her limits or a report's note on the screen, signing out in another tab, and whether a visitor's open page hears of someone saving limits.
+- Starting on data that an early release (2fe007a) had saved, two admins demoting each other at once, a kill while three surveyors were saving, and a data file cut short.
+
+I found one new bug, on the page. The server gave no wrong verdict and lost no save. The first review's two bugs haven't been fixed. I couldn't try README.md's Dockerfile or out/backup, since this copy of Stet lacks the tool that makes them.
+
+### Bugs
+**3. On a slow connection the start that she chose is dropped, and she's told "Yes" where her way is blocked.**
+- Input: the practice building, a reader with a door of 80 cm and a step of 2 cm, and a request that takes 1 or 2 s. She sets "Starting from" to "Matatu stage gate", and taps Lobby before that has been answered. In a scene, that's `tab.set_network(:late_request(2s), only: "/_calls/ways/find")`, `tab.type("Starting from", "Matatu stage gate")` and `pick(tab, "Lobby")`.
+- Right answer: "The way to Lobby is blocked", which is what the same two steps give on a fast connection. The only passage from that gate is 68 cm wide, with a step of 9 cm. NOTES.md has a way start "at the place that the reader chose".
+- What it did: it said **"Yes, you can get to Lobby"**, for the way from Main gate, with no notice. While it waited, the box went back to "The best entrance for me" and the list kept the old verdicts, and her tap then lost her choice for good. A phone hides that box once there's an answer, so the only sign left is the name of the way's first stop.
+- It does the same if she takes both steps with no connection, and that then comes back.
+- The box also loses presses of an arrow key. With requests of 0.5 s, four presses of Down, a quarter of a second apart, chose Matatu stage gate, where a fast connection chose Lobby.
+
+### For the owner to decide
+README.md or NOTES.md names or allows each of these, and each could hurt someone:
+- **A slope limit can be up to 300%.** A reader who typed 83 for 8.3 had it saved with no question, and a ramp of 40% was then usable for her. Her door and her step have narrower ranges, to catch such slips.
+- **A surveyor can stop a place from being an entrance, and can't undo that.** One changed Main gate to "Yard or car park", with no warning and no history. Every place in the practice building was then "Blocked" for a reader who needs 87 cm and can manage a step of 3 cm, until an admin changed it back.
+- **An admin can match a new member's first report to her.** The admins' list of people is sent with each account's id, which holds the time that it was made, to the millisecond. Each waiting report is sent with its time and its note. So an admin doesn't have to know beforehand who has just joined.
+- **Old figures still give a plain "Yes".** After five years the answer was the same, with the oldest figure's date under it, and none of those passages was on the list to measure.
+
+These are smaller, and I didn't count them as bugs:
+- A long word pushes the answer off a phone's screen. "Physiotherapy/Occupational therapy" made it 369 pixels wide on a screen of 320, and a link in a closure's reason made it 811.
+- The diagram cuts off a long name's end, so every room from "Consultation room 1" up is drawn as "Consultation roo…".
+- "Change my limits" brings her back to the building without her start or her destination.
+- Searching "To settle" for a problem, such as "Obstructed", gives "No results" while such a report is waiting.
