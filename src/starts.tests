@@ -1,11 +1,11 @@
 // A reader chooses her start and her destination faster than the server answers.
 import test_tabs { BrowserTab, css }
-import server/scenarios { becomes_true, wait }
+import server/scenarios { wait }
 import ./buildings { ShownBuilding }
 import ./main { play }
 import ./my_limits { door_and_step, reader }
 import ./practice { practice_building }
-import ./ways { answer, pick, verdicts }
+import ./ways { Guide, answer, pick }
 
 with scenarios, test_tabs
 
@@ -68,5 +68,81 @@ test "of two starts that she chooses before any reply, the later one holds" {
     expect answer(tab)[0] == "Yes, you can get to Lobby"
     expect way_on(tab) == "Forecourt > Side ramp > Lobby"
     expect tab.value(start_box) == place_id(building, "Forecourt")
+  })
+}
+
+// Between them, these give different verdicts and different ways for `door_and_step`.
+table Start | label: Str {
+  best      | "The best entrance for me"
+  side_gate | "Matatu stage gate"
+  forecourt | "Forecourt"
+  landing   | "Upper landing"
+}
+
+table Goal | label: Str {
+  lobby    | "Lobby"
+  counter  | "ID card counter"
+  office   | "Bursary office"
+}
+
+type Move = start_at(Start) | go_to(Goal) | look_at_places
+type Connection = quick | late_request | late_reply | offline
+
+fn connect(tab: BrowserTab, connection: Connection) {
+  match connection {
+    :quick => tab.set_network(:ok)
+    :late_request => delay_next_answer(tab)
+    :late_reply => tab.set_network(:late_reply(1.5s), only: "/_calls/ways/find", optional: true)
+    :offline => tab.set_network(:offline)
+  }
+}
+
+// The verdicts, and the names of the passages on the way.
+fn shown(tab: BrowserTab) -> (List<Text>, List<Text>) {
+  (tab.texts(css(".destinations .badge")), tab.texts(css(".way a")))
+}
+
+fn to_show(guide: Guide) -> (List<Text>, List<Text>) {
+  badges: List<Text> = guide.destinations.map(it => match it.fit else never {
+    :usable => "Usable"
+    :unknown => "Not sure"
+    :blocked => "Blocked"
+  })
+
+  (badges, (guide.directions?.legs else []).map(leg => Text(leg.passage.details.name)))
+}
+
+test "whatever she chooses and her connection does, she's only shown what's true of her last choice" (
+  steps: [(Connection, Move, Bool); 5],
+) {
+  set_time_limit(2m)
+  play(() => {
+    (building, amina) = (practice_building(), reader("amina", door_and_step))
+    tab = amina.open_tab("/buildings/{building.id}")
+    var from: Text? = none, to: Text? = none
+    for (connection, move, pauses) in steps {
+      connect(tab, connection)
+      match move {
+        :start_at(start) => {
+          tab.type(start_box, start.label)
+          from = if start == :best { none } else { place_id(building, start.label) }
+        }
+        :go_to(goal) => {
+          pick(tab, goal.label)
+          to = place_id(building, goal.label)
+        }
+        :look_at_places => for name in ["Places", "Find a way"] { tab.click(name) }
+      }
+
+      if pauses { wait(1s) }
+      (badges, way) = to_show(amina.send(Server.ways.find(building.id, from, to)) else never)
+      expect tab.value(start_box) == (from else "")
+      expect is_only_checking(tab) or shown(tab) == (badges, []) or shown(tab) == (badges, way)
+    }
+
+    tab.set_network(:ok)
+    wait(15s)
+    expect tab.value(start_box) == (from else "") and not tab.screen().contains("Checking")
+    expect shown(tab) == to_show(amina.send(Server.ways.find(building.id, from, to)) else never)
   })
 }
