@@ -5,7 +5,7 @@ import server/backend { Staff, Tx, User }
 import server/store
 import ../share/building { BuildingDetails, Search }
 import ../share/limits { Limits }
-import ../share/plan { Plan }
+import ../share/plan { Plan, starts_of }
 import ./access
 import ./directions
 import ./fit { Fit }
@@ -76,7 +76,7 @@ fn listed(
   proved require plan.places.all_distinct(it => it.id)
   claim result.id == id and result.details == details and sums_up(result, plan, reports, limits)
 
-  entrances = directions.starts_of(plan, none)
+  entrances = starts_of(plan, none)
   prove every place in plan.places { entrances.has(place.id) == (place.details.kind == :entrance) }
   prove plan.places.filter(place => not entrances.has(place.id))
     == plan.places.filter(place => place.details.kind != :entrance)
@@ -99,7 +99,7 @@ spec fn sums_up(shown: ListedBuilding, plan: Plan, reports: Reports, limits: Lim
   own = limits
     else return shown.fits.is_empty() and shown.usable_count == 0 and shown.reported_count == 0
   reported = problems.reported_in(reports, plan)
-  destinations = directions.destinations(plan, own, reported, directions.starts_of(plan, none))
+  destinations = directions.destinations(plan, own, reported, starts_of(plan, none))
   shown.fits == destinations.map(it => it.fit)
     and shown.fits.size == plan.places.count(place => place.details.kind != :entrance)
     and shown.usable_count == destinations.count(it => it.fit == :usable)

@@ -12,21 +12,6 @@ pub data Destination { place: Place, fit: Fit?, is_reported: Bool }
 
 pub data Directions { fit: Fit, is_reported: Bool, legs: List<Leg>, other_barriers: List<Leg> }
 
-// A way starts at the place that she chose, or else at whichever entrance is best.
-pub fn starts_of(plan: Plan, from: Text?) -> List<Text> {
-  claim if from is some(id) and plan.places.any(place => place.id == id) {
-    result == [id]
-  } else {
-    every id: Text {
-      result.has(id)
-        == any place in plan.places { place.id == id and place.details.kind == :entrance }
-    }
-  }
-
-  if from is some(id) and plan.place(id) is not none { return [id] }
-  plan.places.filter(place => place.is_entrance()).map(place => place.id)
-}
-
 pub fn destinations(
   plan: Plan,
   limits: Limits,

@@ -1,6 +1,7 @@
 import tasks
 import ../share/passage { Passage }
 import ../share/place { PlaceDetails }
+import ../share/plan { starts_of }
 import ./my_limits { wheelchair }
 import ./search { Room, door, doors_between }
 

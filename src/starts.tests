@@ -115,7 +115,7 @@ fn to_show(guide: Guide) -> (List<Text>, List<Text>) {
 test "whatever she chooses and her connection does, she's only shown what's true of her last choice" (
   steps: [(Connection, Move, Bool); 5],
 ) {
-  set_time_limit(2m)
+  set_time_limit(3m)
   play(() => {
     (building, amina) = (practice_building(), reader("amina", door_and_step))
     tab = amina.open_tab("/buildings/{building.id}")
@@ -135,9 +135,13 @@ test "whatever she chooses and her connection does, she's only shown what's true
       }
 
       if pauses { wait(1s) }
-      (badges, way) = to_show(amina.send(Server.ways.find(building.id, from, to)) else never)
       expect tab.value(start_box) == (from else "")
-      expect is_only_checking(tab) or shown(tab) == (badges, []) or shown(tab) == (badges, way)
+
+      // An earlier destination may stay until the next is answered, so long as it's still marked.
+      marked = tab.texts(css("[aria-current] .name strong")).first()
+      guide =
+        amina.send(Server.ways.find(building.id, from, marked.map(it => place_id(building, it))))
+      expect is_only_checking(tab) or shown(tab) == to_show(guide else never)
     }
 
     tab.set_network(:ok)

@@ -3,10 +3,10 @@
 import server/backend { User }
 import ../share/limits { Limits }
 import ../share/place { Place }
-import ../share/plan { Plan }
+import ../share/plan { Plan, starts_of }
 import ../share/report { Tally }
 import ./access
-import ./directions { Destination, Directions, destinations, directions_to, starts_of }
+import ./directions { Destination, Directions, destinations, directions_to }
 import ./fit { Fit, is_true_fit, judge, suits }
 import ./problems
 import ./search { Leg, is_real, leads_to }

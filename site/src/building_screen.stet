@@ -54,7 +54,7 @@ view BuildingScreen(
   <tabs.Panel id="parts" class="stack">
     match @tab {
       :way => if @guide is some(guide) {
-        <WayFinder building_id={id} guide={guide} from={from} to={to}/>
+        <WayFinder building_id={id} guide={guide} answered_from={from} answered_to={to}/>
       } else {
         <AskForLimits building_id={id}/>
       }
