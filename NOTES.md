@@ -59,7 +59,7 @@ Measurements:
 - A reader's narrowest door is from 30 to 300 cm, and her highest step from 0 to 45 cm, to catch the wrong unit. Her narrowest door applies to every kind of passage.
 - A blank slope limit is saved as blank. The form, the summary of her limits and any barrier that comes of it say that 8.3% is assumed until she gives her own, which may be higher or lower. The typical figures for crutches or a stick have a slope of 12.5%.
 - A passage that a surveyor has marked as closed is a barrier to everyone until a surveyor reopens it.
-- "Starting from" shows her choice at once. Until the answer for that start comes, she's told that it's being checked, with no verdict, way or diagram, and can still choose a destination or another start. If only her destination changes, the earlier one stays marked, with its way, until the answer comes.
+- "Starting from" is disabled until the page's script has come, and then shows her choice at once. Until the answer for that start comes, she's told that it's being checked, with no verdict, way or diagram, and can still choose a destination or another start. If only her destination changes, the earlier one stays marked, with its way, until the answer comes.
 - If the start that she chose isn't in the building, as when it has been removed, her ways start from the entrances, and she's warned.
 - The way shown is the one with the fewest blocked passages, then the fewest unmeasured, then the fewest reported, then the fewest passages. Distances aren't recorded.
 - If that way has a barrier, she's also shown the barriers that cut off the other ways there.

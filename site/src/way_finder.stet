@@ -22,6 +22,9 @@ pub view WayFinder(building_id: Text, guide: Guide, answered_from: Text?, answer
   live chosen =
     if @is_checking { none } else { guide.destinations.first_where(it => it.place.id == answered_to) }
 
+  // Until the page's script has come, the verdicts and the links couldn't follow a new start.
+  var has_script = false
+
   // A screen reader then reads out the answer, and a phone scrolls to it.
   task show_answer {
     restart on answered_to
@@ -38,6 +41,8 @@ pub view WayFinder(building_id: Text, guide: Guide, answered_from: Text?, answer
         "Starting from"
         <select
           value={guide.plan.place(@from else "")?.id else ""}
+          disabled={not @has_script}
+          on.mount={@has_script = true}
           on.change={router.replace(address(building_id, value, @to else ""))}
         >
           <option value="">"The best entrance for me"</option>
