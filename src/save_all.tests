@@ -16,10 +16,10 @@ import ./ways { verdicts }
 
 with scenarios, test_tabs
 
-const boxes: [Str] = ["Clear width in cm", "Highest step in cm", "Steepest slope in %"]
+pub const boxes: [Str] = ["Clear width in cm", "Highest step in cm", "Steepest slope in %"]
 
 // Types in the boxes from the top, and presses "Save all". None leaves a box alone.
-fn save_all(tab: BrowserTab, texts: [Str?]) {
+pub fn save_all(tab: BrowserTab, texts: [Str?]) {
   for i, text in texts {
     if text is some(typed) { tab.type(boxes[i], typed) }
   }
@@ -27,7 +27,7 @@ fn save_all(tab: BrowserTab, texts: [Str?]) {
   tab.click("Save all")
 }
 
-fn in_boxes(tab: BrowserTab) -> List<Text> { boxes.map(it => tab.value(it)) }
+pub fn in_boxes(tab: BrowserTab) -> List<Text> { boxes.map(it => tab.value(it)) }
 fn history_on(tab: BrowserTab) -> List<Text> { tab.texts(css(".history p")) }
 
 fn recording_all(id: Str, corrections: Corrections) -> ExportCall<List<Measure>> {
