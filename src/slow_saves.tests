@@ -1,10 +1,12 @@
 // Someone goes on typing while a save is on its way.
 import test_tabs { BrowserTab }
 import server/scenarios { wait }
+import ../share/measure { Measure }
 import ./main { play }
 import ./measurements { figures }
 import ./passages { new_hall }
 import ./people { surveyor }
+import ./reports { reporting }
 import ./save_all { boxes, in_boxes, save_all }
 
 with scenarios, test_tabs
@@ -53,5 +55,106 @@ test "a width that's typed during Save width isn't joined to the old one" {
     width = type_over(tab, boxes[0], "9")
     wait(3s)
     expect figures(ramp)[0] == "95 cm" and tab.value(boxes[0]) == width
+  })
+}
+
+// Any two of these, joined, make a figure that's different from both.
+type Figure = Int where 2 <= it <= 19
+type Tenths = Int where 0 <= it <= 25
+type Deed = type_in(Measure, Figure) | save_one(Measure) | save_each | pause(Tenths)
+
+test "each box holds what she typed in it, and what's saved is what it held when she pressed" (
+  deeds: [Deed; 10],
+) {
+  play(() => {
+    (tab, ramp) = at_measured_ramp()
+    var typed = in_boxes(tab), pressed = in_boxes(tab)
+    for deed in deeds {
+      match deed {
+        :type_in(measure, figure) =>
+          typed[Int(measure)] = type_over(tab, boxes[Int(measure)], "{figure}")
+        :save_one(measure) => {
+          press_slowly(tab, "Save {measure.noun}")
+          pressed[Int(measure)] = typed[Int(measure)]
+        }
+        :save_each => {
+          press_slowly(tab, "Save all")
+          pressed = copy typed
+        }
+        :pause(tenths) => wait(100ms * tenths)
+      }
+
+      expect in_boxes(tab) == typed
+    }
+
+    wait(30s)
+    expect in_boxes(tab) == typed and not boxes.any(it => is_locked(tab, it))
+    expect figures(ramp) == ["{pressed[0]} cm", "{pressed[1]} cm", "{pressed[2]}%"]
+  })
+}
+
+fn press_slowly(tab: BrowserTab, button: Str) {
+  wait(600ms)  // Any sooner, and it could be dropped as a double press.
+  tab.set_network(:late_request(2s), optional: true)
+  tab.click(button)
+}
+
+// `clicks` open it from a building's list of passages.
+data Form { clicks: List<Text>, boxes: List<Text>, button: Text = "Save" }
+
+const building_boxes: List<Text> = ["Name", "Town", "Good to know"]
+const place_boxes: List<Text> = ["Name", "Floor (0 is the ground floor)"]
+const passage_boxes: List<Text> = ["Name", "Good to know"]
+
+const other_forms: List<Form> = [
+  Form {
+    clicks: ["My limits"],
+    boxes: ["Narrowest door, in cm", "Highest step, in cm", "Steepest ramp, in % (optional)"],
+    button: "Save my limits",
+  },
+  Form { clicks: ["Buildings", "Add a building"], boxes: building_boxes, button: "Add building" },
+  Form { clicks: ["Edit building"], boxes: building_boxes },
+  Form { clicks: ["Places", "Add a place"], boxes: place_boxes, button: "Add place" },
+  Form { clicks: ["Places", "Edit Lobby"], boxes: place_boxes },
+  Form { clicks: ["Add a passage"], boxes: passage_boxes, button: "Add passage" },
+  Form { clicks: ["Ramp", "Change", "Edit name and note"], boxes: passage_boxes },
+  Form {
+    clicks: ["Ramp", "Change", "Mark as closed"],
+    boxes: ["Why is it closed?"],
+    button: "Close passage",
+  },
+  Form {
+    clicks: ["Stairs", "Report what you found", "Locked"],
+    boxes: ["Note (optional)"],
+    button: "Send report",
+  },
+  Form {
+    clicks: ["To settle", "Settle Ramp, Hall", "Closed"],
+    boxes: ["Why is it closed? Everyone can read this."],
+    button: "Settle 1 report",
+  },
+]
+
+test "no other form joins what's typed during a save that fails to what its box had" {
+  play(() => {
+    otieno = surveyor("otieno")
+    hall = new_hall(otieno)
+    otieno.send(reporting(hall.ramp, :locked))
+    tab = otieno.open_tab("/buildings/{hall.id}?tab=passages")
+    form = each(other_forms)
+    for target in form.clicks { tab.click(target) }
+    for box in form.boxes { tab.type(box, "30") }
+    if form.button == "Add passage" {
+      tab.type("Kind of passage", "Lift")
+      tab.type("From", "Gate")
+      tab.type("To", "Lobby")
+    }
+
+    tab.set_network(:offline)
+    tab.click(form.button)
+    typed = form.boxes.map(box => type_over(tab, box, "4"))
+    wait(45s)
+    expect form.boxes.map(box => tab.value(box)) == typed
+    expect not form.boxes.any(box => is_locked(tab, box))
   })
 }
