@@ -32,6 +32,7 @@ Reports:
 Measurements:
 - Only surveyors and admins change the guide.
 - Correcting one measurement never changes another. So "Save all" leaves a figure alone unless she changed its box, even if a colleague has changed that figure since.
+- A figure that's saved in a surveyor's name is one that she typed or confirmed, never a mix of two.
 - Nobody replaces a colleague's figure without having been shown it.
 - Every change to a measurement is recorded in its surveyor's name, with its true time and figures, and that record lasts as long as its passage.
 - One press of "Save all" saves all of her new figures or none of them, even if her connection drops.
@@ -52,6 +53,7 @@ Measurements:
 - A step of under 5 cm is refused for stairs. The surveyor is told to enter centimetres, and that a lower sill belongs on a door or a path.
 - Such a step that's already saved stays on show with its history, marked as needing to be measured again. It counts as a missing measurement, but still blocks a reader whose limit it's over.
 - A box's own button, or Enter in it, saves just that box. Saving the same figure again that way renews its date. Saving a blank withdraws it.
+- A box is locked, and looks it, from the press that saves it until that save has ended. "Save all" locks all of the passage's boxes, and the forms for limits, buildings, places, passages and reports lock theirs. A box gets the focus back unless she has typed or tapped meanwhile.
 - "Save all" records each new figure and withdraws each emptied one, with one time, in the order width, step, slope. She's told which were saved, counting those withdrawn, or else "Nothing to save".
 - It skips a figure that's the same as the saved one, and a blank that's still blank. They keep their dates, make no entry and aren't checked, so an old step of under 5 cm on stairs doesn't stop her from saving the width.
 - If it refuses a figure, it saves none, all that she typed stays, and the reason is at that box. She's told "Nothing was saved", and taken to the first such box.

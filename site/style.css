@@ -18,6 +18,12 @@ dialog, h1, .back { overflow-wrap: anywhere }
 .sign-in-again::backdrop { background: var(--background) }
 fieldset[name=code] { display: contents }
 
+/* A box is locked while its form is being saved. */
+:is(input, textarea):disabled, .input:has(:disabled) { border-style: dashed; background: var(--muted); cursor: not-allowed }
+
+/* Some browsers ignore a tap on one, which would leave her typing in the box that she was in. */
+:is(input, textarea):disabled { pointer-events: none }
+
 /* The links at the end of the top bar. */
 .accounts { display: flex; flex: none; gap: 0.15rem; margin-inline-start: auto }
 .accounts a {

@@ -1,10 +1,10 @@
 // Someone goes on typing while a save is on its way.
-import test_tabs { BrowserTab }
+import test_tabs { BrowserTab, css }
 import server/scenarios { wait }
-import ../share/measure { Measure }
+import ../share/measure { Measure, digits }
 import ./main { play }
 import ./measurements { figures }
-import ./passages { new_hall }
+import ./passages { current, new_hall }
 import ./people { surveyor }
 import ./reports { reporting }
 import ./save_all { boxes, in_boxes, save_all }
@@ -19,17 +19,16 @@ pub fn at_measured_ramp() -> (BrowserTab, Text) {
   (otieno.open_tab("/passages/{hall.ramp}"), hall.ramp)
 }
 
-fn is_locked(tab: BrowserTab, box: Str) -> Bool { tab.attribute(box, "readonly") is not none }
-
-// Returns what the box should hold from now on. She presses the keys even if it's locked.
+// Returns what the box should hold from now on. She presses the keys even if it's locked, and they
+// go wherever the focus is.
 fn type_over(tab: BrowserTab, box: Str, text: Str) -> Text {
-  if not is_locked(tab, box) {
+  if not tab.is_disabled(box) {
     tab.type(box, text)
     return text
   }
 
   held = tab.value(box)
-  for key in text.chars { tab.press_in(box, "{key}") }
+  for key in text.chars { tab.press("{key}") }
   held
 }
 
@@ -68,28 +67,54 @@ test "each box holds what she typed in it, and what's saved is what it held when
 ) {
   play(() => {
     (tab, ramp) = at_measured_ramp()
-    var typed = in_boxes(tab), pressed = in_boxes(tab)
+    var typed = in_boxes(tab), was_warned = false
+    var pressed = typed.map(first => List.filled(1, first))  // What each box held at each press.
     for deed in deeds {
       match deed {
-        :type_in(measure, figure) =>
+        :type_in(measure, figure) => {
+          // Her tap takes the focus out of any other box, even if this one is locked.
+          if boxes.any(it => tab.is_focused(it)) { tab.click(css("#card-{measure.name} h2")) }
           typed[Int(measure)] = type_over(tab, boxes[Int(measure)], "{figure}")
+        }
         :save_one(measure) => {
           press_slowly(tab, "Save {measure.noun}")
-          pressed[Int(measure)] = typed[Int(measure)]
+          pressed[Int(measure)].push(typed[Int(measure)])
         }
         :save_each => {
           press_slowly(tab, "Save all")
-          pressed = copy typed
+          for i, text in typed { pressed[i].push(text) }
         }
         :pause(tenths) => wait(100ms * tenths)
       }
 
       expect in_boxes(tab) == typed
+      was_warned = was_warned or tab.screen().contains(missed_keys)
     }
 
     wait(30s)
-    expect in_boxes(tab) == typed and not boxes.any(it => is_locked(tab, it))
-    expect figures(ramp) == ["{pressed[0]} cm", "{pressed[1]} cm", "{pressed[2]}%"]
+    expect in_boxes(tab) == typed and not boxes.any(it => tab.is_disabled(it))
+    was_warned = was_warned or tab.screen().contains(missed_keys)
+    for i, measure in Measure.all {
+      saved = digits(current(ramp).readings.get(measure)?.amount else never)
+      expect pressed[i].last() == saved or (was_warned and pressed[i].has(saved))
+    }
+  })
+}
+
+const missed_keys = "The form was busy, so it didn't take what you typed"
+
+test "keys that land on a busy box's button are quoted, and stop her next press once" {
+  play(() => {
+    (tab, ramp) = at_measured_ramp()
+    tab.type(boxes[2], "2")
+    press_slowly(tab, "Save step")
+    tab.press("9")
+    wait(3s)
+    expect tab.screen().contains(missed_keys)
+    tab.click("Save all")
+    expect tab.is_visible("Nothing was saved. Check the step.")
+    tab.click("Save all")
+    expect figures(ramp) == ["110 cm", "1 cm", "2%"]
   })
 }
 
@@ -155,6 +180,24 @@ test "no other form joins what's typed during a save that fails to what its box 
     typed = form.boxes.map(box => type_over(tab, box, "4"))
     wait(45s)
     expect form.boxes.map(box => tab.value(box)) == typed
-    expect not form.boxes.any(box => is_locked(tab, box))
+    expect not form.boxes.any(box => tab.is_disabled(box))
+  })
+}
+
+test "a box gets the focus back after its save, unless she's partway through another figure" {
+  play(() => {
+    (tab, _) = at_measured_ramp()
+    tab.set_network(:late_request(2s))
+    tab.press_in(boxes[1], "enter")
+    keys: Str = each("", "2.5")
+    wait(1.5s)
+    for key in keys.chars {
+      tab.press("{key}")
+      wait(700ms)
+    }
+
+    wait(1s)
+    expect tab.value(boxes[1]) == "1" and tab.is_enabled(boxes[1])
+    expect tab.is_focused(boxes[1]) == keys.is_empty()
   })
 }

@@ -6,7 +6,8 @@ import router
 import widgets/dialog
 import ../../share/building { BuildingDetails, BuildingKind }
 import ../../src/buildings { Contents, ShownBuilding }
-import ./layout { Field, FormButtons, FormDialog }
+import ./layout { FormButtons, FormDialog }
+import ./locking { LockingField }
 
 pub view NewBuildingDialog(on.close) {
   var draft = Draft<BuildingDetails>.blank()
@@ -45,8 +46,11 @@ pub view EditBuildingDialog(building: ShownBuilding, on.close) {
 }
 
 view BuildingFields(edit details: Draft<BuildingDetails>) {
-  <Field label="Name" value={edit @details.name} required autofocus/>
-  <Field label="Town" value={edit @details.town} required/>
+  live is_saving =
+    not (Server.buildings.add.pending.is_empty() and Server.buildings.update.pending.is_empty())
+
+  <LockingField label="Name" value={edit @details.name} is_saving={@is_saving} required autofocus/>
+  <LockingField label="Town" value={edit @details.town} is_saving={@is_saving} required/>
   <label>
     "Kind of building"
     <select value={edit @details.kind}>
@@ -57,6 +61,7 @@ view BuildingFields(edit details: Draft<BuildingDetails>) {
     "Good to know"
     <textarea
       value={edit @details.note}
+      disabled={@is_saving}
       placeholder="The street, the nearest matatu stage, opening hours"
     ></textarea>
   </label>

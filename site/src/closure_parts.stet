@@ -3,7 +3,8 @@ import calls
 import locale
 import ../../share/passage { Closure }
 import ../../src/closures
-import ./layout { Field, FormButtons, FormDialog }
+import ./layout { FormButtons, FormDialog }
+import ./locking { LockingField }
 
 pub view CloseDialog(passage_id: Text, on.close) {
   <FormDialog title="Close this passage" on.close={on.close()}>
@@ -14,7 +15,14 @@ pub view CloseDialog(passage_id: Text, on.close) {
       }
     >
       <p class="muted">"Nobody is sent this way until it's reopened. Its measurements are kept."</p>
-      <Field label="Why is it closed?" name="reason" placeholder="Out of order" required autofocus/>
+      <LockingField
+        label="Why is it closed?"
+        name="reason"
+        placeholder="Out of order"
+        is_saving={not Server.closures.close.pending.is_empty()}
+        required
+        autofocus
+      />
       <FormButtons submit="Close passage" on.cancel={on.close()}/>
     </form>
   </FormDialog>

@@ -8,6 +8,7 @@ import ../../share/limits { Limits, assumed_slope }
 import ../../share/measure { Measure }
 import ../../src/my_limits
 import ./layout { Shell }
+import ./locking { LockingInput }
 import ./symbols
 
 // Figures to start from, for a reader who has never measured her own.
@@ -111,7 +112,13 @@ view LimitField(measure: Measure, label: Str, hint: Str, ...input) {
     <div>
       <label>
         {label}
-        <input inputmode="decimal" autocomplete="off" aria-describedby="hint-{measure.name}" .../>
+        <LockingInput
+          inputmode="decimal"
+          autocomplete="off"
+          aria-describedby="hint-{measure.name}"
+          is_saving={not Server.my_limits.save.pending.is_empty()}
+          ...
+        />
       </label>
       <small class="muted" id="hint-{measure.name}">{hint}</small>
     </div>

@@ -7,6 +7,7 @@ import widgets/toasts
 import ../../share/measure { Measure, digits }
 import ../../share/passage { Passage, PassageKind, lowest_stair }
 import ../../src/measurements
+import ./locking { LockingInput }
 import ./save_all { saving_all }
 import ./symbols
 
@@ -48,6 +49,9 @@ view MeasureForm(passage: Passage, measure: Measure, all: saving_all) {
   var typed = ""
   var fresh_starts = 0
 
+  live is_saving =
+    all.is_running or Server.measurements.record.pending.any(it => it.args.measure == measure)
+
   // A draft shows 110 as "110.0". Rewriting that any later would count as her edit, and the box
   // would stop following the saved figure. So the form starts afresh whenever the ".0" is put back,
   // as it is by a save or by "Use theirs".
@@ -82,15 +86,17 @@ view MeasureForm(passage: Passage, measure: Measure, all: saving_all) {
       <div>
         // Stet puts a reason after the label, which keeps it outside the box.
         <label class="input">
-          <input
+          <LockingInput
             id="box-{measure.name}"
             aria-label="{measure.label} in {measure.unit}"
             aria-describedby="help-{measure.name}"
             inputmode="decimal"
             autocomplete="off"
+            is_saving={@is_saving}
             value={edit @draft}
             on.input={@typed = @draft.text()}
           />
+          <Icon name={icons.lock}/>
           <span>{measure.unit}</span>
         </label>
       </div>

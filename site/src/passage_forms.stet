@@ -4,17 +4,28 @@ import router
 import ../../share/passage { Passage, PassageKind }
 import ../../share/place { Place }
 import ../../src/passages
-import ./layout { Field, FormButtons, FormDialog }
+import ./layout { FormButtons, FormDialog }
+import ./locking { LockingField }
 
 pub view NewPassageDialog(places: List<Place>, on.close) {
+  live is_saving = not Server.passages.add.pending.is_empty()
+
   <FormDialog title="New passage" on.close={on.close()}>
     <form
       on.submit={
+        // allow(unchecked-edit): Every field starts blank.
         id = await Server.passages.add(form)
         router.push("/passages/{id}")
       }
     >
-      <Field label="Name" name="name" placeholder="Front door" required autofocus/>
+      <LockingField
+        label="Name"
+        name="name"
+        placeholder="Front door"
+        is_saving={@is_saving}
+        required
+        autofocus
+      />
       <label>
         "Kind of passage"
         <select name="kind" required>
@@ -25,7 +36,12 @@ pub view NewPassageDialog(places: List<Place>, on.close) {
       <PlaceSelect label="From" name="from" places={places}/>
       <PlaceSelect label="To" name="to" places={places}/>
       <label>
-        "Good to know" <textarea name="note" placeholder="Heavy, and opens outwards"></textarea>
+        "Good to know"
+        <textarea
+          name="note"
+          placeholder="Heavy, and opens outwards"
+          disabled={@is_saving}
+        ></textarea>
       </label>
       <FormButtons submit="Add passage" on.cancel={on.close()}/>
     </form>
@@ -46,6 +62,7 @@ view PlaceSelect(label: Str, places: List<Place>, ...select) {
 
 pub view EditPassageDialog(passage: Passage, on.close) {
   var draft = Draft.of(passage.details)
+  live is_saving = not Server.passages.update.pending.is_empty()
 
   <FormDialog title="About this passage" on.close={on.close()}>
     <form
@@ -56,8 +73,16 @@ pub view EditPassageDialog(passage: Passage, on.close) {
         on.close()
       }
     >
-      <Field label="Name" value={edit @draft.name} required autofocus/>
-      <label>"Good to know" <textarea value={edit @draft.note}></textarea></label>
+      <LockingField
+        label="Name"
+        value={edit @draft.name}
+        is_saving={@is_saving}
+        required
+        autofocus
+      />
+      <label>
+        "Good to know" <textarea value={edit @draft.note} disabled={@is_saving}></textarea>
+      </label>
       <p class="muted">
         "To change its kind or its ends, remove it and add the right passage. If a colleague has measured it, or a report is waiting, only an admin can remove it."
       </p>

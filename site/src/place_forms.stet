@@ -3,7 +3,8 @@ import editing { Draft }
 import ../../share/place { Place, PlaceDetails, PlaceKind }
 import ../../src/buildings { ShownBuilding }
 import ../../src/places
-import ./layout { Field, FormButtons, FormDialog }
+import ./layout { FormButtons, FormDialog }
+import ./locking { LockingField }
 
 pub view NewPlaceDialog(building: ShownBuilding, on.close) {
   // A survey starts from the street.
@@ -45,7 +46,10 @@ pub view EditPlaceDialog(place: Place, on.close) {
 }
 
 view PlaceFields(edit details: Draft<PlaceDetails>) {
-  <Field label="Name" value={edit @details.name} required autofocus/>
+  live is_saving =
+    not (Server.places.add.pending.is_empty() and Server.places.update.pending.is_empty())
+
+  <LockingField label="Name" value={edit @details.name} is_saving={@is_saving} required autofocus/>
   <label>
     "Kind of place"
     <select value={edit @details.kind}>
@@ -57,5 +61,11 @@ view PlaceFields(edit details: Draft<PlaceDetails>) {
       "Readers are taken to be able to get this far. If the gate itself could stop someone, make this the pavement outside it, and add the gate as a passage."
     </p>
   }
-  <Field label="Floor (0 is the ground floor)" type="number" value={edit @details.floor} required/>
+  <LockingField
+    label="Floor (0 is the ground floor)"
+    type="number"
+    value={edit @details.floor}
+    is_saving={@is_saving}
+    required
+  />
 }

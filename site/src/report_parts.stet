@@ -28,7 +28,12 @@ pub view ReportDialog(passage: Passage, on.close) {
       </fieldset>
       <div>
         <label>
-          "Note (optional)" <textarea name="note" aria-describedby="note-hint"></textarea>
+          "Note (optional)"
+          <textarea
+            name="note"
+            aria-describedby="note-hint"
+            disabled={not Server.reports.add.pending.is_empty()}
+          ></textarea>
         </label>
         <small class="muted" id="note-hint">
           "Up to {longest_note} characters. Only surveyors and admins read the note, and nobody is shown your name."

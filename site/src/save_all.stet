@@ -10,18 +10,19 @@ import ../../share/passage { Passage }
 import ../../src/measurements
 import ./wording
 
-type Stage = idle | asking | sending | saved | refused(CallError)
+type Stage = idle | waiting | asking | sending | saved | refused(CallError)
 
 pub helper saving_all(passage: Passage) {
   var forms = Map<Measure, HTMLFormElement>()
   var offers = Map<Measure, Correction>()
   var stage = Stage.idle
   pub live is_asking = @stage is :asking
+  pub live is_running = @stage is :waiting | :asking | :sending
 
   pub fn add_form(measure: Measure, element: HTMLFormElement) { @forms[measure] = element }
 
   // Returns whether the figures were saved, and fails if this one is refused. Its form stays busy
-  // until that's known, so that nothing is typed over a figure that's on its way.
+  // until that's known.
   pub fn offer(measure: Measure, change: Edit<Amount?>) -> Bool {
     typed = form_state.for_later(change)
 
@@ -36,6 +37,7 @@ pub helper saving_all(passage: Passage) {
 
   pub fn save() {
     // A form that's still saving its own figure would ignore being submitted.
+    @stage = :waiting
     await until Server.measurements.record.pending.is_empty()
 
     (@offers, @stage) = (Map(), :asking)

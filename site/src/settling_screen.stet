@@ -6,7 +6,8 @@ import extra/data_table { DataTable, column }
 import widgets/toasts
 import ../../share/report { Outcome }
 import ../../src/settling { Shown, WaitingPassage, WaitingReport }
-import ./layout { Field, FormButtons, FormDialog, Shell }
+import ./layout { FormButtons, FormDialog, Shell }
+import ./locking { LockingField }
 
 data Row { id: Text, name: Text, building: Text, town: Text }
 
@@ -113,7 +114,12 @@ view SettleDialog(passage: WaitingPassage, on.close) {
         }
       </fieldset>
       if @is_closing {
-        <Field label="Why is it closed? Everyone can read this." name="reason" required/>
+        <LockingField
+          label="Why is it closed? Everyone can read this."
+          name="reason"
+          is_saving={not Server.settling.settle.pending.is_empty()}
+          required
+        />
       }
       <FormButtons
         submit="Settle {passage.reports.size.with_noun("report", "reports")}"

@@ -19,8 +19,11 @@ pub view WayFinder(building_id: Text, guide: Guide, answered_from: Text?, answer
   live is_checking = @from != answered_from
   live marked = if @is_checking { @to } else { answered_to }
   live destinations = if @is_checking { unchecked(guide, @from) } else { guide.destinations }
-  live chosen =
-    if @is_checking { none } else { guide.destinations.first_where(it => it.place.id == answered_to) }
+  live chosen = if @is_checking {
+    none
+  } else {
+    guide.destinations.first_where(it => it.place.id == answered_to)
+  }
 
   // Until the page's script has come, the verdicts and the links couldn't follow a new start.
   var has_script = false
