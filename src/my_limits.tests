@@ -2,6 +2,11 @@ import test_tabs { css }
 import server/scenarios { TestClient, anonymous, kill, start }
 import ./account { joined }
 import ./main { play }
+import ./measurements { recording }
+import ./old_data { save_slope_limit }
+import ./people { surveyor }
+import ./practice { passage_id, practice_building }
+import ./ways { answer, pick }
 
 with scenarios
 
@@ -81,5 +86,55 @@ test "each reader keeps her own limits through a restart, and an old tab can't r
     expect amina.send(Server.my_limits.get()) == wheelchair
     expect baraka.send(Server.my_limits.get()) == crutches
     expect anonymous().send(Server.my_limits.get()) fails e and e.kind is :signed_out
+  })
+}
+
+const slope_box = "Steepest ramp, in % (optional)"
+
+test "a slope limit of over 30% is refused, and one of 30% holds to the tenth" with test_tabs {
+  play(() => {
+    (building, otieno) = (practice_building(), surveyor("otieno"))
+    amina = reader("amina", wheelchair)
+    tab = amina.open_tab("/limits?building={building.id}")
+    for slope in ["83", "30.1", "-1", "830", "83.25", "steep"] {
+      tab.type(slope_box, slope)
+      tab.click("Save my limits")
+      expect tab.texts(css(".field-error")) == ["Enter a slope from 0 to 30%."]
+      expect amina.send(Server.my_limits.get()) == wheelchair
+    }
+
+    ramp = passage_id(building, "Side ramp")
+    _ = otieno.send(recording(ramp, :slope, 7.5, 30))
+    tab.type(slope_box, "30")
+    tab.click("Save my limits")
+    pick(tab, "Lobby")
+    expect answer(tab)[0] == "Yes, you can get to Lobby"
+    _ = otieno.send(recording(ramp, :slope, 30, 30.1))
+    tab.reload()
+    expect answer(tab)[0] == "The way to Lobby is blocked"
+    expect otieno.send(recording(ramp, :slope, 30.1, 300)) == 300
+  })
+}
+
+test "a slope limit of 83% from an earlier release counts as blank, and she can replace it"
+    with test_tabs {
+  play(() => {
+    (building, amina) = (practice_building(), joined("amina"))
+    _ = surveyor("otieno").send(recording(passage_id(building, "Side ramp"), :slope, 7.5, 40))
+    save_slope_limit(amina, 83)
+    tab = amina.open_tab("/")
+    expect tab.is_visible("You can get to 1 of 7 places")
+    tab.click("Practice Service Centre")
+    pick(tab, "Lobby")
+    expect answer(tab)[0] == "The way to Lobby is blocked"
+    expect tab.is_visible("Its slope is 40%. A limit of 8.3% is assumed until you give your own.")
+    expect tab.has_text(css(".own-limits"), "ramps up to 8.3% (assumed until you give your own).")
+
+    tab.click("Change my limits")
+    expect ["Narrowest door, in cm", "Highest step, in cm", slope_box].map(it => tab.value(it))
+      == ["80.0", "2.0", ""]
+    tab.type(slope_box, "10")
+    tab.click("Save my limits")
+    expect amina.send(Server.my_limits.get()) == Limits { ..door_and_step, steepest_ramp: 10 }
   })
 }
