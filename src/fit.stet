@@ -68,6 +68,9 @@ pub fn judge(passage: Passage, limits: Limits) -> Fit {
     limits.steepest_ramp is some(own) and own >= slope.amount
   }
 
+  // Whatever she typed, she's never sent up more than 30%.
+  claim if result == :usable and passage.readings.slope is some(slope) { slope.amount <= 30 }
+
   // Whatever was typed for them, stairs are never offered to someone who can only manage a sill.
   claim if result == :usable and passage.kind == :stairs { limits.highest_step >= 5 }
 

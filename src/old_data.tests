@@ -53,5 +53,7 @@ fn save_step(caller: SignedIn<Text>, id: Text) {
 fn save_limits(caller: SignedIn<Text>, tenths: Int) {
   slope = Amount.of(Tenths.units(tenths)) else never
   limits = Limits { narrowest_door: 80, highest_step: 2, steepest_ramp: slope }
-  database.change(caller, (db, tx) => db.limits.put(tx.user_id, Private(tx.user_id, SavedLimits { limits })))
+  database.change(caller, (db, tx) => db.limits.put(tx.user_id, Private(tx.user_id, SavedLimits {
+    limits,
+  })))
 }

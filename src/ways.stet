@@ -42,6 +42,13 @@ export query find(user: User?, db: State, id: Text, from: Text?, to: Text?) -> G
       or (to is some(goal) and is_usable_as_saved(found.legs, db, id, guide.limits, from, goal))
   }
 
+  // Whatever limits were saved for her, by this release or an earlier one.
+  claim if succeeds and result?.directions is some(found) and found.fit == :usable {
+    every leg in found.legs {
+      if leg.passage.readings.slope is some(slope) { slope.amount <= 30 }
+    }
+  }
+
   // She's never given a plain "Yes" for a way that someone has warned of.
   claim if succeeds and result?.directions is some(found) {
     found.is_reported == any leg in found.legs { problems.is_reported(db.reports, leg.passage.id) }
