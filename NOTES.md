@@ -15,6 +15,7 @@ Who may see and do what:
 Ways:
 - A way is called usable only if every passage on it is open, has been measured, and meets all of the reader's limits.
 - No way is called usable if it has a ramp steeper than her limit, which is 8.3% if she gave none, or stairs whose step is recorded as under 5 cm.
+- No way is called usable if it has a ramp steeper than 30%.
 - A missing measurement never counts as a good one.
 - A way starts at an entrance or at the place that the reader chose, ends at the destination, and has no gaps.
 - Every verdict and way that a reader is shown is for the start that she last chose, whatever her connection does.
@@ -59,6 +60,7 @@ Measurements:
 - If it refuses a figure, it saves none, all that she typed stays, and the reason is at that box. She's told "Nothing was saved", and taken to the first such box.
 - It refuses a figure that both she and a colleague have changed, until she has chosen which to keep.
 - A reader's narrowest door is from 30 to 300 cm, and her highest step from 0 to 45 cm, to catch the wrong unit. Her narrowest door applies to every kind of passage.
+- Her slope limit is blank, or from 0 to 30%. Anything else saves nothing, and the box says "Enter a slope from 0 to 30%.", or asks for one decimal place if that's all that's wrong. A limit of over 30% that's already saved counts everywhere as blank, and her other limits stay.
 - A blank slope limit is saved as blank. The form, the summary of her limits and any barrier that comes of it say that 8.3% is assumed until she gives her own, which may be higher or lower. The typical figures for crutches or a stick have a slope of 12.5%.
 - A passage that a surveyor has marked as closed is a barrier to everyone until a surveyor reopens it.
 - "Starting from" is disabled until the page's script has come, and then shows her choice at once. Until the answer for that start comes, she's told that it's being checked, with no verdict, way or diagram, and can still choose a destination or another start. If only her destination changes, the earlier one stays marked, with its way, until the answer comes.

@@ -3,12 +3,14 @@ import calls
 import server/backend { User }
 import server/private_rows { Private }
 import ../share/limits { Limits }
+import ../share/measure { Amount }
 import ../share/passage { Passage }
 import ../share/place { Place }
 import ../share/plan { Plan }
 import ./roles { Role }
 import ./rows {
-  Reports, SavedBuilding, SavedEntry, SavedLimits, SavedPassage, SavedPlace, SavedReport,
+  GivenLimits, Reports, SavedBuilding, SavedEntry, SavedLimits, SavedPassage, SavedPlace,
+  SavedReport,
 }
 import ./state { State }
 
@@ -128,11 +130,26 @@ pub fn own_limits(db: State, user: User) -> Limits? {
   claim every limits: Limits { (result == limits) == has_saved(db, user.id, limits) }
 
   stored = try db.limits.get(user.id)
-  stored.read(private_rows.read_as(user.id))?.limits
+  stored.read(private_rows.read_as(user.id))?.in_force()
 }
 
+// A slope of over 30%, which an earlier release saved, counts as blank.
 pub spec fn has_saved(db: State, reader_id: Str, limits: Limits) -> Bool {
-  db.limits.row(reader_id) == Private(reader_id, SavedLimits { limits })
+  has_row(db, reader_id, limits, limits.steepest_ramp)
+    or (limits.steepest_ramp is none
+      and any slope: Amount { slope > 30 and has_row(db, reader_id, limits, slope) })
+}
+
+// Her row has just these limits, but with that slope.
+pub spec fn has_row(db: State, reader_id: Str, limits: Limits, slope: Amount?) -> Bool {
+  db.limits.row(reader_id) == Private(reader_id, SavedLimits {
+    limits: GivenLimits {
+      narrowest_door: limits.narrowest_door,
+      highest_step: limits.highest_step,
+      steepest_ramp: slope,
+      avoids_stairs: limits.avoids_stairs,
+    },
+  })
 }
 
 pub fn own_report_keys(db: State, user_id: Text) -> List<(Text, Text)> {

@@ -11,7 +11,7 @@ export query get(user: User, db: State) -> Limits? { access.own_limits(db, user)
 
 export mutation save(user: User, edit db: State, edit tx: Tx, change: Edit<Limits?>) -> Limits? {
   claim if succeeds {
-    result is some(saved) and access.has_saved(db, tx.user_id, saved)
+    result is some(saved) and access.has_row(db, tx.user_id, saved, saved.steepest_ramp)
   }
 
   claim if succeeds { change.over(access.own_limits(old db, user)) == result }
@@ -20,7 +20,7 @@ export mutation save(user: User, edit db: State, edit tx: Tx, change: Edit<Limit
   limits = change.over(access.own_limits(db, user))
     else fail calls.invalid("Enter your narrowest door and your highest step.")
 
-  db.limits.put(tx.user_id, Private(tx.user_id, SavedLimits { limits }))
+  db.limits.put(tx.user_id, Private(tx.user_id, SavedLimits.of(limits)))
   limits
 }
 

@@ -5,10 +5,9 @@ import server/private_rows { Private }
 import server/saved_state
 import server/scenarios { TestClient, kill, start }
 import server/verbs { Verbs }
-import ../share/limits { Limits }
 import ../share/measure { Amount, Tenths }
 import ./routes
-import ./rows { SavedLimits }
+import ./rows { GivenLimits, SavedLimits }
 import ./state { database }
 
 pub fn save_step_in_metres(by: TestClient, stairs_id: Str) {
@@ -52,7 +51,7 @@ fn save_step(caller: SignedIn<Text>, id: Text) {
 
 fn save_limits(caller: SignedIn<Text>, tenths: Int) {
   slope = Amount.of(Tenths.units(tenths)) else never
-  limits = Limits { narrowest_door: 80, highest_step: 2, steepest_ramp: slope }
+  limits = GivenLimits { narrowest_door: 80, highest_step: 2, steepest_ramp: slope }
   database.change(caller, (db, tx) => db.limits.put(tx.user_id, Private(tx.user_id, SavedLimits {
     limits,
   })))

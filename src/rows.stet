@@ -3,13 +3,33 @@
 import unicode
 import server/store
 import ../share/building { BuildingDetails }
-import ../share/limits { Limits }
+import ../share/limits { DoorLimit, Limits, SlopeLimit, StepLimit }
 import ../share/measure { Amount, Measure, Readings }
 import ../share/passage { Closure, Passage, PassageDetails, PassageKind }
 import ../share/place { Place, PlaceDetails }
 import ../share/report { Problem, ReportNote, Settlement }
 
-pub data SavedLimits { limits: Limits }
+pub data SavedLimits { limits: GivenLimits }
+
+// Earlier releases took a slope of up to 300%.
+pub data GivenLimits {
+  narrowest_door: DoorLimit,
+  highest_step: StepLimit,
+  steepest_ramp: Amount? = none,
+  avoids_stairs: Bool = false,
+}
+
+pub fn SavedLimits.of(limits: Limits) -> SavedLimits {
+  Limits { narrowest_door, highest_step, steepest_ramp, avoids_stairs } = limits
+  SavedLimits { limits: GivenLimits { narrowest_door, highest_step, steepest_ramp, avoids_stairs } }
+}
+
+// A slope that would now be refused counts as blank.
+pub fn SavedLimits.in_force(self) -> Limits {
+  GivenLimits { narrowest_door, highest_step, steepest_ramp: given, avoids_stairs } = @limits
+  steepest_ramp = if given is some(slope) { SlopeLimit.of(slope) } else { none }
+  Limits { narrowest_door, highest_step, steepest_ramp, avoids_stairs }
+}
 
 // Two names have the same key if they read the same, whatever their case, their spacing, their
 // apostrophes or any invisible characters.

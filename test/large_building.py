@@ -54,6 +54,13 @@ def check_ways():
     except urllib.error.HTTPError as refusal:
         assert "Enter a number from 0 to 300." in refusal.read().decode()
 
+    limits = {"narrowest_door": "80", "highest_step": "2"}
+    try:
+        call("my_limits/save", {"change": {"was": limits, "now": limits | {"steepest_ramp": "30.1"}}})
+        raise SystemExit("a slope limit of 30.1% was saved")
+    except urllib.error.HTTPError as refusal:
+        assert "Enter a slope from 0 to 30%." in refusal.read().decode()
+
 
 with serving():
     check_ways()

@@ -97,6 +97,7 @@ view LimitsForm(saved: Limits?, on.save) {
       label="Steepest ramp, in % (optional)"
       hint="A limit of {Measure.slope.show(assumed_slope)} is assumed until you give your own. That's a rise of 1 in 12."
       value={edit @draft.steepest_ramp}
+      form-problem={if @draft.steepest_ramp.value() is none { slope_problem(@draft.steepest_ramp.text()) }}
     />
     <label>
       <input type="checkbox" checked={edit @draft.avoids_stairs}/>
@@ -104,6 +105,12 @@ view LimitsForm(saved: Limits?, on.save) {
     </label>
     <footer><button class="primary">"Save my limits"</button></footer>
   </form>
+}
+
+// For text that doesn't fit. Stet would ask for one decimal place, which only helps with such as 8.33.
+fn slope_problem(text: Str) -> Str? {
+  if text.is_blank() or (text.trim().to_float() is some(slope) and 0.0 <= slope <= 30.0) { return none }
+  "Enter a slope from 0 to 30%."
 }
 
 view LimitField(measure: Measure, label: Str, hint: Str, ...input) {
