@@ -3,12 +3,15 @@ import calls { Edit }
 import test_tabs { BrowserTab, css }
 import server/scenarios { becomes_true }
 import ../share/building { Name }
-import ../share/passage { PassageDetails }
+import ../share/measure { Amount, Measure }
+import ../share/passage { PassageDetails, PassageKind }
 import ../share/place { PlaceDetails }
 import ../share/report { ReportNote }
+import ../share/svg_paths { Spot, spots_along }
 import ./account { signed_in }
 import ./main { play }
-import ./my_limits { reader, wheelchair }
+import ./measurements { recording }
+import ./my_limits { door_and_step, reader, wheelchair }
 import ./people { surveyor }
 import ./places { new_building }
 import ./reports { new_office, reporting }
@@ -73,6 +76,64 @@ test "a flag sits by its passage's marker, and it and the key fit a small phone"
     expect flag.overlaps(tab.bounding_box(css(".passage[data-tip='Ramp'] > circle")))
     expect not tab.overflows_horizontally(css("figcaption"))
     expect not tab.overflows_horizontally(css("html"))
+  })
+}
+
+// Ramp, from Main gate to Yard, crosses Stairs, from Side gate to Lobby. Only Ramp is reported.
+fn at_crossing() -> BrowserTab {
+  (otieno, amina) = (surveyor("otieno"), reader("amina", door_and_step))
+  id = new_building(otieno)
+  [main_gate, side_gate, lobby, yard] = [
+    PlaceDetails { name: "Main gate", kind: :entrance },
+    PlaceDetails { name: "Side gate", kind: :entrance },
+    PlaceDetails { name: "Lobby" },
+    PlaceDetails { name: "Yard" },
+  ].map(it => otieno.send(Server.places.add(id, it))) else never
+
+  links: List<(Name, PassageKind, Text, Text, List<Amount>)> = [
+    ("Front door", :door, main_gate, lobby, [110, 1]),
+    ("Ramp", :ramp, main_gate, yard, [110, 1, 7.5]),
+    ("Stairs", :stairs, side_gate, lobby, [110, 17]),
+  ]
+  for (name, kind, from, to, figures) in links {
+    passage = otieno.send(Server.passages.add(from, to, kind, PassageDetails { name }))
+    for i, figure in figures {
+      _ = otieno.send(recording(passage, Measure.all[i], none, figure))
+    }
+
+    if kind == :ramp { amina.send(reporting(passage, :locked)) }
+  }
+
+  amina.open_tab("/buildings/{id}?to={yard}")
+}
+
+fn centre_of(tab: BrowserTab, circle: Str) -> Spot {
+  [x, y] = ["cx", "cy"].map(it => tab.attribute(circle, it)?.to_float() else never) else never
+  Spot { x, y }
+}
+
+fn line_of(tab: BrowserTab, passage: Str) -> List<Spot> {
+  spots_along(tab.attribute(css(".passage[data-tip='{passage}'] .line"), "d") else never)
+}
+
+test "where two passages cross, each has its own marker, and the flag is on the reported one" {
+  play(() => {
+    tab = at_crossing()
+    door = css(".fit-usable[data-tip='Front door'] > circle")
+    ramp = css(".fit-usable.on-way[data-tip='Ramp'] > circle")
+    stairs = css(".fit-blocked[data-tip='Stairs'] > circle")
+    flag = css(".flag > circle")
+    markers = [door, ramp, stairs].map(it => tab.bounding_box(it))
+    for marker in markers {
+      expect (markers + tab.bounding_boxes(css(".place rect"))).count(it => it.overlaps(marker))
+        == 1
+    }
+
+    expect markers.map(it => it.overlaps(tab.bounding_box(flag))) == [false, true, false]
+    expect centre_of(tab, ramp).distance_from_line(line_of(tab, "Ramp")) < 1.0
+    expect centre_of(tab, stairs).distance_from_line(line_of(tab, "Stairs")) < 1.0
+    expect centre_of(tab, stairs).distance_from_line(line_of(tab, "Ramp")) > 20.0
+    expect centre_of(tab, flag).distance_from_line(line_of(tab, "Stairs")) > 15.0
   })
 }
 
