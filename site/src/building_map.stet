@@ -6,7 +6,7 @@ import extra/zoomable { Zoom, Zoomable }
 import ../../share/place { Place }
 import ../../src/fit { Fit }
 import ../../src/ways { Guide }
-import ./map_layout { Line, Point, box_height, box_width }
+import ./map_layout { Line, Point, box_height, box_width, flag_radius, marker_radius }
 import ./symbols
 import ./wording
 
@@ -89,23 +89,22 @@ pub view BuildingMap(guide: Guide) {
 }
 
 view PassageLine(line: Line, fit: Fit, is_on_way: Bool) {
-  (start, control, middle, end) = (line.start, line.control(), line.middle, line.end)
+  middle = line.middle
 
   <g class="passage fit-{fit.name}" class.on-way={is_on_way} data-tip={line.passage.details.name}>
-    <path class="line" d="M {start.x} {start.y} Q {control.x} {control.y} {end.x} {end.y}"/>
-    <circle cx={middle.x} cy={middle.y} r="14"/>
+    <path class="line" d={line.path()}/>
+    <circle cx={middle.x} cy={middle.y} r={marker_radius}/>
     <g transform="translate({middle.x - 8} {middle.y - 8})">
       <Icon name={symbols.of_passage(line.passage.kind)} width="16" height="16"/>
     </g>
   </g>
 }
 
-// It sits on the shoulder of the passage's marker.
 view Flag(line: Line) {
-  (x, y) = (line.middle.x + 19, line.middle.y - 14)
+  Point { x, y } = line.flag()
 
   <g class="flag" data-tip="{line.passage.details.name}: problem reported">
-    <circle cx={x} cy={y} r="11"/>
+    <circle cx={x} cy={y} r={flag_radius}/>
     <g transform="translate({x - 7} {y - 7})"><Icon name={icons.flag} width="14" height="14"/></g>
   </g>
 }

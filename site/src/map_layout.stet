@@ -5,6 +5,8 @@ import ../../share/plan { Plan }
 
 pub const box_width = 132
 pub const box_height = 40
+pub const marker_radius = 14
+pub const flag_radius = 11
 
 const column_width = 148
 const row_height = 108
@@ -91,10 +93,14 @@ fn line_for(plan: Plan, centres: Map<Text, Point>, passage: Passage) -> Line {
   Line { passage, start, middle, end }
 }
 
-// The control point that makes a quadratic curve pass through `middle`.
-pub fn Line.control(self) -> Point {
-  Point { x: 2 * @middle.x - (@start.x + @end.x) / 2, y: 2 * @middle.y - (@start.y + @end.y) / 2 }
+// For an SVG path's `d`.
+pub fn Line.path(self) -> Text {
+  (x, y) = (2 * @middle.x - (@start.x + @end.x) / 2, 2 * @middle.y - (@start.y + @end.y) / 2)
+  "M {@start.x} {@start.y} Q {x} {y} {@end.x} {@end.y}"
 }
+
+// A flag sits on the shoulder of its passage's marker.
+pub fn Line.flag(self) -> Point { Point { x: @middle.x + 19, y: @middle.y - 14 } }
 
 // The names are 13 units high, so at this many pixels to a unit they're over 12 pixels.
 const readable_scale = 0.95
