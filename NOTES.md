@@ -78,5 +78,6 @@ Measurements:
 - A report that came in since keeps waiting, and one deleted since is skipped, even if that leaves none. Nothing is saved, and she's asked to look again, if one was settled meanwhile, even if it was then deleted, or if the closure isn't the one that she was shown. A passage that was closed and reopened meanwhile is as she was shown it.
 - The diagram opens large enough for its names to be read, on any screen, at the place where her way starts.
 - The diagram has a flag on each reported passage, on her way or off it, whatever its verdict. Its key has "Problem reported" while there is one. A passage's colour and line give only its verdict.
+- Each passage's marker is on its own line, and its flag touches that marker. Neither touches any other line, marker, flag or place, however crowded the building is. The diagram grows to make room.
 - A surveyor's box shows a whole figure without ".0".
 - "People", "Account" and "Sign in or join" stay in the top bar, and a phone has the other links along the bottom.

@@ -1,5 +1,8 @@
 // Lays out a building as a diagram. The entrances are at the top, and each row is one passage
-// further in.
+// further in. So every passage joins a row to itself or to the next.
+//
+// Under each row is a strip for the markers, in which each passage keeps to a lane of its own.
+// Lines only cross above or below that strip, so no marker or flag can be on another's line.
 import ../../share/passage { Passage }
 import ../../share/plan { Plan }
 
@@ -9,33 +12,58 @@ pub const marker_radius = 14
 pub const flag_radius = 11
 
 const column_width = 148
-const row_height = 108
 const margin = 56
-const spread = 56  // Between passages that join the same two places.
+const lane_width = 56
+const strip_above = 30  // From a marker's centre to the top of the strip, with room for its flag.
+const strip_below = 18
 
 pub data Point { x: Int, y: Int }
 
-// A passage is drawn as a curve through these three points, with its marker on the middle one.
-pub data Line { passage: Passage, start: Point, middle: Point, end: Point }
+// A passage is drawn through these points. It's in the strip from `entry` to `exit`, and has its
+// marker at `middle`.
+pub data Line {
+  passage: Passage,
+  start: Point,
+  entry: Point,
+  middle: Point,
+  exit: Point,
+  end: Point,
+}
 
 pub data Diagram { width: Int, height: Int, centres: Map<Text, Point>, lines: List<Line> }
 
+// A place's row, and the x of its centre.
+data Seat { depth: Int, x: Int }
+
+// `start` is the upper end, or the left one if they're in the same row.
+data Link { passage: Passage, start: Seat, end: Seat }
+
 pub fn lay_out(plan: Plan) -> Diagram {
   rows = rows_of(plan)
-  width = max(rows.map(row => row.size).max() else 0, 3) * column_width
-  var centres = Map<Text, Point>()
+  under = passages_under(plan, rows)
+  width = max(
+    max(rows.map(row => row.size).max() else 0, 3) * column_width,
+    ((under.map(it => it.size).max() else 0) + 1) * lane_width,
+  )
+
+  var seats = Map<Text, Seat>()
   for depth, row in rows {
-    left = left_edge(plan, row, centres, width)
+    left = left_edge(plan, row, seats, width)
     for i, id in row {
-      centres[id] = Point {
-        x: left + i * column_width + column_width / 2,
-        y: margin + depth * row_height,
-      }
+      seats[id] = Seat { depth, x: left + i * column_width + column_width / 2 }
     }
   }
 
-  lines = plan.passages.map(passage => line_for(plan, centres, passage))
-  Diagram { width, height: 2 * margin + max(rows.size - 1, 0) * row_height, centres, lines }
+  var centres = Map<Text, Point>(), lines = List<Line>(), y = margin
+  for depth, row in rows {
+    for id in row { centres[id] = Point { x: seat_of(seats, id).x, y } }
+    (drawn, bottom) = strip(under[depth].map(it => link_for(seats, it)), y + box_height / 2, width)
+    lines.append(drawn)
+    y = bottom + box_height / 2
+  }
+
+  lowest = (centres.values() + lines.map(it => it.middle)).map(it => it.y).max() else margin
+  Diagram { width, height: lowest + margin, centres, lines }
 }
 
 // Places that no entrance leads to come in rows of their own, after the rest.
@@ -68,35 +96,122 @@ fn neighbours(plan: Plan, id: Str) -> List<Text> {
   })
 }
 
+// For each row, the passages whose upper end is in it.
+fn passages_under(plan: Plan, rows: [List<Text>]) -> List<List<Passage>> {
+  var depths = Map<Text, Int>()
+  for depth, row in rows {
+    for id in row { depths[id] = depth }
+  }
+
+  var under = rows.map(_ => List<Passage>())
+  for passage in plan.passages {
+    depth = [passage.from, passage.to].filter_map(id => depths.get(id)).min()
+    under[depth else panic("every place is in a row")].push(passage)
+  }
+
+  under
+}
+
 // A row is centred under the places that lead to it, as far as the diagram's edges allow.
-fn left_edge(plan: Plan, row: [Text], centres: Map<Text, Point>, width: Int) -> Int {
-  above = row.flat_map(id => neighbours(plan, id)).filter_map(id => centres.get(id)?.x)
+fn left_edge(plan: Plan, row: [Text], seats: Map<Text, Seat>, width: Int) -> Int {
+  above = row.flat_map(id => neighbours(plan, id)).filter_map(id => seats.get(id)?.x)
   middle = if above.is_empty() { width / 2 } else { above.sum() / above.size }
   row_width = row.size * column_width
   (middle - row_width / 2).clamp(0, width - row_width)
 }
 
-fn line_for(plan: Plan, centres: Map<Text, Point>, passage: Passage) -> Line {
-  start = centres.get(passage.from) else panic("every place has been given a centre")
-  end = centres.get(passage.to) else panic("every place has been given a centre")
-  ends = [passage.from, passage.to]
-  alongside = plan.passages.filter(it => ends.has(it.from) and ends.has(it.to))
-  position = alongside.find(passage) else panic("a passage joins its own ends")
-
-  // Within a row, the line dips to pass under the boxes between its ends.
-  dip = if start.y == end.y { box_height } else { 0 }
-  middle = Point {
-    x: (start.x + end.x + (2 * position - alongside.size + 1) * spread) / 2,
-    y: (start.y + end.y) / 2 + dip,
-  }
-
-  Line { passage, start, middle, end }
+fn seat_of(seats: Map<Text, Seat>, id: Str) -> Seat {
+  seats.get(id) else panic("every place has been given a seat")
 }
 
-// For an SVG path's `d`.
+fn link_for(seats: Map<Text, Seat>, passage: Passage) -> Link {
+  ends = [passage.from, passage.to].map(id => seat_of(seats, id)).sorted_by(it => (it.depth, it.x))
+  Link { passage, start: ends[0], end: ends[1] }
+}
+
+fn Link.is_within_row(self) -> Bool { @start.depth == @end.depth }
+
+// A marker is best just above the place that its passage leads down to.
+fn Link.best_lane(self) -> Int {
+  if @is_within_row() { (@start.x + @end.x) / 2 } else { @end.x }
+}
+
+// The lines under a row whose boxes end at `top`, and the y at which the next row's boxes begin.
+fn strip(links: [Link], top: Int, width: Int) -> (List<Line>, Int) {
+  in_order = links.sorted_by(it => (it.best_lane(), it.start.x))
+  lanes = spread_out(in_order.map(it => it.best_lane()), width)
+  var above = room_to_reach(0), below = room_to_reach(0)
+  for i, link in in_order {
+    above = max(above, room_to_reach(lanes[i] - join(link.start, lanes[i])))
+    if not link.is_within_row() {
+      below = max(below, room_to_reach(lanes[i] - join(link.end, lanes[i])))
+    }
+  }
+
+  y = top + above + strip_above
+  bottom = y + strip_below + below
+  lines =
+    List.filled_by(in_order.size, i => line_for(in_order[i], Point { x: lanes[i], y }, top, bottom))
+  (lines, bottom)
+}
+
+// Moves each x about as little as it must to be a lane from the next, and from the diagram's edges.
+fn spread_out(best: [Int], width: Int) -> List<Int> {
+  var pushed_right = best.list(), pushed_left = best.list()
+  for i in 1..best.size {
+    pushed_right[i] = max(best[i], pushed_right[i - 1] + lane_width)
+  }
+
+  for i in reverse 1..best.size {
+    pushed_left[i - 1] = min(best[i - 1], pushed_left[i] - lane_width)
+  }
+
+  List.filled_by(best.size, i => {
+    halfway = (pushed_left[i] + pushed_right[i]).floor_div(2)
+    halfway.clamp((i + 1) * lane_width, width - (best.size - i) * lane_width)
+  })
+}
+
+// The x at which a line from `lane` meets the straight part of a box's edge.
+fn join(seat: Seat, lane: Int) -> Int {
+  reach = (box_width - box_height) / 2
+  lane.clamp(seat.x - reach, seat.x + reach)
+}
+
+// Lines that go further sideways get more height, so that they can be told apart.
+fn room_to_reach(sideways: Int) -> Int { min(10 + sideways.abs() / 4, 120) }
+
+fn line_for(link: Link, middle: Point, top: Int, bottom: Int) -> Line {
+  // Within a row, the line turns back up inside its lane.
+  (turn, exit_y, end_y) = if link.is_within_row() {
+    (20, middle.y - strip_above, top)
+  } else {
+    (0, middle.y + strip_below, bottom)
+  }
+
+  (entry, exit) = (
+    Point { x: middle.x - turn, y: middle.y - strip_above },
+    Point { x: middle.x + turn, y: exit_y },
+  )
+  Line {
+    passage: link.passage,
+    start: Point { x: join(link.start, entry.x), y: top },
+    entry,
+    middle,
+    exit,
+    end: Point { x: join(link.end, exit.x), y: end_y },
+  }
+}
+
+// For an SVG path's `d`. It's upright at `entry` and `exit`.
 pub fn Line.path(self) -> Text {
-  (x, y) = (2 * @middle.x - (@start.x + @end.x) / 2, 2 * @middle.y - (@start.y + @end.y) / 2)
-  "M {@start.x} {@start.y} Q {x} {y} {@end.x} {@end.y}"
+  [
+    "M {@start.x} {@start.y}",
+    "Q {@entry.x} {(@start.y + 4 * @entry.y) / 5} {@entry.x} {@entry.y}",
+    "Q {@entry.x} {@middle.y} {@middle.x} {@middle.y}",
+    "Q {@exit.x} {@middle.y} {@exit.x} {@exit.y}",
+    "Q {@exit.x} {(4 * @exit.y + @end.y) / 5} {@end.x} {@end.y}",
+  ].join(" ")
 }
 
 // A flag sits on the shoulder of its passage's marker.

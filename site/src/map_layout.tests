@@ -31,7 +31,7 @@ test "each row is a passage further in, and two passages side by side are drawn 
   plan = plan_with([(0, 3), (3, 0), (1, 3), (3, 2), (5, 4)])
   expect rows_of(plan).map(row => row.join(" ")) == ["0", "3", "1 2", "4", "5"]
   expect lay_out(plan).lines[..2].map(line => line.middle)
-    == [Point { x: 194, y: 110 }, Point { x: 250, y: 110 }]
+    == [Point { x: 194, y: 116 }, Point { x: 250, y: 116 }]
 }
 
 test "every place has a box of its own inside the diagram" (links: List<(Room, Room)>) {
