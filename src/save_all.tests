@@ -95,7 +95,7 @@ test "it corrects one figure and withdraws another, and only its own button conf
     wait(24h)
     tab = otieno.open_tab("/passages/{hall.ramp}")
     save_all(tab, [each<Str?>(none, "110.0"), "3", ""])
-    expect tab.is_visible("Saved the step and the slope.")
+    expect tab.is_visible("Saved the step. Withdrew the slope.")
     expect in_boxes(tab) == ["110", "3", ""]
     expect history_on(tab).size == 5
     expect history_on(tab)[..2]
