@@ -1,7 +1,9 @@
 // What someone is told once she has pressed a button that saves.
 import test_tabs { BrowserTab, css }
 import server/scenarios { wait }
+import ../share/measure { Measure }
 import ./main { play }
+import ./my_limits { reader, wheelchair }
 import ./save_all { boxes, save_all }
 import ./slow_saves { at_measured_ramp }
 
@@ -35,5 +37,61 @@ test "she's told what was recorded, and then what was withdrawn" {
     save_all(tab, ["110", "1", "7.5"])
     save_all(tab, ["", "", ""])
     expect messages(tab) == ["Withdrew the width, the step and the slope."]
+  })
+}
+
+table Entry | text: Str {
+  blank     | ""
+  low       | "3"
+  high      | "95"
+  too_high  | "950"
+}
+
+// `button` is none for "Save all".
+data Press { entries: [Entry?; 3], button: Measure?, is_offline: Bool }
+
+test "after any press, no earlier one's message is left, and its own agrees with the history" (
+  presses: [Press; 4],
+) {
+  play(() => {
+    (tab, _) = at_measured_ramp()
+    for press in presses {
+      for box, entry in press.entries {
+        if entry is some(typed) { tab.type(boxes[box], typed.text) }
+      }
+
+      count_before = tab.count(css(".history p"))
+      if press.is_offline { tab.set_network(:offline) }
+      tab.click("Save {press.button?.noun else "all"}")
+      if press.is_offline { wait(45s) }
+      tab.set_network(:ok)
+      wait(1s)
+
+      history = tab.texts(css(".history p"))
+      deeds = history[..history.size - count_before]
+      expect messages(tab).size <= 1
+      (saved, withdrawn) = messages(tab).join("").cut_text("Withdrew")
+      for measure in Measure.all {
+        deed = deeds.first_where(it => it.contains(measure.noun))
+        expect (saved.starts_with("Saved") and saved.contains(measure.noun))
+          == (deed?.contains("withdrew") == false)
+        expect (withdrawn?.contains(measure.noun) == true) == (deed?.contains("withdrew") == true)
+      }
+
+      if not deeds.is_empty() {
+        expect not ["Nothing", "can't be reached"].any(it => tab.screen().contains(it))
+      }
+    }
+  })
+}
+
+test "deleting her limits takes away the message that they're saved" {
+  play(() => {
+    tab = reader("amina", wheelchair).open_tab("/limits")
+    for target in ["Save my limits", "My limits", "Delete my limits", "Delete"] {
+      tab.click(target)
+    }
+
+    expect messages(tab) == ["Your limits have been deleted."]
   })
 }
