@@ -55,7 +55,8 @@ Measurements:
 - Such a step that's already saved stays on show with its history, marked as needing to be measured again. It counts as a missing measurement, but still blocks a reader whose limit it's over.
 - A box's own button, or Enter in it, saves just that box. Saving the same figure again that way renews its date. Saving a blank withdraws it.
 - A box is locked, and looks it, from the press that saves it until that save has ended. "Save all" locks all of the passage's boxes, and the forms for limits, buildings, places, passages and reports lock theirs. A box gets the focus back unless she has typed or tapped meanwhile.
-- "Save all" records each new figure and withdraws each emptied one, with one time, in the order width, step, slope. She's told which were saved, counting those withdrawn, or else "Nothing to save".
+- "Save all" records each new figure and withdraws each emptied one, with one time, in the order width, step, slope. She's told what was recorded and then what was withdrawn, as in "Saved the step. Withdrew the slope.", or else "Nothing to save". A box's own button is worded likewise.
+- Only the latest save's message is on show, and the next press takes it away. The reason for a refused figure stays at its box.
 - It skips a figure that's the same as the saved one, and a blank that's still blank. They keep their dates, make no entry and aren't checked, so an old step of under 5 cm on stairs doesn't stop her from saving the width.
 - If it refuses a figure, it saves none, all that she typed stays, and the reason is at that box. She's told "Nothing was saved", and taken to the first such box.
 - It refuses a figure that both she and a colleague have changed, until she has chosen which to keep.

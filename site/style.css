@@ -24,6 +24,9 @@ fieldset[name=code] { display: contents }
 /* Some browsers ignore a tap on one, which would leave her typing in the box that she was in. */
 :is(input, textarea):disabled { pointer-events: none }
 
+/* save_message.stet has to give each toast a button, but its × is enough. */
+.toast > button:not(.toast-dismiss) { display: none }
+
 /* The links at the end of the top bar. */
 .accounts { display: flex; flex: none; gap: 0.15rem; margin-inline-start: auto }
 .accounts a {

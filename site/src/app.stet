@@ -2,6 +2,7 @@
 // import that file here.
 import calls { CallError }
 import site
+import widgets/toasts
 import ./layout { Shell }
 import ./account_screen
 import ./building_screen
@@ -14,6 +15,9 @@ import ./people_screen
 import ./reset_screens
 import ./settling_screen
 import ./sign_in { SignInForm }
+
+// Such a toast would stay beside the next save's.
+claim never uses toasts.show
 
 const config = site.Config {}
 

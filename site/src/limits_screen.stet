@@ -3,12 +3,12 @@ import editing { Draft }
 import icons { Icon }
 import router
 import widgets/dialog
-import widgets/toasts
 import ../../share/limits { Limits, assumed_slope }
 import ../../share/measure { Measure }
 import ../../src/my_limits
 import ./layout { Shell }
 import ./locking { LockingInput }
+import ./save_message
 import ./symbols
 
 // Figures to start from, for a reader who has never measured her own.
@@ -39,7 +39,7 @@ view LimitsScreen(building: Text? = none) at "/limits" in Shell {
     <LimitsForm
       saved={@saved}
       on.save={
-        toasts.show("Your limits are saved.", kind: :success)
+        save_message.show("Your limits are saved.", kind: :success)
         if building is some(id) { router.push("/buildings/{id}") } else { router.push("/") }
       }
     />
@@ -64,6 +64,7 @@ view LimitsForm(saved: Limits?, on.save) {
     edits={edit @draft}
     key="limits"
     on.submit={
+      save_message.clear()
       await Server.my_limits.save(form)
       on.save()
     }
@@ -97,7 +98,9 @@ view LimitsForm(saved: Limits?, on.save) {
       label="Steepest ramp, in % (optional)"
       hint="A limit of {Measure.slope.show(assumed_slope)} is assumed until you give your own. That's a rise of 1 in 12."
       value={edit @draft.steepest_ramp}
-      form-problem={if @draft.steepest_ramp.value() is none { slope_problem(@draft.steepest_ramp.text()) }}
+      form-problem={
+        if @draft.steepest_ramp.value() is none { slope_problem(@draft.steepest_ramp.text()) }
+      }
     />
     <label>
       <input type="checkbox" checked={edit @draft.avoids_stairs}/>
@@ -107,9 +110,13 @@ view LimitsForm(saved: Limits?, on.save) {
   </form>
 }
 
-// For text that doesn't fit. Stet would ask for one decimal place, which only helps with such as 8.33.
+// For text that doesn't fit. Stet would ask for one decimal place, which only helps with such as
+// 8.33.
 fn slope_problem(text: Str) -> Str? {
-  if text.is_blank() or (text.trim().to_float() is some(slope) and 0.0 <= slope <= 30.0) { return none }
+  if text.is_blank() or (text.trim().to_float() is some(slope) and 0.0 <= slope <= 30.0) {
+    return none
+  }
+
   "Enter a slope from 0 to 30%."
 }
 
@@ -137,7 +144,7 @@ view DeleteButton() {
     on.click={
       if await dialog.confirm("Delete your limits?", accept: "Delete", is_destructive: true) {
         await Server.my_limits.delete()
-        toasts.show("Your limits have been deleted.")
+        save_message.show("Your limits have been deleted.")
       }
     }
   >

@@ -3,13 +3,14 @@ import browser
 import editing { Draft }
 import icons { Icon }
 import widgets/relative_time { RelativeTime }
-import widgets/toasts
 import ../../share/measure { Measure, digits }
 import ../../share/passage { Passage, PassageKind, lowest_stair }
 import ../../src/measurements
 import ./locking { LockingInput }
 import ./save_all { saving_all }
+import ./save_message
 import ./symbols
+import ./wording
 
 table how_to_take(measure: Measure, kind: PassageKind) -> Text {
   :width | _       => "The narrowest gap, with any door fully open. Enter 300 for anything wider."
@@ -76,9 +77,11 @@ view MeasureForm(passage: Passage, measure: Measure, all: saving_all) {
       if all.is_asking {
         if await all.offer(measure, form) { form.reset() }
       } else {
+        save_message.clear()
+        figure = @draft.value()
         await Server.measurements.record(passage.id, measure, form)
         form.reset()
-        toasts.show("Saved the {measure.noun}.", kind: :success)
+        save_message.show(wording.saved([(measure, figure)]), kind: :success)
       }
     }
   >

@@ -1,11 +1,11 @@
 // Reporting a passage, and what everyone is shown of its reports.
 import icons { Icon }
 import locale
-import widgets/toasts
 import ../../share/passage { Passage }
 import ../../share/report { Problem, Tally, longest_note }
 import ../../src/reports
 import ./layout { FormButtons, FormDialog }
+import ./save_message
 
 pub view ReportDialog(passage: Passage, on.close) {
   <FormDialog title="Report {passage.details.name}" on.close={on.close()}>
@@ -14,7 +14,7 @@ pub view ReportDialog(passage: Passage, on.close) {
       data-never-store=""
       on.submit={
         await Server.reports.add(passage.id, form)
-        toasts.show("Thank you. Your report is saved.", kind: :success)
+        save_message.show("Thank you. Your report is saved.", kind: :success)
         on.close()
       }
     >

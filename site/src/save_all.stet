@@ -4,10 +4,10 @@
 import browser
 import calls { CallError, Edit }
 import form_state
-import widgets/toasts
 import ../../share/measure { Amount, Correction, Corrections, Measure }
 import ../../share/passage { Passage }
 import ../../src/measurements
+import ./save_message
 import ./wording
 
 type Stage = idle | waiting | asking | sending | saved | refused(CallError)
@@ -36,6 +36,8 @@ pub helper saving_all(passage: Passage) {
   }
 
   pub fn save() {
+    save_message.clear()
+
     // A form that's still saving its own figure would ignore being submitted.
     @stage = :waiting
     await until Server.measurements.record.pending.is_empty()
@@ -49,22 +51,30 @@ pub helper saving_all(passage: Passage) {
     }
 
     @stage = :sending
-    saved = await Server.measurements.record_all(passage.id, Corrections {
+    corrections = Corrections {
       width: @offers.get(:width) else Correction {},
       step: @offers.get(:step) else Correction {},
       slope: @offers.get(:slope) else Correction {},
-    }) catch e {
+    }
+
+    saved = await Server.measurements.record_all(passage.id, corrections) catch e {
       @stage = :refused(e)
+
+      // Stet's own notice of this couldn't be taken away by a later save from a box.
+      if e.kind is :unreachable { return save_message.show(e.message, kind: :error) }
       return point_out(Measure.from_name(e.field else "") else fail e)
     }
 
     @stage = :saved
-    toasts.show(wording.saved(saved), kind: if saved.is_empty() { :info } else { :success })
+    save_message.show(
+      wording.saved(saved.map(it => (it, corrections.get(it).now))),
+      kind: if saved.is_empty() { :info } else { :success },
+    )
   }
 }
 
 // On a phone, the box that has the reason may be out of sight.
 fn point_out(measure: Measure) {
-  toasts.show("Nothing was saved. Check the {measure.noun}.")
+  save_message.show("Nothing was saved. Check the {measure.noun}.")
   Window.focus("box-{measure.name}")
 }

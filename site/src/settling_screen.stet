@@ -3,11 +3,11 @@ import calls { Seen }
 import fields
 import locale
 import extra/data_table { DataTable, column }
-import widgets/toasts
 import ../../share/report { Outcome }
 import ../../src/settling { Shown, WaitingPassage, WaitingReport }
 import ./layout { FormButtons, FormDialog, Shell }
 import ./locking { LockingField }
+import ./save_message
 
 data Row { id: Text, name: Text, building: Text, town: Text }
 
@@ -91,7 +91,7 @@ view SettleDialog(passage: WaitingPassage, on.close) {
 
         // allow(unchecked-edit): `passage` is a copy, which no refresh changes.
         await Server.settling.settle(Seen.of(shown), form)
-        toasts.show("Settled.", kind: :success)
+        save_message.show("Settled.", kind: :success)
         on.close()
       }
     >

@@ -49,11 +49,22 @@ pub fn doubted(measure: Measure, amount: Amount) -> Text {
   "{measure.show(amount)}, to be measured again"
 }
 
-pub fn saved(measures: [Measure]) -> Text {
+// A figure of none was withdrawn.
+pub fn saved(figures: [(Measure, Amount?)]) -> Text {
+  if figures.is_empty() { return "Nothing to save" }
+  sentences = [
+    sentence("Saved", figures.filter(it => it.1 is not none).map(it => it.0)),
+    sentence("Withdrew", figures.filter(it => it.1 is none).map(it => it.0)),
+  ]
+
+  sentences.filter_map(it => it).join(" ")
+}
+
+fn sentence(verb: Str, measures: [Measure]) -> Text? {
   nouns = measures.map(it => "the {it.noun}")
-  last = nouns.last() else return "Nothing to save"
+  last = try nouns.last()
   others = nouns[..nouns.size - 1]
-  if others.is_empty() { "Saved {last}." } else { "Saved {others.join(", ")} and {last}." }
+  if others.is_empty() { "{verb} {last}." } else { "{verb} {others.join(", ")} and {last}." }
 }
 
 pub fn summary(limits: Limits) -> Text {
