@@ -56,10 +56,10 @@ Measurements:
 - A box's own button, or Enter in it, saves just that box. Saving the same figure again that way renews its date. Saving a blank withdraws it.
 - A box is locked, and looks it, from the press that saves it until that save has ended. "Save all" locks all of the passage's boxes, and the forms for limits, buildings, places, passages and reports lock theirs. A box gets the focus back unless she has typed or tapped meanwhile.
 - "Save all" records each new figure and withdraws each emptied one, with one time, in the order width, step, slope. She's told what was recorded and then what was withdrawn, as in "Saved the step. Withdrew the slope.", or else "Nothing to save". A box's own button is worded likewise.
-- Only the latest save's message is on show, and the next press takes it away. The reason for a refused figure stays at its box.
 - It skips a figure that's the same as the saved one, and a blank that's still blank. They keep their dates, make no entry and aren't checked, so an old step of under 5 cm on stairs doesn't stop her from saving the width.
 - If it refuses a figure, it saves none, all that she typed stays, and the reason is at that box. She's told "Nothing was saved", and taken to the first such box.
 - It refuses a figure that both she and a colleague have changed, until she has chosen which to keep.
+- Only the latest save's message is on show, and the next press takes it away. The reason for a refused figure stays at its box.
 - A reader's narrowest door is from 30 to 300 cm, and her highest step from 0 to 45 cm, to catch the wrong unit. Her narrowest door applies to every kind of passage.
 - Her slope limit is blank, or from 0 to 30%. Anything else saves nothing, and the box says "Enter a slope from 0 to 30%.", or asks for one decimal place if that's all that's wrong. A limit of over 30% that's already saved counts everywhere as blank, and her other limits stay.
 - A blank slope limit is saved as blank. The form, the summary of her limits and any barrier that comes of it say that 8.3% is assumed until she gives her own, which may be higher or lower. The typical figures for crutches or a stick have a slope of 12.5%.

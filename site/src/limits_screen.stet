@@ -110,8 +110,8 @@ view LimitsForm(saved: Limits?, on.save) {
   </form>
 }
 
-// For text that doesn't fit. Stet would ask for one decimal place, which only helps with such as
-// 8.33.
+// The reason to give for text that doesn't fit. None leaves Stet to ask for one decimal place,
+// which is the better advice for 8.33.
 fn slope_problem(text: Str) -> Str? {
   if text.is_blank() or (text.trim().to_float() is some(slope) and 0.0 <= slope <= 30.0) {
     return none
