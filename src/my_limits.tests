@@ -1,4 +1,4 @@
-import test_tabs { css }
+import test_tabs { BrowserTab, css }
 import server/scenarios { TestClient, anonymous, kill, start }
 import ./account { joined }
 import ./main { play }
@@ -90,6 +90,52 @@ test "each reader keeps her own limits through a restart, and an old tab can't r
 }
 
 const slope_box = "Steepest ramp, in % (optional)"
+
+test "the typical figures for a power chair get her to three of the practice building's places"
+    with test_tabs {
+  play(() => {
+    tab = joined("amina").open_tab("/limits?building={practice_building().id}")
+    tab.click("Power chair or tricycle")
+    tab.click("Save my limits")
+    expect tab.has_text(
+      css(".own-limits"),
+      "Checked for doors from 90 cm, steps up to 4 cm, ramps up to 10%, no stairs.",
+    )
+    pick(tab, "Cash office")
+    expect answer(tab)[0] == "The way to Cash office is blocked"
+    expect tab.texts(css(".barrier")) == ["It's 85 cm wide, and you need 90 cm."]
+    tab.click("Buildings")
+    expect tab.is_visible("You can get to 3 of 7 places")
+  })
+}
+
+test "a limit just out of range is refused, one at its end is saved, and a slope of 0 isn't blank"
+    with test_tabs {
+  play(() => {
+    amina = reader("amina", wheelchair)
+    tab = amina.open_tab("/limits")
+    tab.type(slope_box, "8.33")
+    tab.click("Save my limits")
+    expect tab.texts(css(".field-error"))
+      == ["Enter a plain number such as 1.5, with at most 1 decimal place."]
+
+    save_limits(tab, "29.9", "45.1", "0")
+    expect tab.texts(css(".field-error"))
+      == ["Enter a width from 30 to 300 cm.", "Enter a height from 0 to 45 cm."]
+    expect amina.send(Server.my_limits.get()) == wheelchair
+
+    save_limits(tab, "30", "45", "0")
+    expect amina.send(Server.my_limits.get())
+      == Limits { ..wheelchair, narrowest_door: 30, highest_step: 45, steepest_ramp: 0 }
+  })
+}
+
+fn save_limits(tab: BrowserTab, door: Str, step: Str, slope: Str) {
+  tab.type("Narrowest door, in cm", door)
+  tab.type("Highest step, in cm", step)
+  tab.type(slope_box, slope)
+  tab.click("Save my limits")
+}
 
 test "a slope limit of over 30% is refused, and one of 30% holds to the tenth" with test_tabs {
   play(() => {

@@ -3,6 +3,7 @@ import test_tabs { BrowserTab, css }
 import server/scenarios { wait }
 import ../share/measure { Measure }
 import ./main { play }
+import ./measurements { figures }
 import ./my_limits { reader, wheelchair }
 import ./save_all { boxes, save_all }
 import ./slow_saves { at_measured_ramp }
@@ -20,6 +21,18 @@ test "a press that saves takes away the message of one that didn't" {
     save_all(tab, ["95"])
     expect messages(tab) == ["Saved the width and the step."]
     expect not tab.screen().contains("Nothing was saved")
+  })
+}
+
+test "a box's own save replaces the message of a refused press, whose reason stays at its box" {
+  play(() => {
+    (tab, ramp) = at_measured_ramp()
+    save_all(tab, ["950", "3"])
+    tab.click("Save step")
+    expect messages(tab) == ["Saved the step."]
+    expect tab.value(boxes[0]) == "950"
+    expect tab.has_text(css("#card-width"), "Enter a number from 0 to 300.")
+    expect figures(ramp) == ["110 cm", "3 cm", "7.5%"]
   })
 }
 

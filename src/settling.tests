@@ -279,6 +279,44 @@ test "her open form closes the passage if its report was deleted, but not if it 
   })
 }
 
+test "she settles her own report, though its passage was closed and reopened meanwhile"
+    with test_tabs {
+  play(() => {
+    (otieno, wanjiru) = (surveyor("otieno"), surveyor("wanjiru"))
+    ramp = new_clinic(otieno).ramp
+    otieno.send(reporting(ramp, :locked))
+    tab = otieno.open_tab("/to-settle")
+    tab.click("Settle Ramp, Clinic")
+    wanjiru.send(Server.closures.close(ramp, "Flooded"))
+    wait(15s)
+    wanjiru.send(reopening(ramp))
+    wait(15s)
+    tab.click("Nothing to change")
+    tab.click("Settle 1 report")
+    expect tab.is_visible("Settled.")
+    expect outcomes(otieno) == ["Nothing to change"] and current(ramp).closure is none
+  })
+}
+
+test "a reason for closing is refused at 121 characters, and taken at 120" with test_tabs {
+  play(() => {
+    (otieno, amina) = (surveyor("otieno"), joined("amina"))
+    (ramp, box) = (new_clinic(otieno).ramp, "Why is it closed? Everyone can read this.")
+    amina.send(reporting(ramp, :locked))
+    tab = otieno.open_tab("/to-settle")
+    tab.click("Settle Ramp, Clinic")
+    tab.click("Closed")
+    tab.type(box, "a".repeat(121))
+    tab.click("Settle 1 report")
+    expect tab.is_visible("Say why, in up to 120 characters.") and tab.is_enabled(box)
+    expect outcomes(amina) == ["Waiting"] and current(ramp).closure is none
+
+    tab.type(box, "a".repeat(120))
+    tab.click("Settle 1 report")
+    expect outcomes(amina) == ["Closed"] and current(ramp).closure?.reason == "a".repeat(120)
+  })
+}
+
 test "Open again changes nothing until it's reopened, and is settled only by its outcome"
     with test_tabs {
   play(() => {

@@ -57,6 +57,20 @@ test "a width that's typed during Save width isn't joined to the old one" {
   })
 }
 
+test "Save width locks only its own box, and leaves what she types in another unsaved" {
+  play(() => {
+    (tab, ramp) = at_measured_ramp()
+    tab.type(boxes[0], "95")
+    tab.set_network(:late_request(2s))
+    tab.click("Save width")
+    expect boxes.map(it => tab.is_disabled(it)) == [true, false, false]
+    tab.type(boxes[1], "3")
+    wait(3s)
+    expect in_boxes(tab) == ["95", "3", "7.5"] and figures(ramp) == ["95 cm", "1 cm", "7.5%"]
+    expect tab.texts(css(".toast > span")) == ["Saved the width."]
+  })
+}
+
 // Any two of these, joined, make a figure that's different from both.
 type Figure = Int where 2 <= it <= 19
 type Tenths = Int where 0 <= it <= 25

@@ -21,6 +21,8 @@ fn delay_next_answer(tab: BrowserTab) {
 
 fn way_on(tab: BrowserTab) -> Text { tab.texts(css(".way .stop, .way a")).join(" > ") }
 
+fn marked(tab: BrowserTab) -> List<Text> { tab.texts(css("[aria-current] .name strong")) }
+
 fn is_only_checking(tab: BrowserTab) -> Bool {
   tab.count(css("[role=status]"), showing: "Checking") == 1
     and tab.count(css(".destinations .badge, .way, .map")) == 0
@@ -68,6 +70,32 @@ test "of two starts that she chooses before any reply, the later one holds" {
     expect answer(tab)[0] == "Yes, you can get to Lobby"
     expect way_on(tab) == "Forecourt > Side ramp > Lobby"
     expect tab.value(start_box) == place_id(building, "Forecourt")
+  })
+}
+
+test "if only her destination changes, the earlier one stays marked until the reply" {
+  play(() => {
+    tab = reader("amina", door_and_step).open_tab("/buildings/{practice_building().id}")
+    pick(tab, "Lobby")
+    delay_next_answer(tab)
+    pick(tab, "Toilets")
+    wait(1s)
+    expect marked(tab) == ["Lobby"] and answer(tab)[0] == "Yes, you can get to Lobby"
+    expect not tab.screen().contains("Checking")
+    wait(2s)
+    expect marked(tab) == ["Toilets"] and answer(tab)[0] == "The way to Toilets is blocked"
+  })
+}
+
+test "if she starts at her destination, it has no answer, and the entrances are offered instead" {
+  play(() => {
+    tab = reader("amina", door_and_step).open_tab("/buildings/{practice_building().id}")
+    pick(tab, "Lobby")
+    tab.type(start_box, "Lobby")
+    offered = tab.texts(css(".destinations strong"))
+    expect answer(tab).is_empty() and not offered.has("Lobby")
+    expect offered[..2] == ["Main gate", "Matatu stage gate"]
+    expect tab.texts(css(".destinations .badge"))[..2] == ["Usable", "Blocked"]
   })
 }
 
@@ -138,9 +166,8 @@ test "whatever she chooses and her connection does, she's only shown what's true
       expect tab.value(start_box) == (from else "")
 
       // An earlier destination may stay until the next is answered, so long as it's still marked.
-      marked = tab.texts(css("[aria-current] .name strong")).first()
-      guide =
-        amina.send(Server.ways.find(building.id, from, marked.map(it => place_id(building, it))))
+      marked_id = marked(tab).first().map(it => place_id(building, it))
+      guide = amina.send(Server.ways.find(building.id, from, marked_id))
       expect is_only_checking(tab) or shown(tab) == to_show(guide else never)
     }
 
