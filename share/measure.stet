@@ -1,4 +1,5 @@
 // What's measured on a passage.
+import calls { LateEdit }
 
 // To one decimal place, since a sill of 1.5 cm stops some wheelchairs.
 pub type Tenths = Decimal(1)
@@ -48,16 +49,17 @@ pub fn Readings.set(edit self, measure: Measure, reading: Reading?) {
   }
 }
 
-// What one of a surveyor's boxes held before she changed it, and what it holds now. None is blank.
-pub data Correction { was: Amount? = none, now: Amount? = none }
-
+// What each of a surveyor's boxes began with, and what it holds now. None is blank. An Edit hides
+// those figures, and can't be skipped once it's out of date, so these are Stet's open form of one.
 pub data Corrections {
-  width: Correction = Correction {},
-  step: Correction = Correction {},
-  slope: Correction = Correction {},
+  width: LateEdit<Amount?> = still_blank,
+  step: LateEdit<Amount?> = still_blank,
+  slope: LateEdit<Amount?> = still_blank,
 }
 
-pub fn Corrections.get(self, measure: Measure) -> Correction {
+pub const still_blank = LateEdit<Amount?> { was: none, now: none }
+
+pub fn Corrections.get(self, measure: Measure) -> LateEdit<Amount?> {
   match measure {
     :width => @width
     :step => @step

@@ -1,7 +1,7 @@
 // Taking and correcting measurements.
-import calls { CallError, Edit }
+import calls { CallError, Edit, LateEdit }
 import server/backend { Tx, User }
-import ../share/measure { Amount, Correction, Corrections, Measure, Reading, Readings }
+import ../share/measure { Amount, Corrections, Measure, Reading, Readings }
 import ./access
 import ./account
 import ./conditions
@@ -33,7 +33,7 @@ export mutation record(
     (old db).passages.row(id) is some(before)
       and db.passages.row(id) is some(after)
       and change.over(before.readings.get(measure)?.amount) == result
-      and sets_only(before, after, measure, result, old tx.now)
+      and sets_one_figure(before, after, measure, result, old tx.now)
       and db.passages.differs_only_at(old db.passages, id)
       and identical(db, State { ..old db, passages: db.passages, history: db.history })
   } else {
@@ -73,7 +73,7 @@ export mutation record_all(
     (old db).passages.row(id) is some(before)
       and db.passages.row(id) is some(after)
       and result == Measure.all.filter(it => is_new(before, it, corrections.get(it)))
-      and sets_just(before, after, result, corrections, old tx.now)
+      and sets_listed_figures(before, after, result, corrections, old tx.now)
       and db.passages.differs_only_at(old db.passages, id)
       and identical(db, State { ..old db, passages: db.passages, history: db.history })
   } else {
@@ -97,7 +97,7 @@ export mutation record_all(
   // A box that she didn't change is skipped even if it's out of date, so a colleague's figure
   // stays.
   new_measures = Measure.all.filter(measure => {
-    Correction { was, now } = corrections.get(measure)
+    LateEdit { was, now } = corrections.get(measure)
     now != was and now != passage.readings.get(measure)?.amount
   })
 
@@ -113,7 +113,7 @@ export mutation record_all(
 
   for i, measure in new_measures {
     invariant db.passages.row(id) is some(so_far)
-      and sets_just(passage, so_far, new_measures[..i], corrections, tx.now)
+      and sets_listed_figures(passage, so_far, new_measures[..i], corrections, tx.now)
     invariant db.passages.differs_only_at(old db.passages, id)
     invariant adds_one_entry_each(old db, db, id, new_measures[..i])
     invariant conditions.entries_are_true(old db, db, tx.user_id, tx.now)
@@ -125,7 +125,7 @@ export mutation record_all(
   new_measures
 }
 
-fn check_correction(passage: SavedPassage, measure: Measure, correction: Correction) {
+fn check_correction(passage: SavedPassage, measure: Measure, correction: LateEdit<Amount?>) {
   passage.kind.check(measure, correction.now)
   if correction.was != passage.readings.get(measure)?.amount {
     fail calls.invalid(
@@ -144,7 +144,7 @@ spec fn may_replace(db: State, id: Str, measure: Measure, seen: Amount?, given: 
 
 // The passage has that figure and date, and its other figures, its closure and the rest are as they
 // were.
-spec fn sets_only(
+spec fn sets_one_figure(
   before: SavedPassage,
   after: SavedPassage,
   measure: Measure,
@@ -162,12 +162,12 @@ spec fn sets_only(
 }
 
 // She has changed the box, and not to what's already saved.
-spec fn is_new(passage: SavedPassage, measure: Measure, box: Correction) -> Bool {
+spec fn is_new(passage: SavedPassage, measure: Measure, box: LateEdit<Amount?>) -> Bool {
   box.now != box.was and box.now != passage.readings.get(measure)?.amount
 }
 
 // Those measures have her figures and that date, and all the rest of the passage is as it was.
-spec fn sets_just(
+spec fn sets_listed_figures(
   before: SavedPassage,
   after: SavedPassage,
   measures: [Measure],

@@ -1,8 +1,8 @@
-import calls { ExportCall }
+import calls { ExportCall, LateEdit }
 import tasks
 import test_tabs { BrowserTab, css, open_tab }
 import server/scenarios { anonymous, becomes_true, wait }
-import ../share/measure { Correction, Corrections, Measure }
+import ../share/measure { Amount, Corrections, Measure }
 import ./account { joined, signed_in }
 import ./closures
 import ./main { play }
@@ -34,11 +34,10 @@ fn recording_all(id: Str, corrections: Corrections) -> ExportCall<List<Measure>>
   Server.measurements.record_all(id, corrections)
 }
 
-const first_figures = Corrections {
-  width: Correction { now: 110 },
-  step: Correction { now: 1 },
-  slope: Correction { now: 7.5 },
-}
+// A figure that's typed in a blank box.
+fn first(figure: Amount) -> LateEdit<Amount?> { LateEdit { was: none, now: figure } }
+
+const first_figures = Corrections { width: first(110), step: first(1), slope: first(7.5) }
 
 test "one press saves three figures with one time, and the next has nothing to save" {
   play(() => {
@@ -172,16 +171,12 @@ test "the server refuses what the page would, whichever figure it is, and saves 
   play(() => {
     otieno = surveyor("otieno")
     stairs = new_hall(otieno).stairs
-    width = Correction { now: 130 }
-    expect otieno.send(recording_all(stairs, Corrections {
-      width,
-      step: Correction { now: 4.9 },
-    })) fails e and (e.field, e.message) == ("step", too_low_for_stairs)
+    width = first(130)
+    expect otieno.send(recording_all(stairs, Corrections { width, step: first(4.9) })) fails e
+      and (e.field, e.message) == ("step", too_low_for_stairs)
 
-    expect otieno.send(recording_all(stairs, Corrections {
-      width,
-      slope: Correction { now: 5 },
-    })) fails e and e.message == "Only a ramp has a slope to measure."
+    expect otieno.send(recording_all(stairs, Corrections { width, slope: first(5) })) fails e
+      and e.message == "Only a ramp has a slope to measure."
 
     expect otieno.send(recording_all("gone", first_figures)) fails e and e.kind is :not_found
     expect figures(stairs) == ["-", "-", "-"]
@@ -297,8 +292,8 @@ test "of two presses at once that share a figure, one is saved whole and the oth
     team = ["otieno", "wanjiru"].map(name => surveyor(name))
     ramp = new_hall(team[0]).ramp
     presses = [
-      Corrections { width: Correction { now: 90 }, slope: Correction { now: 6 } },
-      Corrections { step: Correction { now: 2 }, slope: Correction { now: 9 } },
+      Corrections { width: first(90), slope: first(6) },
+      Corrections { step: first(2), slope: first(9) },
     ]
     simulate(only: [], () => {
       are_saved =

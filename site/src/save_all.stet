@@ -2,9 +2,9 @@
 // and asks about a colleague's change just as it does for the box's own button. The forms offer
 // their figures in place of saving them, and one call then saves them together.
 import browser
-import calls { CallError, Edit }
+import calls { CallError, Edit, LateEdit }
 import form_state
-import ../../share/measure { Amount, Correction, Corrections, Measure }
+import ../../share/measure { Amount, Corrections, Measure, still_blank }
 import ../../share/passage { Passage }
 import ../../src/measurements
 import ./save_message
@@ -14,7 +14,7 @@ type Stage = idle | waiting | asking | sending | saved | refused(CallError)
 
 pub helper saving_all(passage: Passage) {
   var forms = Map<Measure, HTMLFormElement>()
-  var offers = Map<Measure, Correction>()
+  var offers = Map<Measure, LateEdit<Amount?>>()
   var stage = Stage.idle
   pub live is_asking = @stage is :asking
   pub live is_running = @stage is :waiting | :asking | :sending
@@ -28,7 +28,7 @@ pub helper saving_all(passage: Passage) {
 
     // The server checks this too, but isn't asked if another box is wrong.
     if typed.now != typed.was { passage.kind.check(measure, typed.now) }
-    @offers[measure] = Correction { was: typed.was, now: typed.now }
+    @offers[measure] = typed
 
     await until @stage is not (:asking | :sending)
     if @stage is :refused(e) and e.field == measure.name { fail CallError { ..e, field: none } }
@@ -52,9 +52,9 @@ pub helper saving_all(passage: Passage) {
 
     @stage = :sending
     corrections = Corrections {
-      width: @offers.get(:width) else Correction {},
-      step: @offers.get(:step) else Correction {},
-      slope: @offers.get(:slope) else Correction {},
+      width: @offers.get(:width) else still_blank,
+      step: @offers.get(:step) else still_blank,
+      slope: @offers.get(:slope) else still_blank,
     }
 
     saved = await Server.measurements.record_all(passage.id, corrections) catch e {
