@@ -7,10 +7,10 @@ import widgets/menus
 import ../../share/measure { Measure }
 import ../../src/passages { ShownPassage }
 import ./closure_parts { CloseDialog, ClosureNotice }
+import ./figure_forms { saving_all }
 import ./history_list { HistoryList }
 import ./layout { Shell }
 import ./measure_card { MeasureCard }
-import ./save_all { saving_all }
 import ./passage_forms { EditPassageDialog }
 import ./report_parts { ProblemList, ReportDialog }
 
