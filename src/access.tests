@@ -2,20 +2,22 @@ import calls { Edit, ExportCall, Seen }
 import server/access_test { Customer }
 import server/scenarios { anonymous, checkpoint }
 import server/two_worlds
-import ./account { joined, mailed_code, signed_in }
-import ./closures
-import ./main { play }
-import ./measurements { recording }
-import ./my_limits { crutches, reader, wheelchair }
-import ./passages { current, new_clinic }
-import ./people { id_of, invited, surveyor }
-import ./places { new_building }
-import ./reports { reporting }
-import ./reset
 import ../share/report { Outcome, Problem, ReportNote }
-import ./settling { Shown, settling_all }
+import ./buildings
+import ./closures
+import ./helpers/requests { current, recording, removing_building, reporting, settling_all }
+import ./helpers/sites { new_building, new_clinic }
+import ./helpers/users {
+  crutches, id_of, invited, joined, mailed_code, reader, signed_in, surveyor, wheelchair,
+}
+import ./main { play }
+import ./my_limits
+import ./passages
+import ./people
+import ./reports
+import ./reset
+import ./settling { Shown }
 import ./ways
-import ./buildings { removing_building }
 
 // This fails if a user can see or change what's another's, or use what's only for admins. It finds
 // each export by itself. What the app is meant to share is listed here.

@@ -1,15 +1,8 @@
-import calls { ExportCall }
 import test_tabs { css, open_tab }
 import server/scenarios { anonymous, wait }
 import ../share/building { BuildingKind, Name }
-import ./account { joined }
+import ./helpers/users { joined, surveyor }
 import ./main { play }
-import ./people { surveyor }
-
-pub fn removing_building(id: Str) -> ExportCall<()> {
-  ShownBuilding { details, plan, .. } = anonymous().send(Server.buildings.get(id))
-  Server.buildings.remove(Seen.of(Contents { id, details, plan }))
-}
 
 fn guide_of(buildings: [BuildingDetails]) -> State {
   var db = State {}

@@ -1,9 +1,9 @@
 import test_tabs { css, open_tab }
 import server/scenarios { wait }
-import ./account { joined }
+import ./helpers/requests { current }
+import ./helpers/sites { new_clinic }
+import ./helpers/users { joined, surveyor }
 import ./main { play }
-import ./passages { current, new_clinic }
-import ./people { surveyor }
 
 with scenarios
 

@@ -2,8 +2,8 @@ import tasks
 import ../share/passage { Passage }
 import ../share/place { PlaceDetails }
 import ../share/plan { starts_of }
-import ./my_limits { wheelchair }
-import ./search { Room, door, doors_between }
+import ./helpers/doors { Room, door, doors_between }
+import ./helpers/users { wheelchair }
 
 fn told(passages: List<Passage>, start: Text, goal: Text) -> Directions? {
   directions_to(Plan { places: [], passages }, wheelchair, Set(), [start], goal)

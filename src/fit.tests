@@ -1,24 +1,7 @@
-import ../share/measure { Amount, Reading, Readings }
-import ../share/passage { Closure, PassageDetails, PassageKind }
-import ./my_limits { crutches, door_and_step, wheelchair }
-
-pub fn measured(
-  kind: PassageKind,
-  width: Amount?,
-  step: Amount?,
-  slope: Amount? = none,
-) -> Passage {
-  Passage {
-    id: "passage",
-    from: "a",
-    to: "b",
-    kind,
-    details: PassageDetails { name: "Passage" },
-    readings: Readings { width: taken(width), step: taken(step), slope: taken(slope) },
-  }
-}
-
-fn taken(amount: Amount?) -> Reading? { Reading { amount: try amount, taken_at: Moment.epoch() } }
+import ../share/measure { Amount }
+import ../share/passage { Closure }
+import ./helpers/doors { measured }
+import ./helpers/users { crutches, door_and_step, wheelchair }
 
 test "a figure that equals a limit meets it, and a tenth beyond doesn't" {
   expect judge(measured(:ramp, 80, 2, slope: 8.3), wheelchair) == :usable

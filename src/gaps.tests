@@ -1,12 +1,10 @@
 import test_tabs { css }
 import server/scenarios { anonymous }
-import ./account { joined }
+import ./helpers/old_data { save_step_in_metres }
+import ./helpers/requests { recording, too_low_for_stairs }
+import ./helpers/sites { new_clinic, practice_building }
+import ./helpers/users { joined, surveyor }
 import ./main { play }
-import ./measurements { recording, too_low_for_stairs }
-import ./old_data { save_step_in_metres }
-import ./passages { new_clinic }
-import ./people { surveyor }
-import ./practice { practice_building }
 
 with scenarios, test_tabs
 

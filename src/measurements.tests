@@ -1,25 +1,16 @@
-import calls { ExportCall, Seen }
+import calls { Seen }
 import tasks
 import test_tabs { css, open_tab }
 import server/scenarios { anonymous, kill, start, wait }
 import ../share/passage { PassageDetails }
-import ./account { joined, signed_in }
 import ./closures
+import ./helpers/requests { close_it_or_ask, current, figures, recording, too_low_for_stairs }
+import ./helpers/sites { new_clinic }
+import ./helpers/users { joined, signed_in, surveyor }
 import ./main { play }
-import ./passages { close_it_or_ask, current, new_clinic }
-import ./people { surveyor }
+import ./passages
 
 with scenarios
-
-pub fn recording(id: Str, measure: Measure, was: Amount?, now: Amount?) -> ExportCall<Amount?> {
-  Server.measurements.record(id, measure, Edit.of(was, now))
-}
-
-// The width, step and slope that are saved.
-pub fn figures(id: Str) -> List<Text> {
-  readings = current(id).readings
-  Measure.all.map(it => readings.get(it).map(reading => it.show(reading.amount)) else "-")
-}
 
 test "a surveyor measures a ramp, and a visitor reads the figures" with test_tabs {
   play(() => {
@@ -94,8 +85,6 @@ test "a width in millimetres, or below zero, is refused" with test_tabs {
     expect figures(ramp) == ["-", "-", "-"]
   })
 }
-
-pub const too_low_for_stairs = "A step on stairs is at least 5 cm. Enter it in centimetres. A lower sill belongs on a door or a path."
 
 test "a step of under 5 cm is refused for stairs, and changes nothing" with test_tabs {
   play(() => {

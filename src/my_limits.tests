@@ -1,32 +1,13 @@
 import test_tabs { BrowserTab, css }
-import server/scenarios { TestClient, anonymous, kill, start }
-import ./account { joined }
+import server/scenarios { anonymous, kill, start }
+import ./helpers/old_data { save_slope_limit }
+import ./helpers/requests { recording }
+import ./helpers/screens { answer, pick }
+import ./helpers/sites { passage_id, practice_building }
+import ./helpers/users { crutches, door_and_step, joined, reader, surveyor, wheelchair }
 import ./main { play }
-import ./measurements { recording }
-import ./old_data { save_slope_limit }
-import ./people { surveyor }
-import ./practice { passage_id, practice_building }
-import ./ways { answer, pick }
 
 with scenarios
-
-pub const wheelchair = Limits {
-  narrowest_door: 80,
-  highest_step: 2,
-  steepest_ramp: 8.3,
-  avoids_stairs: true,
-}
-
-pub const crutches = Limits { narrowest_door: 70, highest_step: 17 }
-
-// She has left the slope blank, and hasn't ruled out stairs.
-pub const door_and_step = Limits { narrowest_door: 80, highest_step: 2 }
-
-pub fn reader(name: Str, limits: Limits) -> TestClient {
-  client = joined(name)
-  _ = client.send(Server.my_limits.save(Edit.of(none, some(limits))))
-  client
-}
 
 test "a reader adjusts typical figures, saves them, and later deletes them" with test_tabs {
   play(() => {

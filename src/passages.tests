@@ -1,58 +1,16 @@
 import tasks
 import test_tabs { css, open_tab }
-import server/scenarios { TestClient, anonymous }
-import ../share/building { Name }
-import ../share/place { PlaceDetails }
-import ./account { joined, signed_in }
+import server/scenarios { anonymous }
 import ./buildings
 import ./closures
+import ./helpers/requests { close_it_or_ask, current, recording }
+import ./helpers/sites { new_clinic }
+import ./helpers/users { joined, signed_in, surveyor }
 import ./main { play }
-import ./measurements { recording }
-import ./people { surveyor }
-import ./places { new_building }
+import ./measurements
+import ./places
 
 with scenarios
-
-// The ids in a building whose gate is joined to its desk by one ramp.
-pub data Clinic { id: Text, gate: Text, desk: Text, ramp: Text }
-
-pub fn new_clinic(by: TestClient, name: Name = "Clinic") -> Clinic {
-  id = new_building(by, name)
-  gate = by.send(Server.places.add(id, PlaceDetails { name: "Gate", kind: :entrance }))
-  desk = by.send(Server.places.add(id, PlaceDetails { name: "Desk", kind: :counter }))
-  ramp = by.send(Server.passages.add(gate, desk, :ramp, PassageDetails { name: "Ramp" }))
-  Clinic { id, gate, desk, ramp }
-}
-
-// Adds another passage from the gate to the desk.
-pub fn Clinic.add(self, by: TestClient, kind: PassageKind, name: Name) -> Text {
-  by.send(Server.passages.add(@gate, @desk, kind, PassageDetails { name }))
-}
-
-// The ids in a building where Ramp joins Gate to Lobby, and Stairs join Lobby to Landing.
-pub data Hall { id: Text, ramp: Text, stairs: Text }
-
-pub fn new_hall(by: TestClient) -> Hall {
-  id = new_building(by, "Hall")
-  gate = by.send(Server.places.add(id, PlaceDetails { name: "Gate", kind: :entrance }))
-  lobby = by.send(Server.places.add(id, PlaceDetails { name: "Lobby" }))
-  landing = by.send(Server.places.add(id, PlaceDetails { name: "Landing" }))
-  Hall {
-    id,
-    ramp: by.send(Server.passages.add(gate, lobby, :ramp, PassageDetails { name: "Ramp" })),
-    stairs: by.send(Server.passages.add(lobby, landing, :stairs, PassageDetails {
-      name: "Stairs",
-    })),
-  }
-}
-
-pub fn Hall.measure_ramp(self, by: TestClient) {
-  _ = by.send(recording(@ramp, :width, none, 110))
-  _ = by.send(recording(@ramp, :step, none, 1))
-  _ = by.send(recording(@ramp, :slope, none, 7.5))
-}
-
-pub fn current(id: Str) -> Passage { anonymous().send(Server.passages.get(id)).passage }
 
 test "a surveyor adds a passage, renames it and removes it" with test_tabs {
   play(() => {
@@ -84,9 +42,6 @@ test "a surveyor adds a passage, renames it and removes it" with test_tabs {
     expect tab.texts(css(".row-link")) == ["Ramp"]
   })
 }
-
-pub const close_it_or_ask =
-  "A colleague has measured this passage, so close it or ask an admin to remove it."
 
 test "a surveyor removes a passage that only she has measured, or that nobody has" {
   play(() => {

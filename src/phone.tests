@@ -8,14 +8,13 @@ import ../share/passage { PassageDetails, PassageKind }
 import ../share/place { PlaceDetails }
 import ../share/report { ReportNote }
 import ../share/svg_paths { Spot, spots_along }
-import ./account { signed_in }
+import ./helpers/requests { recording, reporting }
+import ./helpers/sites { new_building, new_hall, new_office }
+import ./helpers/users { door_and_step, reader, signed_in, surveyor, wheelchair }
 import ./main { play }
-import ./measurements { recording }
-import ./my_limits { door_and_step, reader, wheelchair }
-import ./people { surveyor }
-import ./places { new_building }
-import ./reports { new_office, reporting }
-import ./passages { new_hall }
+import ./my_limits
+import ./passages
+import ./places
 
 with scenarios, test_tabs
 

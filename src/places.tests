@@ -1,21 +1,15 @@
 import test_tabs { css, open_tab }
-import server/scenarios { TestClient }
-import ../share/building { BuildingDetails, Name }
+import server/scenarios
 import ../share/passage { PassageDetails }
-import ./account { joined, signed_in }
 import ./buildings
+import ./helpers/requests { recording }
+import ./helpers/sites { new_building, new_clinic }
+import ./helpers/users { door_and_step, joined, reader, signed_in, surveyor }
 import ./main { play }
-import ./measurements { recording }
-import ./my_limits { door_and_step, reader }
-import ./passages { new_clinic }
-import ./people { surveyor }
+import ./passages
 import ./ways
 
 with scenarios
-
-pub fn new_building(by: TestClient, name: Name = "Clinic") -> Text {
-  by.send(Server.buildings.add(BuildingDetails { name, town: "Embu" }))
-}
 
 test "a surveyor adds, edits and removes places, which a visitor can only read" with test_tabs {
   play(() => {

@@ -1,22 +1,13 @@
 import calls { Seen }
 import test_tabs { css }
-import server/scenarios { anonymous }
-import ./account { signed_in }
+import server/scenarios
 import ./buildings { Contents, ShownBuilding }
+import ./helpers/requests { current, recording }
+import ./helpers/sites { new_clinic, passage_id, practice_building }
+import ./helpers/users { signed_in, surveyor }
 import ./main { play }
-import ./measurements { recording }
-import ./passages { current, new_clinic }
-import ./people { surveyor }
 
 with scenarios
-
-pub fn practice_building() -> ShownBuilding {
-  anonymous().send(Server.buildings.get(signed_in("admin").send(Server.practice.add())))
-}
-
-pub fn passage_id(building: ShownBuilding, name: Str) -> Text {
-  building.plan.passages.first_where(it => it.details.name == name)?.id else never
-}
 
 test "an admin adds the practice building once, and removes it and nothing else" with test_tabs {
   play(() => {

@@ -1,65 +1,16 @@
-import calls { ExportCall, Seen }
+import calls { Seen }
 import tasks
-import test_tabs { BrowserTab, css, open_tab }
+import test_tabs { css, open_tab }
 import server/scenarios { TestClient, anonymous, becomes_true, wait }
-import ../share/building { Name }
-import ../share/passage { PassageDetails, PassageKind }
-import ../share/place { PlaceDetails }
-import ./account { joined, signed_in }
-import ./buildings { removing_building }
 import ./closures
+import ./helpers/requests { current, deleting_newest, removing_building, reporting, reports_of }
+import ./helpers/screens { problems_on }
+import ./helpers/sites { eleven_passages, new_clinic, new_office }
+import ./helpers/users { joined, signed_in, surveyor }
 import ./main { play }
-import ./measurements { recording }
-import ./passages { current, new_clinic }
-import ./people { surveyor }
-import ./places { new_building }
+import ./passages
 
 with scenarios
-
-// The ids in a building with two ways from Gate to Lobby: Ramp, or Path and Side door by way of
-// Yard. Door goes on to Counter. Each is 100 cm wide and level, and Ramp has a slope of 5%.
-pub data Office { id: Text, counter: Text, ramp: Text, door: Text, path: Text, side_door: Text }
-
-pub fn new_office(by: TestClient) -> Office {
-  id = new_building(by, name: "Office")
-  gate = by.send(Server.places.add(id, PlaceDetails { name: "Gate", kind: :entrance }))
-  lobby = by.send(Server.places.add(id, PlaceDetails { name: "Lobby" }))
-  counter = by.send(Server.places.add(id, PlaceDetails { name: "Counter" }))
-  yard = by.send(Server.places.add(id, PlaceDetails { name: "Yard" }))
-  Office {
-    id,
-    counter,
-    ramp: new_passage(by, "Ramp", :ramp, gate, lobby),
-    door: new_passage(by, "Door", :door, lobby, counter),
-    path: new_passage(by, "Path", :path, gate, yard),
-    side_door: new_passage(by, "Side door", :door, yard, lobby),
-  }
-}
-
-fn new_passage(by: TestClient, name: Name, kind: PassageKind, from: Text, to: Text) -> Text {
-  id = by.send(Server.passages.add(from, to, kind, PassageDetails { name }))
-  _ = by.send(recording(id, :width, none, 100))
-  _ = by.send(recording(id, :step, none, 0))
-  if kind == :ramp { _ = by.send(recording(id, :slope, none, 5)) }
-  id
-}
-
-pub fn reporting(passage_id: Str, problem: Problem, note: ReportNote = "") -> ExportCall<()> {
-  Server.reports.add(passage_id, problem, note)
-}
-
-pub fn reports_of(author: TestClient) -> List<OwnReport> { author.send(Server.reports.mine()) }
-
-pub fn deleting_newest(author: TestClient) -> ExportCall<()> {
-  newest = copy reports_of(author)[0]
-  Server.reports.delete(newest.passage_id, newest.id)
-}
-
-// The passages are in two buildings.
-pub fn eleven_passages(by: TestClient) -> List<Text> {
-  clinics = [new_clinic(by), new_clinic(by, name: "Annex")]
-  List.filled_by(11, i => clinics[i % 2].add(by, :door, "Door"))
-}
 
 fn post_note(by: TestClient, passage_id: Str, note: Str) -> Int {
   body = `{"problem":"locked","passage_id":"` + passage_id + `","note":"` + note + `"}`
@@ -164,8 +115,6 @@ test "a surveyor's removal and a report that arrive at once aren't both accepted
     })
   })
 }
-
-pub fn problems_on(tab: BrowserTab) -> List<Text> { tab.texts(css(".problems li")) }
 
 test "a reader reports a passage from its screen, and a visitor's open screen shows it"
     with test_tabs {

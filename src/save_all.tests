@@ -1,34 +1,18 @@
 import calls { ExportCall, LateEdit }
 import tasks
-import test_tabs { BrowserTab, css, open_tab }
+import test_tabs { css, open_tab }
 import server/scenarios { anonymous, becomes_true, wait }
 import ../share/measure { Amount, Corrections, Measure }
-import ./account { joined, signed_in }
 import ./closures
+import ./helpers/old_data { save_step_in_metres }
+import ./helpers/requests { current, figures, recording, reporting, too_low_for_stairs }
+import ./helpers/screens { boxes, history_on, in_boxes, problems_on, save_all, verdicts }
+import ./helpers/sites { new_hall }
+import ./helpers/users { door_and_step, joined, reader, signed_in, surveyor }
 import ./main { play }
-import ./measurements { figures, recording, too_low_for_stairs }
-import ./my_limits { door_and_step, reader }
-import ./old_data { save_step_in_metres }
-import ./passages { current, new_hall }
-import ./people { surveyor }
-import ./reports { problems_on, reporting }
-import ./ways { verdicts }
+import ./measurements
 
 with scenarios, test_tabs
-
-pub const boxes: [Str] = ["Clear width in cm", "Highest step in cm", "Steepest slope in %"]
-
-// Types in the boxes from the top, and presses "Save all". None leaves a box alone.
-pub fn save_all(tab: BrowserTab, texts: [Str?]) {
-  for i, text in texts {
-    if text is some(typed) { tab.type(boxes[i], typed) }
-  }
-
-  tab.click("Save all")
-}
-
-pub fn in_boxes(tab: BrowserTab) -> List<Text> { boxes.map(it => tab.value(it)) }
-fn history_on(tab: BrowserTab) -> List<Text> { tab.texts(css(".history p")) }
 
 fn recording_all(id: Str, corrections: Corrections) -> ExportCall<List<Measure>> {
   Server.measurements.record_all(id, corrections)

@@ -1,16 +1,13 @@
 // What someone is told once she has pressed a button that saves.
-import test_tabs { BrowserTab, css }
+import test_tabs { css }
 import server/scenarios { wait }
 import ../share/measure { Measure }
+import ./helpers/requests { figures }
+import ./helpers/screens { at_measured_ramp, boxes, messages, save_all }
+import ./helpers/users { reader, wheelchair }
 import ./main { play }
-import ./measurements { figures }
-import ./my_limits { reader, wheelchair }
-import ./save_all { boxes, save_all }
-import ./slow_saves { at_measured_ramp }
 
 with scenarios, test_tabs
-
-fn messages(tab: BrowserTab) -> List<Text> { tab.texts(css(".toast > span")) }
 
 test "a press that saves takes away the message of one that didn't" {
   play(() => {

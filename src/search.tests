@@ -1,17 +1,5 @@
-import ../share/measure { Amount }
-import ./fit { measured }
-import ./my_limits { wheelchair }
-
-// A door that's named for its ends, which fits `wheelchair` as it's told to.
-pub fn door(from: Str, to: Str, wanted: Fit) -> Passage {
-  width: Amount? = match wanted {
-    :usable => 90
-    :unknown => none
-    :blocked => 60
-  }
-
-  Passage { ..measured(:door, width, 0), id: "{from}{to}", from, to }
-}
+import ./helpers/doors { Room, door, doors_between }
+import ./helpers/users { wheelchair }
 
 fn best_way(doors: [Passage], starts: [Text], goal: Text, reported: Set<Text>) -> List<Leg>? {
   ways = best_ways(legs_of(doors, wheelchair, reported), starts)
@@ -44,12 +32,6 @@ test "any start will do, and a place that nothing leads to has no way" {
   expect best_to_z([door("a", "z", :blocked), door("b", "z", :usable)], starts: ["a", "b"]) == "bz"
   expect best_to_z([door("b", "z", :usable)]) is none
   expect best_to_z([door("a", "z", :usable)], starts: []) is none
-}
-
-pub type Room = Int where 0 <= it <= 4
-
-pub fn doors_between(links: [(Room, Room, Fit)]) -> List<Passage> {
-  links[..min(links.size, 10)].map(((from, to, wanted)) => door("{from}", "{to}", wanted))
 }
 
 // Tries every way from `here` that visits no place twice. A barrier scores 1,000,000, an

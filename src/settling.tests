@@ -3,27 +3,20 @@ import tasks
 import test_tabs { css }
 import server/scenarios { TestClient, anonymous, kill, start, wait }
 import ../share/passage { Passage }
-import ./account { joined, signed_in }
 import ./closures
-import ./main { play }
-import ./measurements { recording }
-import ./my_limits { door_and_step, reader }
-import ./passages { current, new_clinic }
-import ./people { id_of, surveyor }
-import ./reports {
-  deleting_newest, eleven_passages, new_office, problems_on, reporting, reports_of,
+import ./helpers/requests {
+  current, deleting_newest, recording, reporting, reports_of, settling_all,
 }
-import ./ways { answer, reach, yes_but }
+import ./helpers/screens { answer, problems_on, reach }
+import ./helpers/sites { eleven_passages, new_clinic, new_office }
+import ./helpers/users { door_and_step, id_of, joined, reader, signed_in, surveyor }
+import ./main { play }
+import ./measurements
+import ./passages
+import ./people
+import ./ways
 
 with scenarios
-
-// It settles what the passage has now, however much later it's sent.
-pub fn settling_all(by: TestClient, passage_id: Str, outcome: Outcome) -> ExportCall<()> {
-  listed = by.send(Server.settling.list()).first_where(it => it.id == passage_id) else never
-  reason: Reason? = if outcome == :closed { "Padlocked" } else { none }
-  shown = Shown { passage_id, closure: listed.closure, report_ids: listed.reports.map(it => it.id) }
-  Server.settling.settle(Seen.of(shown), outcome, reason)
-}
 
 // Of each of her reports, newest first.
 fn outcomes(author: TestClient) -> List<Text> {

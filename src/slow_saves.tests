@@ -2,22 +2,13 @@
 import test_tabs { BrowserTab, css }
 import server/scenarios { wait }
 import ../share/measure { Measure, digits }
+import ./helpers/requests { current, figures, reporting }
+import ./helpers/screens { at_measured_ramp, boxes, in_boxes, save_all }
+import ./helpers/sites { new_hall }
+import ./helpers/users { surveyor }
 import ./main { play }
-import ./measurements { figures }
-import ./passages { current, new_hall }
-import ./people { surveyor }
-import ./reports { reporting }
-import ./save_all { boxes, in_boxes, save_all }
 
 with scenarios, test_tabs
-
-// A surveyor's tab at a ramp of 110, 1 and 7.5, and the ramp's id.
-pub fn at_measured_ramp() -> (BrowserTab, Text) {
-  otieno = surveyor("otieno")
-  hall = new_hall(otieno)
-  hall.measure_ramp(otieno)
-  (otieno.open_tab("/passages/{hall.ramp}"), hall.ramp)
-}
 
 // Returns what the box should hold from now on. She presses the keys even if it's locked, and they
 // go wherever the focus is.

@@ -1,25 +1,17 @@
 // A reader chooses her start and her destination faster than the server answers.
 import test_tabs { BrowserTab, css }
 import server/scenarios { wait }
-import ./buildings { ShownBuilding }
+import ./helpers/screens { answer, pick, start_box, way_on }
+import ./helpers/sites { place_id, practice_building }
+import ./helpers/users { door_and_step, reader }
 import ./main { play }
-import ./my_limits { door_and_step, reader }
-import ./practice { practice_building }
-import ./ways { Guide, answer, pick }
+import ./ways { Guide }
 
 with scenarios, test_tabs
-
-const start_box = "Starting from"
-
-fn place_id(building: ShownBuilding, name: Str) -> Text {
-  building.plan.places.first_where(it => it.details.name == name)?.id else never
-}
 
 fn delay_next_answer(tab: BrowserTab) {
   tab.set_network(:late_request(2s), only: "/_calls/ways/find", optional: true)
 }
-
-fn way_on(tab: BrowserTab) -> Text { tab.texts(css(".way .stop, .way a")).join(" > ") }
 
 fn marked(tab: BrowserTab) -> List<Text> { tab.texts(css("[aria-current] .name strong")) }
 

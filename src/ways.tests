@@ -1,26 +1,22 @@
 import calls { Seen }
 import test_tabs { BrowserTab, css, open_tab }
 import server/scenarios { becomes_true, wait }
-import ./account { join_by_form, joined }
-import ./main { play }
-import ./measurements { recording }
-import ./my_limits { crutches, door_and_step, reader, wheelchair }
-import ./old_data { save_step_in_metres }
-import ./passages { current, new_clinic, new_hall }
-import ./people { surveyor }
-import ./closures
-import ./settling { settling_all }
-import ./places
-import ./reports { new_office, problems_on, reporting }
 import ../share/place { PlaceDetails }
-import ./practice { passage_id, practice_building }
+import ./closures
+import ./helpers/old_data { save_step_in_metres }
+import ./helpers/requests { current, recording, reporting, settling_all }
+import ./helpers/screens { answer, pick, problems_on, reach, verdicts, yes_but }
+import ./helpers/sites { new_clinic, new_hall, new_office, passage_id, practice_building }
+import ./helpers/users {
+  crutches, door_and_step, join_by_form, joined, reader, surveyor, wheelchair,
+}
+import ./main { play }
+import ./my_limits
+import ./passages
+import ./places
+import ./reports
 
 with scenarios, test_tabs
-
-pub fn pick(tab: BrowserTab, place: Str) { tab.click(css(".destinations strong", text: place)) }
-
-pub fn verdicts(tab: BrowserTab) -> Text { tab.texts(css(".destinations .badge")).join(", ") }
-pub fn answer(tab: BrowserTab) -> List<Text> { tab.texts(css("#answer h2, #answer p")) }
 
 test "each reader is told which places she can reach" {
   play(() => {
@@ -312,11 +308,8 @@ test "a flag is drawn off her way and on a blocked passage too, but not for anot
   })
 }
 
-pub const yes_but = "Yes, but a problem has been reported"
-
 fn passages_on(tab: BrowserTab) -> Text { tab.texts(css(".way a")).join(", ") }
 fn marked(tab: BrowserTab) -> List<Text> { tab.texts(css(".name:has(.reported) strong")) }
-pub fn reach(tab: BrowserTab) -> Text { tab.texts(css(".reach + p")).join("") }
 
 test "her way goes round a report if it can, and otherwise says so, on screens that are open" {
   play(() => {

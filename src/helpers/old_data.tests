@@ -5,10 +5,10 @@ import server/private_rows { Private }
 import server/saved_state
 import server/scenarios { TestClient, kill, start }
 import server/verbs { Verbs }
-import ../share/measure { Amount, Tenths }
-import ./routes
-import ./rows { GivenLimits, SavedLimits }
-import ./state { database }
+import ../../share/measure { Amount, Tenths }
+import ../routes
+import ../rows { GivenLimits, SavedLimits }
+import ../state { database }
 
 pub fn save_step_in_metres(by: TestClient, stairs_id: Str) {
   post_to_earlier_release(by, "/steps/{stairs_id}")
