@@ -5,7 +5,7 @@ import server/scenarios { anonymous, kill, start, wait }
 import ../share/passage { PassageDetails }
 import ./closures
 import ./helpers/requests { close_it_or_ask, current, figures, recording, too_low_for_stairs }
-import ./helpers/sites { new_clinic }
+import ./helpers/sites { new_clinic, record_first }
 import ./helpers/users { joined, signed_in, surveyor }
 import ./main { play }
 import ./passages
@@ -39,9 +39,7 @@ test "a surveyor's box has no .0, whoever saved its figure, and takes one that s
   play(() => {
     (otieno, wanjiru) = (surveyor("otieno"), surveyor("wanjiru"))
     (ramp, box) = (new_clinic(otieno).ramp, "Clear width in cm")
-    _ = wanjiru.send(recording(ramp, :width, none, 110))
-    _ = wanjiru.send(recording(ramp, :step, none, 0))
-    _ = wanjiru.send(recording(ramp, :slope, none, 7.5))
+    record_first(wanjiru, ramp, [110, 0, 7.5])
     tab = otieno.open_tab("/passages/{ramp}")
     expect [box, "Highest step in cm", "Steepest slope in %"].map(it => tab.value(it))
       == ["110", "0", "7.5"]

@@ -3,18 +3,16 @@ import calls { Edit }
 import test_tabs { BrowserTab, css }
 import server/scenarios { becomes_true }
 import ../share/building { Name }
-import ../share/measure { Amount, Measure }
-import ../share/passage { PassageDetails, PassageKind }
-import ../share/place { PlaceDetails }
 import ../share/report { ReportNote }
 import ../share/svg_paths { Spot, spots_along }
-import ./helpers/requests { recording, reporting }
-import ./helpers/sites { new_building, new_hall, new_office }
+import ./buildings { ShownBuilding }
+import ./helpers/requests { reporting }
+import ./helpers/sites {
+  Link, entrance, new_hall, new_office, passage_id, place_id, room, surveyed,
+}
 import ./helpers/users { door_and_step, reader, signed_in, surveyor, wheelchair }
 import ./main { play }
 import ./my_limits
-import ./passages
-import ./places
 
 with scenarios, test_tabs
 
@@ -81,29 +79,15 @@ test "a flag sits by its passage's marker, and it and the key fit a small phone"
 // Ramp, from Main gate to Yard, crosses Stairs, from Side gate to Lobby. Only Ramp is reported.
 fn at_crossing() -> BrowserTab {
   (otieno, amina) = (surveyor("otieno"), reader("amina", door_and_step))
-  id = new_building(otieno)
-  [main_gate, side_gate, lobby, yard] = [
-    PlaceDetails { name: "Main gate", kind: :entrance },
-    PlaceDetails { name: "Side gate", kind: :entrance },
-    PlaceDetails { name: "Lobby" },
-    PlaceDetails { name: "Yard" },
-  ].map(it => otieno.send(Server.places.add(id, it))) else never
+  spots = [entrance("Main gate"), entrance("Side gate"), room("Lobby"), room("Yard")]
+  building = surveyed(otieno, "Clinic", spots, [
+    Link { name: "Front door", kind: :door, ends: ("Main gate", "Lobby"), figures: [110, 1] },
+    Link { name: "Ramp", kind: :ramp, ends: ("Main gate", "Yard"), figures: [110, 1, 7.5] },
+    Link { name: "Stairs", kind: :stairs, ends: ("Side gate", "Lobby"), figures: [110, 17] },
+  ])
 
-  links: List<(Name, PassageKind, Text, Text, List<Amount>)> = [
-    ("Front door", :door, main_gate, lobby, [110, 1]),
-    ("Ramp", :ramp, main_gate, yard, [110, 1, 7.5]),
-    ("Stairs", :stairs, side_gate, lobby, [110, 17]),
-  ]
-  for (name, kind, from, to, figures) in links {
-    passage = otieno.send(Server.passages.add(from, to, kind, PassageDetails { name }))
-    for i, figure in figures {
-      _ = otieno.send(recording(passage, Measure.all[i], none, figure))
-    }
-
-    if kind == :ramp { amina.send(reporting(passage, :locked)) }
-  }
-
-  amina.open_tab("/buildings/{id}?to={yard}")
+  amina.send(reporting(passage_id(building, "Ramp"), :locked))
+  amina.open_tab("/buildings/{building.id}?to={place_id(building, "Yard")}")
 }
 
 fn centre_of(tab: BrowserTab, circle: Str) -> Spot {
@@ -156,22 +140,14 @@ test "Save all is below the boxes on a small phone, and brings a refused box and
 type Shape = wide | deep
 
 // Twenty rooms, each joined to the gate or else to the room before it.
-fn new_hospital(shape: Shape) -> (Text, List<Text>) {
-  otieno = surveyor("otieno")
-  id = new_building(otieno)
-  var ids: List<Text> = [
-    otieno.send(Server.places.add(id, PlaceDetails { name: "Gate", kind: :entrance })),
-  ]
-  for i in 1..=20 {
-    ids.push(otieno.send(Server.places.add(id, PlaceDetails {
-      name: Name.of("Ward {i}") else never,
-    })))
+fn new_hospital(shape: Shape) -> ShownBuilding {
+  spots = [entrance("Gate")] + List.filled_by(20, i => room(Name.of("Ward {i + 1}") else never))
+  doors = List.filled_by(20, i => {
+    from = if shape == :wide { spots[0] } else { spots[i] }
+    Link { name: "Door", kind: :door, ends: (from.name, spots[i + 1].name) }
+  })
 
-    from = if shape == :wide { ids[0] } else { ids[i - 1] }
-    _ = otieno.send(Server.passages.add(from, ids[i], :door, PassageDetails { name: "Door" }))
-  }
-
-  (id, ids)
+  surveyed(surveyor("otieno"), "Hospital", spots, doors)
 }
 
 // Whether all of the place's box is in the diagram's frame, with its name at least 12 pixels high.
@@ -188,13 +164,14 @@ fn can_read(tab: BrowserTab, place: Str) -> Bool {
 test "the diagram opens large enough to read, at the start of her way, whatever its shape" {
   set_time_limit(2m)
   play(() => {
-    (id, places) = new_hospital(each(Shape.all))
+    hospital = new_hospital(each(Shape.all))
+    (gate, last_ward) = (place_id(hospital, "Gate"), place_id(hospital, "Ward 20"))
     tab = reader("amina", wheelchair).open_tab("/")
     tab.resize(320, 700)
-    tab.visit("/buildings/{id}")
+    tab.visit("/buildings/{hospital.id}")
     expect becomes_true(5s, () => can_read(tab, "Gate"))
     expect not tab.overflows_horizontally(css("html"))
-    tab.visit("/buildings/{id}?from={places[20]}&to={places[0]}")
+    tab.visit("/buildings/{hospital.id}?from={last_ward}&to={gate}")
     expect becomes_true(5s, () => can_read(tab, "Ward 20"))
   })
 }

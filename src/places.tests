@@ -2,8 +2,7 @@ import test_tabs { css, open_tab }
 import server/scenarios
 import ../share/passage { PassageDetails }
 import ./buildings
-import ./helpers/requests { recording }
-import ./helpers/sites { new_building, new_clinic }
+import ./helpers/sites { Link, entrance, new_building, new_clinic, place_id, room, surveyed }
 import ./helpers/users { door_and_step, joined, reader, signed_in, surveyor }
 import ./main { play }
 import ./passages
@@ -82,23 +81,21 @@ const ask_an_admin = "This place has a passage, so ask an admin to make it an en
 test "only an admin can make an entrance of a lobby that's up a flight of steps" {
   play(() => {
     (otieno, amina) = (surveyor("otieno"), reader("amina", door_and_step))
-    id = new_building(otieno)
     hall = PlaceDetails { name: "Lobby", kind: :hall }
-    gate = otieno.send(Server.places.add(id, PlaceDetails { name: "Gate", kind: :entrance }))
-    hall_id = otieno.send(Server.places.add(id, hall))
-    counter = otieno.send(Server.places.add(id, PlaceDetails { name: "Counter" }))
-    stairs =
-      otieno.send(Server.passages.add(gate, hall_id, :stairs, PassageDetails { name: "Steps" }))
-    door =
-      otieno.send(Server.passages.add(hall_id, counter, :door, PassageDetails { name: "Door" }))
-    _ = otieno.send(recording(stairs, :width, none, 120))
-    _ = otieno.send(recording(stairs, :step, none, 17))
-    _ = otieno.send(recording(door, :width, none, 90))
-    _ = otieno.send(recording(door, :step, none, 0))
+    building = surveyed(
+      otieno,
+      "Clinic",
+      [entrance("Gate"), copy hall, room("Counter")],
+      [
+        Link { name: "Steps", kind: :stairs, ends: ("Gate", "Lobby"), figures: [120, 17] },
+        Link { name: "Door", kind: :door, ends: ("Lobby", "Counter"), figures: [90, 0] },
+      ],
+    )
 
+    hall_id = place_id(building, "Lobby")
     foyer = PlaceDetails { name: "Foyer", kind: :entrance }
     opening = Server.places.update(hall_id, Edit.of(hall, foyer))
-    asking = Server.ways.find(id, none, counter)
+    asking = Server.ways.find(building.id, none, place_id(building, "Counter"))
     expect otieno.send(opening) fails e and e.kind is :forbidden and e.message == ask_an_admin
     expect amina.send(asking)?.plan.place(hall_id)?.details == hall
     expect amina.send(asking)?.directions?.fit == :blocked

@@ -7,7 +7,7 @@ import ./closures
 import ./helpers/old_data { save_step_in_metres }
 import ./helpers/requests { current, figures, recording, reporting, too_low_for_stairs }
 import ./helpers/screens { boxes, history_on, in_boxes, problems_on, save_all, verdicts }
-import ./helpers/sites { new_hall }
+import ./helpers/sites { new_hall, new_measured_hall }
 import ./helpers/users { door_and_step, joined, reader, signed_in, surveyor }
 import ./main { play }
 import ./measurements
@@ -72,8 +72,7 @@ test "a blank that's still blank makes no entry" {
 test "it corrects one figure and withdraws another, and only its own button confirms the third" {
   play(() => {
     (otieno, amina) = (surveyor("otieno"), reader("amina", door_and_step))
-    hall = new_hall(otieno)
-    hall.measure_ramp(otieno)
+    hall = new_measured_hall(otieno)
     yesterday = current(hall.ramp).readings.width?.taken_at else never
     wait(24h)
     tab = otieno.open_tab("/passages/{hall.ramp}")
@@ -95,8 +94,7 @@ test "it corrects one figure and withdraws another, and only its own button conf
 test "one refused figure saves none, and what she typed stays" {
   play(() => {
     otieno = surveyor("otieno")
-    hall = new_hall(otieno)
-    hall.measure_ramp(otieno)
+    hall = new_measured_hall(otieno)
     saved = current(hall.ramp)
     tab = otieno.open_tab("/passages/{hall.ramp}")
     save_all(tab, ["950", "3"])
@@ -210,8 +208,7 @@ test "a press waits for a box's own save, and then saves the rest" {
 test "a colleague's change to a box that she left alone stays, whether or not her page has it" {
   play(() => {
     (otieno, wanjiru) = (surveyor("otieno"), surveyor("wanjiru"))
-    hall = new_hall(otieno)
-    hall.measure_ramp(otieno)
+    hall = new_measured_hall(otieno)
     tab = otieno.open_tab("/passages/{hall.ramp}")
     tab.type(boxes[1], "3")
     _ = wanjiru.send(recording(hall.ramp, :slope, 7.5, none))
@@ -232,8 +229,7 @@ test "a colleague's change to a box that she left alone stays, whether or not he
 test "a figure that a colleague has changed too saves nothing until she has chosen one" {
   play(() => {
     (otieno, wanjiru) = (surveyor("otieno"), surveyor("wanjiru"))
-    hall = new_hall(otieno)
-    hall.measure_ramp(otieno)
+    hall = new_measured_hall(otieno)
     tab = otieno.open_tab("/passages/{hall.ramp}")
     tab.type(boxes[0], "95")
     tab.type(boxes[1], "3")

@@ -6,7 +6,9 @@ import ./closures
 import ./helpers/old_data { save_step_in_metres }
 import ./helpers/requests { current, recording, reporting, settling_all }
 import ./helpers/screens { answer, pick, problems_on, reach, verdicts, yes_but }
-import ./helpers/sites { new_clinic, new_hall, new_office, passage_id, practice_building }
+import ./helpers/sites {
+  new_clinic, new_measured_hall, new_office, passage_id, practice_building, record_first,
+}
 import ./helpers/users {
   crutches, door_and_step, join_by_form, joined, reader, surveyor, wheelchair,
 }
@@ -116,9 +118,7 @@ test "a reader who left the slope blank isn't sent up a ramp of over 8.3%" {
   play(() => {
     otieno = surveyor("otieno")
     clinic = new_clinic(otieno)
-    _ = otieno.send(recording(clinic.ramp, :width, none, 100))
-    _ = otieno.send(recording(clinic.ramp, :step, none, 0))
-    _ = otieno.send(recording(clinic.ramp, :slope, none, 50))
+    record_first(otieno, clinic.ramp, [100, 0, 50])
     amina = reader("amina", door_and_step)
     tab = amina.open_tab("/buildings/{clinic.id}?to={clinic.desk}")
     expect answer(tab)[0] == "The way to Desk is blocked"
@@ -277,8 +277,7 @@ fn key_of(tab: BrowserTab) -> Text { tab.texts(css(".map figcaption span")).join
 test "the diagram flags a reported passage until it's settled, and still gives its verdict" {
   play(() => {
     (otieno, amina) = (surveyor("otieno"), reader("amina", door_and_step))
-    hall = new_hall(otieno)
-    hall.measure_ramp(otieno)
+    hall = new_measured_hall(otieno)
     otieno.send(Server.closures.close(hall.stairs, "Wet paint"))
     amina.send(reporting(hall.ramp, :locked))
     amina.send(reporting(hall.stairs, :open_again))

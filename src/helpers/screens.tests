@@ -1,6 +1,6 @@
 // Working the page, and reading it back.
 import test_tabs { BrowserTab, css }
-import ./sites { new_hall }
+import ./sites { new_measured_hall }
 import ./users { surveyor }
 
 // ## A passage's screen
@@ -8,8 +8,7 @@ import ./users { surveyor }
 // A surveyor's tab at a ramp of 110, 1 and 7.5, and the ramp's id.
 pub fn at_measured_ramp() -> (BrowserTab, Text) {
   otieno = surveyor("otieno")
-  hall = new_hall(otieno)
-  hall.measure_ramp(otieno)
+  hall = new_measured_hall(otieno)
   (otieno.open_tab("/passages/{hall.ramp}"), hall.ramp)
 }
 
