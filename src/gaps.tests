@@ -2,6 +2,7 @@ import test_tabs { css }
 import server/scenarios { anonymous }
 import ./helpers/old_data { save_step_in_metres }
 import ./helpers/requests { recording, too_low_for_stairs }
+import ./helpers/screens { history_on, step_box, width_box }
 import ./helpers/sites { new_clinic, practice_building }
 import ./helpers/users { joined, surveyor }
 import ./main { play }
@@ -22,7 +23,7 @@ test "a surveyor sees what each passage lacks, until it has been measured" {
     expect tab.texts(css("td"))[1..3] == ["Clinic", "Embu"]
 
     tab.click("Cash office door")
-    tab.type("Highest step in cm", "0")
+    tab.type(step_box, "0")
     tab.click("Save step")
     tab.click("To measure")
     expect tab.texts(css(".row-link")) == ["Ramp", "Lift"]
@@ -47,14 +48,14 @@ test "stairs that were saved with a step of 0.2 show it, and are listed until it
     tab.click("Steps")
     expect tab.texts(css(".figure")) == ["120 cm", "0.2 cm"]
     expect tab.has_text(css("#card-step"), "Needs to be measured again")
-    tab.type("Clear width in cm", "125")
+    tab.type(width_box, "125")
     tab.click("Save width")
     tab.click("Save step")
     expect tab.is_visible(too_low_for_stairs)
-    tab.type("Highest step in cm", "17")
+    tab.type(step_box, "17")
     tab.click("Save step")
     expect not tab.has_text(css("#card-step"), "measured again")
-    expect tab.texts(css(".history p")) == [
+    expect history_on(tab) == [
       "otieno corrected the step from 0.2 cm to 17 cm",
       "otieno corrected the width from 120 cm to 125 cm",
       "otieno measured the step as 0.2 cm",

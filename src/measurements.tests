@@ -5,6 +5,7 @@ import server/scenarios { anonymous, kill, start, wait }
 import ../share/passage { PassageDetails }
 import ./closures
 import ./helpers/requests { close_it_or_ask, current, figures, recording, too_low_for_stairs }
+import ./helpers/screens { history_on, in_boxes, slope_box, step_box, width_box }
 import ./helpers/sites { new_clinic, record_first }
 import ./helpers/users { joined, signed_in, surveyor }
 import ./main { play }
@@ -17,8 +18,8 @@ test "a surveyor measures a ramp, and a visitor reads the figures" with test_tab
     otieno = surveyor("otieno")
     clinic = new_clinic(otieno)
     tab = otieno.open_tab("/passages/{clinic.ramp}")
-    tab.type("Clear width in cm", "120")
-    tab.type("Steepest slope in %", "8.3")
+    tab.type(width_box, "120")
+    tab.type(slope_box, "8.3")
     tab.click("Save width")
     tab.click("Save slope")
 
@@ -28,7 +29,7 @@ test "a surveyor measures a ramp, and a visitor reads the figures" with test_tab
     expect visitor.texts(css(".figure")) == ["120 cm", "Not measured", "8.3%"]
     expect not visitor.is_visible("Save width")
 
-    tab.type("Clear width in cm", "")
+    tab.type(width_box, "")
     tab.click("Save width")
     expect figures(clinic.ramp) == ["-", "-", "8.3%"]
   })
@@ -38,37 +39,36 @@ test "a surveyor's box has no .0, whoever saved its figure, and takes one that s
     with test_tabs {
   play(() => {
     (otieno, wanjiru) = (surveyor("otieno"), surveyor("wanjiru"))
-    (ramp, box) = (new_clinic(otieno).ramp, "Clear width in cm")
+    ramp = new_clinic(otieno).ramp
     record_first(wanjiru, ramp, [110, 0, 7.5])
     tab = otieno.open_tab("/passages/{ramp}")
-    expect [box, "Highest step in cm", "Steepest slope in %"].map(it => tab.value(it))
-      == ["110", "0", "7.5"]
+    expect in_boxes(tab) == ["110", "0", "7.5"]
 
     _ = wanjiru.send(recording(ramp, :width, 110, 100))
     wait(15s)
-    expect tab.value(box) == "100"
+    expect tab.value(width_box) == "100"
     tab.click("Save width")
-    expect tab.value(box) == "100" and tab.count(css(".history p")) == 5
+    expect tab.value(width_box) == "100" and history_on(tab).size == 5
     expect tab.is_focused("Save width")
 
-    tab.type(box, "100.0")
-    expect tab.value(box) == "100.0"
-    tab.type(box, "90.0")
-    tab.press_in(box, "enter")
-    expect tab.is_focused(box)
-    expect tab.value(box) == "90" and figures(ramp)[0] == "90 cm"
+    tab.type(width_box, "100.0")
+    expect tab.value(width_box) == "100.0"
+    tab.type(width_box, "90.0")
+    tab.press_in(width_box, "enter")
+    expect tab.is_focused(width_box)
+    expect tab.value(width_box) == "90" and figures(ramp)[0] == "90 cm"
 
-    tab.type(box, "80")
+    tab.type(width_box, "80")
     _ = wanjiru.send(recording(ramp, :width, 90, 70))
     wait(15s)
     tab.click("Save width")
     expect figures(ramp)[0] == "70 cm"
     tab.click("Use theirs")
-    expect tab.value(box) == "70"
+    expect tab.value(width_box) == "70"
 
     _ = wanjiru.send(recording(ramp, :width, 70, none))
     wait(15s)
-    expect tab.value(box) == ""
+    expect tab.value(width_box) == ""
   })
 }
 
@@ -77,7 +77,7 @@ test "a width in millimetres, or below zero, is refused" with test_tabs {
     otieno = surveyor("otieno")
     ramp = new_clinic(otieno).ramp
     tab = otieno.open_tab("/passages/{ramp}")
-    tab.type("Clear width in cm", each("800", "-1"))
+    tab.type(width_box, each("800", "-1"))
     tab.click("Save width")
     expect tab.is_visible("Enter a number from 0 to 300.")
     expect figures(ramp) == ["-", "-", "-"]
@@ -92,7 +92,7 @@ test "a step of under 5 cm is refused for stairs, and changes nothing" with test
     saved = current(stairs)
     wait(1m)
     tab = otieno.open_tab("/passages/{stairs}")
-    tab.type("Highest step in cm", each("0", "0.2", "4.9"))
+    tab.type(step_box, each("0", "0.2", "4.9"))
     tab.click("Save step")
     expect tab.is_visible(too_low_for_stairs)
     expect current(stairs) == saved
@@ -184,8 +184,8 @@ test "a late save keeps a colleague's other figure, and asks before replacing th
     (otieno, wanjiru) = (surveyor("otieno"), surveyor("wanjiru"))
     ramp = new_clinic(otieno).ramp
     tab = otieno.open_tab("/passages/{ramp}")
-    tab.type("Clear width in cm", "90")
-    tab.type("Steepest slope in %", "6")
+    tab.type(width_box, "90")
+    tab.type(slope_box, "6")
     tab.set_network(:late_request(2s))
     tab.click("Save width")
     tab.click("Save slope")
@@ -236,7 +236,7 @@ test "the history says who did what, newest first, and only to surveyors" with t
     expect not tab.has_text(css("#card-width"), "3 hours ago")
     _ = wanjiru.send(recording(ramp, :width, 85.5, none))
     wait(15s)
-    expect tab.texts(css(".history p")) == [
+    expect history_on(tab) == [
       "wanjiru withdrew the width",
       "otieno confirmed the width as 85.5 cm",
       "wanjiru corrected the width from 90 cm to 85.5 cm",
@@ -254,11 +254,11 @@ test "a figure is saved once, whatever the network does" with test_tabs {
     otieno = surveyor("otieno")
     ramp = new_clinic(otieno).ramp
     tab = otieno.open_tab("/passages/{ramp}")
-    tab.type("Highest step in cm", "0")
+    tab.type(step_box, "0")
     tab.set_network(each(:lost_request(1), :lost_reply(1), :repeat(5s)))
     tab.click("Save step")
     wait(45s)
-    expect tab.texts(css(".history p")) == ["otieno measured the step as 0 cm"]
+    expect history_on(tab) == ["otieno measured the step as 0 cm"]
   })
 }
 

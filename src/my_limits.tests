@@ -2,7 +2,7 @@ import test_tabs { BrowserTab, css }
 import server/scenarios { anonymous, kill, start }
 import ./helpers/old_data { save_slope_limit }
 import ./helpers/requests { recording }
-import ./helpers/screens { answer, pick }
+import ./helpers/screens { answer, door_limit_box, pick, slope_limit_box, step_limit_box }
 import ./helpers/sites { passage_id, practice_building }
 import ./helpers/users { crutches, door_and_step, joined, reader, surveyor, wheelchair }
 import ./main { play }
@@ -14,16 +14,16 @@ test "a reader adjusts typical figures, saves them, and later deletes them" with
     amina = joined("amina")
     tab = amina.open_tab("/limits")
     tab.click("Manual wheelchair")
-    tab.type("Narrowest door, in cm", "74.5")
+    tab.type(door_limit_box, "74.5")
     tab.click("Save my limits")
     expect amina.send(Server.my_limits.get()) == Limits { ..wheelchair, narrowest_door: 74.5 }
 
     tab.click("My limits")
-    expect tab.value("Narrowest door, in cm") == "74.5"
+    expect tab.value(door_limit_box) == "74.5"
     tab.click("Delete my limits")
     tab.click("Delete")
     expect amina.send(Server.my_limits.get()) is none
-    expect tab.value("Narrowest door, in cm") == ""
+    expect tab.value(door_limit_box) == ""
   })
 }
 
@@ -31,14 +31,14 @@ test "limits in the wrong unit are refused, and two figures are enough" with tes
   play(() => {
     amina = joined("amina")
     tab = amina.open_tab("/limits")
-    tab.type("Narrowest door, in cm", "0.7")
-    tab.type("Highest step, in cm", "170")
+    tab.type(door_limit_box, "0.7")
+    tab.type(step_limit_box, "170")
     tab.click("Save my limits")
     expect tab.is_visible("Enter a width from 30 to 300 cm.")
     expect tab.is_visible("Enter a height from 0 to 45 cm.")
 
-    tab.type("Narrowest door, in cm", "70")
-    tab.type("Highest step, in cm", "17")
+    tab.type(door_limit_box, "70")
+    tab.type(step_limit_box, "17")
     tab.click("Save my limits")
     expect amina.send(Server.my_limits.get()) == crutches
   })
@@ -48,7 +48,7 @@ test "a blank slope stays blank, and the form says what's assumed" with test_tab
   play(() => {
     amina = reader("amina", door_and_step)
     tab = amina.open_tab("/limits")
-    expect tab.value("Steepest ramp, in % (optional)") == ""
+    expect tab.value(slope_limit_box) == ""
     expect tab.has_text(css("#hint-slope"), "A limit of 8.3% is assumed until you give your own.")
 
     tab.click("Crutches or a stick")
@@ -69,8 +69,6 @@ test "each reader keeps her own limits through a restart, and an old tab can't r
     expect anonymous().send(Server.my_limits.get()) fails e and e.kind is :signed_out
   })
 }
-
-const slope_box = "Steepest ramp, in % (optional)"
 
 test "the typical figures for a power chair get her to three of the practice building's places"
     with test_tabs {
@@ -95,7 +93,7 @@ test "a limit just out of range is refused, one at its end is saved, and a slope
   play(() => {
     amina = reader("amina", wheelchair)
     tab = amina.open_tab("/limits")
-    tab.type(slope_box, "8.33")
+    tab.type(slope_limit_box, "8.33")
     tab.click("Save my limits")
     expect tab.texts(css(".field-error"))
       == ["Enter a plain number such as 1.5, with at most 1 decimal place."]
@@ -112,9 +110,9 @@ test "a limit just out of range is refused, one at its end is saved, and a slope
 }
 
 fn save_limits(tab: BrowserTab, door: Str, step: Str, slope: Str) {
-  tab.type("Narrowest door, in cm", door)
-  tab.type("Highest step, in cm", step)
-  tab.type(slope_box, slope)
+  tab.type(door_limit_box, door)
+  tab.type(step_limit_box, step)
+  tab.type(slope_limit_box, slope)
   tab.click("Save my limits")
 }
 
@@ -124,7 +122,7 @@ test "a slope limit of over 30% is refused, and one of 30% holds to the tenth" w
     amina = reader("amina", wheelchair)
     tab = amina.open_tab("/limits?building={building.id}")
     for slope in ["83", "30.1", "-1", "830", "83.25", "steep"] {
-      tab.type(slope_box, slope)
+      tab.type(slope_limit_box, slope)
       tab.click("Save my limits")
       expect tab.texts(css(".field-error")) == ["Enter a slope from 0 to 30%."]
       expect amina.send(Server.my_limits.get()) == wheelchair
@@ -132,7 +130,7 @@ test "a slope limit of over 30% is refused, and one of 30% holds to the tenth" w
 
     ramp = passage_id(building, "Side ramp")
     _ = otieno.send(recording(ramp, :slope, 7.5, 30))
-    tab.type(slope_box, "30")
+    tab.type(slope_limit_box, "30")
     tab.click("Save my limits")
     pick(tab, "Lobby")
     expect answer(tab)[0] == "Yes, you can get to Lobby"
@@ -158,9 +156,9 @@ test "a slope limit of 83% from an earlier release counts as blank, and she can 
     expect tab.has_text(css(".own-limits"), "ramps up to 8.3% (assumed until you give your own).")
 
     tab.click("Change my limits")
-    expect ["Narrowest door, in cm", "Highest step, in cm", slope_box].map(it => tab.value(it))
+    expect [door_limit_box, step_limit_box, slope_limit_box].map(it => tab.value(it))
       == ["80.0", "2.0", ""]
-    tab.type(slope_box, "10")
+    tab.type(slope_limit_box, "10")
     tab.click("Save my limits")
     expect amina.send(Server.my_limits.get()) == Limits { ..door_and_step, steepest_ramp: 10 }
   })

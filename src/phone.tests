@@ -7,6 +7,7 @@ import ../share/report { ReportNote }
 import ../share/svg_paths { Spot, spots_along }
 import ./buildings { ShownBuilding }
 import ./helpers/requests { reporting }
+import ./helpers/screens { at_ramp, width_box }
 import ./helpers/sites {
   Link, entrance, new_hall, new_office, passage_id, place_id, room, surveyed,
 }
@@ -122,13 +123,12 @@ test "where two passages cross, each has its own marker, and the flag is on the 
 
 test "Save all is below the boxes on a small phone, and brings a refused box and its reason into sight" {
   play(() => {
-    otieno = surveyor("otieno")
-    tab = otieno.open_tab("/passages/{new_hall(otieno).ramp}")
+    (tab, _) = at_ramp()
     tab.resize(320, 600)
     (card, button) = (tab.bounding_box(css("#card-slope")), tab.bounding_box("Save all"))
     expect button.y >= card.y + card.height and button.x + button.width <= 320.0
 
-    tab.type("Clear width in cm", "950")
+    tab.type(width_box, "950")
     tab.click("Save all")
     (box, reason) =
       (tab.bounding_box(css("#card-width .input")), tab.bounding_box(css(".field-error")))

@@ -6,8 +6,11 @@ import ../share/measure { Amount, Corrections, Measure }
 import ./closures
 import ./helpers/old_data { save_step_in_metres }
 import ./helpers/requests { current, figures, recording, reporting, too_low_for_stairs }
-import ./helpers/screens { boxes, history_on, in_boxes, problems_on, save_all, verdicts }
-import ./helpers/sites { new_hall, new_measured_hall }
+import ./helpers/screens {
+  at_measured_ramp, at_ramp, history_on, in_boxes, problems_on, save_all, step_box, verdicts,
+  width_box,
+}
+import ./helpers/sites { new_hall, ramp_as_measured }
 import ./helpers/users { door_and_step, joined, reader, signed_in, surveyor }
 import ./main { play }
 import ./measurements
@@ -55,8 +58,7 @@ test "one press saves three figures with one time, and the next has nothing to s
 
 test "a blank that's still blank makes no entry" {
   play(() => {
-    otieno = surveyor("otieno")
-    tab = otieno.open_tab("/passages/{new_hall(otieno).ramp}")
+    (tab, _) = at_ramp()
     tab.click("Save all")
     expect tab.is_visible("Nothing to save")
     save_all(tab, ["110", "0"])
@@ -72,7 +74,7 @@ test "a blank that's still blank makes no entry" {
 test "it corrects one figure and withdraws another, and only its own button confirms the third" {
   play(() => {
     (otieno, amina) = (surveyor("otieno"), reader("amina", door_and_step))
-    hall = new_measured_hall(otieno)
+    hall = new_hall(otieno, ramp_figures: ramp_as_measured)
     yesterday = current(hall.ramp).readings.width?.taken_at else never
     wait(24h)
     tab = otieno.open_tab("/passages/{hall.ramp}")
@@ -93,20 +95,18 @@ test "it corrects one figure and withdraws another, and only its own button conf
 
 test "one refused figure saves none, and what she typed stays" {
   play(() => {
-    otieno = surveyor("otieno")
-    hall = new_measured_hall(otieno)
-    saved = current(hall.ramp)
-    tab = otieno.open_tab("/passages/{hall.ramp}")
+    (tab, ramp) = at_measured_ramp()
+    saved = current(ramp)
     save_all(tab, ["950", "3"])
     expect tab.has_text(css("#card-width"), "Enter a number from 0 to 300.")
     expect tab.is_visible("Nothing was saved. Check the width.")
-    expect tab.is_focused(boxes[0]) and in_boxes(tab) == ["950", "3", "7.5"]
-    expect current(hall.ramp) == saved and history_on(tab).size == 3
+    expect tab.is_focused(width_box) and in_boxes(tab) == ["950", "3", "7.5"]
+    expect current(ramp) == saved and history_on(tab).size == 3
 
     save_all(tab, ["95"])
     expect tab.is_visible("Saved the width and the step.")
     expect not tab.screen().contains("Enter a number")
-    expect figures(hall.ramp) == ["95 cm", "3 cm", "7.5%"] and history_on(tab).size == 5
+    expect figures(ramp) == ["95 cm", "3 cm", "7.5%"] and history_on(tab).size == 5
   })
 }
 
@@ -180,21 +180,17 @@ test "an old step that's too low for stairs is left as it is, and doesn't stop t
 
 test "a box's own button, or Enter, saves just that box, even after a refused press" {
   play(() => {
-    otieno = surveyor("otieno")
-    ramp = new_hall(otieno).ramp
-    tab = otieno.open_tab("/passages/{ramp}")
+    (tab, ramp) = at_ramp()
     save_all(tab, ["950", "3", "9"])
-    if each(true, false) { tab.click("Save step") } else { tab.press_in(boxes[1], "enter") }
+    if each(true, false) { tab.click("Save step") } else { tab.press_in(step_box, "enter") }
     expect figures(ramp) == ["-", "3 cm", "-"] and in_boxes(tab) == ["950", "3", "9"]
   })
 }
 
 test "a press waits for a box's own save, and then saves the rest" {
   play(() => {
-    otieno = surveyor("otieno")
-    ramp = new_hall(otieno).ramp
-    tab = otieno.open_tab("/passages/{ramp}")
-    tab.type(boxes[0], "95")
+    (tab, ramp) = at_ramp()
+    tab.type(width_box, "95")
     tab.set_network(:late_request(1s))
     tab.click("Save width")
     save_all(tab, [none, "3"])
@@ -207,39 +203,35 @@ test "a press waits for a box's own save, and then saves the rest" {
 
 test "a colleague's change to a box that she left alone stays, whether or not her page has it" {
   play(() => {
-    (otieno, wanjiru) = (surveyor("otieno"), surveyor("wanjiru"))
-    hall = new_measured_hall(otieno)
-    tab = otieno.open_tab("/passages/{hall.ramp}")
-    tab.type(boxes[1], "3")
-    _ = wanjiru.send(recording(hall.ramp, :slope, 7.5, none))
+    (wanjiru, (tab, ramp)) = (surveyor("wanjiru"), at_measured_ramp())
+    tab.type(step_box, "3")
+    _ = wanjiru.send(recording(ramp, :slope, 7.5, none))
     wait(15s)
     tab.set_network(:late_request(1s))
     tab.click("Save all")
-    _ = wanjiru.send(recording(hall.ramp, :width, 110, 70))
+    _ = wanjiru.send(recording(ramp, :width, 110, 70))
     wait(2s)
     expect tab.is_visible("Saved the step.")
-    expect figures(hall.ramp) == ["70 cm", "3 cm", "-"] and in_boxes(tab) == ["70", "3", ""]
+    expect figures(ramp) == ["70 cm", "3 cm", "-"] and in_boxes(tab) == ["70", "3", ""]
 
     // The width's form has started afresh, to show her colleague's figure.
     save_all(tab, ["75"])
-    expect figures(hall.ramp) == ["75 cm", "3 cm", "-"]
+    expect figures(ramp) == ["75 cm", "3 cm", "-"]
   })
 }
 
 test "a figure that a colleague has changed too saves nothing until she has chosen one" {
   play(() => {
-    (otieno, wanjiru) = (surveyor("otieno"), surveyor("wanjiru"))
-    hall = new_measured_hall(otieno)
-    tab = otieno.open_tab("/passages/{hall.ramp}")
-    tab.type(boxes[0], "95")
-    tab.type(boxes[1], "3")
+    (wanjiru, (tab, ramp)) = (surveyor("wanjiru"), at_measured_ramp())
+    tab.type(width_box, "95")
+    tab.type(step_box, "3")
     is_on_its_way = each(false, true)
     if is_on_its_way {
       tab.set_network(:late_request(1s))
       tab.click("Save all")
     }
 
-    _ = wanjiru.send(recording(hall.ramp, :step, 1, 8))
+    _ = wanjiru.send(recording(ramp, :step, 1, 8))
     wait(15s)
     if is_on_its_way {
       expect tab.has_text(css("#card-step"), "The step has changed since you saw it.")
@@ -247,12 +239,12 @@ test "a figure that a colleague has changed too saves nothing until she has chos
 
     tab.click("Save all")
     expect tab.has_text(css("#card-step"), "while you were editing")
-    expect figures(hall.ramp) == ["110 cm", "8 cm", "7.5%"] and in_boxes(tab) == ["95", "3", "7.5"]
+    expect figures(ramp) == ["110 cm", "8 cm", "7.5%"] and in_boxes(tab) == ["95", "3", "7.5"]
 
     (choice, step) = each(("Keep mine", "3 cm"), ("Use theirs", "8 cm"))
     tab.click(choice)
     tab.click("Save all")
-    expect figures(hall.ramp) == ["95 cm", step, "7.5%"]
+    expect figures(ramp) == ["95 cm", step, "7.5%"]
   })
 }
 
@@ -287,25 +279,21 @@ test "of two presses at once that share a figure, one is saved whole and the oth
 
 test "a press is saved once, whatever the network does, and even if she leaves the screen" {
   play(() => {
-    otieno = surveyor("otieno")
-    ramp = new_hall(otieno).ramp
-    tab = otieno.open_tab("/passages/{ramp}")
+    (tab, ramp) = at_ramp()
     tab.set_network(each(:lost_request(1), :lost_reply(1), :late_request(5s), :repeat(5s)))
     save_all(tab, ["110", "1", "7.5"])
     if each(false, true) { tab.click("To measure") }
     expect becomes_true(45s, () => tab.is_visible("Saved the width, the step and the slope."))
     wait(45s)
     expect figures(ramp) == ["110 cm", "1 cm", "7.5%"]
-    expect otieno.send(Server.measurements.history(ramp)).size == 3
+    expect signed_in("otieno").send(Server.measurements.history(ramp)).size == 3
     expect tab.count(css("[role=alert] button")) == 0
   })
 }
 
 test "a press with no connection saves nothing, and she can press again once it's back" {
   play(() => {
-    otieno = surveyor("otieno")
-    ramp = new_hall(otieno).ramp
-    tab = otieno.open_tab("/passages/{ramp}")
+    (tab, ramp) = at_ramp()
     tab.set_network(:offline)
     save_all(tab, ["110", "1", "7.5"])
     wait(45s)

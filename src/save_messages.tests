@@ -3,7 +3,7 @@ import test_tabs { css }
 import server/scenarios { wait }
 import ../share/measure { Measure }
 import ./helpers/requests { figures }
-import ./helpers/screens { at_measured_ramp, boxes, messages, save_all }
+import ./helpers/screens { at_measured_ramp, boxes, history_on, messages, save_all, width_box }
 import ./helpers/users { reader, wheelchair }
 import ./main { play }
 
@@ -27,7 +27,7 @@ test "a box's own save replaces the message of a refused press, whose reason sta
     save_all(tab, ["950", "3"])
     tab.click("Save step")
     expect messages(tab) == ["Saved the step."]
-    expect tab.value(boxes[0]) == "950"
+    expect tab.value(width_box) == "950"
     expect tab.has_text(css("#card-width"), "Enter a number from 0 to 300.")
     expect figures(ramp) == ["110 cm", "3 cm", "7.5%"]
   })
@@ -38,7 +38,7 @@ test "she's told what was recorded, and then what was withdrawn" {
     (tab, _) = at_measured_ramp()
     save_all(tab, [none, "3", ""])
     expect messages(tab) == ["Saved the step. Withdrew the slope."]
-    tab.type(boxes[0], "")
+    tab.type(width_box, "")
     tab.click("Save width")
     expect messages(tab) == ["Withdrew the width."]
     save_all(tab, [none, ""])
@@ -70,14 +70,14 @@ test "after any press, no earlier one's message is left, and its own agrees with
         if entry is some(typed) { tab.type(boxes[box], typed.text) }
       }
 
-      count_before = tab.count(css(".history p"))
+      count_before = history_on(tab).size
       if press.is_offline { tab.set_network(:offline) }
       tab.click("Save {press.button?.noun else "all"}")
       if press.is_offline { wait(45s) }
       tab.set_network(:ok)
       wait(1s)
 
-      history = tab.texts(css(".history p"))
+      history = history_on(tab)
       deeds = history[..history.size - count_before]
       expect messages(tab).size <= 1
       (saved, withdrawn) = messages(tab).join("").cut_text("Withdrew")

@@ -7,7 +7,7 @@ import ./closures
 import ./helpers/requests {
   current, deleting_newest, recording, reporting, reports_of, settling_all,
 }
-import ./helpers/screens { answer, problems_on, reach }
+import ./helpers/screens { answer, problems_on, reach, settling_reason_box }
 import ./helpers/sites { eleven_passages, new_clinic, new_office }
 import ./helpers/users { door_and_step, id_of, joined, reader, signed_in, surveyor }
 import ./main { play }
@@ -265,7 +265,7 @@ test "her open form closes the passage if its report was deleted, but not if it 
 
     wait(15s)
     tab.click("Closed")
-    tab.type("Why is it closed? Everyone can read this.", "Key lost")
+    tab.type(settling_reason_box, "Key lost")
     tab.click("Settle 1 report")
     expect current(ramp).closure?.reason == if is_deleted { "Key lost" } else { none }
     expect tab.screen().contains("look again") == not is_deleted
@@ -294,17 +294,18 @@ test "she settles her own report, though its passage was closed and reopened mea
 test "a reason for closing is refused at 121 characters, and taken at 120" with test_tabs {
   play(() => {
     (otieno, amina) = (surveyor("otieno"), joined("amina"))
-    (ramp, box) = (new_clinic(otieno).ramp, "Why is it closed? Everyone can read this.")
+    ramp = new_clinic(otieno).ramp
     amina.send(reporting(ramp, :locked))
     tab = otieno.open_tab("/to-settle")
     tab.click("Settle Ramp, Clinic")
     tab.click("Closed")
-    tab.type(box, "a".repeat(121))
+    tab.type(settling_reason_box, "a".repeat(121))
     tab.click("Settle 1 report")
-    expect tab.is_visible("Say why, in up to 120 characters.") and tab.is_enabled(box)
+    expect tab.is_visible("Say why, in up to 120 characters.")
+      and tab.is_enabled(settling_reason_box)
     expect outcomes(amina) == ["Waiting"] and current(ramp).closure is none
 
-    tab.type(box, "a".repeat(120))
+    tab.type(settling_reason_box, "a".repeat(120))
     tab.click("Settle 1 report")
     expect outcomes(amina) == ["Closed"] and current(ramp).closure?.reason == "a".repeat(120)
   })

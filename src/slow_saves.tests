@@ -3,7 +3,10 @@ import test_tabs { BrowserTab, css }
 import server/scenarios { wait }
 import ../share/measure { Measure, digits }
 import ./helpers/requests { current, figures, reporting }
-import ./helpers/screens { at_measured_ramp, boxes, in_boxes, save_all }
+import ./helpers/screens {
+  at_measured_ramp, boxes, door_limit_box, in_boxes, messages, save_all, settling_reason_box,
+  slope_box, slope_limit_box, step_box, step_limit_box, width_box,
+}
 import ./helpers/sites { new_hall }
 import ./helpers/users { surveyor }
 import ./main { play }
@@ -28,7 +31,7 @@ test "a step that's typed during Save all isn't joined to the old one" {
     (tab, ramp) = at_measured_ramp()
     tab.set_network(:late_request(2s))
     save_all(tab, ["95"])
-    step = type_over(tab, boxes[1], "3")
+    step = type_over(tab, step_box, "3")
     wait(3s)
     expect figures(ramp) == ["95 cm", "1 cm", "7.5%"] and in_boxes(tab) == ["95", step, "7.5"]
     tab.click("Save all")
@@ -39,26 +42,26 @@ test "a step that's typed during Save all isn't joined to the old one" {
 test "a width that's typed during Save width isn't joined to the old one" {
   play(() => {
     (tab, ramp) = at_measured_ramp()
-    tab.type(boxes[0], "95")
+    tab.type(width_box, "95")
     tab.set_network(:late_request(2s))
     tab.click("Save width")
-    width = type_over(tab, boxes[0], "9")
+    width = type_over(tab, width_box, "9")
     wait(3s)
-    expect figures(ramp)[0] == "95 cm" and tab.value(boxes[0]) == width
+    expect figures(ramp)[0] == "95 cm" and tab.value(width_box) == width
   })
 }
 
 test "Save width locks only its own box, and leaves what she types in another unsaved" {
   play(() => {
     (tab, ramp) = at_measured_ramp()
-    tab.type(boxes[0], "95")
+    tab.type(width_box, "95")
     tab.set_network(:late_request(2s))
     tab.click("Save width")
     expect boxes.map(it => tab.is_disabled(it)) == [true, false, false]
-    tab.type(boxes[1], "3")
+    tab.type(step_box, "3")
     wait(3s)
     expect in_boxes(tab) == ["95", "3", "7.5"] and figures(ramp) == ["95 cm", "1 cm", "7.5%"]
-    expect tab.texts(css(".toast > span")) == ["Saved the width."]
+    expect messages(tab) == ["Saved the width."]
   })
 }
 
@@ -111,7 +114,7 @@ const missed_keys = "The form was busy, so it didn't take what you typed"
 test "keys that land on a busy box's button are quoted, and stop her next press once" {
   play(() => {
     (tab, ramp) = at_measured_ramp()
-    tab.type(boxes[2], "2")
+    tab.type(slope_box, "2")
     press_slowly(tab, "Save step")
     tab.press("9")
     wait(3s)
@@ -139,7 +142,7 @@ const passage_boxes: List<Text> = ["Name", "Good to know"]
 const other_forms: List<Form> = [
   Form {
     clicks: ["My limits"],
-    boxes: ["Narrowest door, in cm", "Highest step, in cm", "Steepest ramp, in % (optional)"],
+    boxes: [door_limit_box, step_limit_box, slope_limit_box],
     button: "Save my limits",
   },
   Form { clicks: ["Buildings", "Add a building"], boxes: building_boxes, button: "Add building" },
@@ -160,7 +163,7 @@ const other_forms: List<Form> = [
   },
   Form {
     clicks: ["To settle", "Settle Ramp, Hall", "Closed"],
-    boxes: ["Why is it closed? Everyone can read this."],
+    boxes: [settling_reason_box],
     button: "Settle 1 report",
   },
 ]
@@ -193,7 +196,7 @@ test "a box gets the focus back after its save, unless she's partway through ano
   play(() => {
     (tab, _) = at_measured_ramp()
     tab.set_network(:late_request(2s))
-    tab.press_in(boxes[1], "enter")
+    tab.press_in(step_box, "enter")
     keys: Str = each("", "2.5")
     wait(1.5s)
     for key in keys.chars {
@@ -202,7 +205,7 @@ test "a box gets the focus back after its save, unless she's partway through ano
     }
 
     wait(1s)
-    expect tab.value(boxes[1]) == "1" and tab.is_enabled(boxes[1])
-    expect tab.is_focused(boxes[1]) == keys.is_empty()
+    expect tab.value(step_box) == "1" and tab.is_enabled(step_box)
+    expect tab.is_focused(step_box) == keys.is_empty()
   })
 }

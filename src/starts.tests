@@ -1,7 +1,7 @@
 // A reader chooses her start and her destination faster than the server answers.
 import test_tabs { BrowserTab, css }
 import server/scenarios { wait }
-import ./helpers/screens { answer, pick, start_box, way_on }
+import ./helpers/screens { answer, offered, passages_on, pick, start_box, verdicts, way_on }
 import ./helpers/sites { place_id, practice_building }
 import ./helpers/users { door_and_step, reader }
 import ./main { play }
@@ -84,10 +84,9 @@ test "if she starts at her destination, it has no answer, and the entrances are 
     tab = reader("amina", door_and_step).open_tab("/buildings/{practice_building().id}")
     pick(tab, "Lobby")
     tab.type(start_box, "Lobby")
-    offered = tab.texts(css(".destinations strong"))
-    expect answer(tab).is_empty() and not offered.has("Lobby")
-    expect offered[..2] == ["Main gate", "Matatu stage gate"]
-    expect tab.texts(css(".destinations .badge"))[..2] == ["Usable", "Blocked"]
+    expect answer(tab).is_empty() and not offered(tab).has("Lobby")
+    expect offered(tab)[..2] == ["Main gate", "Matatu stage gate"]
+    expect verdicts(tab).starts_with("Usable, Blocked")
   })
 }
 
@@ -118,18 +117,17 @@ fn connect(tab: BrowserTab, connection: Connection) {
 }
 
 // The verdicts, and the names of the passages on the way.
-fn shown(tab: BrowserTab) -> (List<Text>, List<Text>) {
-  (tab.texts(css(".destinations .badge")), tab.texts(css(".way a")))
-}
+fn shown(tab: BrowserTab) -> (Text, Text) { (verdicts(tab), passages_on(tab)) }
 
-fn to_show(guide: Guide) -> (List<Text>, List<Text>) {
+fn to_show(guide: Guide) -> (Text, Text) {
   badges: List<Text> = guide.destinations.map(it => match it.fit else never {
     :usable => "Usable"
     :unknown => "Not sure"
     :blocked => "Blocked"
   })
 
-  (badges, (guide.directions?.legs else []).map(leg => Text(leg.passage.details.name)))
+  names = (guide.directions?.legs else []).map(leg => Text(leg.passage.details.name))
+  (badges.join(", "), names.join(", "))
 }
 
 test "whatever she chooses and her connection does, she's only shown what's true of her last choice" (

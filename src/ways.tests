@@ -5,9 +5,12 @@ import ../share/place { PlaceDetails }
 import ./closures
 import ./helpers/old_data { save_step_in_metres }
 import ./helpers/requests { current, recording, reporting, settling_all }
-import ./helpers/screens { answer, pick, problems_on, reach, verdicts, yes_but }
+import ./helpers/screens {
+  answer, offered, passages_on, pick, problems_on, reach, slope_limit_box, start_box, verdicts,
+  way_on, yes_but,
+}
 import ./helpers/sites {
-  new_clinic, new_measured_hall, new_office, passage_id, practice_building, record_first,
+  new_clinic, new_hall, new_office, passage_id, practice_building, ramp_as_measured, record_first,
 }
 import ./helpers/users {
   crutches, door_and_step, join_by_form, joined, reader, surveyor, wheelchair,
@@ -24,7 +27,7 @@ test "each reader is told which places she can reach" {
   play(() => {
     address = "/buildings/{practice_building().id}"
     amina = reader("amina", wheelchair).open_tab(address)
-    expect amina.texts(css(".destinations strong")).join(", ")
+    expect offered(amina).join(", ")
       == "Forecourt, Lobby, ID card counter, Cash office, Toilets, Upper landing, Bursary office"
     expect verdicts(amina) == "Usable, Usable, Usable, Not sure, Blocked, Blocked, Blocked"
     expect amina.has_text(
@@ -47,7 +50,7 @@ test "a usable way has each place, passage and figure in order, and its oldest d
     expect tab.is_focused(css("#answer"))
     expect answer(tab)[0] == "Yes, you can get to ID card counter"
     expect answer(tab)[1].ends_with("The oldest measurement is from 1 Mar 2027.")
-    expect tab.texts(css(".way .stop, .way a")).join(" > ")
+    expect way_on(tab)
       == "Main gate > Cabro path > Forecourt > Side ramp > Lobby > Glass doors > ID card counter"
     expect tab.texts(css(".way .badge")).join(", ")
       == "width 175 cm, step 0 cm, width 110 cm, step 1 cm, slope 7.5%, width 150 cm, step 1.5 cm"
@@ -87,14 +90,14 @@ test "a reader chooses where she starts" {
   play(() => {
     tab = reader("amina", wheelchair).open_tab("/buildings/{practice_building().id}")
     pick(tab, "Lobby")
-    tab.type("Starting from", "Matatu stage gate")
+    tab.type(start_box, "Matatu stage gate")
     expect answer(tab)[0] == "The way to Lobby is blocked"
-    expect tab.texts(css(".way a")) == ["Wicket gate", "Side ramp"]
+    expect passages_on(tab) == "Wicket gate, Side ramp"
     pick(tab, "Forecourt")
     expect answer(tab)[0] == "The way to Forecourt is blocked"
 
     pick(tab, "Lobby")
-    tab.type("Starting from", "The best entrance for me")
+    tab.type(start_box, "The best entrance for me")
     expect answer(tab)[0] == "Yes, you can get to Lobby"
     expect tab.count(css("#answer.success")) == 1
   })
@@ -151,7 +154,7 @@ test "nothing is said to be assumed while she has a slope limit of her own" {
     expect not tab.screen().contains("assumed")
 
     tab.click("Change my limits")
-    tab.type("Steepest ramp, in % (optional)", "")
+    tab.type(slope_limit_box, "")
     tab.click("Save my limits")
     pick(tab, "Lobby")
     expect answer(tab)[0] == "Yes, you can get to Lobby"
@@ -277,7 +280,7 @@ fn key_of(tab: BrowserTab) -> Text { tab.texts(css(".map figcaption span")).join
 test "the diagram flags a reported passage until it's settled, and still gives its verdict" {
   play(() => {
     (otieno, amina) = (surveyor("otieno"), reader("amina", door_and_step))
-    hall = new_measured_hall(otieno)
+    hall = new_hall(otieno, ramp_figures: ramp_as_measured)
     otieno.send(Server.closures.close(hall.stairs, "Wet paint"))
     amina.send(reporting(hall.ramp, :locked))
     amina.send(reporting(hall.stairs, :open_again))
@@ -307,7 +310,6 @@ test "a flag is drawn off her way and on a blocked passage too, but not for anot
   })
 }
 
-fn passages_on(tab: BrowserTab) -> Text { tab.texts(css(".way a")).join(", ") }
 fn marked(tab: BrowserTab) -> List<Text> { tab.texts(css(".name:has(.reported) strong")) }
 
 test "her way goes round a report if it can, and otherwise says so, on screens that are open" {

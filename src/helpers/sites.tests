@@ -98,7 +98,7 @@ pub fn new_hall(by: TestClient, ramp_figures: List<Amount> = []) -> Hall {
   Hall { id: hall.id, ramp: passage_id(hall, "Ramp"), stairs: passage_id(hall, "Stairs") }
 }
 
-pub fn new_measured_hall(by: TestClient) -> Hall { new_hall(by, ramp_figures: [110, 1, 7.5]) }
+pub const ramp_as_measured: List<Amount> = [110, 1, 7.5]
 
 pub data Office { id: Text, counter: Text, ramp: Text, door: Text, path: Text, side_door: Text }
 
