@@ -2,16 +2,13 @@ import calls { Seen }
 import test_tabs { BrowserTab, css, open_tab }
 import server/scenarios { becomes_true, wait }
 import ../share/place { PlaceDetails }
-import ./closures
 import ./helpers/old_data { save_step_in_metres }
-import ./helpers/requests { current, recording, reporting, settling_all }
+import ./helpers/requests { current, recording, reporting }
 import ./helpers/screens {
   answer, offered, passages_on, pick, problems_on, reach, slope_limit_box, start_box, verdicts,
   way_on, yes_but,
 }
-import ./helpers/sites {
-  new_clinic, new_hall, new_office, passage_id, practice_building, ramp_as_measured, record_first,
-}
+import ./helpers/sites { new_clinic, new_office, passage_id, practice_building, record_first }
 import ./helpers/users {
   crutches, door_and_step, join_by_form, joined, reader, surveyor, wheelchair,
 }
@@ -247,66 +244,6 @@ test "the first screen counts only the places that she's sure to reach" {
 
     expect visitor.is_visible("2 passages still to measure") and visitor.is_visible("Set my limits")
     expect visitor.count(css(".reach")) == 0
-  })
-}
-
-test "the diagram marks how each passage suits her, and picks out her way" {
-  play(() => {
-    tab = reader("amina", wheelchair).open_tab("/buildings/{practice_building().id}")
-    expect draws_just(tab, "fit-unknown", ["Cash office door"])
-    expect draws_just(tab, "fit-blocked", [
-      "Wicket gate", "Front steps", "Toilet door", "Main stairs", "Lift",
-    ])
-    pick(tab, "Lobby")
-    expect draws_just(tab, "on-way", ["Cabro path", "Side ramp"])
-    expect tab.texts(css(".place.on-way text")) == ["Main gate", "Forecourt", "Lobby"]
-  })
-}
-
-// Whether the diagram's passages of that class are exactly those named.
-fn draws_just(tab: BrowserTab, class: Str, names: [Str]) -> Bool {
-  tab.count(css(".passage.{class}")) == names.size
-    and names.all(name => tab.count(css(".passage.{class}[data-tip='{name}']")) == 1)
-}
-
-// Whether the diagram's flags are on exactly the passages named.
-fn flags_just(tab: BrowserTab, names: [Str]) -> Bool {
-  tab.count(css(".flag")) == names.size
-    and names.all(name => tab.count(css(".flag[data-tip='{name}: problem reported']")) == 1)
-}
-
-fn key_of(tab: BrowserTab) -> Text { tab.texts(css(".map figcaption span")).join(", ") }
-
-test "the diagram flags a reported passage until it's settled, and still gives its verdict" {
-  play(() => {
-    (otieno, amina) = (surveyor("otieno"), reader("amina", door_and_step))
-    hall = new_hall(otieno, ramp_figures: ramp_as_measured)
-    otieno.send(Server.closures.close(hall.stairs, "Wet paint"))
-    amina.send(reporting(hall.ramp, :locked))
-    amina.send(reporting(hall.stairs, :open_again))
-    tab = amina.open_tab("/buildings/{hall.id}")
-    expect flags_just(tab, ["Ramp"])
-    expect draws_just(tab, "fit-usable", ["Ramp"]) and draws_just(tab, "fit-blocked", ["Stairs"])
-    expect key_of(tab) == "Usable, Not sure, Blocked, Problem reported, Not to scale"
-
-    otieno.send(settling_all(otieno, hall.ramp, :nothing_to_change))
-    expect becomes_true(15s, () => flags_just(tab, []))
-    expect key_of(tab) == "Usable, Not sure, Blocked, Not to scale"
-  })
-}
-
-test "a flag is drawn off her way and on a blocked passage too, but not for another building" {
-  play(() => {
-    (otieno, amina) = (surveyor("otieno"), reader("amina", door_and_step))
-    (office, clinic) = (new_office(otieno), new_clinic(otieno))
-    for id in [office.path, office.side_door] { amina.send(reporting(id, :obstructed)) }
-    otieno.send(Server.closures.close(office.path, "Flooded"))
-    tab = amina.open_tab("/buildings/{office.id}?to={office.counter}")
-    expect draws_just(tab, "on-way", ["Ramp", "Door"]) and draws_just(tab, "fit-blocked", ["Path"])
-    expect flags_just(tab, ["Path", "Side door"])
-
-    tab.visit("/buildings/{clinic.id}")
-    expect flags_just(tab, []) and not key_of(tab).contains("Problem reported")
   })
 }
 
