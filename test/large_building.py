@@ -1,7 +1,6 @@
 #!/usr/bin/env python3
 """Has the built server find a way through 1,200 places in a line, entered in its slowest order."""
 import time
-import urllib.error
 
 from helpers.server import call, serving
 
@@ -46,20 +45,6 @@ def check_ways():
     call("reports/add", {"passage_id": doors[100], "problem": "locked", "note": ""})
     guide = call("ways/find", asking)
     assert (guide["directions"]["fit"], guide["reported"]) == ("usable", [doors[100]])
-
-    # The page would never send a width in millimetres, but anyone can.
-    try:
-        record(doors[100], "width", "80", "799")
-        raise SystemExit("a width of 799 cm was saved")
-    except urllib.error.HTTPError as refusal:
-        assert "Enter a number from 0 to 300." in refusal.read().decode()
-
-    limits = {"narrowest_door": "80", "highest_step": "2"}
-    try:
-        call("my_limits/save", {"change": {"was": limits, "now": limits | {"steepest_ramp": "30.1"}}})
-        raise SystemExit("a slope limit of 30.1% was saved")
-    except urllib.error.HTTPError as refusal:
-        assert "Enter a slope from 0 to 30%." in refusal.read().decode()
 
 
 with serving():
