@@ -25,21 +25,23 @@ pub fn Leg.new(passage: Passage, from: Text, to: Text, limits: Limits, reported:
   }
 }
 
-// The best way has the fewest blocked passages, then the fewest unmeasured ones, then the fewest
-// reported ones, then the fewest of all.
-pub type Cost = (Size, Size, Size, Size)
+// How many of a way's passages are of each sort. Costs are compared field by field, so the best way
+// has the fewest blocked, then the fewest unmeasured, then the fewest reported, then the fewest of
+// all.
+pub data Cost { blocked: Size = 0, unmeasured: Size = 0, reported: Size = 0, all: Size = 0 }
+
+Cost is Ordered
 
 // How the best way to a place ends. At a start there's no `last_leg`.
 pub data Arrival { cost: Cost, last_leg: Leg? }
 
 // A way is as good as its worst leg.
 pub fn Arrival.fit(self) -> Fit {
-  (blocked, unmeasured, _, _) = @cost
-  if blocked > 0 { return :blocked }
-  if unmeasured > 0 { :unknown } else { :usable }
+  if @cost.blocked > 0 { return :blocked }
+  if @cost.unmeasured > 0 { :unknown } else { :usable }
 }
 
-pub fn Arrival.is_reported(self) -> Bool { @cost.2 > 0 }
+pub fn Arrival.is_reported(self) -> Bool { @cost.reported > 0 }
 
 // Each place that has a way, by its id.
 pub type Ways = Map<Text, Arrival>
@@ -65,10 +67,9 @@ pub fn best_ways(legs: [Leg], starts: [Text]) -> Ways {
   claim are_sound(result, legs, starts) and are_linked(result)
   claim every leg in legs { not improves(result, leg) }
 
-  var ways = Map.of(starts, start => (start, Arrival { cost: (0, 0, 0, 0), last_leg: none }))
-  var exits = legs
-    .filter(leg => ways.has(leg.from) and not ways.has(leg.to))
-    .map(leg => Exit(leg, (0, 0, 0, 0)))
+  var ways = Map.of(starts, start => (start, Arrival { cost: Cost {}, last_leg: none }))
+  var exits =
+    legs.filter(leg => ways.has(leg.from) and not ways.has(leg.to)).map(leg => Exit(leg, Cost {}))
 
   loop {
     invariant are_sound(ways, legs, starts) and are_linked(ways)
@@ -98,14 +99,10 @@ pub fn best_ways(legs: [Leg], starts: [Text]) -> Ways {
 fn Exit.new(leg: Leg, so_far: Cost) -> Exit {
   proved require is_under(so_far, Size.max_items())
 
-  (blocked, unmeasured, reported_so_far, all) = so_far
-  reported = if leg.is_reported { reported_so_far + 1 } else { reported_so_far }
-  total: Cost = match leg.fit {
-    :blocked => (blocked + 1, unmeasured, reported, all + 1)
-    :unknown => (blocked, unmeasured + 1, reported, all + 1)
-    :usable => (blocked, unmeasured, reported, all + 1)
-  }
-
+  var total = Cost { ..so_far, all: so_far.all + 1 }
+  if leg.fit == :blocked { total.blocked += 1 }
+  if leg.fit == :unknown { total.unmeasured += 1 }
+  if leg.is_reported { total.reported += 1 }
   Exit { leg, cost: total }
 }
 
@@ -116,7 +113,7 @@ pub fn way_to(ways: Ways, goal: Text) -> List<Leg> {
   claim never panics
   spec start = result.first()?.from else goal
   claim ways.get(start) is some(first) and first.last_leg is none
-  claim leads_to(result, [start], goal) and ways.get(goal)?.cost == cost(result)
+  claim leads_to(result, [start], goal) and ways.get(goal)?.cost.trouble() == marked_trouble(result)
   claim every leg in result { ways.get(leg.to)?.last_leg == leg }
 
   var way = List<Leg>(), place = copy goal
@@ -125,8 +122,8 @@ pub fn way_to(ways: Ways, goal: Text) -> List<Leg> {
     invariant every it in way { ways.get(it.to)?.last_leg == it }
     invariant ways.get(place) is some(here)
       and ways.get(goal) is some(end)
-      and end.cost == plus(here.cost, cost(way))
-    decreases ways.get(place)?.cost.3 else 0
+      and end.cost.trouble() == plus(here.cost, way)
+    decreases ways.get(place)?.cost.all else 0
 
     way.insert(0, leg)
     place = leg.from
@@ -145,34 +142,53 @@ pub spec fn leads_to(way: [Leg], starts: [Text], goal: Text) -> Bool {
     and every i in 1..way.size { way[i - 1].to == way[i].from }
 }
 
-spec fn cost(way: [Leg]) -> (Int, Int, Int, Int) {
-  (
-    way.count(leg => leg.fit == :blocked),
-    way.count(leg => leg.fit == :unknown),
-    way.count(leg => leg.is_reported),
-    way.size,
-  )
+// A Cost, as a proof counts it. Its sums may be of any size, which Stet allows only in a spec type.
+pub spec data Trouble { blocked: Int, unmeasured: Int, reported: Int, all: Int }
+
+Trouble is Ordered
+
+pub spec fn Cost.trouble(self) -> Trouble {
+  Trouble { blocked: @blocked, unmeasured: @unmeasured, reported: @reported, all: @all }
+}
+
+// It goes by what the legs say of themselves, where `trouble` goes by their passages.
+spec fn marked_trouble(way: [Leg]) -> Trouble {
+  Trouble {
+    blocked: way.count(leg => leg.fit == :blocked),
+    unmeasured: way.count(leg => leg.fit == :unknown),
+    reported: way.count(leg => leg.is_reported),
+    all: way.size,
+  }
 }
 
 spec fn is_under(total: Cost, limit: Int) -> Bool {
-  total.0 < limit and total.1 < limit and total.2 < limit and total.3 < limit
+  total.blocked < limit
+    and total.unmeasured < limit
+    and total.reported < limit
+    and total.all < limit
 }
 
-spec fn plus(a: (Int, Int, Int, Int), b: (Int, Int, Int, Int)) -> (Int, Int, Int, Int) {
-  (a.0 + b.0, a.1 + b.1, a.2 + b.2, a.3 + b.3)
+spec fn plus(so_far: Cost, way: [Leg]) -> Trouble {
+  more = marked_trouble(way)
+  Trouble {
+    blocked: so_far.blocked + more.blocked,
+    unmeasured: so_far.unmeasured + more.unmeasured,
+    reported: so_far.reported + more.reported,
+    all: so_far.all + more.all,
+  }
 }
 
 // Whether the way to the leg's near end, and then the leg, beats the way to its far end.
 pub spec fn improves(ways: Ways, leg: Leg) -> Bool {
   near = ways.get(leg.from) else return false
   far = ways.get(leg.to) else return true
-  plus(near.cost, cost([leg])) < far.cost
+  plus(near.cost, [leg]) < far.cost.trouble()
 }
 
 spec fn is_exit(it: Exit, ways: Ways) -> Bool {
   not ways.has(it.leg.to)
     and ways.get(it.leg.from) is some(near)
-    and plus(near.cost, cost([it.leg])) == it.cost
+    and plus(near.cost, [it.leg]) == it.cost.trouble()
 }
 
 spec fn are_sound(ways: Ways, legs: [Leg], starts: [Text]) -> Bool {
@@ -188,10 +204,10 @@ spec fn are_sound(ways: Ways, legs: [Leg], starts: [Text]) -> Bool {
 pub spec fn are_linked(ways: Ways) -> Bool {
   every place, arrival in ways {
     match arrival.last_leg {
-      none => arrival.cost == (0, 0, 0, 0)
+      none => arrival.cost == Cost {}
       some(leg) => leg.to == place
         and ways.get(leg.from) is some(near)
-        and plus(near.cost, cost([leg])) == arrival.cost
+        and plus(near.cost, [leg]) == arrival.cost.trouble()
     }
   }
 }
@@ -224,13 +240,15 @@ pub spec fn is_way(way: [Leg], passages: [Passage], starts: [Text], goal: Text) 
 
 // What a way asks of her: its blocked passages, then its unmeasured ones, then its reported ones,
 // then all of them.
-pub spec fn trouble(way: [Leg], limits: Limits, reported: Set<Text>) -> (Int, Int, Int, Int) {
-  (
-    way.count(leg => stops_her(leg.passage, limits)),
-    way.count(leg => not stops_her(leg.passage, limits) and not suits(leg.passage, limits)),
-    way.count(leg => reported.has(leg.passage.id)),
-    way.size,
-  )
+pub spec fn trouble(way: [Leg], limits: Limits, reported: Set<Text>) -> Trouble {
+  Trouble {
+    blocked: way.count(leg => stops_her(leg.passage, limits)),
+    unmeasured: way.count(
+      leg => not stops_her(leg.passage, limits) and not suits(leg.passage, limits)
+    ),
+    reported: way.count(leg => reported.has(leg.passage.id)),
+    all: way.size,
+  }
 }
 
 pub spec fn is_usable_way(
@@ -273,7 +291,7 @@ pub proof fn finds_best(
 ) {
   require is_way(way, passages, starts, goal)
   claim best_ways(legs_of(passages, limits, reported), starts).get(goal) is some(best)
-    and best.cost <= trouble(way, limits, reported)
+    and best.cost.trouble() <= trouble(way, limits, reported)
 
   last = way.last() else return
   finds_best(way[..way.size - 1], passages, limits, reported, starts, last.from)
@@ -283,5 +301,5 @@ pub proof fn finds_best(
 
 pub proof fn cost_is_trouble(way: [Leg], passages: [Passage], limits: Limits, reported: Set<Text>) {
   require every leg in way { is_true_leg(leg, passages, limits, reported) }
-  claim cost(way) == trouble(way, limits, reported)
+  claim marked_trouble(way) == trouble(way, limits, reported)
 }
