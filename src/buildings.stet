@@ -11,6 +11,7 @@ import ./directions
 import ./fit { Fit }
 import ./problems
 import ./rows { BuildingIndexes, Reports, SavedBuilding }
+import ./search { Visit }
 import ./state { State }
 
 pub data ListedBuilding {
@@ -80,9 +81,11 @@ fn listed(
   prove every place in plan.places { entrances.has(place.id) == (place.details.kind == :entrance) }
   prove plan.places.filter(place => not entrances.has(place.id))
     == plan.places.filter(place => place.details.kind != :entrance)
-  destinations = limits.map(
-    own => directions.destinations(plan, own, problems.reported_in(reports, plan), entrances)
-  ) else []
+  destinations = limits.map(own => {
+    reported = problems.reported_in(reports, plan)
+    directions.destinations(Visit { plan, limits: own, reported, starts: entrances })
+  }) else []
+
   ListedBuilding {
     id,
     details,
@@ -99,7 +102,8 @@ spec fn sums_up(shown: ListedBuilding, plan: Plan, reports: Reports, limits: Lim
   own = limits
     else return shown.fits.is_empty() and shown.usable_count == 0 and shown.reported_count == 0
   reported = problems.reported_in(reports, plan)
-  destinations = directions.destinations(plan, own, reported, starts_of(plan, none))
+  visit = Visit { plan, limits: own, reported, starts: starts_of(plan, none) }
+  destinations = directions.destinations(visit)
   shown.fits == destinations.map(it => it.fit)
     and shown.fits.size == plan.places.count(place => place.details.kind != :entrance)
     and shown.usable_count == destinations.count(it => it.fit == :usable)

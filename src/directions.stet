@@ -1,10 +1,8 @@
 // What one reader is told about one building.
-import ../share/limits { Limits }
 import ../share/passage { Passage }
 import ../share/place { Place }
-import ../share/plan { Plan }
 import ./fit { Fit, stops_her }
-import ./search { Leg, Ways, best_ways, is_true_leg, leads_to, legs_of, way_to }
+import ./search { Leg, Visit, Ways, best_ways, is_true_leg, leads_to, legs_of, way_to }
 
 // `fit` is that of the best way there, or none if no passages lead there. `is_reported` says
 // whether that way has a reported passage.
@@ -12,24 +10,17 @@ pub data Destination { place: Place, fit: Fit?, is_reported: Bool }
 
 pub data Directions { fit: Fit, is_reported: Bool, legs: List<Leg>, other_barriers: List<Leg> }
 
-pub fn destinations(
-  plan: Plan,
-  limits: Limits,
-  reported: Set<Text>,
-  starts: [Text],
-) -> List<Destination> {
-  claim result.map(it => it.place) == plan.places.filter(place => not starts.has(place.id))
-  claim every it in result {
-    it.fit == directions_to(plan, limits, reported, starts, it.place.id)?.fit
-  }
+pub fn destinations(visit: Visit) -> List<Destination> {
+  claim result.map(it => it.place)
+    == visit.plan.places.filter(place => not visit.starts.has(place.id))
+  claim every it in result { it.fit == directions_to(visit, it.place.id)?.fit }
 
   claim every it in result {
-    it.is_reported
-      == (directions_to(plan, limits, reported, starts, it.place.id)?.is_reported == true)
+    it.is_reported == (directions_to(visit, it.place.id)?.is_reported == true)
   }
 
-  ways = best_ways(legs_of(plan.passages, limits, reported), starts)
-  plan.places.filter(place => not starts.has(place.id)).map(place => Destination {
+  ways = best_ways(legs_of(visit), visit.starts)
+  visit.plan.places.filter(place => not visit.starts.has(place.id)).map(place => Destination {
     place,
     fit: ways.get(place.id)?.fit(),
     is_reported: ways.get(place.id)?.is_reported() == true,
@@ -37,28 +28,20 @@ pub fn destinations(
 }
 
 // Gives none if no passages lead there.
-pub fn directions_to(
-  plan: Plan,
-  limits: Limits,
-  reported: Set<Text>,
-  starts: [Text],
-  goal: Text,
-) -> Directions? {
+pub fn directions_to(visit: Visit, goal: Text) -> Directions? {
   claim if result is some(found) and found.fit == :usable {
-    search.is_usable_way(found.legs, plan.passages, limits, starts, goal)
+    search.is_usable_way(found.legs, visit, goal)
   }
 
-  claim if result is some(found) {
-    are_true_directions(found, plan.passages, limits, reported, starts, goal)
-  }
+  claim if result is some(found) { are_true_directions(found, visit, goal) }
 
-  legs = legs_of(plan.passages, limits, reported)
-  ways = best_ways(legs, starts)
+  legs = legs_of(visit)
+  ways = best_ways(legs, visit.starts)
   arrival = try ways.get(goal)
   fit = arrival.fit()
   way = way_to(ways, goal)
-  prove every leg in way { is_true_leg(leg, plan.passages, limits, reported) }
-  proof search.cost_is_trouble(way, plan.passages, limits, reported)
+  prove every leg in way { is_true_leg(leg, visit) }
+  proof search.cost_is_trouble(way, visit)
   in_her_way: List<Leg> = if fit == :blocked { first_barriers(legs, ways, goal) } else { [] }
   Directions {
     fit,
@@ -93,112 +76,66 @@ fn is_in_reach(ways: Ways, place_id: Str) -> Bool {
 // ## What's proved
 
 // Whatever the verdict, the way has no gaps, and each barrier that she's shown is really there.
-pub spec fn are_true_directions(
-  found: Directions,
-  passages: [Passage],
-  limits: Limits,
-  reported: Set<Text>,
-  starts: [Text],
-  goal: Text,
-) -> Bool {
-  leads_to(found.legs, starts, goal)
-    and (every leg in found.legs { is_true_leg(leg, passages, limits, reported) })
-    and (found.fit == :blocked) == (any leg in found.legs { stops_her(leg.passage, limits) })
-    and found.is_reported == (any leg in found.legs { reported.has(leg.passage.id) })
-    and every leg in found.other_barriers {
-      is_true_leg(leg, passages, limits, reported) and leg.fit == :blocked
-    }
+pub spec fn are_true_directions(found: Directions, visit: Visit, goal: Text) -> Bool {
+  leads_to(found.legs, visit.starts, goal)
+    and (every leg in found.legs { is_true_leg(leg, visit) })
+    and (found.fit == :blocked) == (any leg in found.legs { stops_her(leg.passage, visit.limits) })
+    and found.is_reported == (any leg in found.legs { visit.reported.has(leg.passage.id) })
+    and every leg in found.other_barriers { is_true_leg(leg, visit) and leg.fit == :blocked }
 }
 
 // She's never turned away from somewhere that she could have reached.
-pub proof fn misses_no_usable_way(
-  way: [Leg],
-  plan: Plan,
-  limits: Limits,
-  reported: Set<Text>,
-  starts: [Text],
-  goal: Text,
-) {
-  require search.is_usable_way(way, plan.passages, limits, starts, goal)
-  claim directions_to(plan, limits, reported, starts, goal)?.fit == :usable
+pub proof fn misses_no_usable_way(way: [Leg], visit: Visit, goal: Text) {
+  require search.is_usable_way(way, visit, goal)
+  claim directions_to(visit, goal)?.fit == :usable
 
-  search.finds_usable(way, plan.passages, limits, reported, starts, goal)
+  search.finds_usable(way, visit, goal)
 }
 
 // She's told that no way has been surveyed only if there's none, and no way beats the one shown.
-pub proof fn shows_the_best_way(
-  way: [Leg],
-  plan: Plan,
-  limits: Limits,
-  reported: Set<Text>,
-  starts: [Text],
-  goal: Text,
-) {
-  require search.is_way(way, plan.passages, starts, goal)
-  claim directions_to(plan, limits, reported, starts, goal) is some(found)
-    and search.trouble(found.legs, limits, reported) <= search.trouble(way, limits, reported)
+pub proof fn shows_the_best_way(way: [Leg], visit: Visit, goal: Text) {
+  require search.is_way(way, visit, goal)
+  claim directions_to(visit, goal) is some(found)
+    and search.trouble(found.legs, visit) <= search.trouble(way, visit)
 
-  search.finds_best(way, plan.passages, limits, reported, starts, goal)
-  found = directions_to(plan, limits, reported, starts, goal) else return
-  search.cost_is_trouble(found.legs, plan.passages, limits, reported)
+  search.finds_best(way, visit, goal)
+  found = directions_to(visit, goal) else return
+  search.cost_is_trouble(found.legs, visit)
 }
 
 // Whichever passages are reported, each place has the same verdict.
-pub proof fn reports_change_no_verdict(
-  plan: Plan,
-  limits: Limits,
-  reported: Set<Text>,
-  otherwise: Set<Text>,
-  starts: [Text],
-  goal: Text,
-) {
-  claim directions_to(plan, limits, reported, starts, goal)?.fit
-    == directions_to(plan, limits, otherwise, starts, goal)?.fit
+pub proof fn reports_change_no_verdict(visit: Visit, otherwise: Set<Text>, goal: Text) {
+  spec other_visit = Visit { ..visit, reported: otherwise }
+  claim directions_to(visit, goal)?.fit == directions_to(other_visit, goal)?.fit
 
-  is_no_worse(plan, limits, reported, otherwise, starts, goal)
-  is_no_worse(plan, limits, otherwise, reported, starts, goal)
+  is_no_worse(visit, otherwise, goal)
+  is_no_worse(other_visit, visit.reported, goal)
 }
 
 // The way that's found with one set of reports is still there to be found with another.
-proof fn is_no_worse(
-  plan: Plan,
-  limits: Limits,
-  reported: Set<Text>,
-  otherwise: Set<Text>,
-  starts: [Text],
-  goal: Text,
-) {
-  claim if directions_to(plan, limits, reported, starts, goal) is some(first) {
-    directions_to(plan, limits, otherwise, starts, goal) is some(second)
+proof fn is_no_worse(visit: Visit, otherwise: Set<Text>, goal: Text) {
+  spec other_visit = Visit { ..visit, reported: otherwise }
+  claim if directions_to(visit, goal) is some(first) {
+    directions_to(other_visit, goal) is some(second)
       and (first.fit != :usable or second.fit == :usable)
       and (first.fit == :blocked or second.fit != :blocked)
   }
 
-  found = directions_to(plan, limits, reported, starts, goal) else return
-  shows_the_best_way(found.legs, plan, limits, otherwise, starts, goal)
-  if found.fit == :usable {
-    misses_no_usable_way(found.legs, plan, limits, otherwise, starts, goal)
-  }
+  found = directions_to(visit, goal) else return
+  shows_the_best_way(found.legs, other_visit, goal)
+  if found.fit == :usable { misses_no_usable_way(found.legs, other_visit, goal) }
 }
 
 // If she's told that it's blocked, every way there meets one of the barriers that she's shown.
-pub proof fn shows_what_cuts_her_off(
-  way: [Leg],
-  plan: Plan,
-  limits: Limits,
-  reported: Set<Text>,
-  starts: [Text],
-  goal: Text,
-) {
-  require search.is_way(way, plan.passages, starts, goal)
-  claim if directions_to(plan, limits, reported, starts, goal) is some(found)
-      and found.fit == :blocked {
+pub proof fn shows_what_cuts_her_off(way: [Leg], visit: Visit, goal: Text) {
+  require search.is_way(way, visit, goal)
+  claim if directions_to(visit, goal) is some(found) and found.fit == :blocked {
     any leg in way { is_shown_as_barrier(leg.passage, found) }
   }
 
-  found = directions_to(plan, limits, reported, starts, goal) else return
+  found = directions_to(visit, goal) else return
   if found.fit != :blocked { return }
-  meets_a_first_barrier(way, 0, plan.passages, limits, reported, starts, goal)
+  meets_a_first_barrier(way, 0, visit, goal)
 }
 
 spec fn is_shown_as_barrier(passage: Passage, found: Directions) -> Bool {
@@ -206,32 +143,22 @@ spec fn is_shown_as_barrier(passage: Passage, found: Directions) -> Bool {
 }
 
 // From its leg `at` on, a way meets one of the first barriers, unless it's already beyond them.
-proof fn meets_a_first_barrier(
-  way: [Leg],
-  at: Int,
-  passages: [Passage],
-  limits: Limits,
-  reported: Set<Text>,
-  starts: [Text],
-  goal: Text,
-) {
-  spec legs = legs_of(passages, limits, reported)
-  spec ways = best_ways(legs, starts)
+proof fn meets_a_first_barrier(way: [Leg], at: Int, visit: Visit, goal: Text) {
+  spec legs = legs_of(visit)
+  spec ways = best_ways(legs, visit.starts)
 
-  require search.is_way(way, passages, starts, goal), 0 <= at < way.size
+  require search.is_way(way, visit, goal), 0 <= at < way.size
   require not is_in_reach(ways, goal)
 
   claim ways_beyond(legs, ways, goal).has(way[at].from) or any leg in way {
-    first_barriers(legs, ways, goal).has(Leg(leg.passage, leg.from, leg.to, limits, reported))
+    first_barriers(legs, ways, goal).has(Leg(leg.passage, leg.from, leg.to, visit))
   }
 
   decreases way.size - at
 
-  if at + 1 < way.size {
-    meets_a_first_barrier(way, at + 1, passages, limits, reported, starts, goal)
-  }
+  if at + 1 < way.size { meets_a_first_barrier(way, at + 1, visit, goal) }
 
   leg = way[at]
-  prove legs.has(Leg(leg.passage, leg.from, leg.to, limits, reported))
-  prove legs.has(Leg(leg.passage, leg.to, leg.from, limits, reported))
+  prove legs.has(Leg(leg.passage, leg.from, leg.to, visit))
+  prove legs.has(Leg(leg.passage, leg.to, leg.from, visit))
 }

@@ -1,12 +1,13 @@
 import tasks
 import ../share/passage { Passage }
 import ../share/place { PlaceDetails }
-import ../share/plan { starts_of }
+import ../share/plan { Plan, starts_of }
 import ./helpers/doors { Room, door, doors_between }
 import ./helpers/users { wheelchair }
 
 fn told(passages: List<Passage>, start: Text, goal: Text) -> Directions? {
-  directions_to(Plan { places: [], passages }, wheelchair, Set(), [start], goal)
+  plan = Plan { places: [], passages }
+  directions_to(Visit { plan, limits: wheelchair, reported: Set(), starts: [start] }, goal)
 }
 
 test "she's told of each barrier on the closest way, and of the others that cut her off" {
@@ -48,12 +49,13 @@ test "every place but the start is a destination, with the fit of its best way" 
     passages: [door("a", "b", :usable), door("b", "c", :unknown), door("c", "d", :blocked)],
   }
 
-  fits =
-    destinations(plan, wheelchair, Set(), starts_of(plan, none)).map(it => it.fit?.name else "-")
-  expect fits == ["usable", "unknown", "blocked", "-"]
-  from_c =
-    destinations(plan, wheelchair, Set(), starts_of(plan, "c")).map(it => it.fit?.name else "-")
-  expect from_c == ["unknown", "unknown", "blocked", "-"]
+  expect fits_from(plan, none) == ["usable", "unknown", "blocked", "-"]
+  expect fits_from(plan, "c") == ["unknown", "unknown", "blocked", "-"]
+}
+
+fn fits_from(plan: Plan, from: Text?) -> List<Text> {
+  visit = Visit { plan, limits: wheelchair, reported: Set(), starts: starts_of(plan, from) }
+  destinations(visit).map(it => Text(it.fit?.name else "-"))
 }
 
 const place_count = 300
@@ -74,7 +76,8 @@ test "a building takes memory in step with its size, whatever its shape" (
   plan = Plan { places, passages }
   limits = tasks.Limits { memory: place_count * 10_000 }
   expect tasks.isolated(limits: limits, () => {
-    destinations(plan, wheelchair, Set(), ["0"]).all(it => it.fit is not none)
-      and directions_to(plan, wheelchair, Set(), ["0"], "{place_count - 1}") is not none
+    visit = Visit { plan, limits: wheelchair, reported: Set(), starts: ["0"] }
+    destinations(visit).all(it => it.fit is not none)
+      and directions_to(visit, "{place_count - 1}") is not none
   })
 }

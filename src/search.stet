@@ -1,7 +1,16 @@
 // Finding the best way to each place in a building.
 import ../share/limits { Limits }
 import ../share/passage { Passage }
+import ../share/plan { Plan }
 import ./fit { Barrier, Fit, barriers, has_barrier, is_true_fit, judge, stops_her, suits }
+
+// One reader's visit to a building, which is all that her ways there depend on.
+pub data Visit {
+  plan: read Plan,
+  limits: Limits,
+  reported: read Set<Text>,  // The ids of the reported passages.
+  starts: [Text],            // The ids of the places where she may start.
+}
 
 // A passage, taken in one direction by one reader.
 pub data Leg {
@@ -13,15 +22,14 @@ pub data Leg {
   is_reported: Bool,
 }
 
-// Here and below, `reported` has the ids of the reported passages.
-pub fn Leg.new(passage: Passage, from: Text, to: Text, limits: Limits, reported: Set<Text>) -> Leg {
+pub fn Leg.new(passage: Passage, from: Text, to: Text, visit: Visit) -> Leg {
   Leg {
     passage,
     from,
     to,
-    fit: judge(passage, limits),
-    barriers: barriers(passage, limits),
-    is_reported: reported.has(passage.id),
+    fit: judge(passage, visit.limits),
+    barriers: barriers(passage, visit.limits),
+    is_reported: visit.reported.has(passage.id),
   }
 }
 
@@ -46,15 +54,14 @@ pub fn Arrival.is_reported(self) -> Bool { @cost.reported > 0 }
 // Each place that has a way, by its id.
 pub type Ways = Map<Text, Arrival>
 
-pub fn legs_of(passages: [Passage], limits: Limits, reported: Set<Text>) -> List<Leg> {
-  claim every leg in result { is_true_leg(leg, passages, limits, reported) }
-  claim every it in passages {
-    result.has(Leg(it, it.from, it.to, limits, reported))
-      and result.has(Leg(it, it.to, it.from, limits, reported))
+pub fn legs_of(visit: Visit) -> List<Leg> {
+  claim every leg in result { is_true_leg(leg, visit) }
+  claim every it in visit.plan.passages {
+    result.has(Leg(it, it.from, it.to, visit)) and result.has(Leg(it, it.to, it.from, visit))
   }
 
-  passages.map(it => Leg(it, it.from, it.to, limits, reported))
-    + passages.map(it => Leg(it, it.to, it.from, limits, reported))
+  visit.plan.passages.map(it => Leg(it, it.from, it.to, visit))
+    + visit.plan.passages.map(it => Leg(it, it.to, it.from, visit))
 }
 
 // A leg to a place that has no way yet, and the cost of getting there by it.
@@ -219,87 +226,62 @@ pub spec fn is_real(leg: Leg, passages: [Passage]) -> Bool {
 }
 
 // All that the leg says of its passage is so, and it leaves out none of its barriers.
-pub spec fn is_true_leg(
-  leg: Leg,
-  passages: [Passage],
-  limits: Limits,
-  reported: Set<Text>,
-) -> Bool {
+pub spec fn is_true_leg(leg: Leg, visit: Visit) -> Bool {
   opaque
 
-  is_real(leg, passages)
-    and is_true_fit(leg.fit, leg.passage, limits)
-    and leg.is_reported == reported.has(leg.passage.id)
-    and every it: Barrier { leg.barriers.has(it) == has_barrier(leg.passage, limits, it) }
+  is_real(leg, visit.plan.passages)
+    and is_true_fit(leg.fit, leg.passage, visit.limits)
+    and leg.is_reported == visit.reported.has(leg.passage.id)
+    and every it: Barrier {
+      leg.barriers.has(it) == has_barrier(leg.passage, visit.limits, it)
+    }
 }
 
-// A way through these passages, whether or not she could manage it.
-pub spec fn is_way(way: [Leg], passages: [Passage], starts: [Text], goal: Text) -> Bool {
-  leads_to(way, starts, goal) and every leg in way { is_real(leg, passages) }
+// A way through the building, whether or not she could manage it.
+pub spec fn is_way(way: [Leg], visit: Visit, goal: Text) -> Bool {
+  leads_to(way, visit.starts, goal) and every leg in way { is_real(leg, visit.plan.passages) }
 }
 
 // What a way asks of her: its blocked passages, then its unmeasured ones, then its reported ones,
 // then all of them.
-pub spec fn trouble(way: [Leg], limits: Limits, reported: Set<Text>) -> Trouble {
+pub spec fn trouble(way: [Leg], visit: Visit) -> Trouble {
   Trouble {
-    blocked: way.count(leg => stops_her(leg.passage, limits)),
+    blocked: way.count(leg => stops_her(leg.passage, visit.limits)),
     unmeasured: way.count(
-      leg => not stops_her(leg.passage, limits) and not suits(leg.passage, limits)
+      leg => not stops_her(leg.passage, visit.limits) and not suits(leg.passage, visit.limits)
     ),
-    reported: way.count(leg => reported.has(leg.passage.id)),
+    reported: way.count(leg => visit.reported.has(leg.passage.id)),
     all: way.size,
   }
 }
 
-pub spec fn is_usable_way(
-  way: [Leg],
-  passages: [Passage],
-  limits: Limits,
-  starts: [Text],
-  goal: Text,
-) -> Bool {
-  leads_to(way, starts, goal)
-    and every leg in way { is_real(leg, passages) and suits(leg.passage, limits) }
+pub spec fn is_usable_way(way: [Leg], visit: Visit, goal: Text) -> Bool {
+  leads_to(way, visit.starts, goal) and every leg in way {
+    is_real(leg, visit.plan.passages) and suits(leg.passage, visit.limits)
+  }
 }
 
 // If there's any usable way at all, the best one is usable.
-pub proof fn finds_usable(
-  way: [Leg],
-  passages: [Passage],
-  limits: Limits,
-  reported: Set<Text>,
-  starts: [Text],
-  goal: Text,
-) {
-  require is_usable_way(way, passages, limits, starts, goal)
-  claim best_ways(legs_of(passages, limits, reported), starts).get(goal) is some(best)
-    and best.fit() == :usable
+pub proof fn finds_usable(way: [Leg], visit: Visit, goal: Text) {
+  require is_usable_way(way, visit, goal)
+  claim best_ways(legs_of(visit), visit.starts).get(goal) is some(best) and best.fit() == :usable
 
   last = way.last() else return
-  finds_usable(way[..way.size - 1], passages, limits, reported, starts, last.from)
-  prove legs_of(passages, limits, reported)
-    .has(Leg(last.passage, last.from, last.to, limits, reported))
+  finds_usable(way[..way.size - 1], visit, last.from)
+  prove legs_of(visit).has(Leg(last.passage, last.from, last.to, visit))
 }
 
-pub proof fn finds_best(
-  way: [Leg],
-  passages: [Passage],
-  limits: Limits,
-  reported: Set<Text>,
-  starts: [Text],
-  goal: Text,
-) {
-  require is_way(way, passages, starts, goal)
-  claim best_ways(legs_of(passages, limits, reported), starts).get(goal) is some(best)
-    and best.cost.trouble() <= trouble(way, limits, reported)
+pub proof fn finds_best(way: [Leg], visit: Visit, goal: Text) {
+  require is_way(way, visit, goal)
+  claim best_ways(legs_of(visit), visit.starts).get(goal) is some(best)
+    and best.cost.trouble() <= trouble(way, visit)
 
   last = way.last() else return
-  finds_best(way[..way.size - 1], passages, limits, reported, starts, last.from)
-  prove legs_of(passages, limits, reported)
-    .has(Leg(last.passage, last.from, last.to, limits, reported))
+  finds_best(way[..way.size - 1], visit, last.from)
+  prove legs_of(visit).has(Leg(last.passage, last.from, last.to, visit))
 }
 
-pub proof fn cost_is_trouble(way: [Leg], passages: [Passage], limits: Limits, reported: Set<Text>) {
-  require every leg in way { is_true_leg(leg, passages, limits, reported) }
-  claim marked_trouble(way) == trouble(way, limits, reported)
+pub proof fn cost_is_trouble(way: [Leg], visit: Visit) {
+  require every leg in way { is_true_leg(leg, visit) }
+  claim marked_trouble(way) == trouble(way, visit)
 }

@@ -2,7 +2,8 @@ import ./helpers/doors { Room, door, doors_between }
 import ./helpers/users { wheelchair }
 
 fn best_way(doors: [Passage], starts: [Text], goal: Text, reported: Set<Text>) -> List<Leg>? {
-  ways = best_ways(legs_of(doors, wheelchair, reported), starts)
+  plan = Plan { places: [], passages: doors }
+  ways = best_ways(legs_of(Visit { plan, limits: wheelchair, reported, starts }), starts)
   if ways.has(goal) { way_to(ways, goal) } else { none }
 }
 

@@ -9,7 +9,7 @@ import ./access
 import ./directions { Destination, Directions, destinations, directions_to }
 import ./fit { Fit, is_true_fit, judge, suits }
 import ./problems
-import ./search { Leg, is_real, leads_to }
+import ./search { Leg, Visit, is_real, leads_to }
 import ./state { State }
 
 // It has the plan that it was worked out from, so that the page never mixes two versions.
@@ -66,13 +66,14 @@ export query find(user: User?, db: State, id: Text, from: Text?, to: Text?) -> G
   starts = starts_of(plan, from)
   proof starts_where_she_may(plan, db, id, from)
   reported = problems.reported_in(db.reports, plan)
-  found = if to is some(goal) { directions_to(plan, limits, reported, starts, goal) } else { none }
+  visit = Visit { plan, limits, reported, starts }
+  found = if to is some(goal) { directions_to(visit, goal) } else { none }
   Guide {
     limits,
     plan,
     passage_fits: Map.of(plan.passages, passage => (passage.id, judge(passage, limits))),
     reported,
-    destinations: destinations(plan, limits, reported, starts),
+    destinations: destinations(visit),
     directions: found,
     tallies: problems.tallies_on(db.reports, found),
   }
@@ -82,10 +83,15 @@ export query find(user: User?, db: State, id: Text, from: Text?, to: Text?) -> G
 
 // With this, all that's proved in directions.stet holds for what she's sent.
 spec fn answers(guide: Guide, reported: Set<Text>, from: Text?, to: Text?) -> Bool {
-  starts = starts_of(guide.plan, from)
-  guide.destinations == destinations(guide.plan, guide.limits, reported, starts) and match to {
-    some(goal) =>
-      guide.directions == directions_to(guide.plan, guide.limits, reported, starts, goal)
+  visit = Visit {
+    plan: guide.plan,
+    limits: guide.limits,
+    reported,
+    starts: starts_of(guide.plan, from),
+  }
+
+  guide.destinations == destinations(visit) and match to {
+    some(goal) => guide.directions == directions_to(visit, goal)
     none => guide.directions is none
   }
 }
@@ -141,7 +147,8 @@ pub proof fn sends_a_usable_way(
   plan = access.plan(db, id)
   starts_where_she_may(plan, db, id, from)
   reported = problems.reported_in(db.reports, plan)
-  directions.misses_no_usable_way(way, plan, limits, reported, starts_of(plan, from), goal)
+  visit = Visit { plan, limits, reported, starts: starts_of(plan, from) }
+  directions.misses_no_usable_way(way, visit, goal)
 }
 
 proof fn starts_where_she_may(plan: Plan, db: State, building_id: Str, from: Text?) {
