@@ -89,7 +89,11 @@ pub proof fn misses_no_usable_way(way: [Leg], visit: Visit, goal: Text) {
   require search.is_usable_way(way, visit, goal)
   claim directions_to(visit, goal)?.fit == :usable
 
-  search.finds_usable(way, visit, goal)
+  // Nothing on this way stops her or is unmeasured, and the best way is no worse.
+  prove search.trouble(way, visit).blocked == 0
+  prove search.trouble(way, visit).unmeasured == 0
+
+  search.finds_best(way, visit, goal)
 }
 
 // She's told that no way has been surveyed only if there's none, and no way beats the one shown.

@@ -261,16 +261,7 @@ pub spec fn is_usable_way(way: [Leg], visit: Visit, goal: Text) -> Bool {
   }
 }
 
-// If there's any usable way at all, the best one is usable.
-pub proof fn finds_usable(way: [Leg], visit: Visit, goal: Text) {
-  require is_usable_way(way, visit, goal)
-  claim best_ways(legs_of(visit), visit.starts).get(goal) is some(best) and best.fit() == :usable
-
-  last = way.last() else return
-  finds_usable(way[..way.size - 1], visit, last.from)
-  prove legs_of(visit).has(Leg(last.passage, last.from, last.to, visit))
-}
-
+// If there's any way at all, the search finds one that's no more trouble.
 pub proof fn finds_best(way: [Leg], visit: Visit, goal: Text) {
   require is_way(way, visit, goal)
   claim best_ways(legs_of(visit), visit.starts).get(goal) is some(best)
