@@ -8,7 +8,7 @@ import ./building_forms { EditBuildingDialog, RemoveBuildingButton }
 import ./layout { Shell }
 import ./passages_table { PassagesTable }
 import ./places_table { PlacesTable }
-import ./way_finder { AskForLimits, WayFinder }
+import ./way_finder { AskForLimits, Choice, WayFinder }
 
 table Tab  | label: Str {
   way      | "Find a way"
@@ -54,7 +54,7 @@ view BuildingScreen(
   <tabs.Panel id="parts" class="stack">
     match @tab {
       :way => if @guide is some(guide) {
-        <WayFinder building_id={id} guide={guide} answered_from={from} answered_to={to}/>
+        <WayFinder building_id={id} guide={guide} answered={Choice { from, to }}/>
       } else {
         <AskForLimits building_id={id}/>
       }

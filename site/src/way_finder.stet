@@ -2,82 +2,109 @@
 import icons { Icon }
 import router
 import web
-import ../../share/place { floor_name }
+import ../../share/place { Place, floor_name }
 import ../../share/plan { starts_of }
-import ../../src/directions { Destination }
+import ../../src/fit { Fit }
 import ../../src/ways { Guide }
 import ./building_map { BuildingMap }
 import ./symbols
 import ./way_answer { Answer }
 import ./wording
 
-// `guide` is the answer for `answered_from` and `answered_to`. They lag behind the address, which
-// has her latest choices, until the server's reply comes.
-pub view WayFinder(building_id: Text, guide: Guide, answered_from: Text?, answered_to: Text?) {
-  live from = in_address(router.shown_url(), "from")
-  live to = in_address(router.shown_url(), "to")
-  live is_checking = @from != answered_from
-  live marked = if @is_checking { @to } else { answered_to }
-  live destinations = if @is_checking { unchecked(guide, @from) } else { guide.destinations }
-  live chosen = if @is_checking {
-    none
-  } else {
-    guide.destinations.first_where(it => it.place.id == answered_to)
+// ## What she has chosen
+
+// The ids of places. With no `from` she starts at the best entrance.
+pub data Choice { from: Text?, to: Text? }
+
+// Only an address has a blank for no place.
+fn Choice.address(self, building_id: Str) -> Href {
+  "/buildings/{building_id}?from={@from else ""}&to={@to else ""}"
+}
+
+fn choice_in(url: Str) -> Choice { Choice { from: id_in(url, "from"), to: id_in(url, "to") } }
+
+fn id_in(url: Str, name: Str) -> Text? {
+  (_, id) = try web.query_pairs(url).first_where(pair => pair.0 == name)
+  if id.is_empty() { none } else { id }
+}
+
+// ## What she's shown
+
+type Verdict = checking | judged(fit: Fit?, is_reported: Bool)
+data Offer { place: Place, verdict: Verdict, is_marked: Bool }
+type Panel = checking | answered(goal: Place?)
+data Shown { offers: List<Offer>, panel: Panel }
+
+// No verdict for an earlier start is ever shown. An earlier destination's way is still true, so
+// that stays, and stays marked, until the reply.
+fn to_show(guide: Guide, answered: Choice, latest: Choice) -> Shown {
+  if latest.from != answered.from {
+    starts = starts_of(guide.plan, latest.from)
+    offers = guide.plan.places
+      .filter(place => not starts.has(place.id))
+      .map(place => Offer { place, verdict: :checking, is_marked: place.id == latest.to })
+    return Shown { offers, panel: :checking }
   }
 
-  // Until the page's script has come, the verdicts and the links couldn't follow a new start.
-  var has_script = false
+  offers = guide.destinations.map(it => Offer {
+    place: it.place,
+    verdict: :judged(it.fit, it.is_reported),
+    is_marked: it.place.id == answered.to,
+  })
+
+  goal: Place? = offers.first_where(it => it.is_marked)?.place
+  Shown { offers, panel: :answered(goal) }
+}
+
+// `guide` is the server's answer for `answered`. Stet keeps a screen's parameters as they were
+// until the next reply has come, so her latest choice has to be read from the address.
+pub view WayFinder(building_id: Text, guide: Guide, answered: Choice) {
+  live latest = choice_in(router.shown_url())
+  live shown = to_show(guide, answered, @latest)
+  live has_answer = @shown.panel is :answered(some(_))
 
   // A screen reader then reads out the answer, and a phone scrolls to it.
   task show_answer {
-    restart on answered_to
+    restart on answered.to
 
-    if @chosen is not none { Window.focus("answer") }
+    if @has_answer { Window.focus("answer") }
   }
 
-  if is_gone(guide, @from) or is_gone(guide, @to) {
+  if is_gone(guide, @latest.from) or is_gone(guide, @latest.to) {
     <p class="alert warning">"That link is to a place that's no longer in the guide."</p>
   }
-  <div class="finder" class.has-answer={@chosen is not none}>
+  <div class="finder" class.has-answer={@has_answer}>
     <div class="stack picker">
-      <label>
-        "Starting from"
-        <select
-          value={guide.plan.place(@from else "")?.id else ""}
-          disabled={not @has_script}
-          on.mount={@has_script = true}
-          on.change={router.replace(address(building_id, value, @to else ""))}
-        >
-          <option value="">"The best entrance for me"</option>
-          for place in guide.plan.places { <option value={place.id}>{place.details.name}</option> }
-        </select>
-      </label>
+      <StartSelect
+        places={guide.plan.places}
+        start={if is_gone(guide, @latest.from) { none } else { @latest.from }}
+        on.choose={router.replace(Choice { ..@latest, from: value }.address(building_id))}
+      />
       <h2>"Where do you need to go?"</h2>
-      if @destinations.is_empty() {
+      if @shown.offers.is_empty() {
         <p class="empty">"Nothing inside has been surveyed yet."</p>
       }
       <ul class="destinations">
-        for it in @destinations key it.place.id {
-          <DestinationLink
-            destination={it}
-            is_checking={@is_checking}
-            href={address(building_id, @from else "", it.place.id)}
-            aria-current={if it.place.id == @marked { "true" }}
+        for offer in @shown.offers key offer.place.id {
+          <OfferLink
+            offer={offer}
+            href={Choice { ..@latest, to: offer.place.id }.address(building_id)}
           />
         }
       </ul>
     </div>
     <div class="stack result">
-      if @chosen is some(destination) {
-        <a class="back" href={address(building_id, @from else "", "")}>
-          <Icon name={icons.arrow_left}/>"Choose another place"
-        </a>
-        <Answer guide={guide} goal={destination.place}/>
-      }
-      if @is_checking {
-        <p class="empty" role="status">"Checking the ways from your start…"</p>
-      } else if not guide.plan.passages.is_empty() {
-        <BuildingMap guide={guide}/>
+      match @shown.panel {
+        :checking => <p class="empty" role="status">"Checking the ways from your start…"</p>
+        :answered(goal) => {
+          if goal is some(place) {
+            <a class="back" href={Choice { ..@latest, to: none }.address(building_id)}>
+              <Icon name={icons.arrow_left}/>"Choose another place"
+            </a>
+            <Answer guide={guide} goal={place}/>
+          }
+          if not guide.plan.passages.is_empty() { <BuildingMap guide={guide}/> }
+        }
       }
       <p class="muted own-limits">
         <Icon name={icons.lock}/>
@@ -94,40 +121,40 @@ fn is_gone(guide: Guide, place_id: Text?) -> Bool {
   place_id is some(id) and guide.plan.place(id) is none
 }
 
-// A blank id is read back as none.
-fn address(building_id: Str, from: Str, to: Str) -> Href {
-  "/buildings/{building_id}?from={from}&to={to}"
+view StartSelect(places: [Place], start: Text?, on.choose: Text?) {
+  // Until the page's script has come, the verdicts and the links couldn't follow a new start.
+  var has_script = false
+
+  <label>
+    "Starting from"
+    <select
+      value={start}
+      disabled={not @has_script}
+      on.mount={@has_script = true}
+      on.change={on.choose(value)}
+    >
+      <option value="">"The best entrance for me"</option>
+      for place in places { <option value={place.id}>{place.details.name}</option> }
+    </select>
+  </label>
 }
 
-fn in_address(url: Str, name: Str) -> Text? {
-  (_, id) = try web.query_pairs(url).first_where(pair => pair.0 == name)
-  if id.is_empty() { none } else { id }
-}
-
-// The places that she can pick while their verdicts are on the way.
-fn unchecked(guide: Guide, from: Text?) -> List<Destination> {
-  starts = starts_of(guide.plan, from)
-  places = guide.plan.places.filter(place => not starts.has(place.id))
-  places.map(place => Destination { place, fit: none, is_reported: false })
-}
-
-view DestinationLink(destination: Destination, is_checking: Bool, ...a) {
-  live details = destination.place.details
+view OfferLink(offer: Offer, href: Href) {
+  live details = offer.place.details
 
   <li>
-    <a ...>
+    <a href={href} aria-current={if offer.is_marked { "true" }}>
       <Icon name={symbols.of_place(@details.kind)}/>
       <span class="name">
         <strong>{@details.name}</strong><small class="muted">{floor_name(@details.floor)}</small>
-        if destination.fit == :usable and destination.is_reported {
+        if offer.verdict is :judged(some(:usable), true) {
           <small class="warning reported"><Icon name={icons.flag}/>"Problem reported"</small>
         }
       </span>
-      if is_checking {
-        <small class="muted">"Checking…"</small>
-      } else {
-        <span class="badge {wording.tone(destination.fit)}">
-          <Icon name={symbols.of_fit(destination.fit)}/>{wording.verdict(destination.fit)}
+      match offer.verdict {
+        :checking => <small class="muted">"Checking…"</small>
+        :judged(fit, _) => <span class="badge {wording.tone(fit)}">
+          <Icon name={symbols.of_fit(fit)}/>{wording.verdict(fit)}
         </span>
       }
     </a>
