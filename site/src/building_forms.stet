@@ -7,7 +7,7 @@ import widgets/dialog
 import ../../share/building { BuildingDetails, BuildingKind }
 import ../../src/buildings { Contents, ShownBuilding }
 import ./layout { FormButtons, FormDialog }
-import ./locking { LockingField }
+import ./locking { GoodToKnow, LockingField }
 
 pub view NewBuildingDialog(on.close) {
   var draft = Draft<BuildingDetails>.blank()
@@ -46,25 +46,19 @@ pub view EditBuildingDialog(building: ShownBuilding, on.close) {
 }
 
 view BuildingFields(edit details: Draft<BuildingDetails>) {
-  live is_saving =
-    not (Server.buildings.add.pending.is_empty() and Server.buildings.update.pending.is_empty())
-
-  <LockingField label="Name" value={edit @details.name} is_saving={@is_saving} required autofocus/>
-  <LockingField label="Town" value={edit @details.town} is_saving={@is_saving} required/>
+  <LockingField label="Name" value={edit @details.name} saves={:building} required autofocus/>
+  <LockingField label="Town" value={edit @details.town} saves={:building} required/>
   <label>
     "Kind of building"
     <select value={edit @details.kind}>
       for kind in BuildingKind.all { <option value={kind.name}>{kind.label}</option> }
     </select>
   </label>
-  <label>
-    "Good to know"
-    <textarea
-      value={edit @details.note}
-      disabled={@is_saving}
-      placeholder="The street, the nearest matatu stage, opening hours"
-    ></textarea>
-  </label>
+  <GoodToKnow
+    value={edit @details.note}
+    saves={:building}
+    placeholder="The street, the nearest matatu stage, opening hours"
+  />
 }
 
 pub view RemoveBuildingButton(building: ShownBuilding) {

@@ -19,7 +19,7 @@ pub view CloseDialog(passage_id: Text, on.close) {
         label="Why is it closed?"
         name="reason"
         placeholder="Out of order"
-        is_saving={not Server.closures.close.pending.is_empty()}
+        saves={:closure}
         required
         autofocus
       />

@@ -23,8 +23,6 @@ pub view FigureForm(passage: Passage, measure: Measure, all: saving_all) {
   live saved = passage.readings.get(measure)?.amount
   var draft = Draft.of(@saved).preset((edit new) => point_zero.leave_out(edit new, @saved))
   live whole = dropping_point_zero(@saved, @draft.text())
-  live is_saving =
-    all.is_running or Server.measurements.record.pending.any(it => it.args.measure == measure)
 
   <form
     edits={edit @draft}
@@ -53,7 +51,8 @@ pub view FigureForm(passage: Passage, measure: Measure, all: saving_all) {
             aria-describedby="help-{measure.name}"
             inputmode="decimal"
             autocomplete="off"
-            is_saving={@is_saving}
+            saves={:figure(measure)}
+            is_held={all.is_running}
             value={edit @draft}
             on.input={@whole.note_typing(@draft.text())}
           />

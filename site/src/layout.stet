@@ -69,9 +69,13 @@ view NavLink(to: Href, section: Str, icon: icons.Drawing, children: view()) {
   </a>
 }
 
-// An input and its label. If what's typed is refused, Stet puts the reason after the label, inside
-// the div.
-pub view Field(label: Str, ...input) {<div><label>{label} <input .../></label></div>}
+// A control and its label. If what's entered is refused, Stet puts the reason after the label,
+// inside the div.
+pub view Labelled(label: Str, children: view()) { <div><label>{label} children()</label></div> }
+
+// For the accounts' forms. It has none of a LockingField's handlers, so it can be typed in before
+// the page's script has come.
+pub view Field(label: Str, ...input) {<Labelled label={label}><input .../></Labelled>}
 
 pub view FormDialog(title: Str, on.close, children: view()) {
   <dialog.Dialog aria-label={title} on.close={on.close()}>

@@ -130,7 +130,7 @@ view LimitField(measure: Measure, label: Str, hint: Str, ...input) {
           inputmode="decimal"
           autocomplete="off"
           aria-describedby="hint-{measure.name}"
-          is_saving={not Server.my_limits.save.pending.is_empty()}
+          saves={:limits}
           ...
         />
       </label>

@@ -4,12 +4,10 @@ import router
 import ../../share/passage { Passage, PassageKind }
 import ../../share/place { Place }
 import ../../src/passages
-import ./layout { FormButtons, FormDialog }
-import ./locking { LockingField }
+import ./layout { FormButtons, FormDialog, Labelled }
+import ./locking { GoodToKnow, LockingField }
 
 pub view NewPassageDialog(places: List<Place>, on.close) {
-  live is_saving = not Server.passages.add.pending.is_empty()
-
   <FormDialog title="New passage" on.close={on.close()}>
     <form
       on.submit={
@@ -22,7 +20,7 @@ pub view NewPassageDialog(places: List<Place>, on.close) {
         label="Name"
         name="name"
         placeholder="Front door"
-        is_saving={@is_saving}
+        saves={:new_passage}
         required
         autofocus
       />
@@ -35,34 +33,23 @@ pub view NewPassageDialog(places: List<Place>, on.close) {
       </label>
       <PlaceSelect label="From" name="from" places={places}/>
       <PlaceSelect label="To" name="to" places={places}/>
-      <label>
-        "Good to know"
-        <textarea
-          name="note"
-          placeholder="Heavy, and opens outwards"
-          disabled={@is_saving}
-        ></textarea>
-      </label>
+      <GoodToKnow name="note" placeholder="Heavy, and opens outwards" saves={:new_passage}/>
       <FormButtons submit="Add passage" on.cancel={on.close()}/>
     </form>
   </FormDialog>
 }
 
 view PlaceSelect(label: Str, places: List<Place>, ...select) {
-  <div>
-    <label>
-      {label}
-      <select required ...>
-        <option value="">"Choose a place"</option>
-        for place in places { <option value={place.id}>{place.details.name}</option> }
-      </select>
-    </label>
-  </div>
+  <Labelled label={label}>
+    <select required ...>
+      <option value="">"Choose a place"</option>
+      for place in places { <option value={place.id}>{place.details.name}</option> }
+    </select>
+  </Labelled>
 }
 
 pub view EditPassageDialog(passage: Passage, on.close) {
   var draft = Draft.of(passage.details)
-  live is_saving = not Server.passages.update.pending.is_empty()
 
   <FormDialog title="About this passage" on.close={on.close()}>
     <form
@@ -73,16 +60,8 @@ pub view EditPassageDialog(passage: Passage, on.close) {
         on.close()
       }
     >
-      <LockingField
-        label="Name"
-        value={edit @draft.name}
-        is_saving={@is_saving}
-        required
-        autofocus
-      />
-      <label>
-        "Good to know" <textarea value={edit @draft.note} disabled={@is_saving}></textarea>
-      </label>
+      <LockingField label="Name" value={edit @draft.name} saves={:passage} required autofocus/>
+      <GoodToKnow value={edit @draft.note} saves={:passage}/>
       <p class="muted">
         "To change its kind or its ends, remove it and add the right passage. If a colleague has measured it, or a report is waiting, only an admin can remove it."
       </p>

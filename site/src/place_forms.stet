@@ -46,10 +46,7 @@ pub view EditPlaceDialog(place: Place, on.close) {
 }
 
 view PlaceFields(edit details: Draft<PlaceDetails>) {
-  live is_saving =
-    not (Server.places.add.pending.is_empty() and Server.places.update.pending.is_empty())
-
-  <LockingField label="Name" value={edit @details.name} is_saving={@is_saving} required autofocus/>
+  <LockingField label="Name" value={edit @details.name} saves={:place} required autofocus/>
   <label>
     "Kind of place"
     <select value={edit @details.kind}>
@@ -65,7 +62,7 @@ view PlaceFields(edit details: Draft<PlaceDetails>) {
     label="Floor (0 is the ground floor)"
     type="number"
     value={edit @details.floor}
-    is_saving={@is_saving}
+    saves={:place}
     required
   />
 }

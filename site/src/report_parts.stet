@@ -5,6 +5,7 @@ import ../../share/passage { Passage }
 import ../../share/report { Problem, Tally, longest_note }
 import ../../src/reports
 import ./layout { FormButtons, FormDialog }
+import ./locking { LockingTextArea }
 import ./save_message
 
 pub view ReportDialog(passage: Passage, on.close) {
@@ -29,11 +30,7 @@ pub view ReportDialog(passage: Passage, on.close) {
       <div>
         <label>
           "Note (optional)"
-          <textarea
-            name="note"
-            aria-describedby="note-hint"
-            disabled={not Server.reports.add.pending.is_empty()}
-          ></textarea>
+          <LockingTextArea name="note" aria-describedby="note-hint" saves={:report}/>
         </label>
         <small class="muted" id="note-hint">
           "Up to {longest_note} characters. Only surveyors and admins read the note, and nobody is shown your name."

@@ -117,7 +117,7 @@ view SettleDialog(passage: WaitingPassage, on.close) {
         <LockingField
           label="Why is it closed? Everyone can read this."
           name="reason"
-          is_saving={not Server.settling.settle.pending.is_empty()}
+          saves={:settlement}
           required
         />
       }
