@@ -10,6 +10,8 @@ pub type SlopeLimit = Tenths where 0 <= it <= 30, "Enter a slope from 0 to 30%."
 // A rise of 1 in 12, in percent. It's never saved, so that it can't be taken for her own figure.
 pub const assumed_slope: Amount = 8.3
 
+// The limits that a reader is judged by. An old slope of over 30% can only be in
+// rows.UncappedLimits.
 pub data Limits {
   narrowest_door: DoorLimit,
   highest_step: StepLimit,

@@ -9,8 +9,8 @@ import ../share/place { Place }
 import ../share/plan { Plan }
 import ./roles { Role }
 import ./rows {
-  GivenLimits, Reports, SavedBuilding, SavedEntry, SavedLimits, SavedPassage, SavedPlace,
-  SavedReport,
+  Reports, SavedBuilding, SavedEntry, SavedPassage, SavedPlace, SavedReport, UncappedLimits,
+  UncappedLimitsRow,
 }
 import ./state { State }
 
@@ -127,23 +127,27 @@ pub fn waiting_reports(reports: Reports, user: User) -> List<((Text, Text), Save
 
 pub fn own_limits(db: State, user: User) -> Limits? {
   claim if result is not none { db.limits.row(user.id)?.owner == user.id }
-  claim every limits: Limits { (result == limits) == has_saved(db, user.id, limits) }
+  claim every limits: Limits {
+    (result == limits) == has_limits_in_force(db, user.id, limits)
+  }
 
   stored = try db.limits.get(user.id)
-  stored.read(private_rows.read_as(user.id))?.in_force()
+  stored.read(private_rows.read_as(user.id))?.limits.in_force()
 }
 
-// A slope of over 30%, which an earlier release saved, counts as blank.
-pub spec fn has_saved(db: State, reader_id: Str, limits: Limits) -> Bool {
-  has_row(db, reader_id, limits, limits.steepest_ramp)
-    or (limits.steepest_ramp is none
-      and any slope: Amount { slope > 30 and has_row(db, reader_id, limits, slope) })
+// These are the limits that she's judged by. A slope of over 30%, which an earlier release saved,
+// counts as blank.
+pub spec fn has_limits_in_force(db: State, reader_id: Str, limits: Limits) -> Bool {
+  has_row_with_slope(db, reader_id, limits, limits.steepest_ramp)
+    or (limits.steepest_ramp is none and any slope: Amount {
+      slope > 30 and has_row_with_slope(db, reader_id, limits, slope)
+    })
 }
 
-// Her row has just these limits, but with that slope.
-pub spec fn has_row(db: State, reader_id: Str, limits: Limits, slope: Amount?) -> Bool {
-  db.limits.row(reader_id) == Private(reader_id, SavedLimits {
-    limits: GivenLimits {
+// Her row has just these limits, but with that slope, which may be an old one of over 30%.
+pub spec fn has_row_with_slope(db: State, reader_id: Str, limits: Limits, slope: Amount?) -> Bool {
+  db.limits.row(reader_id) == Private(reader_id, UncappedLimitsRow {
+    limits: UncappedLimits {
       narrowest_door: limits.narrowest_door,
       highest_step: limits.highest_step,
       steepest_ramp: slope,

@@ -4,14 +4,14 @@ import server/backend { Tx, User }
 import server/private_rows { Private }
 import ../share/limits { Limits }
 import ./access
-import ./rows { SavedLimits }
+import ./rows { UncappedLimitsRow }
 import ./state { State }
 
 export query get(user: User, db: State) -> Limits? { access.own_limits(db, user) }
 
 export mutation save(user: User, edit db: State, edit tx: Tx, change: Edit<Limits?>) -> Limits? {
   claim if succeeds {
-    result is some(saved) and access.has_row(db, tx.user_id, saved, saved.steepest_ramp)
+    result is some(saved) and access.has_row_with_slope(db, tx.user_id, saved, saved.steepest_ramp)
   }
 
   claim if succeeds { change.over(access.own_limits(old db, user)) == result }
@@ -20,7 +20,7 @@ export mutation save(user: User, edit db: State, edit tx: Tx, change: Edit<Limit
   limits = change.over(access.own_limits(db, user))
     else fail calls.invalid("Enter your narrowest door and your highest step.")
 
-  db.limits.put(tx.user_id, Private(tx.user_id, SavedLimits.of(limits)))
+  db.limits.put(tx.user_id, Private(tx.user_id, UncappedLimitsRow.of(limits)))
   limits
 }
 

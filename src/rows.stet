@@ -9,25 +9,30 @@ import ../share/passage { Closure, Passage, PassageDetails, PassageKind }
 import ../share/place { Place, PlaceDetails }
 import ../share/report { Problem, ReportNote, Settlement }
 
-pub data SavedLimits { limits: GivenLimits }
-
-// Earlier releases took a slope of up to 300%.
-pub data GivenLimits {
+// A reader's limits as any release may have saved them. Unlike a Limits, this may hold an old slope
+// of up to 300%, so judge nothing by it but through `in_force`.
+pub data UncappedLimits {
   narrowest_door: DoorLimit,
   highest_step: StepLimit,
   steepest_ramp: Amount? = none,
   avoids_stairs: Bool = false,
 }
 
-pub fn SavedLimits.of(limits: Limits) -> SavedLimits {
+// Only a wrapper. Saved rows are nested like this, and flattening them would take a migration,
+// after which no earlier release would start on the data.
+pub data UncappedLimitsRow { limits: UncappedLimits }
+
+pub fn UncappedLimitsRow.of(limits: Limits) -> UncappedLimitsRow {
   Limits { narrowest_door, highest_step, steepest_ramp, avoids_stairs } = limits
-  SavedLimits { limits: GivenLimits { narrowest_door, highest_step, steepest_ramp, avoids_stairs } }
+  UncappedLimitsRow {
+    limits: UncappedLimits { narrowest_door, highest_step, steepest_ramp, avoids_stairs },
+  }
 }
 
 // A slope that would now be refused counts as blank.
-pub fn SavedLimits.in_force(self) -> Limits {
-  GivenLimits { narrowest_door, highest_step, steepest_ramp: given, avoids_stairs } = @limits
-  steepest_ramp = if given is some(slope) { SlopeLimit.of(slope) } else { none }
+pub fn UncappedLimits.in_force(self) -> Limits {
+  UncappedLimits { narrowest_door, highest_step, steepest_ramp: uncapped, avoids_stairs } = self
+  steepest_ramp = if uncapped is some(slope) { SlopeLimit.of(slope) } else { none }
   Limits { narrowest_door, highest_step, steepest_ramp, avoids_stairs }
 }
 

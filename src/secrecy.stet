@@ -12,14 +12,14 @@ import ./measurements
 import ./my_limits
 import ./passages
 import ./reports
-import ./rows { SavedLimits }
+import ./rows { UncappedLimitsRow }
 import ./settling
 import ./state { State }
 import ./ways
 
 // `saved` is none if she deletes her limits.
 pub type Secret =
-  | limits(reader_id: Text, saved: SavedLimits?)
+  | limits(reader_id: Text, saved: UncappedLimitsRow?)
   | author(report_key: (Text, Text), user_id: Text)
 
 // In each of these, `asker` is none for a visitor. Add one for each new query.
@@ -134,7 +134,7 @@ pub fn hidden_from_waiting_reports(edit db: State, secret: Secret, asker: User) 
 pub fn hidden_from_own_reports(
   edit db: State,
   reader_id: Text,
-  saved: SavedLimits?,
+  saved: UncappedLimitsRow?,
   asker: User,
 ) -> ProofOnly<Bool> fails nothing {
   claim result

@@ -9,7 +9,7 @@ import ./conditions
 import ./roles { Role }
 import ./rows {
   AuthorIndexes, BuildingIndexes, PassageIndexes, PlaceIndexes, Reports, SavedBuilding, SavedEntry,
-  SavedLimits, SavedPassage, SavedPlace,
+  SavedPassage, SavedPlace, UncappedLimitsRow,
 }
 
 // A form shows the message that follows each `where`.
@@ -19,7 +19,7 @@ pub type UserName = Text
 pub type State {
   // By user id. Show these to others, and not email addresses.
   pub names: store.Table<Text, UserName> = store.Table(),
-  pub limits: store.Table<Text, Private<SavedLimits>> = store.Table(),  // by user id
+  pub limits: store.Table<Text, Private<UncappedLimitsRow>> = store.Table(),  // by user id
 
   pub places: store.Table<Text, SavedPlace, store.InMemory, PlaceIndexes> = store.Table(),
   pub passages: store.Table<Text, SavedPassage, store.InMemory, PassageIndexes> = store.Table(),

@@ -204,7 +204,7 @@ test "only an admin can remove another person's entries from the history" {
 }
 
 test "only a reader can change her limits" {
-  figures = SavedLimits.of(Limits { narrowest_door: 80, highest_step: 2 })
+  figures = UncappedLimitsRow.of(Limits { narrowest_door: 80, highest_step: 2 })
   expect is_allowed(:reader, db => db.limits.put("ann", Private("ann", figures)))
   expect not is_allowed(:admin, db => db.limits.put("bo", Private(each("ann", "bo"), figures)))
   expect not is_allowed(:admin, db => db.limits.put("ann", Private("bo", figures)))

@@ -27,7 +27,8 @@ pub data Guide {
 export query find(user: User?, db: State, id: Text, from: Text?, to: Text?) -> Guide? by anyone {
   // It's for her own saved limits, and she gets one whenever she has saved any.
   claim succeeds and every own: Limits {
-    (result?.limits == own) == (user is some(reader) and access.has_saved(db, reader.id, own))
+    (result?.limits == own)
+      == (user is some(reader) and access.has_limits_in_force(db, reader.id, own))
   }
 
   claim if succeeds and result is some(guide) {
@@ -140,7 +141,7 @@ pub proof fn sends_a_usable_way(
   from: Text?,
   goal: Text,
 ) {
-  require access.has_saved(db, reader.id, limits)
+  require access.has_limits_in_force(db, reader.id, limits)
   require is_usable_as_saved(way, db, id, limits, from, goal)
   claim find(reader, db, id, from, goal)?.directions?.fit == :usable
 

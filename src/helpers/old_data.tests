@@ -7,7 +7,7 @@ import server/scenarios { TestClient, kill, start }
 import server/verbs { Verbs }
 import ../../share/measure { Amount, Tenths }
 import ../routes
-import ../rows { GivenLimits, SavedLimits }
+import ../rows { UncappedLimits, UncappedLimitsRow }
 import ../state { database }
 
 pub fn save_step_in_metres(by: TestClient, stairs_id: Str) {
@@ -51,8 +51,9 @@ fn save_step(caller: SignedIn<Text>, id: Text) {
 
 fn save_limits(caller: SignedIn<Text>, tenths: Int) {
   slope = Amount.of(Tenths.units(tenths)) else never
-  limits = GivenLimits { narrowest_door: 80, highest_step: 2, steepest_ramp: slope }
-  database.change(caller, (db, tx) => db.limits.put(tx.user_id, Private(tx.user_id, SavedLimits {
-    limits,
-  })))
+  limits = UncappedLimits { narrowest_door: 80, highest_step: 2, steepest_ramp: slope }
+  database.change(
+    caller,
+    (db, tx) => db.limits.put(tx.user_id, Private(tx.user_id, UncappedLimitsRow { limits })),
+  )
 }
