@@ -121,7 +121,7 @@ test "a slope limit of over 30% is refused, and one of 30% holds to the tenth" w
     (building, otieno) = (practice_building(), surveyor("otieno"))
     amina = reader("amina", wheelchair)
     tab = amina.open_tab("/limits?building={building.id}")
-    for slope in ["83", "30.1", "-1", "830", "83.25", "steep"] {
+    for slope in ["83", "30.1", "-1", "830", "83.25", "30.01", "-0.01", "steep"] {
       tab.type(slope_limit_box, slope)
       tab.click("Save my limits")
       expect tab.texts(css(".field-error")) == ["Enter a slope from 0 to 30%."]

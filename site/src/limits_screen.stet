@@ -1,10 +1,11 @@
 // Where a reader says what she can manage.
 import editing { Draft }
 import icons { Icon }
+import json
 import router
 import widgets/dialog
-import ../../share/limits { Limits, assumed_slope }
-import ../../share/measure { Measure }
+import ../../share/limits { Limits, SlopeLimit, assumed_slope }
+import ../../share/measure { Measure, Tenths }
 import ../../src/my_limits
 import ./layout { Shell }
 import ./locking { LockingInput }
@@ -110,14 +111,28 @@ view LimitsForm(saved: Limits?, on.save) {
   </form>
 }
 
-// The reason to give for text that doesn't fit. None leaves Stet to ask for one decimal place,
-// which is the better advice for 8.33.
+// Of text that isn't a Tenths, such as "83.25" or "steep", Stet only asks for one decimal place.
+// That's the better advice for 8.33, so this gives none if the number is in range.
 fn slope_problem(text: Str) -> Str? {
-  if text.is_blank() or (text.trim().to_float() is some(slope) and 0.0 <= slope <= 30.0) {
+  if text.is_blank() or (text.trim().to_float() is some(slope) and is_in_range(slope)) {
     return none
   }
 
-  "Enter a slope from 0 to 30%."
+  out_of_range
+}
+
+// It's rounded away from 0, so that 30.01 and -0.01 are out.
+fn is_in_range(slope: F64) -> Bool {
+  Tenths.from_float(slope, :up) is some(rounded) and SlopeLimit.of(rounded) is not none
+}
+
+// A `where` can't name a constant as its message, so this has SlopeLimit refuse a figure, as the
+// page is built.
+const out_of_range = refusal_of_slope("-1")
+
+fn refusal_of_slope(figure: Str) -> Text {
+  _ = json.decode<SlopeLimit>(figure) catch e { return "{e.reason}" }
+  panic("the figure is a slope limit")
 }
 
 view LimitField(measure: Measure, label: Str, hint: Str, ...input) {
