@@ -1,13 +1,32 @@
 import calls { Seen }
-import test_tabs { css }
+import test_tabs { css, open_tab }
 import server/scenarios
 import ./buildings { Contents, ShownBuilding }
 import ./helpers/requests { current, recording }
+import ./helpers/screens { answer, pick, way_on }
 import ./helpers/sites { new_clinic, passage_id, practice_building }
-import ./helpers/users { signed_in, surveyor }
+import ./helpers/users { sign_in_by_form, signed_in, surveyor }
 import ./main { play }
 
 with scenarios
+
+test "README.md's example runs as shown" with test_tabs {
+  play(() => {
+    tab = open_tab("/")
+    tab.click("Sign in or join")
+    sign_in_by_form(tab, "admin", "a-password")
+    tab.click("Add a practice building")
+    for target in ["Set my limits", "Manual wheelchair", "Save my limits"] { tab.click(target) }
+
+    pick(tab, "Lobby")
+    expect answer(tab)[0] == "Yes, you can get to Lobby"
+    expect way_on(tab) == "Main gate > Cabro path > Forecourt > Side ramp > Lobby"
+    pick(tab, "Toilets")
+    expect answer(tab)[0] == "The way to Toilets is blocked"
+    expect tab.texts(css(".way .fit-blocked a")) == ["Toilet door"]
+    expect tab.is_visible("It's 72 cm wide, and you need 80 cm.")
+  })
+}
 
 test "an admin adds the practice building once, and removes it and nothing else" with test_tabs {
   play(() => {
