@@ -3,7 +3,7 @@ import icons { Icon }
 import router
 import web
 import ../../share/place { Place, floor_name }
-import ../../share/plan { starts_of }
+import ../../share/plan { Plan, starts_of }
 import ../../src/fit { Fit }
 import ../../src/ways { Guide }
 import ./building_map { BuildingMap }
@@ -35,17 +35,18 @@ data Offer { place: Place, verdict: Verdict, is_marked: Bool }
 type Panel = checking | answered(goal: Place?)
 data Shown { offers: List<Offer>, panel: Panel }
 
-// No verdict for an earlier start is ever shown. An earlier destination's way is still true, so
-// that stays, and stays marked, until the reply.
-fn to_show(guide: Guide, answered: Choice, latest: Choice) -> Shown {
-  if latest.from != answered.from {
-    starts = starts_of(guide.plan, latest.from)
-    offers = guide.plan.places
-      .filter(place => not starts.has(place.id))
-      .map(place => Offer { place, verdict: :checking, is_marked: place.id == latest.to })
-    return Shown { offers, panel: :checking }
-  }
+// Until a new start is answered. No verdict for an earlier one is ever shown.
+fn while_checking(plan: Plan, latest: Choice) -> Shown {
+  starts = starts_of(plan, latest.from)
+  offers = plan.places
+    .filter(place => not starts.has(place.id))
+    .map(place => Offer { place, verdict: :checking, is_marked: place.id == latest.to })
 
+  Shown { offers, panel: :checking }
+}
+
+// If she has since picked another destination, this is still true, so it stays until the reply.
+fn as_answered(guide: Guide, answered: Choice) -> Shown {
   offers = guide.destinations.map(it => Offer {
     place: it.place,
     verdict: :judged(it.fit, it.is_reported),
@@ -60,7 +61,13 @@ fn to_show(guide: Guide, answered: Choice, latest: Choice) -> Shown {
 // until the next reply has come, so her latest choice has to be read from the address.
 pub view WayFinder(building_id: Text, guide: Guide, answered: Choice) {
   live latest = choice_in(router.shown_url())
-  live shown = to_show(guide, answered, @latest)
+  live is_new_start = @latest.from != answered.from
+  live shown = if @is_new_start {
+    while_checking(guide.plan, @latest)
+  } else {
+    as_answered(guide, answered)
+  }
+
   live has_answer = @shown.panel is :answered(some(_))
 
   // A screen reader then reads out the answer, and a phone scrolls to it.
